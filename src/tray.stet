@@ -1,0 +1,74 @@
+// A tray's shape: its size, and the dividers between its squares.
+import ./grid { Direction, Square, side }
+
+pub type Length = Int where 1 <= it <= side
+
+// What's between two squares. A slot lets small seeds through and holds large ones.
+pub type Divider = open | slot | wall
+
+// Each divider is stored once, by the square that's to its right or below it.
+pub type Tray {
+  pub readonly width: Length,
+  pub readonly height: Length,
+  left_of: [[Divider; side]; side],
+  above: [[Divider; side]; side],
+}
+
+// Returns a tray with nothing inside its rim.
+pub fn Tray.new(width: Length, height: Length) -> Tray {
+  all_open = [[Divider.open; side]; side]
+  Tray { width, height, left_of: all_open, above: all_open }
+}
+
+pub fn Tray.has(self, square: Square) -> Bool { square.row < @height and square.column < @width }
+
+// Returns the tray's squares in reading order.
+pub fn Tray.squares(self) -> List<Square> { grid.squares.filter(square => @has(square)) }
+
+// Returns none at the rim, and for a square that's outside the tray.
+pub fn Tray.neighbor(self, square: Square, direction: Direction) -> Square? {
+  next = try square.neighbor(direction)
+  if @has(square) and @has(next) { next } else { none }
+}
+
+// Returns the divider on one side of a square. The rim is a wall.
+pub fn Tray.divider(self, square: Square, direction: Direction) -> Divider {
+  next = @neighbor(square, direction) else return :wall
+  match direction {
+    :left => @left_of[square.row][square.column]
+    :right => @left_of[next.row][next.column]
+    :up => @above[square.row][square.column]
+    :down => @above[next.row][next.column]
+  }
+}
+
+pub fn Tray.set_divider(edit self, square: Square, direction: Direction, divider: Divider) {
+  next = @neighbor(square, direction) else panic("the rim can't be changed")
+  match direction {
+    :left => @left_of[square.row][square.column] = divider
+    :right => @left_of[next.row][next.column] = divider
+    :up => @above[square.row][square.column] = divider
+    :down => @above[next.row][next.column] = divider
+  }
+}
+
+test "a divider is the same from both sides" {
+  var tray = Tray.new(3, 3)
+  middle = Square { row: 1, column: 1 }
+  tray.set_divider(middle, :right, :slot)
+  tray.set_divider(middle, :up, :wall)
+  expect tray.divider(Square { row: 1, column: 2 }, :left) == :slot
+  expect tray.divider(Square { row: 0, column: 1 }, :down) == :wall
+  expect tray.divider(middle, :left) == :open and tray.divider(middle, :down) == :open
+}
+
+test "the rim is a wall" (width: Length, height: Length) {
+  tray = Tray.new(width, height)
+  expect tray.squares().size == width * height
+  for square in tray.squares() {
+    expect (tray.divider(square, :left) == :wall) == (square.column == 0)
+    expect (tray.divider(square, :right) == :wall) == (square.column == width - 1)
+    expect (tray.divider(square, :up) == :wall) == (square.row == 0)
+    expect (tray.divider(square, :down) == :wall) == (square.row == height - 1)
+  }
+}
