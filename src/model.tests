@@ -1,0 +1,51 @@
+// A slow and obvious model of the game, and random trays to compare it on.
+import random { Rng }
+import ./grid { Direction, Layer }
+import ./tray { Divider, Tray }
+
+// Moves any seed that can move by one square, until none can.
+pub fn tilt(tray: Tray, seeds: Layer, direction: Direction) -> Layer {
+  var now = seeds
+  loop {
+    before = now
+    for square in grid.squares {
+      kind = now.at(square) else continue
+      next = square.neighbor(direction) else continue
+      divider = tray.divider(square, direction)
+      if now.at(next) is none and (divider == :open or (divider == :slot and kind == :small)) {
+        now.set(square, none)
+        now.set(next, kind)
+      }
+    }
+
+    if now == before { return now }
+  }
+}
+
+// Trays range from bare to cluttered.
+pub fn random_tray(edit rng: Rng, max_length: Int = 8) -> Tray {
+  var tray = Tray.new(rng.between(1, max_length), rng.between(1, max_length))
+  clutter = rng.float()
+  for square in tray.squares() {
+    for direction in [Direction.right, :down] {
+      if tray.neighbor(square, direction) is not none and rng.chance(clutter) {
+        tray.set_divider(square, direction, Divider.all[rng.below(3)])
+      }
+    }
+  }
+
+  tray
+}
+
+// Layers range from empty to full.
+pub fn random_layer(edit rng: Rng, tray: Tray) -> Layer {
+  var layer = Layer.empty()
+  crowding = rng.float()
+  for square in tray.squares() {
+    if rng.chance(crowding) {
+      layer.set(square, if rng.chance(0.6) { :small } else { :large })
+    }
+  }
+
+  layer
+}

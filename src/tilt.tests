@@ -1,0 +1,41 @@
+import random
+import ./grid { Square }
+import ./model
+
+test "a tilt matches the model" (seed: u64, direction: Direction) {
+  var rng = random.new(seed)
+  tray = model.random_tray(edit rng)
+  seeds = model.random_layer(edit rng, tray)
+  expect Slope.new(tray, direction).tilt(seeds) == model.tilt(tray, seeds, direction)
+}
+
+test "tilting many trays matches the model" (seed: u64, direction: Direction) {
+  var rng = random.new(seed)
+  tray = model.random_tray(edit rng)
+  positions = List.filled_by(rng.below(20), _ => model.random_layer(edit rng, tray))
+  var tilted = List.filled(positions.size, Layer.empty())
+  Slope.new(tray, direction).tilt_all(positions, edit tilted)
+  expect tilted == positions.map(seeds => model.tilt(tray, seeds, direction))
+}
+
+test "a queue of any length crosses the largest tray" {
+  tray = Tray.new(8, 8)
+  var seeds = Layer.empty()
+  for square in grid.squares {
+    if square.column <= square.row {
+      seeds.set(square, if square.row % 2 == 0 { :small } else { :large })
+    }
+  }
+
+  for direction in [Direction.right, :up, :left, :down] {
+    expected = model.tilt(tray, seeds, direction)
+    seeds = Slope.new(tray, direction).tilt(seeds)
+    expect seeds == expected
+  }
+}
+
+test "transposing swaps a square's row and column" {
+  for square in grid.squares {
+    expect transpose(square.mask()) == Square { row: square.column, column: square.row }.mask()
+  }
+}
