@@ -1,6 +1,7 @@
 // A slow and obvious model of the game, and random trays to compare it on.
 import random { Rng }
 import ./grid { Direction, Layer }
+import ./level { Level }
 import ./tray { Divider, Tray }
 
 // Moves any seed that can move by one square, until none can.
@@ -48,4 +49,9 @@ pub fn random_layer(edit rng: Rng, tray: Tray) -> Layer {
   }
 
   layer
+}
+
+pub fn random_level(edit rng: Rng, max_length: Int = 8) -> Level {
+  tray = random_tray(edit rng, max_length)
+  Level { tray, seeds: random_layer(edit rng, tray), cups: random_layer(edit rng, tray) }
 }

@@ -1,0 +1,34 @@
+// A puzzle: a tray, its seeds, and the cups that they have to be sorted into.
+import ./grid { Direction, Layer }
+import ./tilt { Slope }
+import ./tray { Tray }
+
+pub data Level { tray: Tray, seeds: Layer, cups: Layer }
+
+// Says whether every seed is in a cup of its own size. Cups may be left over.
+pub inline fn is_sorted(seeds: Layer, cups: Layer) -> Bool {
+  (seeds.small & ~cups.small) | (seeds.large & ~cups.large) == 0
+}
+
+pub fn Level.is_solved(self) -> Bool { is_sorted(@seeds, @cups) }
+
+pub fn Level.tilt(edit self, direction: Direction) {
+  @seeds = Slope.new(@tray, direction).tilt(@seeds)
+}
+
+test "the seeds are sorted when each is in a cup of its size" (seeds: Layer, spare: Layer) {
+  var cups = spare
+  for square in grid.squares {
+    if seeds.at(square) is some(kind) { cups.set(square, kind) }
+  }
+
+  expect is_sorted(seeds, cups)
+  for square in grid.squares {
+    kind = seeds.at(square) else continue
+    for wrong_cup in [none, some(if kind == :small { grid.Kind.large } else { :small })] {
+      var wrong = copy cups
+      wrong.set(square, wrong_cup)
+      expect not is_sorted(seeds, wrong)
+    }
+  }
+}
