@@ -55,3 +55,30 @@ pub fn random_level(edit rng: Rng, max_length: Int = 8) -> Level {
   tray = random_tray(edit rng, max_length)
   Level { tray, seeds: random_layer(edit rng, tray), cups: random_layer(edit rng, tray) }
 }
+
+// Returns every position that can be reached, with the fewest tilts that reach it.
+pub fn distances(tray: Tray, start: Layer) -> Map<Layer, Int> {
+  var found = Map.of_pairs([(start, 0)]), queue = Deque<Layer>()
+  queue.push_back(start)
+  while queue.pop_front() is some(seeds) {
+    for direction in Direction.all {
+      next = tilt(tray, seeds, direction)
+      if not found.has(next) {
+        found[next] = found[seeds] + 1
+        queue.push_back(next)
+      }
+    }
+  }
+
+  found
+}
+
+pub fn is_sorted(seeds: Layer, cups: Layer) -> Bool {
+  grid.squares.all(square => seeds.at(square) is none or seeds.at(square) == cups.at(square))
+}
+
+pub fn is_solution(level: Level, moves: [Direction]) -> Bool {
+  var seeds = level.seeds
+  for direction in moves { seeds = tilt(level.tray, seeds, direction) }
+  is_sorted(seeds, level.cups)
+}
