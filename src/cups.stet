@@ -5,45 +5,42 @@ import ./grid { Layer, Squares, side }
 import ./tilt { Slope }
 import ./tray { Tray }
 
-// How many positions are considered.
-const search_limit = 100_000
-
 pub data Choice {
   cups: Layer,
   // The fewest tilts that fill the cups.
   tilts: Size,
   // This is 0 if each size of seed ends in one heap, and the two heaps don't touch.
   untidiness: Int,
-  // Whether every position that can be reached was considered.
-  is_exhaustive: Bool,
 }
 
-// Returns the tidiest choice, and among those, the nearest to the wanted number of tilts. Returns
+// Returns the tidiest choice that takes the wanted number of tilts, or as many as any does. Returns
 // none if no tilt moves a seed.
 pub fn choose(tray: Tray, seeds: Layer, wanted_tilts: Size) -> Choice? {
   var explorer = Explorer.new(tray, seeds)
-  while not explorer.is_finished() and explorer.found.items.size <= search_limit {
-    explorer.advance()
-  }
+  while not explorer.is_finished() and farthest(explorer) <= wanted_tilts { explorer.advance() }
+
+  tilts = min(wanted_tilts, farthest(explorer))
+  if tilts == 0 { return none }
 
   openings = Openings.new(tray)
-  var best: Choice? = none
-  for index in 1..explorer.found.items.size {
-    cups = explorer.found.items[index]
-    untidiness = openings.untidiness(cups)
-    if best is some(rival) and untidiness > rival.untidiness { continue }
-
-    tilts = explorer.moves_to(index).size
-    choice = Choice { cups, tilts, untidiness, is_exhaustive: explorer.is_finished() }
-    if best is some(rival) and rival.rank(wanted_tilts) <= choice.rank(wanted_tilts) { continue }
-    best = choice
-  }
-
-  best
+  candidates =
+    explorer.found.items[count_nearer(explorer, tilts)..count_nearer(explorer, tilts + 1)]
+  cups =
+    candidates.min_by(position => openings.untidiness(position)) else panic("a depth was skipped")
+  Choice { cups, tilts, untidiness: openings.untidiness(cups) }
 }
 
-fn Choice.rank(self, wanted_tilts: Size) -> (Int, Int) {
-  (@untidiness, (@tilts - wanted_tilts).abs())
+fn farthest(explorer: Explorer) -> Size { explorer.moves_to(explorer.found.items.size - 1).size }
+
+// Returns how many positions take fewer tilts than this. They're in order, so it bisects.
+fn count_nearer(explorer: Explorer, tilts: Size) -> Size {
+  var low: Size = 0, high = explorer.found.items.size
+  while low < high {
+    middle = (low + high) / 2
+    if explorer.moves_to(middle).size < tilts { low = middle + 1 } else { high = middle }
+  }
+
+  low
 }
 
 // The squares that have no divider on their left, and those that have none above them.

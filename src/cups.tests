@@ -17,12 +17,19 @@ test "seeds are tidy in two heaps that don't touch" {
   expect untidiness_of("| o   O   o |", open, "| O   o   O |") == 5
 }
 
-test "the cups are under a position that takes the stated number of tilts" (seed: u64) {
+test "the cups are under the tidiest position that takes the wanted tilts" (seed: u64) {
   var rng = random.new(seed)
   level = model.random_level(edit rng, max_length: 4)
   distances = model.distances(level.tray, level.seeds)
-  match choose(level.tray, level.seeds, 3) {
-    none => expect distances.size == 1
-    some(choice) => expect choice.tilts > 0 and distances.get(choice.cups) == choice.tilts
+  choice = choose(level.tray, level.seeds, 3) else {
+    expect distances.size == 1
+    return
+  }
+
+  expect choice.tilts == min(3, distances.values().max() else 0)
+  expect distances.get(choice.cups) == choice.tilts
+  for position, tilts in distances {
+    expect tilts != choice.tilts
+      or Openings.new(level.tray).untidiness(position) >= choice.untidiness
   }
 }

@@ -2,6 +2,7 @@
 import cli
 import io
 import ./drawing
+import ./generate { LevelNumber }
 import ./level { Level }
 import ./search
 
@@ -9,13 +10,20 @@ import ./search
 data Options { command: Command }
 
 type Command =
+  | generate(Pick)                // print a numbered level
   | solve(file: cli.File, Solve)  // print a shortest solution to a level
+
+data Pick {
+  level: LevelNumber = 1,  // the level's number, which sets how hard it is
+  set: Int = 1,            // any other number gives a different set of levels
+}
 
 data Solve {
   limit: search.Limit = search.usual_limit,  // give up after this many positions
 }
 
 Options is cli.Cli { command as "COMMAND" }
+Pick is cli.Cli { level as "--level N", set as "--set N" }
 Solve is cli.Cli { limit as "--limit N" }
 
 const exit_hopeless: u8 = 1
@@ -54,6 +62,10 @@ fn print_solution(level: Level, limit: search.Limit) -> u8 {
 
 fn run(command: Command) -> u8 {
   match command {
+    :generate(pick) => {
+      io.write_stdout(drawing.draw(generate.generate(pick.set, pick.level).level))
+      0
+    }
     :solve(file, options) => print_solution(read_level(file.path()), options.limit)
   }
 }

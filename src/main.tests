@@ -43,3 +43,11 @@ test "a bad file or option is reported" with scenarios {
     expect run_command("solve easy --limit 0").exit_code == 2
   })
 }
+
+test "a generated level can be solved" with scenarios {
+  with_levels(() => {
+    scenarios.write_file("made", run_command("generate --level 2 --set 7").stdout)
+    expect run_command("solve made").stdout.starts_with("Solved in 3 tilts: ")
+    expect run_command("generate --level 0").exit_code == 2
+  })
+}

@@ -1,0 +1,127 @@
+// Builds the numbered levels. It tries random trays until one makes a good puzzle.
+import random { Rng }
+import ./cups
+import ./explorer { Explorer }
+import ./grid { Direction, Layer, Square }
+import ./level { Level }
+import ./search
+import ./tray { Divider, Length, Tray }
+
+pub type LevelNumber = Int where it >= 1
+
+// A level has at most this many positions, so a hint can always finish its search.
+const max_positions = 200_000
+
+data Recipe {
+  width: Length,
+  height: Length,
+  small: Size,
+  large: Size,
+  tilts: Size,
+  // Many seeds in a large tray seldom end in just two heaps, so those levels are allowed more.
+  max_untidiness: Int = 0,
+}
+
+// A level is a little harder than the one before it. Those past the end use the last recipe.
+const recipes = [
+  Recipe { width: 4, height: 3, small: 1, large: 1, tilts: 2 },
+  Recipe { width: 4, height: 3, small: 2, large: 1, tilts: 3 },
+  Recipe { width: 4, height: 4, small: 2, large: 2, tilts: 4 },
+  Recipe { width: 5, height: 4, small: 3, large: 2, tilts: 4 },
+  Recipe { width: 5, height: 4, small: 3, large: 2, tilts: 5 },
+  Recipe { width: 5, height: 4, small: 4, large: 2, tilts: 6 },
+  Recipe { width: 5, height: 5, small: 4, large: 3, tilts: 6 },
+  Recipe { width: 6, height: 5, small: 4, large: 3, tilts: 7 },
+  Recipe { width: 6, height: 5, small: 5, large: 3, tilts: 8 },
+  Recipe { width: 6, height: 6, small: 5, large: 4, tilts: 8 },
+  Recipe { width: 7, height: 6, small: 6, large: 4, tilts: 9 },
+  Recipe { width: 7, height: 7, small: 6, large: 4, tilts: 10 },
+  Recipe { width: 8, height: 7, small: 7, large: 4, tilts: 11, max_untidiness: 1 },
+  Recipe { width: 8, height: 8, small: 7, large: 4, tilts: 12, max_untidiness: 1 },
+  Recipe { width: 8, height: 8, small: 7, large: 4, tilts: 14, max_untidiness: 1 },
+]
+
+fn recipe_for(number: LevelNumber) -> Recipe { recipes[min(number, recipes.size) - 1] }
+
+// A level, with one of its shortest solutions.
+pub data Puzzle { level: Level, solution: List<Direction> }
+
+// The same set and number always give the same level.
+pub fn generate(set: Int, number: LevelNumber) -> Puzzle {
+  claim search.is_solution(result.level, result.solution)
+
+  recipe = recipe_for(number)
+  var rng = random.stream(set, number)
+  loop {
+    level = propose(edit rng, recipe) else continue
+    :solvable(solution) = search.solve(level) else panic("the cups were put where the seeds can go")
+    puzzle = Puzzle { level, solution }
+    if needs_its_slots(puzzle) and can_be_searched(level) { return puzzle }
+  }
+}
+
+fn propose(edit rng: Rng, recipe: Recipe) -> Level? {
+  tray = random_tray(edit rng, recipe)
+  seeds = scatter(edit rng, tray, recipe)
+  choice = try cups.choose(tray, seeds, recipe.tilts)
+  if choice.tilts < recipe.tilts or choice.untidiness > recipe.max_untidiness { return none }
+  Level { tray, seeds, cups: choice.cups }
+}
+
+fn can_be_searched(level: Level) -> Bool {
+  var explorer = Explorer.new(level.tray, level.seeds)
+  while explorer.found.items.size <= max_positions {
+    if explorer.is_finished() { return true }
+    explorer.advance()
+  }
+
+  false
+}
+
+// The slots have to both hold a large seed and pass a small one, or they're just decoration.
+fn needs_its_slots(puzzle: Puzzle) -> Bool {
+  [Divider.open, :wall].all(substitute => {
+    var level = copy puzzle.level
+    for square in level.tray.squares() {
+      for direction in [Direction.right, :down] {
+        if level.tray.divider(square, direction) == :slot {
+          level.tray.set_divider(square, direction, substitute)
+        }
+      }
+    }
+
+    not search.is_solution(level, puzzle.solution)
+  })
+}
+
+// Dividers come in straight runs, which look built and make pockets for seeds to gather in.
+fn random_tray(edit rng: Rng, recipe: Recipe) -> Tray {
+  var tray = Tray.new(recipe.width, recipe.height)
+  squares = tray.squares()
+  for run in 0..squares.size / 6 + 1 {
+    divider: Divider = if run % 2 == 0 { :slot } else { :wall }
+    (facing, along) = if rng.below(2) == 0 {
+      (Direction.right, Direction.down)
+    } else {
+      (:down, :right)
+    }
+
+    var square = squares[rng.below(squares.size)]
+    for _ in 0..rng.between(1, 3) {
+      if tray.neighbor(square, facing) is none { break }
+      tray.set_divider(square, facing, divider)
+      square = tray.neighbor(square, along) else break
+    }
+  }
+
+  tray
+}
+
+fn scatter(edit rng: Rng, tray: Tray, recipe: Recipe) -> Layer {
+  var seeds = Layer.empty()
+  for i, square in rng.sample(tray.squares(), recipe.small + recipe.large) {
+    seeds.set(square, if i < recipe.small { :small } else { :large })
+  }
+
+  seeds
+}
