@@ -1,0 +1,17 @@
++---+---+---+---+---+---+---+---+
+|                   |           |
++...+   +...+   +...+   +   +   +
+|           |       :           |
++   +---+---+   +   +   +...+---+
+|       |           :     o     |
++---+   +   +   +   +   +   +   +
+| o     :         o       O     |
++   +   +   +   +   +   +   +   +
+|   |   | O       O : o         |
++---+   +   +   +   +---+---+---+
+|         o           o         |
++   +   +   +   +---+   +   +---+
+|           | O     |   :       |
++   +   +   +   +   +   +   +...+
+|           |                   |
++---+---+---+---+---+---+---+---+
