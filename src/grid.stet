@@ -24,6 +24,21 @@ pub fn Square.mask(self) -> Squares { u64(1) << (side * @row + @column) }
 
 pub fn Square.is_in(self, set: Squares) -> Bool { set & @mask() != 0 }
 
+pub fn squares_where(is_wanted: fn(Square) -> Bool) -> Squares {
+  claim every square: Square { square.is_in(result) == is_wanted(square) }
+
+  var found: Squares = 0
+  for bit in 0..side * side {
+    invariant every square: Square {
+      square.is_in(found) == (side * square.row + square.column < bit and is_wanted(square))
+    }
+
+    if is_wanted(square_at(bit)) { found |= square_at(bit).mask() }
+  }
+
+  found
+}
+
 // Returns none at the edge of the grid.
 pub fn Square.neighbor(self, direction: Direction) -> Square? {
   match direction {

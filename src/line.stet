@@ -46,6 +46,12 @@ pub fn has(depths: Depths, depth: Coordinate) -> Bool { (depths >> depth) & 1 ==
 
 // Returns the seeds in one of the rows or columns that a tilt in this direction slides along.
 pub fn seeds_along(seeds: Layer, direction: Direction, index: Coordinate) -> Line {
+  claim result.small & result.large == 0
+
+  prove every other in 0..side {
+    along(seeds.small, direction, other) & along(seeds.large, direction, other) == 0
+  } by bits
+
   Line { small: along(seeds.small, direction, index), large: along(seeds.large, direction, index) }
 }
 

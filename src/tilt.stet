@@ -1,7 +1,8 @@
 // The fast tilt. It packs the seeds of all eight rows toward one end at once, with shifts and
 // masks. To tilt up or down, it transposes the tray so that the columns become rows. There are no
 // branches, so a vector holds a tray in each lane.
-import ./grid { Direction, Layer, Squares, side }
+import ./grid { Coordinate, Direction, Layer, Square, Squares, side }
+import ./line { Barriers, Line, along, seeds_along }
 import ./tray { Divider, Tray }
 
 const left_column: Squares = 0x0101_0101_0101_0101
@@ -11,6 +12,12 @@ const right_column: Squares = 0x8080_8080_8080_8080
 pub data Slope { direction: Direction, walls: Squares, slots: Squares }
 
 pub fn Slope.new(tray: Tray, direction: Direction) -> Slope {
+  claim result.direction == direction
+  claim every square: Square {
+    square.is_in(result.walls) == (tray.divider(square, direction) == :wall)
+      and square.is_in(result.slots) == (tray.divider(square, direction) == :slot)
+  }
+
   Slope {
     direction,
     walls: squares_behind(:wall, tray, direction),
@@ -19,16 +26,21 @@ pub fn Slope.new(tray: Tray, direction: Direction) -> Slope {
 }
 
 fn squares_behind(divider: Divider, tray: Tray, direction: Direction) -> Squares {
-  var found: Squares = 0
-  for square in grid.squares {
-    if tray.divider(square, direction) == divider { found |= square.mask() }
+  claim every square: Square {
+    square.is_in(result) == (tray.divider(square, direction) == divider)
   }
 
-  found
+  grid.squares_where(square => tray.divider(square, direction) == divider)
 }
 
 // Returns where the seeds come to rest.
 pub inline fn Slope.tilt(self, seeds: Layer) -> Layer {
+  // Each row or column ends up just as the plain version leaves it.
+  claim every index in 0..side {
+    seeds_along(result, @direction, index)
+      == line.slide(seeds_along(seeds, @direction, index), @barriers(index))
+  }
+
   match @direction {
     :left | :right => compact_rows(seeds, self)
     :up | :down => transpose_layer(compact_rows(transpose_layer(seeds), @transposed()))
@@ -38,6 +50,7 @@ pub inline fn Slope.tilt(self, seeds: Layer) -> Layer {
 // Tilts many trays of the same shape, several at a time.
 pub simd fn Slope.tilt_all(self, positions: [Layer], edit tilted: [Layer]) {
   require tilted.size == positions.size
+  claim every i in 0..positions.size { tilted[i] == @tilt(positions[i]) }
 
   // Each direction gets a loop of its own, in which it's a constant.
   match @direction {
@@ -50,19 +63,47 @@ pub simd fn Slope.tilt_all(self, positions: [Layer], edit tilted: [Layer]) {
 
 inline fn tilt_each(slope: Slope, positions: [Layer], edit tilted: [Layer]) {
   require tilted.size == positions.size
+  claim every i in 0..positions.size { tilted[i] == slope.tilt(positions[i]) }
 
   for i in 0..positions.size { tilted[i] = slope.tilt(positions[i]) }
 }
 
 // Seven steps are enough, even for a seed that first has to wait for those ahead of it.
 inline fn compact_rows(seeds: Layer, slope: Slope) -> Layer {
+  proved require slope.direction is :left | :right
+  claim every index in 0..side {
+    seeds_along(result, slope.direction, index)
+      == line.slide(seeds_along(seeds, slope.direction, index), slope.barriers(index))
+  }
+
   var sliding = seeds
-  for _ in 1..side { sliding = step_rows(sliding, slope) }
+  for done in 0..side - 1 {
+    invariant every index in 0..side {
+      seeds_along(sliding, slope.direction, index)
+        == stepped(seeds_along(seeds, slope.direction, index), slope.barriers(index), done)
+    }
+
+    sliding = step_rows(sliding, slope)
+  }
+
+  prove every index in 0..side {
+    stepped(seeds_along(seeds, slope.direction, index), slope.barriers(index), side - 1)
+      == line.slide(seeds_along(seeds, slope.direction, index), slope.barriers(index))
+  } by {
+    seven_steps_are_a_slide(seeds_along(seeds, slope.direction, index), slope.barriers(index))
+  }
+
   sliding
 }
 
 // Moves every seed that can move one square along its row.
 inline fn step_rows(seeds: Layer, slope: Slope) -> Layer {
+  proved require slope.direction is :left | :right
+  claim every index in 0..side {
+    seeds_along(result, slope.direction, index)
+      == step_line(seeds_along(seeds, slope.direction, index), slope.barriers(index))
+  } by bits
+
   empty = ~(seeds.small | seeds.large)
   is_left = slope.direction is :left
   has_room = if is_left { (empty <<% 1) & ~left_column } else { (empty >> 1) & ~right_column }
@@ -92,6 +133,16 @@ inline fn transpose_layer(seeds: Layer) -> Layer {
 // Swaps rows with columns, by swapping the opposite corners of blocks of 2, 4 and then 8 squares a
 // side.
 inline fn transpose(set: Squares) -> Squares {
+  claim every index in 0..side {
+    along(result, :left, index) == along(set, :up, index)
+      and along(result, :right, index) == along(set, :down, index)
+  } by bits
+
+  claim every index in 0..side {
+    along(result, :up, index) == along(set, :left, index)
+      and along(result, :down, index) == along(set, :right, index)
+  } by bits
+
   pairs = swap_bits(set, 0x00aa_00aa_00aa_00aa, 7)
   quarters = swap_bits(pairs, 0x0000_cccc_0000_cccc, 14)
   swap_bits(quarters, 0x0000_0000_f0f0_f0f0, 28)
@@ -103,4 +154,34 @@ inline fn swap_bits(bits: u64, lower: u64, distance: Int) -> u64 {
 
   differing = (bits ^ (bits >> distance)) & lower
   bits ^ differing ^ (differing <<% distance)
+}
+
+// The rest is for the proof that a tilt matches the plain version.
+
+fn Slope.barriers(self, index: Coordinate) -> Barriers {
+  Barriers { walls: along(@walls, @direction, index), slots: along(@slots, @direction, index) }
+}
+
+// What `step_rows` does to one row.
+fn step_line(seeds: Line, barriers: Barriers) -> Line {
+  has_room = ~(seeds.small | seeds.large) <<% 1
+  small = seeds.small & has_room & ~barriers.walls
+  large = seeds.large & has_room & ~(barriers.walls | barriers.slots)
+  Line { small: seeds.small ^ small ^ (small >> 1), large: seeds.large ^ large ^ (large >> 1) }
+}
+
+spec fn stepped(seeds: Line, barriers: Barriers, steps: Int) -> Line {
+  if steps <= 0 { seeds } else { step_line(stepped(seeds, barriers, steps - 1), barriers) }
+}
+
+proof fn seven_steps_are_a_slide(seeds: Line, barriers: Barriers) {
+  require seeds.small & seeds.large == 0
+  claim stepped(seeds, barriers, 7) == line.slide(seeds, barriers) by {
+    unfold stepped(seeds, barriers, 7) 8
+  }
+
+  spec after_two = step_line(step_line(seeds, barriers), barriers)
+  spec after_four = step_line(step_line(after_two, barriers), barriers)
+  spec after_six = step_line(step_line(after_four, barriers), barriers)
+  prove step_line(after_six, barriers) == line.slide(seeds, barriers) by bits
 }
