@@ -12,15 +12,27 @@ const batch_size = 32
 type Origin { parent: u32, direction: Direction }
 
 pub type Explorer {
-  slopes: [Slope; 4],
+  pub readonly slopes: [Slope; 4],
   pub readonly found: Positions,
   // The start has no origin, so origins[i] is for the position at index i + 1.
   origins: List<Origin>,
   // How many of the positions have been tilted in every direction.
   expanded: Size,
 }
+  claim @expanded <= @found.items.size
+
+  // No tilt of an expanded position has been missed.
+  claim every i in 0..@expanded { leads_into(@found.items, @slopes, @found.items[i]) }
+
+// Says whether every tilt of this position is in the list.
+pub spec fn leads_into(items: [Layer], slopes: [Slope; 4], position: Layer) -> Bool {
+  every way in 0..4 { items.has(slopes[way].tilt(position)) }
+}
 
 pub fn Explorer.new(tray: Tray, start: Layer) -> Explorer {
+  claim result.found.items == [start]
+  claim every direction: Direction { result.slopes[Int(direction)] == Slope.new(tray, direction) }
+
   var found = Positions.new()
   _ = found.add(start)
   slopes = [
@@ -32,22 +44,44 @@ pub fn Explorer.new(tray: Tray, start: Layer) -> Explorer {
   Explorer { slopes, found, origins: [], expanded: 0 }
 }
 
-pub fn Explorer.is_finished(self) -> Bool { @expanded == @found.items.size }
+pub fn Explorer.is_finished(self) -> Bool {
+  claim if result {
+    every position in @found.items { leads_into(@found.items, @slopes, position) }
+  }
+
+  @expanded == @found.items.size
+}
 
 // Tilts the next batch of positions in every direction, and adds the results that are new.
 pub fn Explorer.advance(edit self) {
+  claim @slopes == old @slopes
+  claim extends(@found.items, old @found.items)
+
   first = @expanded
   count = min(batch_size, @found.items.size - first)
   var tilted = [[Layer.empty(); batch_size]; 4]
   for way, slope in @slopes {
+    invariant every done in 0..way {
+      every i in 0..count {
+        tilted[done][i] == @slopes[done].tilt(@found.items[first + i])
+      }
+    }
+
     slope.tilt_all(@found.items[first..first + count], edit tilted[way][..count])
     for position in tilted[way][..count] { @found.prefetch(position) }
   }
 
   // A batch can span two depths, so it's added a parent at a time to keep the nearer ones first.
   for i in 0..count {
+    invariant extends(@found.items, old @found.items)
+    invariant every done in 0..first + i { leads_into(@found.items, @slopes, @found.items[done]) }
+
     parent = @found.items[first + i]
     for way, slope in @slopes {
+      invariant extends(@found.items, old @found.items)
+      invariant every done in 0..first + i { leads_into(@found.items, @slopes, @found.items[done]) }
+      invariant every done in 0..way { @found.items.has(@slopes[done].tilt(parent)) }
+
       if tilted[way][i] != parent and @found.add(tilted[way][i]) {
         @origins.push(Origin { parent: u32(first + i), direction: slope.direction })
       }
@@ -55,6 +89,10 @@ pub fn Explorer.advance(edit self) {
   }
 
   @expanded += count
+}
+
+pub spec fn extends(items: [Layer], earlier: [Layer]) -> Bool {
+  items.size >= earlier.size and every i in 0..earlier.size { items[i] == earlier[i] }
 }
 
 // Returns a shortest way from the start to the position at this index.

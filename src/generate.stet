@@ -48,7 +48,7 @@ pub data Puzzle { level: Level, solution: List<Direction> }
 
 // The same set and number always give the same level.
 pub fn generate(set: Int, number: LevelNumber) -> Puzzle {
-  claim search.is_solution(result.level, result.solution)
+  claim search.wins(result.level, result.solution)
 
   recipe = recipe_for(number)
   var rng = random.stream(set, number)

@@ -14,11 +14,16 @@ const empty_slot = Slot { tag: 0, number: 0 }
 pub type Positions { pub readonly items: List<Layer>, slots: List<Slot> }
 
 pub fn Positions.new() -> Positions {
+  claim result.items.is_empty()
+
   Positions { items: [], slots: List.filled(initial_slots, empty_slot) }
 }
 
 // Returns false if the position was already there.
 pub inline fn Positions.add(edit self, position: Layer) -> Bool {
+  claim @items == if result { old @items + [position] } else { old @items }
+  claim result or (old @items).has(position)
+
   tag = hash(position)
   var at = home(@slots, tag)
   while @slots[at].number != 0 {
