@@ -1,0 +1,90 @@
+// One attempt at a level, with undo and hints.
+import ./grid { Direction, Layer }
+import ./level { Level }
+import ./search { Limit }
+import ./tilt { Slope }
+
+pub type Game {
+  // The level with its seeds where they are now.
+  pub readonly level: Level,
+  // Where the seeds were before each tilt.
+  pub readonly past: List<Layer>,
+}
+
+pub type Hint =
+  | already_solved
+  // This begins a shortest solution, which has that many tilts.
+  | tilt(Direction, Size)
+  // No win is left, and none will be until at least this many tilts are undone.
+  | dead_end(Size)
+  // There was no win even at the start.
+  | impossible
+  // The search gave up after this many positions.
+  | unsure(Size)
+
+pub fn Game.new(level: Level) -> Game { Game { level, past: [] } }
+
+// Returns false, and counts no move, if nothing slides. A solved tray stays still, so that one key
+// too many doesn't spoil a win.
+pub fn Game.tilt(edit self, direction: Direction) -> Bool {
+  claim @level.tray == old @level.tray and @level.cups == old @level.cups
+  claim if result {
+    @level.seeds == Slope.new(@level.tray, direction).tilt(old @level.seeds)
+      and @past == old @past + [old @level.seeds]
+  } else {
+    self == old self
+  }
+
+  if @level.is_solved() { return false }
+  before = @level.seeds
+  @level.tilt(direction)
+  if @level.seeds == before { return false }
+  @past.push(before)
+  true
+}
+
+// Returns false if there's nothing to undo.
+pub fn Game.undo(edit self) -> Bool {
+  @level.seeds = @past.pop() else return false
+  true
+}
+
+pub fn Game.restart(edit self) {
+  @level.seeds = @past.first() else return
+  @past.clear()
+}
+
+pub fn Game.hint(self, limit: Limit = search.usual_limit) -> Hint {
+  claim if result is :dead_end(_) | :impossible {
+    every moves: List<Direction> { not search.wins(@level, moves) }
+  }
+
+  claim if result is :tilt(direction, count) {
+    any moves: List<Direction> {
+      moves.size == count and moves.first() == direction and search.wins(@level, moves)
+    }
+  }
+
+  match search.solve(@level, limit) {
+    :solvable(moves) => :tilt(moves.first() else return :already_solved, moves.size)
+    :undecided(count) => :unsure(count)
+    :hopeless(_) => {
+      first = @first_hopeless(limit)
+      if first == 0 { :impossible } else { :dead_end(@past.size - first + 1) }
+    }
+  }
+}
+
+// Given that the game is hopeless now, returns how many tilts it took to become so, as far as a
+// search can tell. It can bisect, since whatever follows a hopeless position is hopeless too.
+fn Game.first_hopeless(self, limit: Limit) -> Size {
+  @past.partition_point(seeds => search.solve(Level { ..@level, seeds }, limit) is not :hopeless(_))
+}
+
+// Undo puts back all that a tilt changed.
+pub fn undo_reverses_a_tilt(game: Game, direction: Direction) -> Bool {
+  claim result
+
+  var played = copy game
+  not played.tilt(direction) or (played.undo() and played == game)
+}
