@@ -1,0 +1,65 @@
+// The screen that playing and editing share. At 80 by 24, it has room for the largest tray.
+import extra/term_ui as ui
+import extra/tui { Style }
+import ./grid { Square }
+import ./level { Level }
+import ./picture
+
+const sidebar_columns = 26
+
+pub table Tone | style: Style {
+  plain        | Style {}
+  good         | Style { color: :green, bold: true }
+  bad          | Style { color: :red, bold: true }
+}
+
+pub data Message { text: Text, tone: Tone = :plain }
+
+// `keys` has each key's name and what it does.
+pub fn show(heading: Str, level: Level, cursor: Square?, keys: [(Str, Str)], message: Message) {
+  ui.label(heading, style: Style { bold: true }, align: :center)
+  ui.row(height: :fill, gap: 1, () => {
+    ui.canvas((edit frame) => picture.paint(edit frame, level, cursor))
+    ui.column(width: :fixed(sidebar_columns), () => {
+      ui.spacer()
+      ui.canvas(
+        height: :fixed(picture.legend_rows + 1),
+        (edit frame) => picture.paint_legend(edit frame),
+      )
+      for (key, action) in keys {
+        ui.row(() => {
+          ui.label(key, style: Style { bold: true }, width: :fixed(8))
+          ui.label(action)
+        })
+      }
+
+      ui.spacer()
+    })
+  })
+
+  ui.column(
+    height: :fixed(2),
+    () => ui.text(message.text, style: message.tone.style, align: :center),
+  )
+}
+
+// Takes either case, since Caps Lock is easy to hit.
+pub fn is_letter_pressed(letter: Char) -> Bool {
+  ui.is_pressed(:char(letter)) or ui.is_pressed(:char(letter.upper_ascii()))
+}
+
+pub table arrow_key(direction: grid.Direction) -> tui.Key {
+  :left  => :left
+  :right => :right
+  :up    => :up
+  :down  => :down
+}
+
+pub table letter_key(direction: grid.Direction) -> Char {
+  :left  => 'a'
+  :right => 'd'
+  :up    => 'w'
+  :down  => 's'
+}
+
+pub fn tilts(count: Int) -> Text { count.with_noun("tilt", "tilts") }

@@ -1,0 +1,82 @@
+// The screen on which a level is played.
+import extra/term_ui as ui
+import ./game { Game, Hint }
+import ./grid { Direction }
+import ./layout { Message, is_letter_pressed, tilts }
+import ./level { Level }
+
+pub type Play {
+  title: Text,
+  pub readonly game: Game,
+  // The length of a shortest solution, if one was found.
+  fewest: Size?,
+  // It's kept until the seeds move, so that holding the key down doesn't repeat the search.
+  hint: Hint? = none,
+}
+
+pub fn Play.new(title: Str, level: Level) -> Play {
+  game = Game.new(level)
+  match game.hint() {
+    :tilt(_, fewest) => Play { title, game, fewest }
+    // Warn the player if a friend's level isn't known to be fair.
+    hint => Play { title, game, fewest: none, hint }
+  }
+}
+
+const own_keys = [("←↑↓→", "tilt (or w a s d)"), ("h", "hint"), ("u", "undo"), ("r", "restart")]
+
+// `more_keys` are those that the caller handles.
+pub fn show(edit play: Play, more_keys: [(Str, Str)]) {
+  for direction in Direction.all {
+    if ui.is_pressed(layout.arrow_key(direction))
+        or is_letter_pressed(layout.letter_key(direction)) {
+      play.tilt(direction)
+    }
+  }
+
+  if is_letter_pressed('h') and play.hint is none { play.hint = play.game.hint() }
+  if is_letter_pressed('u') and play.game.undo() { play.forget_position() }
+  if is_letter_pressed('r') {
+    play.game.restart()
+    play.forget_position()
+  }
+
+  layout.show(play.heading(), play.game.level, none, own_keys[..] + more_keys, play.message())
+}
+
+fn Play.tilt(edit self, direction: Direction) {
+  if @game.tilt(direction) { @forget_position() }
+}
+
+fn Play.forget_position(edit self) { @hint = none }
+
+fn Play.heading(self) -> Text {
+  best = if @fewest is some(fewest) { "    Best possible: {fewest}" } else { "" }
+  "{@title}    Tilts: {@game.past.size}{best}"
+}
+
+fn Play.message(self) -> Message {
+  used = @game.past.size
+  if used > 0 and @game.level.is_solved() {
+    praise = if used == @fewest { "Nobody can beat that!" } else { "Well done!" }
+    return Message { text: "★ All sorted in {tilts(used)}. {praise} ★", tone: :good }
+  }
+
+  hint = @hint
+    else return Message { text: "Tilt the tray until every seed rests in a cup of its size." }
+  match hint {
+    :already_solved => Message { text: "No seed needs to move." }
+    :tilt(direction, count) => Message {
+      text: "Try tilting {direction.name}. You can win in {tilts(count)}.",
+      tone: :good,
+    }
+    :dead_end(count) => Message {
+      text: "It's hopeless from here. Undo {tilts(count)} and try another way.",
+      tone: :bad,
+    }
+    :impossible => Message { text: "This level is hopeless: no tilts can sort it.", tone: :bad }
+    :unsure(count) => Message {
+      text: "Not sure. I tried {count.with_commas()} positions without a win, and there are more.",
+    }
+  }
+}

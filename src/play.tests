@@ -1,0 +1,49 @@
+// A Session runs the view with no terminal.
+import ./drawing
+
+const left = "\x1b[D"
+const down = "\x1b[B"
+
+const pitfall = """
+  +---+---+---+
+  |( )  o     |
+  +---+   +---+
+  |           |
+  +---+---+---+
+  """
+
+fn render(edit session: ui.Session, edit play: Play) -> Text {
+  session.render((edit provider) => with ui.View = edit provider { show(edit play, []) }).text()
+}
+
+fn screen_after(keys: Str, level: Str = pitfall) -> Text {
+  var play = Play.new("Pitfall", drawing.parse(level)), session = ui.Session.new((80, 24))
+  session.send_keys(keys)
+  render(edit session, edit play)
+}
+
+test "the screen shows the score and the keys" {
+  expect screen_after("").contains("Pitfall    Tilts: 0    Best possible: 1")
+  expect screen_after(down).contains("Tilts: 1") and screen_after("").contains("undo")
+}
+
+test "arrows and letters tilt, and a win is praised" {
+  expect screen_after(left).contains("All sorted in 1 tilt. Nobody can beat that!")
+  expect screen_after("dA").contains("All sorted in 2 tilts. Well done!")
+}
+
+test "undo and restart put the screen back" {
+  expect screen_after("sau") == screen_after("s")
+  expect screen_after("sahr") == screen_after("")
+}
+
+test "a hint lasts until the seeds move" {
+  expect screen_after("shs").contains("Try tilting up. You can win in 2 tilts.")
+  expect screen_after("sadh").contains("It's hopeless from here. Undo 2 tilts")
+  expect not screen_after("sahu").contains("hopeless")
+  expect not screen_after("sha").contains("Try")
+}
+
+test "a level that can't be won says so at the start" {
+  expect screen_after("", pitfall.replace("( )", "[ ]")).contains("This level is hopeless")
+}
