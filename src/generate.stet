@@ -9,6 +9,8 @@ import ./tray { Divider, Length, Tray }
 
 pub type LevelNumber = Int where it >= 1
 
+pub const usual_set = 1
+
 // A level has at most this many positions, so a hint can always finish its search.
 const max_positions = 200_000
 

@@ -1,21 +1,29 @@
 // The command line, and all that touches files or the terminal.
 import cli
 import io
+import screen_io { ScreenIo }
+import terminal
+import extra/term_ui as ui
 import ./drawing
 import ./generate { LevelNumber }
+import ./layout
 import ./level { Level }
+import ./play { Play }
 import ./search
+import ./tour { Tour }
 
 // Tilt a tray to sort its seeds into their cups.
-data Options { command: Command }
+data Options { command: Command? }
 
 type Command =
+  | play(Pick)                    // play the numbered levels (the default)
+  | challenge(file: cli.File)     // play a friend's level
   | generate(Pick)                // print a numbered level
   | solve(file: cli.File, Solve)  // print a shortest solution to a level
 
 data Pick {
-  level: LevelNumber = 1,  // the level's number, which sets how hard it is
-  set: Int = 1,            // any other number gives a different set of levels
+  level: LevelNumber = 1,         // the level's number, which sets how hard it is
+  set: Int = generate.usual_set,  // any other number gives a different set of levels
 }
 
 data Solve {
@@ -29,6 +37,10 @@ Solve is cli.Cli { limit as "--limit N" }
 const exit_hopeless: u8 = 1
 const exit_error: u8 = 2
 const exit_undecided: u8 = 3
+const exit_interrupted: u8 = 130
+
+// How long the program has to finish after a signal such as SIGTERM.
+const time_to_stop = 5s
 
 type Failure { message: LogLine }
 
@@ -60,8 +72,45 @@ fn print_solution(level: Level, limit: search.Limit) -> u8 {
   0
 }
 
+// Runs the view until the player leaves, puts the terminal back, and returns the exit code.
+fn run_on_screen<S: Copy + Owned>(
+  edit state: S,
+  view: concurrent fn(edit S, edit ui.ViewProvider),
+) -> u8 {
+  (ending, received) = terminal.full_screen(time_to_stop, screen => with ScreenIo = screen.io() {
+    ui.run(edit state, ui.Options { uses_mouse: false, uses_alt: false }, view)
+  }) catch e {
+    fail Failure { message: "can't use the terminal: {e}" }
+  }
+
+  // This takes effect when main returns.
+  if received is some(signal) { Signals.exit_with_signal(signal) }
+  if ending is :quit { 0 } else { exit_interrupted }
+}
+
+fn play_numbered(pick: Pick) -> u8 {
+  var state = Tour.new(pick.set, pick.level)
+  exit_code = run_on_screen(
+    edit state,
+    (edit draft, edit provider) => with ui.View = edit provider { tour.show(edit draft) },
+  )
+
+  Console.print("To carry on: seedtray play {state.bookmark()}")
+  exit_code
+}
+
+fn play_challenge(level: Level) -> u8 {
+  var state = Play.new("Challenge", level)
+  run_on_screen(edit state, (edit draft, edit provider) => with ui.View = edit provider {
+    if layout.is_letter_pressed('q') { ui.quit() }
+    play.show(edit draft, [("q", "quit")])
+  })
+}
+
 fn run(command: Command) -> u8 {
   match command {
+    :play(pick) => play_numbered(pick)
+    :challenge(file) => play_challenge(read_level(file.path()))
     :generate(pick) => {
       io.write_stdout(drawing.draw(generate.generate(pick.set, pick.level).level))
       0
@@ -72,7 +121,7 @@ fn run(command: Command) -> u8 {
 
 fn main() -> u8 {
   options = cli.read<Options>("seedtray") catch e { return cli.report(e) }
-  run(options.command) catch e {
+  run(options.command else :play(Pick {})) catch e {
     match e {
       Failure(failure) => io.report(exit_error, "seedtray: {failure.message}")
       io.Error(reason) => io.report(exit_error, "seedtray: {reason}")

@@ -1,5 +1,6 @@
 // These tests run the real main on a simulated machine.
-import server/scenarios { CommandResult, run_command }
+import extra/tui
+import server/scenarios { CommandResult, HostProcess, becomes_true, run_command, start_command }
 
 const rim = "+---+---+---+---+"
 
@@ -49,5 +50,54 @@ test "a generated level can be solved" with scenarios {
     scenarios.write_file("made", run_command("generate --level 2 --set 7").stdout)
     expect run_command("solve made").stdout.starts_with("Solved in 3 tilts: ")
     expect run_command("generate --level 0").exit_code == 2
+  })
+}
+
+fn screen(app: HostProcess) -> Text {
+  var pane = tui.Pane.new(80, 24, 0)
+  _ = pane.push(app.terminal_output().bytes)
+  pane.frame(0).text()
+}
+
+// Types the keys, and waits for the screen to show the text.
+fn press(app: HostProcess, keys: Str, expected: Str) {
+  app.type_text(keys)
+  expect becomes_true(2s, () => screen(app).contains(expected))
+}
+
+test "the numbered levels are played in order, and quitting says how to carry on" with scenarios {
+  with_levels(() => {
+    app = start_command("", has_terminal: true)
+    press(app, "p\r", "Level 1 ")
+    for direction in generate.generate(1, 1).solution {
+      app.type_text("{layout.letter_key(direction)}")
+    }
+
+    press(app, "", "All sorted in 2 tilts")
+    press(app, "\r", "Level 2 ")
+    press(app, "nnp", "Level 3 ")
+    press(app, "q", "To carry on: seedtray play --level 3")
+    expect app.wait_for_exit(1s) == 0
+  })
+}
+
+test "Ctrl-C says how to carry on too" with scenarios {
+  with_levels(() => {
+    app = start_command("play --level 2 --set 9", has_terminal: true)
+    press(app, "", "Level 2 ")
+    press(app, "\x03", "To carry on: seedtray play --level 2 --set 9")
+    expect app.wait_for_exit(1s) == 130
+  })
+}
+
+test "a friend's level can be played, but only on a terminal" with scenarios {
+  with_levels(() => {
+    app = start_command("challenge easy", has_terminal: true)
+    press(app, "a", "All sorted in 1 tilt")
+    app.type_text("q")
+    expect app.wait_for_exit(1s) == 0
+
+    piped = run_command("challenge easy")
+    expect piped.exit_code == 2 and piped.stderr.contains("can't use the terminal")
   })
 }

@@ -1,0 +1,36 @@
+// Plays through the numbered levels of a set.
+import extra/term_ui as ui
+import ./generate { LevelNumber }
+import ./layout { is_letter_pressed }
+import ./play { Play }
+
+pub type Tour { set: Int, number: LevelNumber, current: Play }
+
+pub fn Tour.new(set: Int, number: LevelNumber) -> Tour {
+  Tour { set, number, current: Play.new("Level {number}", generate.generate(set, number).level) }
+}
+
+pub fn show(edit tour: Tour) {
+  if is_letter_pressed('n') or (tour.is_solved() and ui.is_pressed(:enter)) { tour.skip(1) }
+  if is_letter_pressed('p') { tour.skip(-1) }
+  if is_letter_pressed('q') { ui.quit() }
+
+  next_key = if tour.is_solved() { "Enter" } else { "n" }
+  play.show(edit tour.current, [(next_key, "next level"), ("p", "previous level"), ("q", "quit")])
+}
+
+fn Tour.is_solved(self) -> Bool { @current.game.level.is_solved() }
+
+fn Tour.skip(edit self, levels: Int) {
+  if @number_after(levels) is some(number) { self = Tour.new(@set, number) }
+}
+
+fn Tour.number_after(self, levels: Int) -> LevelNumber? {
+  LevelNumber.of(try @number.checked_add(levels))
+}
+
+// Returns the options that carry on from here.
+pub fn Tour.bookmark(self) -> Text {
+  number = @number_after(Int(@is_solved())) else @number
+  "--level {number}" + if @set == generate.usual_set { "" } else { " --set {@set}" }
+}
