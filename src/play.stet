@@ -1,9 +1,15 @@
 // The screen on which a level is played.
 import extra/term_ui as ui
 import ./game { Game, Hint }
-import ./grid { Direction }
+import ./grid { Direction, Layer }
 import ./layout { Message, is_letter_pressed, tilts }
 import ./level { Level }
+import ./tilt { Slope }
+
+const frame_time = 35ms
+
+// Seeds that are still being shown on their way. The game itself is already at the end of the tilt.
+type Slide { slope: Slope, shown: Layer }
 
 pub type Play {
   title: Text,
@@ -12,6 +18,7 @@ pub type Play {
   fewest: Size?,
   // It's kept until the seeds move, so that holding the key down doesn't repeat the search.
   hint: Hint? = none,
+  slide: Slide? = none,
 }
 
 pub fn Play.new(title: Str, level: Level) -> Play {
@@ -41,14 +48,27 @@ pub fn show(edit play: Play, more_keys: [(Str, Str)]) {
     play.forget_position()
   }
 
-  layout.show(play.heading(), play.game.level, none, own_keys[..] + more_keys, play.message())
+  if play.slide is not none and ui.every("slide", frame_time) { play.animate() }
+
+  shown = Level { ..play.game.level, seeds: play.slide?.shown else play.game.level.seeds }
+  layout.show(play.heading(), shown, none, own_keys[..] + more_keys, play.message())
 }
 
 fn Play.tilt(edit self, direction: Direction) {
-  if @game.tilt(direction) { @forget_position() }
+  before = @game.level.seeds
+  if not @game.tilt(direction) { return }
+  @forget_position()
+  @slide = Slide { slope: Slope.new(@game.level.tray, direction), shown: before }
+  @animate()
 }
 
-fn Play.forget_position(edit self) { @hint = none }
+fn Play.animate(edit self) {
+  slide = @slide else return
+  shown = slide.slope.nudge(slide.shown)
+  @slide = if shown == @game.level.seeds { none } else { Slide { ..slide, shown } }
+}
+
+fn Play.forget_position(edit self) { (@hint, @slide) = (none, none) }
 
 fn Play.heading(self) -> Text {
   best = if @fewest is some(fewest) { "    Best possible: {fewest}" } else { "" }
@@ -57,7 +77,7 @@ fn Play.heading(self) -> Text {
 
 fn Play.message(self) -> Message {
   used = @game.past.size
-  if used > 0 and @game.level.is_solved() {
+  if used > 0 and @slide is none and @game.level.is_solved() {
     praise = if used == @fewest { "Nobody can beat that!" } else { "Well done!" }
     return Message { text: "★ All sorted in {tilts(used)}. {praise} ★", tone: :good }
   }

@@ -16,9 +16,16 @@ fn render(edit session: ui.Session, edit play: Play) -> Text {
   session.render((edit provider) => with ui.View = edit provider { show(edit play, []) }).text()
 }
 
+// Returns the screen once the seeds have come to rest.
 fn screen_after(keys: Str, level: Str = pitfall) -> Text {
   var play = Play.new("Pitfall", drawing.parse(level)), session = ui.Session.new((80, 24))
   session.send_keys(keys)
+  _ = render(edit session, edit play)
+  while play.slide is not none {
+    session.advance(frame_time)
+    _ = render(edit session, edit play)
+  }
+
   render(edit session, edit play)
 }
 
@@ -46,4 +53,17 @@ test "a hint lasts until the seeds move" {
 
 test "a level that can't be won says so at the start" {
   expect screen_after("", pitfall.replace("( )", "[ ]")).contains("This level is hopeless")
+}
+
+test "seeds slide a square at a time, and the praise waits for them" {
+  rim = "+---+---+---+"
+  var play = Play.new("Runway", drawing.parse("{rim}\n|( )      o |\n{rim}"))
+  var session = ui.Session.new((80, 24))
+  session.send_keys("a")
+  halfway = render(edit session, edit play)
+  expect halfway.contains("(     )    ●") and not halfway.contains("All sorted")
+
+  session.advance(frame_time)
+  at_rest = render(edit session, edit play)
+  expect at_rest.contains("(  ●  )") and at_rest.contains("All sorted")
 }

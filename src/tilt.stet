@@ -47,6 +47,14 @@ pub inline fn Slope.tilt(self, seeds: Layer) -> Layer {
   }
 }
 
+// Returns one frame of a tilt's animation, in which each seed that can move goes one square.
+pub fn Slope.nudge(self, seeds: Layer) -> Layer {
+  match @direction {
+    :left | :right => step_rows(seeds, self)
+    :up | :down => transpose_layer(step_rows(transpose_layer(seeds), @transposed()))
+  }
+}
+
 // Tilts many trays of the same shape, several at a time.
 pub simd fn Slope.tilt_all(self, positions: [Layer], edit tilted: [Layer]) {
   require tilted.size == positions.size

@@ -18,6 +18,16 @@ test "tilting many trays matches the model" (seed: u64, direction: Direction) {
   expect tilted == positions.map(seeds => model.tilt(tray, seeds, direction))
 }
 
+test "an animation ends where its tilt does" (seed: u64, direction: Direction) {
+  var rng = random.new(seed)
+  tray = model.random_tray(edit rng)
+  start = model.random_layer(edit rng, tray)
+  slope = Slope.new(tray, direction)
+  var shown = start
+  for _ in 1..side { shown = slope.nudge(shown) }
+  expect shown == slope.tilt(start)
+}
+
 test "a queue of any length crosses the largest tray" {
   tray = Tray.new(8, 8)
   var seeds = Layer.empty()
