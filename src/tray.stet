@@ -52,6 +52,20 @@ pub fn Tray.set_divider(edit self, square: Square, direction: Direction, divider
   }
 }
 
+// Keeps the dividers that are inside both the old rim and the new one.
+pub fn Tray.resized(self, width: Length, height: Length) -> Tray {
+  var tray = Tray.new(width, height)
+  for square in tray.squares() {
+    for direction in [Direction.right, :down] {
+      if @neighbor(square, direction) is not none and tray.neighbor(square, direction) is not none {
+        tray.set_divider(square, direction, @divider(square, direction))
+      }
+    }
+  }
+
+  tray
+}
+
 test "a divider is the same from both sides" {
   var tray = Tray.new(3, 3)
   middle = Square { row: 1, column: 1 }
