@@ -63,3 +63,9 @@ pub table letter_key(direction: grid.Direction) -> Char {
 }
 
 pub fn tilts(count: Int) -> Text { count.with_noun("tilt", "tilts") }
+
+pub fn not_sure(positions: Size) -> Message {
+  Message {
+    text: "Not sure. I tried {positions.with_commas()} positions without a win, and there are more.",
+  }
+}

@@ -65,6 +65,7 @@ pub fn paint(edit frame: Frame, level: Level, cursor: Square? = none) {
   }
 
   paint_corners(edit picture, level.tray, scale)
+  if cursor is some(square) { paint_cursor(edit picture, square, scale) }
   frame.put_frame((frame.columns - columns) / 2, (frame.rows - rows) / 2, picture)
 }
 
@@ -102,18 +103,13 @@ fn paint_square(edit frame: Frame, level: Level, square: Square, scale: Scale, h
 
 fn paint_dividers(edit frame: Frame, tray: Tray, square: Square, scale: Scale) {
   (left, top) = (square.column * scale.columns, square.row * scale.rows)
+  rows = List.filled_by(scale.rows - 1, i => top + 1 + i)
   for direction in Direction.all {
     line = stroke(tray.divider(square, direction))
     style = Style { color: line.color, background: floor }
     match direction {
-      :left | :right => for row in top + 1..top + scale.rows {
-        frame.put(
-          if direction is :left { left } else { left + scale.columns },
-          row,
-          line.upright,
-          style,
-        )
-      }
+      :left => for row in rows { frame.put(left, row, line.upright, style) }
+      :right => for row in rows { frame.put(left + scale.columns, row, line.upright, style) }
       :up => frame.put(left + 1, top, line.flat.repeat(scale.columns - 1), style)
       :down => frame.put(left + 1, top + scale.rows, line.flat.repeat(scale.columns - 1), style)
     }
@@ -150,6 +146,15 @@ fn paint_corners(edit frame: Frame, tray: Tray, scale: Scale) {
 }
 
 fn arm(direction: Direction) -> Int { 1 << Int(direction) }
+
+fn paint_cursor(edit frame: Frame, square: Square, scale: Scale) {
+  style = Style { color: :white, background: highlight, bold: true }
+  for row in square.row..=square.row + 1 {
+    for column in square.column..=square.column + 1 {
+      frame.put(column * scale.columns, row * scale.rows, "◆", style)
+    }
+  }
+}
 
 pub const legend_rows = 4
 

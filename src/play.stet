@@ -95,8 +95,6 @@ fn Play.message(self) -> Message {
       tone: :bad,
     }
     :impossible => Message { text: "This level is hopeless: no tilts can sort it.", tone: :bad }
-    :unsure(count) => Message {
-      text: "Not sure. I tried {count.with_commas()} positions without a win, and there are more.",
-    }
+    :unsure(count) => layout.not_sure(count)
   }
 }

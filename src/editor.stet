@@ -1,0 +1,128 @@
+// The screen on which a level is made.
+import extra/term_ui as ui
+import ./draft { Change, Draft }
+import ./grid { Direction }
+import ./layout { Message, is_letter_pressed, tilts }
+import ./level { Level }
+import ./play { Play }
+import ./search { Verdict }
+
+pub type Editor {
+  title: Text,
+  pub readonly draft: Draft,
+  // What the last check found. It's dropped when the level changes.
+  verdict: Verdict? = none,
+  refusal: draft.Refusal? = none,
+  // The game, while the maker is trying the level out.
+  trial: Play? = none,
+}
+
+pub fn Editor.new(title: Str, level: Level) -> Editor { Editor { title, draft: Draft.new(level) } }
+
+const change_keys: List<(Char, Change)> = [
+  ('1', :toggle_seed(:small)),
+  ('2', :toggle_seed(:large)),
+  ('3', :toggle_cup(:small)),
+  ('4', :toggle_cup(:large)),
+  (' ', :clear_square),
+  ('[', :move_rim(:left)),
+  (']', :move_rim(:right)),
+  ('-', :move_rim(:up)),
+  ('+', :move_rim(:down)),
+  ('=', :move_rim(:down)),
+  ('c', :suggest_cups),
+]
+
+const key_help = [
+  ("←↑↓→", "move"),
+  ("1 2", "small, large seed"),
+  ("3 4", "small, large cup"),
+  ("w a s d", "slot, wall, gap"),
+  ("Space", "clear the square"),
+  ("[ ]", "narrower, wider"),
+  ("- +", "shorter, taller"),
+  ("c", "choose cups for me"),
+  ("h", "can it be won?"),
+  ("p", "play it"),
+  ("u", "undo"),
+  ("q", "quit"),
+]
+
+pub fn show(edit editor: Editor) {
+  if editor.trial is none {
+    handle_keys(edit editor)
+  } else if is_letter_pressed('q') or ui.is_pressed(:escape) {
+    editor.trial = none
+  }
+
+  if edit editor.trial is some(trial) {
+    play.show(edit trial, [("q", "back to the editor")])
+  } else {
+    layout.show(
+      editor.heading(),
+      editor.draft.level,
+      editor.draft.cursor,
+      key_help,
+      editor.message(),
+    )
+  }
+}
+
+fn handle_keys(edit editor: Editor) {
+  for direction in Direction.all {
+    if ui.is_pressed(layout.arrow_key(direction)) { editor.draft.move_cursor(direction) }
+    if is_letter_pressed(layout.letter_key(direction)) { editor.apply(:cycle_divider(direction)) }
+  }
+
+  for (key, change) in change_keys {
+    if is_letter_pressed(key) { editor.apply(change) }
+  }
+
+  if is_letter_pressed('u') {
+    editor.draft.undo()
+    (editor.verdict, editor.refusal) = (none, none)
+  }
+
+  if is_letter_pressed('h') { editor.check() }
+  if is_letter_pressed('p') { editor.trial = Play.new("Trying it out", editor.draft.level) }
+  if is_letter_pressed('q') { ui.quit() }
+}
+
+fn Editor.apply(edit self, change: Change) {
+  (@verdict, @refusal) = (none, none)
+  @draft.apply(change) catch refusal { @refusal = refusal }
+}
+
+fn Editor.check(edit self) {
+  @refusal = none
+  if @verdict is none { @verdict = search.solve(@draft.level) }
+}
+
+fn Editor.heading(self) -> Text {
+  Level { seeds, cups, .. } = @draft.level
+  counts = grid.Kind.all.map(kind => "{seeds.count(kind)}/{cups.count(kind)} {kind.name}")
+  "Editing {@title}    Seeds/cups: {counts.join(", ")}"
+}
+
+fn Editor.message(self) -> Message {
+  if @refusal is some(refusal) { return Message { text: refusal.message, tone: :bad } }
+  verdict = @verdict else return Message {
+    text: "Keys change the square that's marked by ◆. Your level is saved as you go.",
+  }
+
+  match verdict {
+    :solvable([]) => Message {
+      text: "No seed needs to move, so it isn't a puzzle yet.",
+      tone: :bad,
+    }
+    :solvable(moves) => Message {
+      text: "It can be won in {tilts(moves.size)}. Send the file to a friend!",
+      tone: :good,
+    }
+    :hopeless(_) => Message {
+      text: "It's hopeless: no tilts can sort it. Press c to choose cups that work.",
+      tone: :bad,
+    }
+    :undecided(count) => layout.not_sure(count)
+  }
+}

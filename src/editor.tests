@@ -1,0 +1,50 @@
+// A Session runs the view with no terminal.
+import ./drawing
+
+const right = "\x1b[C"
+
+fn edited(keys: Str) -> (Editor, Text) {
+  var editor = Editor.new("mine", draft.blank_level()), session = ui.Session.new((80, 24))
+  session.send_keys(keys)
+  frame = session.render((edit provider) => with ui.View = edit provider { show(edit editor) })
+  (editor, frame.text())
+}
+
+fn screen_after(keys: Str) -> Text { edited(keys).1 }
+
+test "keys build a level" {
+  (editor, screen) = edited("---+[[3d{right}4ss{right}2{right}1 1")
+  expect drawing.draw(editor.draft.level).trim() == """
+    +---+---+---+
+    |( ):[ ]  o |
+    +   +---+   +
+    |           |
+    +---+---+---+
+    """
+
+  expect screen.contains("Editing mine    Seeds/cups: 1/1 small, 0/1 large")
+  expect screen.count("◆") == 5
+}
+
+test "a check's answer lasts until the level changes" {
+  expect screen_after("h").contains("isn't a puzzle yet")
+  expect screen_after("1h").contains("It's hopeless")
+  expect screen_after("3{right}1h{right}").contains("It can be won in 1 tilt.")
+  expect not screen_after("3{right}1h2").contains("It can be won")
+  expect not screen_after("3{right}1hu").contains("It can be won")
+  expect screen_after("1ch").contains("It can be won")
+}
+
+test "a refusal is explained" {
+  expect screen_after("w").contains("The rim is always a wall.")
+}
+
+test "trying a level out leaves it as it was" {
+  expect screen_after("3{right}1pa").contains("All sorted in 1 tilt")
+  expect screen_after("3{right}1pa2q") == screen_after("3{right}1")
+}
+
+test "all the keys are listed beside the largest tray" {
+  screen = screen_after("]]]++++")
+  expect key_help.all(((_, action)) => screen.contains(action)) and screen.contains("┛")
+}
