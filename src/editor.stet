@@ -15,6 +15,7 @@ pub type Editor {
   refusal: draft.Refusal? = none,
   // The game, while the maker is trying the level out.
   trial: Play? = none,
+  pub save_problem: Text? = none,
 }
 
 pub fn Editor.new(title: Str, level: Level) -> Editor { Editor { title, draft: Draft.new(level) } }
@@ -105,6 +106,7 @@ fn Editor.heading(self) -> Text {
 }
 
 fn Editor.message(self) -> Message {
+  if @save_problem is some(problem) { return Message { text: "Not saved: {problem}", tone: :bad } }
   if @refusal is some(refusal) { return Message { text: refusal.message, tone: :bad } }
   verdict = @verdict else return Message {
     text: "Keys change the square that's marked by ◆. Your level is saved as you go.",

@@ -1,13 +1,16 @@
-// The command line, and all that touches files or the terminal.
+// The command line, and taking over the terminal.
 import cli
 import io
 import screen_io { ScreenIo }
 import terminal
 import extra/term_ui as ui
+import ./draft
 import ./drawing
+import ./editor { Editor }
 import ./generate { LevelNumber }
 import ./layout
 import ./level { Level }
+import ./level_file { FileError, LevelFile }
 import ./play { Play }
 import ./search
 import ./tour { Tour }
@@ -18,6 +21,7 @@ data Options { command: Command? }
 type Command =
   | play(Pick)                    // play the numbered levels (the default)
   | challenge(file: cli.File)     // play a friend's level
+  | make(file: cli.File)          // make a level in the editor, or change one
   | generate(Pick)                // print a numbered level
   | solve(file: cli.File, Solve)  // print a shortest solution to a level
 
@@ -42,13 +46,9 @@ const exit_interrupted: u8 = 130
 // How long the program has to finish after a signal such as SIGTERM.
 const time_to_stop = 5s
 
-type Failure { message: LogLine }
+const save_interval = 250ms
 
-fn read_level(path: Path) -> Level {
-  drawing.parse(io.read(path)) catch drawing.ParseError(e) {
-    fail Failure { message: "{path.display()}, line {e.line_number}: {e.problem.message}" }
-  }
-}
+type Failure { message: LogLine }
 
 fn print_solution(level: Level, limit: search.Limit) -> u8 {
   match search.solve(level, limit) {
@@ -107,15 +107,51 @@ fn play_challenge(level: Level) -> u8 {
   })
 }
 
+type Workbench { editor: Editor, file: LevelFile }
+
+// Editing goes on after a save fails, and the save is tried again.
+fn Workbench.autosave(edit self) {
+  if ui.every("save", save_interval) {
+    @editor.save_problem = none
+    @file.save(@editor.draft.level) catch e { @editor.save_problem = "{e.message}" }
+  }
+}
+
+fn Workbench.save_or_print(edit self) {
+  @file.save(@editor.draft.level) catch e {
+    Console.print(drawing.draw(@editor.draft.level).trim_end())
+    fail Failure { message: "the level isn't saved, so it's printed above: {e.message}" }
+  }
+}
+
+fn make_level(named: cli.File) -> u8 {
+  file = LevelFile.open(named.path(), draft.blank_level())
+  var bench = Workbench { editor: Editor.new(named.text(), file.level), file }
+  exit_code = run_on_screen(
+    edit bench,
+    (edit state, edit provider) => with ui.View = edit provider {
+      state.autosave()
+      editor.show(edit state.editor)
+    },
+  ) catch failure {
+    bench.save_or_print()
+    fail failure
+  }
+
+  bench.save_or_print()
+  exit_code
+}
+
 fn run(command: Command) -> u8 {
   match command {
     :play(pick) => play_numbered(pick)
-    :challenge(file) => play_challenge(read_level(file.path()))
+    :challenge(file) => play_challenge(level_file.read(file.path()))
+    :make(file) => make_level(file)
     :generate(pick) => {
       io.write_stdout(drawing.draw(generate.generate(pick.set, pick.level).level))
       0
     }
-    :solve(file, options) => print_solution(read_level(file.path()), options.limit)
+    :solve(file, options) => print_solution(level_file.read(file.path()), options.limit)
   }
 }
 
@@ -124,6 +160,7 @@ fn main() -> u8 {
   run(options.command else :play(Pick {})) catch e {
     match e {
       Failure(failure) => io.report(exit_error, "seedtray: {failure.message}")
+      FileError(failure) => io.report(exit_error, "seedtray: {failure.message}")
       io.Error(reason) => io.report(exit_error, "seedtray: {reason}")
     }
   }

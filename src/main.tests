@@ -101,3 +101,71 @@ test "a friend's level can be played, but only on a terminal" with scenarios {
     expect piped.exit_code == 2 and piped.stderr.contains("can't use the terminal")
   })
 }
+
+fn saved_level(name: Str) -> Level? { drawing.parse(try scenarios.read_file(name)) }
+
+test "a level is saved as it's made, and a friend can play it" with scenarios {
+  with_levels(() => {
+    maker = start_command("make mine", has_terminal: true)
+    press(maker, "3\x1b[C1", "1/1 small")
+    expect becomes_true(1s, () => saved_level("mine") is some(level) and level.seeds.small == 0b10)
+    maker.signal(:kill)
+    expect run_command("solve mine").stdout == "Solved in 1 tilt: left\n"
+  })
+}
+
+test "the last change is saved, however the editor is left" with scenarios {
+  with_levels(() => {
+    maker = start_command("make done", has_terminal: true)
+    press(maker, "", "1/1 small")
+    maker.type_text(each("2q", "2\x03"))
+    _ = maker.wait_for_exit(1s)
+    expect scenarios.read_file("done") == "+---+\n|(O)|\n+---+\n"
+  })
+}
+
+test "a file that isn't a level is left alone" with scenarios {
+  with_levels(() => {
+    expect start_command("make broken", has_terminal: true).wait_for_exit(1s) == 2
+    expect scenarios.read_file("broken") == "+---+\n| x |\n+---+\n"
+  })
+}
+
+test "of two editors on one file, one saves and the other prints its level" with scenarios {
+  with_levels(() => {
+    makers = [
+      start_command("make done", has_terminal: true),
+      start_command("make done", has_terminal: true),
+    ]
+    for maker in makers { press(maker, "", "1/1 small") }
+    makers[0].type_text("2")
+    makers[1].type_text("4")
+    expect becomes_true(
+      2s,
+      () => makers.any(maker => screen(maker).contains("Not saved: somebody else")),
+    )
+
+    for maker in makers { maker.type_text("q") }
+    exit_codes = makers.map(maker => maker.wait_for_exit(2s))
+    (saved, printed, loser) = if exit_codes[0] == 0 {
+      ("|(O)|", "|[o]|", 1)
+    } else {
+      ("|[o]|", "|(O)|", 0)
+    }
+
+    expect exit_codes[loser] == 2 and exit_codes[1 - loser] == 0
+    expect scenarios.read_file("done") == "+---+\n{saved}\n+---+\n"
+    expect screen(makers[loser]).contains(printed)
+  })
+}
+
+test "a full disk is reported, and the level is saved once there's room" with scenarios {
+  with_levels(() => {
+    maker = start_command("make mine", has_terminal: true)
+    scenarios.main_host().edit_disk((edit disk) => disk.free_bytes = 0)
+    press(maker, "1", "Not saved")
+    scenarios.main_host().edit_disk((edit disk) => disk.free_bytes = 1 << 20)
+    press(maker, "", "saved as you go")
+    expect saved_level("mine") is some(level) and level.seeds.small == 1
+  })
+}

@@ -1,0 +1,52 @@
+// Reads and saves the files that hold levels.
+import io
+import ./drawing
+import ./level { Level }
+
+pub data FileError { message: LogLine }
+
+// A file that's being edited.
+pub type LevelFile {
+  path: Path,
+  // What it held when it was last read or saved, or none if it was missing.
+  contents: List<u8>?,
+  pub readonly level: Level,
+}
+
+pub fn read(path: Path) -> Level {
+  parse(path, io.read(path) catch e { fail FileError { message: "{e}" } })
+}
+
+// A missing file stands for `blank`, and isn't made until there's something else to save.
+pub fn LevelFile.open(path: Path, blank: Level) -> LevelFile {
+  contents = io.read(path) catch e {
+    if e.reason is :missing { return LevelFile { path, contents: none, level: blank } }
+    fail FileError { message: "{e}" }
+  }
+
+  LevelFile { path, level: parse(path, contents), contents }
+}
+
+// A club may share a folder, so this refuses to replace what somebody else has saved meanwhile.
+pub fn LevelFile.save(edit self, level: Level) {
+  if level == @level { return }
+  contents = drawing.draw(level).into_bytes()
+  io.update(@path, wait: 1s, found => {
+    // A save that reported a failure may have taken effect all the same.
+    if found != @contents and found != contents {
+      fail FileError { message: "somebody else has changed {@path.display()}" }
+    }
+
+    copy contents
+  }) catch io.Error(e) {
+    fail FileError { message: "{e}" }
+  }
+
+  (@contents, @level) = (contents, level)
+}
+
+fn parse(path: Path, contents: [u8]) -> Level {
+  drawing.parse(contents) catch e {
+    fail FileError { message: "{path.display()}, line {e.line_number}: {e.problem.message}" }
+  }
+}
