@@ -74,12 +74,9 @@ pub fn Explorer.advance(edit self) {
   // A batch can span two depths, so it's added a parent at a time to keep the nearer ones first.
   for i in 0..count {
     invariant extends(@found.items, old @found.items)
-    invariant every done in 0..first + i { leads_into(@found.items, @slopes, @found.items[done]) }
 
     parent = @found.items[first + i]
     for way, slope in @slopes {
-      invariant extends(@found.items, old @found.items)
-      invariant every done in 0..first + i { leads_into(@found.items, @slopes, @found.items[done]) }
       invariant every done in 0..way { @found.items.has(@slopes[done].tilt(parent)) }
 
       if tilted[way][i] != parent and @found.add(tilted[way][i]) {

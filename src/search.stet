@@ -29,12 +29,6 @@ pub fn solve(level: Level, limit: Limit = usual_limit) -> Verdict {
 
   var explorer = Explorer.new(level.tray, level.seeds), checked: Size = 0
   loop {
-    invariant every direction: Direction {
-      explorer.slopes[Int(direction)] == Slope.new(level.tray, direction)
-    }
-
-    invariant explorer.found.items.size > 0 and explorer.found.items[0] == level.seeds
-    invariant checked <= explorer.found.items.size
     invariant every i in 0..checked { not is_sorted(explorer.found.items[i], level.cups) }
 
     for index in checked..explorer.found.items.size {
@@ -69,7 +63,6 @@ pub fn is_solution(level: Level, moves: [Direction]) -> Bool {
 
   var played = copy level
   for at, direction in moves {
-    invariant played.tray == level.tray and played.cups == level.cups
     invariant played.seeds == seeds_after(level, moves[..at])
 
     played.tilt(direction)
