@@ -1,5 +1,5 @@
 // A puzzle: a tray, its seeds, and the cups that they have to be sorted into.
-import ./grid { Direction, Layer }
+import ./grid { Direction, Layer, Square, side }
 import ./tilt { Slope }
 import ./tray { Tray }
 
@@ -7,7 +7,16 @@ pub data Level { tray: Tray, seeds: Layer, cups: Layer }
 
 // Says whether every seed is in a cup of its own size. Cups may be left over.
 pub inline fn is_sorted(seeds: Layer, cups: Layer) -> Bool {
+  claim result == every row in 0..side {
+    every column in 0..side { is_settled(Square { row, column }, seeds, cups) }
+  } by bits
+
   (seeds.small & ~cups.small) | (seeds.large & ~cups.large) == 0
+}
+
+spec fn is_settled(square: Square, seeds: Layer, cups: Layer) -> Bool {
+  (not square.is_in(seeds.small) or square.is_in(cups.small))
+    and (not square.is_in(seeds.large) or square.is_in(cups.large))
 }
 
 pub fn Level.is_solved(self) -> Bool { is_sorted(@seeds, @cups) }

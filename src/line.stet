@@ -73,6 +73,12 @@ fn square_at(direction: Direction, index: Coordinate, depth: Coordinate) -> Squa
   }
 }
 
+// No square is left out of the lines, so what holds for every line holds for the whole tray.
+pub proof fn lines_cover_the_grid(a: Squares, b: Squares, direction: Direction) {
+  claim (a == b)
+    == every index in 0..side { along(a, direction, index) == along(b, direction, index) } by bits
+}
+
 // What must never happen in a slide, said without looking at how seeds move.
 pub proof fn sliding_does_no_harm(seeds: Line, barriers: Barriers, depth: Coordinate) {
   require seeds.small & seeds.large == 0
