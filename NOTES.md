@@ -12,3 +12,14 @@
 5. A hint calls a position hopeless only after its search has finished, and any move that it suggests leads to a win.
 6. Undo puts every seed back where it was.
 7. A friend gets exactly the level that was made in the editor.
+
+## Other rules
+- A tilt that moves nothing isn't counted. A solved tray ignores tilts, though undo and restart still work.
+- A hint gives the first tilt of a shortest solution. In a hopeless position it says how many tilts to undo, and if its search gave up, it says that it isn't sure.
+- Levels get harder up to 15, and later ones are as hard as that. A set and a number give the same level for everyone, and any level may be skipped.
+- A generated level has at most 200,000 positions, so its hints are never unsure. Its solution wouldn't work if its slots were gaps or walls.
+- Progress isn't saved. Leaving the numbered levels prints the command that carries on from there.
+- A handmade level may have spare cups. It may also be hopeless or unfinished: it's still saved, and whoever plays it is told at the start.
+- The editor saves within a quarter of a second of each change, and again when it's left. It makes no file until something changes, and won't open one that isn't a level.
+- The editor won't overwrite a change that somebody else made to its file. If it can't save, it says so, and prints the level when it's left.
+- Shrinking a tray drops what was in its last row or column, which undo brings back.

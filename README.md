@@ -1,3 +1,49 @@
 # Tilting Seed Tray
 
-A terminal puzzle. Tilting the tray slides every seed at once, and slotted dividers let small seeds through while holding large ones.
+A terminal puzzle. Tilting the tray slides every seed at once, and you win when each rests in a cup of its size. Slots let small seeds through, but a large seed gets stuck at one and holds back everything behind it.
+
+    ┏━━━━━━━━━━━━━━━━━┓      ●  goes in (   )
+    ┃(   )┆ ▐█▌    ●  ┃     ▐█▌ goes in [   ]
+    ┣━━━━━╸     ·     ┃     ╌╌╌ slot: only ● fits
+    ┃            [   ]┃     ━━━ wall
+    ┗━━━━━━━━━━━━━━━━━┛
+
+## Running it
+Build it with `stet release -o out/seedtray`. It fits a terminal of 80 by 24, and lists its keys on the screen: arrows tilt, `h` gives a hint, `u` undoes and `q` quits.
+
+    out/seedtray                                   # play from level 1
+    out/seedtray play --level 8 --set 42           # each set has different levels
+    out/seedtray make mine.txt                     # make a level in the editor
+    out/seedtray challenge mine.txt                # play a friend's level
+    out/seedtray generate --level 3 > three.txt    # write a level to a file
+    out/seedtray solve three.txt                   # print a shortest solution
+
+`solve` exits with 0 for a solution, 1 if the level is hopeless, 2 for an error and 3 if it gave up. It gives up after 4 million positions, as a hint does, and `--limit N` changes that.
+
+A level's file is a drawing, which can be pasted into a message or changed by hand. `o` and `O` are seeds, `( )` and `[ ]` are their cups, `|` and `---` are walls, and `:` and `...` are slots.
+
+    +---+---+---+
+    |( ): O   o |
+    +---+   +   +
+    |        [ ]|
+    +---+---+---+
+
+## How it works
+A position is two 64-bit words, with a byte for each row. src/tilt.stet packs all the rows toward one end with shifts and masks, and transposes the words to tilt up or down. It does that for a tray in each vector lane, at about 3 ns a tilt on a server with AVX-512. A breadth-first search (src/explorer.stet) finds 4 million positions there in 0.3 s and 160 MB, and 200 million in 26 s and 9 GB. The generator puts the cups under a well sorted position that the search reached.
+
+## What's proved, and what isn't
+Proved, for every tray and position:
+- Each tilt, alone or in a batch, leaves every row or column just as the plain seed-by-seed version in src/line.stet does.
+- In that version, no seed vanishes, appears, changes size or passes another. None gets through a wall, no large one gets through a slot, and none stops while it could still slide.
+- If a search or a hint finds a position hopeless, no sequence of tilts wins from it. A search only gives up once it's past its limit.
+- Undoing a tilt puts the game back exactly as it was.
+
+Checked on every call: each solution that a search finds is played through before it's used. It's proved that no generated level and no suggested move skips that check.
+
+Only tested:
+- That solutions are the shortest, and how many tilts a hint says to undo.
+- That the generator always comes up with a level, and that searches end.
+- Placing dividers in a tray, the editor, and that a saved level reads back the same.
+- The screens, and that their words match what the search found.
+
+The tests compare tilts and searches with a separate slow model, and test/levels.py replays the built program's solutions with another.
