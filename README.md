@@ -5,7 +5,7 @@ A terminal puzzle. Tilting the tray slides every seed at once, and you win when 
     ┏━━━━━━━━━━━━━━━━━┓      ●  goes in (   )
     ┃(   )┆ ▐█▌    ●  ┃     ▐█▌ goes in [   ]
     ┣━━━━━╸     ·     ┃     ╌╌╌ slot: only ● fits
-    ┃            [   ]┃     ━━━ wall
+    ┃[   ]            ┃     ━━━ wall
     ┗━━━━━━━━━━━━━━━━━┛
 
 ## Running it
@@ -25,7 +25,7 @@ A level's file is a drawing, which can be pasted into a message or changed by ha
     +---+---+---+
     |( ): O   o |
     +---+   +   +
-    |        [ ]|
+    |[ ]        |
     +---+---+---+
 
 ## How it works
