@@ -1,6 +1,7 @@
 import random
 import ./drawing
 import ./model
+import ./plain
 
 test "it agrees with the model" (seed: u64, has_reachable_cups: Bool) {
   var rng = random.new(seed)
@@ -16,6 +17,13 @@ test "it agrees with the model" (seed: u64, has_reachable_cups: Bool) {
     :hopeless(count) => expect fewest is none and count == distances.size
     :undecided(_) => panic("a small tray is within the limit")
   }
+}
+
+test "it gives the plain search's moves and counts" (seed: u64, is_roomy: Bool) {
+  var rng = random.new(seed)
+  level = if is_roomy { plain.roomy_level(edit rng) } else { model.random_level(edit rng) }
+  limit = rng.between(1, 1 << rng.between(1, 12))
+  expect solve(level, limit) == plain.solve(level, limit)
 }
 
 test "a search that's cut short is never called hopeless" (seed: u64, limit: u8) {

@@ -4,31 +4,14 @@ import os
 import pathlib
 import subprocess
 
-STEPS = {"left": (0, -2), "right": (0, 2), "up": (-1, 0), "down": (1, 0)}
+from handmade import seeds_in, tilt
+
 FEWEST_TILTS = [2, 3, 4, 4, 5, 6, 6, 7, 8, 8, 9, 10, 11, 12, 14, 14]
 
 
 def run(*arguments):
     done = subprocess.run([os.environ["PROGRAM"], *arguments], capture_output=True, text=True)
     return done.returncode, done.stdout
-
-
-def seeds_in(picture):
-    return [(y, x) for y, row in enumerate(picture) for x, mark in enumerate(row) if mark in "oO"]
-
-
-def tilt(picture, direction):
-    """Slides the seeds on the drawing itself, a seed and a square at a time."""
-    dy, dx = STEPS[direction]
-    has_moved = True
-    while has_moved:
-        has_moved = False
-        for y, x in seeds_in(picture):
-            seed, divider = picture[y][x], picture[y + dy][x + dx]
-            can_pass = divider == " " or (divider in ":." and seed == "o")
-            if can_pass and picture[y + 2 * dy][x + 2 * dx] == " ":
-                picture[y][x], picture[y + 2 * dy][x + 2 * dx] = " ", seed
-                has_moved = True
 
 
 def is_sorted(picture):
