@@ -112,15 +112,18 @@ inline fn step_rows(seeds: Layer, slope: Slope) -> Layer {
       == step_line(seeds_along(seeds, slope.direction, index), slope.barriers(index))
   } by bits
 
-  empty = ~(seeds.small | seeds.large)
-  is_left = slope.direction is :left
-  has_room = if is_left { (empty <<% 1) & ~left_column } else { (empty >> 1) & ~right_column }
-  small = seeds.small & has_room & ~slope.walls
-  large = seeds.large & has_room & ~(slope.walls | slope.slots)
-  Layer.new(
-    seeds.small ^ small ^ (if is_left { small >> 1 } else { small <<% 1 }),
-    seeds.large ^ large ^ (if is_left { large >> 1 } else { large <<% 1 }),
-  )
+  // A seed moves into an empty square, so adding its bit carries it right and no further, and
+  // taking away half of its bit moves it left.
+  full = seeds.small | seeds.large
+  if slope.direction is :left {
+    small = seeds.small & ~(full <<% 1) & ~(slope.walls | left_column)
+    large = seeds.large & ~(full <<% 1) & ~(slope.walls | slope.slots | left_column)
+    Layer.new(seeds.small - (small >> 1), seeds.large - (large >> 1))
+  } else {
+    small = seeds.small & ~(full >> 1) & ~(slope.walls | right_column)
+    large = seeds.large & ~(full >> 1) & ~(slope.walls | slope.slots | right_column)
+    Layer.new(seeds.small + small, seeds.large + large)
+  }
 }
 
 inline fn Slope.transposed(self) -> Slope {
@@ -160,8 +163,12 @@ inline fn transpose(set: Squares) -> Squares {
 inline fn swap_bits(bits: u64, lower: u64, distance: Int) -> u64 {
   require 0 <= distance < 64
 
-  differing = (bits ^ (bits >> distance)) & lower
-  bits ^ differing ^ (differing <<% distance)
+  choose(lower <<% distance, bits <<% distance, choose(lower, bits >> distance, bits))
+}
+
+// Takes the bits in the mask from `inside`, and the rest from `outside`.
+inline fn choose(mask: u64, inside: u64, outside: u64) -> u64 {
+  outside ^ ((inside ^ outside) & mask)
 }
 
 // The rest is for the proof that a tilt matches the plain version.
