@@ -48,7 +48,7 @@ pub inline fn Slope.tilt(self, seeds: Layer) -> Layer {
 }
 
 // Returns one frame of a tilt's animation, in which each seed that can move goes one square.
-pub fn Slope.nudge(self, seeds: Layer) -> Layer {
+pub inline fn Slope.nudge(self, seeds: Layer) -> Layer {
   match @direction {
     :left | :right => step_rows(seeds, self)
     :up | :down => transpose_layer(step_rows(transpose_layer(seeds), @transposed()))
@@ -126,7 +126,8 @@ inline fn step_rows(seeds: Layer, slope: Slope) -> Layer {
   }
 }
 
-inline fn Slope.transposed(self) -> Slope {
+// The same slope, for seeds that have been transposed.
+pub inline fn Slope.transposed(self) -> Slope {
   direction: Direction = match @direction {
     :left => :up
     :right => :down
@@ -137,7 +138,7 @@ inline fn Slope.transposed(self) -> Slope {
   Slope { direction, walls: transpose(@walls), slots: transpose(@slots) }
 }
 
-inline fn transpose_layer(seeds: Layer) -> Layer {
+pub inline fn transpose_layer(seeds: Layer) -> Layer {
   Layer.new(transpose(seeds.small), transpose(seeds.large))
 }
 

@@ -1,0 +1,132 @@
+// Swings, which are what a search keeps in place of positions.
+//
+// Tilting left and then right ends just as tilting right does, since no seed passes another. So the
+// two positions that a pair of opposite tilts reach always come together, as the near (left or top)
+// and far ends of a swing. One key stands for both, and each end only needs tilting across.
+import cpu/simd512
+import ./grid { Direction, Layer }
+import ./key_set { Key }
+import ./level { is_sorted }
+import ./tilt { Slope, transpose_layer }
+import ./tray { Tray }
+
+// Which ends of a swing differ from the position that it was reached from, as a set of these bits.
+pub type Ends = u8
+
+pub const near_end: Ends = 1
+pub const far_end: Ends = 2
+pub const both_ends: Ends = near_end | far_end
+
+// Swings are shared out among this many sets, so that each core can fill one.
+pub const shard_count = 4
+
+// What tilting across does to a position: the Ends of the swing that it leads to, then two bits for
+// that swing's shard, and then whether the position is itself a win. It's as wide as a vector's
+// lane.
+pub type Outcome = u64
+
+pub const shard_shift = 2
+pub const win_flag: Outcome = 1 << 4
+
+pub inline fn shard_of(outcome: Outcome) -> Int { Int(outcome >> shard_shift) % shard_count }
+
+// A level, as the swings along one axis see it. For columns it's transposed, so that they're rows.
+type View { near: Slope, far: Slope, cups: Layer }
+
+pub type Axes { rows: View, columns: View }
+
+pub fn Axes.new(tray: Tray, cups: Layer) -> Axes {
+  Axes {
+    rows: View { near: Slope.new(tray, :left), far: Slope.new(tray, :right), cups },
+    columns: View {
+      near: Slope.new(tray, :up).transposed(),
+      far: Slope.new(tray, :down).transposed(),
+      cups: transpose_layer(cups),
+    },
+  }
+}
+
+// This chooses each word by itself, so that every lane of a vector can have its own axis.
+inline fn Axes.view(self, is_columns: Bool) -> View {
+  View {
+    near: chosen_slope(:left, is_columns, @columns.near, @rows.near),
+    far: chosen_slope(:right, is_columns, @columns.far, @rows.far),
+    cups: Layer.new(
+      if is_columns { @columns.cups.small } else { @rows.cups.small },
+      if is_columns { @columns.cups.large } else { @rows.cups.large },
+    ),
+  }
+}
+
+inline fn chosen_slope(direction: Direction, is_first: Bool, first: Slope, second: Slope) -> Slope {
+  Slope {
+    direction,
+    walls: if is_first { first.walls } else { second.walls },
+    slots: if is_first { first.slots } else { second.slots },
+  }
+}
+
+// An end's key is its position, as its swing's axis sees it. Along the columns, the empty squares
+// are also set in both words. A full tray has none, but nothing can move in it. A swing's key is
+// its far end's.
+inline fn key_of(seen: Layer, is_columns: Bool) -> Key {
+  marks = if is_columns { ~(seen.small | seen.large) } else { 0 }
+  Key { first: seen.small | marks, second: seen.large | marks }
+}
+
+inline fn seen_in(end: Key) -> Layer { Layer.new(end.first & ~end.second, end.second & ~end.first) }
+
+inline fn is_along_columns(end: Key) -> Bool { end.first & end.second != 0 }
+
+pub fn position_of(end: Key) -> Layer {
+  if is_along_columns(end) { transpose_layer(seen_in(end)) } else { seen_in(end) }
+}
+
+// Returns a position as an end that's crossed along the rows, and as one that's crossed along the
+// columns. That's how a search starts.
+pub fn first_ends(start: Layer) -> [Key; 2] {
+  (along_rows, along_columns) = (key_of(start, false), key_of(transpose_layer(start), true))
+  is_full = not is_along_columns(along_columns)
+  [if is_full { along_rows } else { along_columns }, along_rows]
+}
+
+// Works out each swing's near end.
+pub simd fn Axes.find_near_ends(self, swings: [Key], edit ends: [Key]) {
+  require ends.size == swings.size
+
+  simd512.enable()
+
+  axes = copy self
+  for i, swing in swings {
+    is_columns = is_along_columns(swing)
+    ends[i] = key_of(axes.view(is_columns).near.tilt(seen_in(swing)), is_columns)
+  }
+}
+
+// Tilts each end across its axis, to find the swing that it leads to.
+pub simd fn Axes.cross(self, ends: [Key], edit swings: [Key], edit outcomes: [Outcome]) {
+  require swings.size == ends.size, outcomes.size == ends.size
+
+  simd512.enable()
+
+  axes = copy self
+  for i, end in ends {
+    is_columns = not is_along_columns(end)
+    across = axes.view(is_columns)
+    seen = transpose_layer(seen_in(end))
+    far = across.far.tilt(seen)
+    swing = key_of(far, is_columns)
+    swings[i] = swing
+    outcomes[i] = (if differ(across.near.nudge(seen), seen) { u64(near_end) } else { 0 })
+      | (if differ(far, seen) { u64(far_end) } else { 0 })
+      | (pick_shard(swing) << shard_shift)
+      | (if is_sorted(seen, across.cups) { win_flag } else { 0 })
+  }
+}
+
+inline fn differ(a: Layer, b: Layer) -> Bool { (a.small ^ b.small) | (a.large ^ b.large) != 0 }
+
+// This has to be unrelated to KeySet's hash, or each shard would use just a part of its table.
+inline fn pick_shard(key: Key) -> u64 {
+  ((key.first +% key.second.rotate_left(29)) *% 0xa076_1d64_78bd_642f) >> 62
+}
