@@ -1,0 +1,86 @@
+// The family tree of a breadth-first search, in a byte for each position that has been expanded.
+//
+// The search lists positions in the order it finds them, and a listing is a place in that order.
+// The start is listings 0 and 1, which are crossed along the rows and along the columns. Any other
+// listing is an end of a swing, and is crossed along the other axis from its parent.
+import ./grid { Direction }
+import ./swing { both_ends, far_end }
+
+// What expanding a listing added: the Ends of a new swing and then its shard, as in an Outcome.
+// It's 0 if the swing was already known.
+pub type Brood = u8
+
+pub const start_listings = 2
+
+// The search is said to stop as one would that expands this many positions at a time.
+const positions_per_step = 32
+
+pub type Lineage { pub readonly broods: List<Brood>, pub readonly listed: Size }
+
+pub fn Lineage.new() -> Lineage { Lineage { broods: [], listed: start_listings } }
+
+// Records what the next listings added.
+pub fn Lineage.extend(edit self, broods: [Brood]) {
+  @broods.extend(broods)
+  @listed += count_children(broods)
+}
+
+pub simd fn count_children(broods: [Brood]) -> Size {
+  var total: Size = 0
+  for brood in broods { total += Int((brood & 1) + ((brood >> 1) & 1)) }
+  total
+}
+
+// Returns the tilts that led from the start to this listing.
+pub fn Lineage.moves_to(self, listing: Size) -> List<Direction> {
+  require listing < @listed
+
+  // `first_child` is the first listing that `parent` or a later one added.
+  var is_far = List<Bool>(), at = listing, parent = @broods.size, first_child = @listed
+  while at >= start_listings {
+    while first_child > at {
+      // No brood has more than two children, so this can't go too far back.
+      skipped = (first_child - at + 1) / 2
+      first_child -= count_children(@broods[parent - skipped..parent])
+      parent -= skipped
+    }
+
+    is_far.push(at > first_child or @broods[parent] & both_ends == far_end)
+    at = parent
+  }
+
+  List.filled_by(is_far.size, i => direction((at + i) % 2 == 1, is_far[is_far.size - 1 - i]))
+}
+
+table direction(is_columns: Bool, is_far: Bool) -> Direction {
+  false | false => :left
+  false | true  => :right
+  true  | false => :up
+  true  | true  => :down
+}
+
+// How much has been found at the point where a search gives up.
+pub data Cutoff { listings: Size, positions: Size }
+
+// Finds the first step that takes the count of positions past the limit, so that the answer doesn't
+// depend on how the work was really divided. Returns none if the expanded listings don't get there.
+// `repeats` has every listing whose position was listed before, in order.
+pub fn Lineage.cutoff(self, repeats: [Size], limit: Size) -> Cutoff? {
+  var listings: Size = start_listings, expanded: Size = 0, repeats_passed: Size = 0
+  loop {
+    positions = listings - repeats.partition_point(repeat => repeat < listings)
+    if positions > limit { return Cutoff { listings, positions } }
+    waiting = positions - (expanded - repeats_passed)
+    if waiting == 0 { return none }
+
+    // This takes many steps at once, if they're all full and none of them can pass the limit.
+    steps = max(1, min(waiting, (limit - positions) / Direction.all.size) / positions_per_step)
+    var end = expanded + min(steps * positions_per_step, waiting)
+    while repeats.get(repeats_passed) is some(repeat) and repeat <= end {
+      (repeats_passed, end) = (repeats_passed + 1, end + 1)
+    }
+
+    listings += count_children(try @broods.slice(expanded, end))
+    expanded = end
+  }
+}
