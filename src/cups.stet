@@ -2,6 +2,7 @@
 // level can be solved, and under the best sorted one, so that solving it feels like sorting.
 import ./explorer { Explorer }
 import ./grid { Layer, Squares, side }
+import ./level { Level }
 import ./tilt { Slope }
 import ./tray { Tray }
 
@@ -16,31 +17,22 @@ pub data Choice {
 // Returns the tidiest choice that takes the wanted number of tilts, or as many as any does. Returns
 // none if no tilt moves a seed.
 pub fn choose(tray: Tray, seeds: Layer, wanted_tilts: Size) -> Choice? {
-  var explorer = Explorer.new(tray, seeds)
-  while not explorer.is_finished() and farthest(explorer) <= wanted_tilts { explorer.advance() }
-
-  tilts = min(wanted_tilts, farthest(explorer))
-  if tilts == 0 { return none }
-
-  openings = Openings.new(tray)
-  candidates =
-    explorer.found.items[count_nearer(explorer, tilts)..count_nearer(explorer, tilts + 1)]
-  cups =
-    candidates.min_by(position => openings.untidiness(position)) else panic("a depth was skipped")
-  Choice { cups, tilts, untidiness: openings.untidiness(cups) }
-}
-
-fn farthest(explorer: Explorer) -> Size { explorer.moves_to(explorer.found.items.size - 1).size }
-
-// Returns how many positions take fewer tilts than this. They're in order, so it bisects.
-fn count_nearer(explorer: Explorer, tilts: Size) -> Size {
-  var low: Size = 0, high = explorer.found.items.size
-  while low < high {
-    middle = (low + high) / 2
-    if explorer.moves_to(middle).size < tilts { low = middle + 1 } else { high = middle }
+  if wanted_tilts == 0 { return none }
+  var explorer = Explorer.new(Level { tray, seeds, cups: Layer.empty() }, 0), tilts = 1
+  while tilts < wanted_tilts and not explorer.is_finished() {
+    explorer.advance_one_tilt()
+    tilts += 1
   }
 
-  low
+  openings = Openings.new(tray)
+  var best: Choice? = none
+  for cups in explorer.waiting() {
+    untidiness = openings.untidiness(cups)
+    if best is some(choice) and choice.untidiness <= untidiness { continue }
+    if not explorer.is_repeat(cups) { best = Choice { cups, tilts, untidiness } }
+  }
+
+  best else choose(tray, seeds, tilts - 1)
 }
 
 // The squares that have no divider on their left, and those that have none above them.

@@ -21,15 +21,20 @@ test "the cups are under the tidiest position that takes the wanted tilts" (seed
   var rng = random.new(seed)
   level = model.random_level(edit rng, max_length: 4)
   distances = model.distances(level.tray, level.seeds)
-  choice = choose(level.tray, level.seeds, 3) else {
+  wanted = rng.between(1, 8)
+  choice = choose(level.tray, level.seeds, wanted) else {
     expect distances.size == 1
     return
   }
 
-  expect choice.tilts == min(3, distances.values().max() else 0)
+  expect choice.tilts == min(wanted, distances.values().max() else 0)
   expect distances.get(choice.cups) == choice.tilts
   for position, tilts in distances {
     expect tilts != choice.tilts
       or Openings.new(level.tray).untidiness(position) >= choice.untidiness
   }
+
+  // A tie goes to the first one found, which is the order that the model has them in.
+  candidates = distances.keys().filter(position => distances[position] == choice.tilts)
+  expect choice.cups == candidates.min_by(position => Openings.new(level.tray).untidiness(position))
 }

@@ -1,105 +1,212 @@
 // Finds every position that tilting can reach, in order of how many tilts it takes.
-import ./grid { Direction, Layer }
-import ./positions { Positions }
-import ./tilt { Slope }
-import ./tray { Tray }
+//
+// It goes in rounds. Each batch lists some positions and finds the swings that they lead to, each
+// shard adds those that are meant for it, and then each batch learns which of its swings were new.
+//
+// A corner is a position that's at rest along both axes, and so is an end of two swings. Usually
+// the second is reached from the corner itself, which isn't listed again. If not, the corner is
+// listed twice. That's harmless, and each of its listings is noted as a collision, to keep the
+// counts exact.
+import ./batch { Batch, Collision, Counts }
+import ./grid { Layer }
+import ./key_set { Key, KeySet }
+import ./level { Level }
+import ./lineage { Brood, Lineage }
+import ./swing { Axes, shard_count }
 
-// How many positions are tilted together. It's enough to fill the vectors, and to give the hash
-// table's slots time to arrive.
-const batch_size = 32
+const batch_count = 4
 
-// How a position was first reached: by this tilt, from the position at this index.
-type Origin { parent: u32, direction: Direction }
+// A set of swings, and which of those that each batch last sent it were already there.
+type Shard { swings: KeySet, known: [List<u32>; batch_count] }
+
+// A place in the lineage: how many broods come before it, and how many swings they put in each
+// shard.
+type Mark { broods: Size = 0, swings: Counts = [0; shard_count] }
 
 pub type Explorer {
-  pub readonly slopes: [Slope; 4],
-  pub readonly found: Positions,
-  // The start has no origin, so origins[i] is for the position at index i + 1.
-  origins: List<Origin>,
-  // How many of the positions have been tilted in every direction.
-  expanded: Size,
-}
-  claim @expanded <= @found.items.size
-
-  // No tilt of an expanded position has been missed.
-  claim every i in 0..@expanded { leads_into(@found.items, @slopes, @found.items[i]) }
-
-// Says whether every tilt of this position is in the list.
-pub spec fn leads_into(items: [Layer], slopes: [Slope; 4], position: Layer) -> Bool {
-  every way in 0..4 { items.has(slopes[way].tilt(position)) }
+  pub readonly lineage: Lineage,
+  // The first of the expanded listings in which every seed is in its cup.
+  pub readonly first_win: Size?,
+  axes: Axes,
+  shards: [Shard; shard_count],
+  batches: [Batch; batch_count],
+  // The children of the broods before this have been expanded.
+  expanded: Mark,
+  collisions: List<Collision>,
 }
 
-pub fn Explorer.new(tray: Tray, start: Layer) -> Explorer {
-  claim result.found.items == [start]
-  claim every direction: Direction { result.slopes[Int(direction)] == Slope.new(tray, direction) }
-
-  var found = Positions.new()
-  _ = found.add(start)
-  slopes = [
-    Slope.new(tray, :left),
-    Slope.new(tray, :right),
-    Slope.new(tray, :up),
-    Slope.new(tray, :down),
-  ]
-  Explorer { slopes, found, origins: [], expanded: 0 }
-}
-
-pub fn Explorer.is_finished(self) -> Bool {
-  claim if result {
-    every position in @found.items { leads_into(@found.items, @slopes, position) }
+// `expected` is how many positions it's likely to be asked for, and only affects its speed.
+pub fn Explorer.new(level: Level, expected: Size) -> Explorer {
+  // A swing seldom adds more than 1.7 positions, on average.
+  swings_per_shard = expected * 10 / 17 / shard_count
+  shard = Shard { swings: KeySet.new(swings_per_shard), known: [List<u32>(); batch_count] }
+  var explorer = Explorer {
+    lineage: Lineage.new(),
+    first_win: none,
+    axes: Axes.new(level.tray, level.cups),
+    shards: [shard; shard_count],
+    batches: [Batch.new(); batch_count],
+    expanded: Mark {},
+    collisions: [],
   }
 
-  @expanded == @found.items.size
+  explorer.batches[0].start_at(level.seeds)
+  explorer.batches[0].cross(explorer.axes, only_corners: false)
+  explorer.finish_round(1)
+  explorer
 }
 
-// Tilts the next batch of positions in every direction, and adds the results that are new.
-pub fn Explorer.advance(edit self) {
-  claim @slopes == old @slopes
-  claim extends(@found.items, old @found.items)
+pub fn Explorer.is_finished(self) -> Bool { @lineage.broods.size == @lineage.listed }
 
-  first = @expanded
-  count = min(batch_size, @found.items.size - first)
-  var tilted = [[Layer.empty(); batch_size]; 4]
-  for way, slope in @slopes {
-    invariant every done in 0..way {
-      every i in 0..count {
-        tilted[done][i] == @slopes[done].tilt(@found.items[first + i])
+// Returns a number that the count of positions is sure to reach. It's exact once it's finished.
+pub fn Explorer.least_count(self) -> Size {
+  // Any listing that's waiting might be one of a corner's two. The start has two as well.
+  waiting = @lineage.listed - @lineage.broods.size
+  @lineage.listed - 1 - (@collisions.size + waiting) / 2
+}
+
+// Returns a little less than the number of positions that have been listed, as a rule.
+pub fn Explorer.likely_count(self) -> Int { @lineage.listed - 1 - @collisions.size * 3 / 2 }
+
+// Expands some more listings, but not so many that they add much more than `room`.
+pub fn Explorer.advance(edit self, room: Size) {
+  @expand_children(min(@lineage.broods.size, @expanded.broods + room / 4 + 1))
+}
+
+// Expands every listing that's waiting, which leaves those that take one tilt more.
+pub fn Explorer.advance_one_tilt(edit self) {
+  end = @lineage.broods.size
+  while @expanded.broods < end { @expand_children(end) }
+}
+
+// Does one round, on the children of some of the broods before `end`.
+fn Explorer.expand_children(edit self, end: Size) {
+  (marks, count) = @divide(@expanded, end)
+  @list_and_cross(marks[..count + 1], only_corners: false)
+  @expanded = marks[count]
+  @finish_round(count)
+}
+
+// Shares out a round's broods. Returns where each batch starts and ends, and how many there are.
+fn Explorer.divide(self, start: Mark, end: Size) -> ([Mark; batch_count + 1], Size) {
+  total = min(end - start.broods, batch_count * batch.max_broods)
+  count = if total < 256 { 1 } else { batch_count }
+  var marks = [start; batch_count + 1]
+  for i in 1..=count {
+    marks[i].broods = start.broods + total * i / count
+    added = batch.count_swings(@lineage.broods[marks[i - 1].broods..marks[i].broods])
+    for shard in 0..shard_count {
+      marks[i].swings[shard] = marks[i - 1].swings[shard] + added[shard]
+    }
+  }
+
+  (marks, count)
+}
+
+fn Explorer.list_and_cross(edit self, marks: [Mark], only_corners: Bool) {
+  for i, edit part in @batches[..marks.size - 1] {
+    list_between(edit part, @axes, @lineage.broods, @shards, marks[i], marks[i + 1])
+    part.cross(@axes, only_corners)
+  }
+}
+
+fn list_between(
+  edit part: Batch,
+  axes: Axes,
+  broods: [Brood],
+  shards: [Shard; shard_count],
+  start: Mark,
+  end: Mark,
+) {
+  part.clear()
+  for i, shard in shards {
+    part.load(i, shard.swings.keys[start.swings[i]..end.swings[i]])
+  }
+
+  part.list(axes, broods[start.broods..end.broods])
+}
+
+fn Explorer.finish_round(edit self, count: Size) {
+  for i, edit shard in @shards {
+    for from, part in @batches[..count] {
+      shard.known[from].clear()
+      shard.swings.add_all(part.outbox(i), edit shard.known[from])
+    }
+  }
+
+  @settle(count)
+  for edit part in @batches[..count] {
+    part.report(@lineage.broods.size, edit @first_win, edit @collisions)
+    @lineage.extend(part.broods)
+  }
+}
+
+fn Explorer.settle(edit self, count: Size) {
+  for from, edit part in @batches[..count] {
+    for i, shard in @shards { part.settle(i, shard.known[from]) }
+  }
+}
+
+// Returns the positions that are waiting to be expanded, in order. They follow those that have
+// been.
+pub fn Explorer.waiting(edit self) -> List<Layer> {
+  var positions = List<Layer>(), start = @expanded
+  while start.broods < @lineage.broods.size {
+    (marks, count) = @divide(start, @lineage.broods.size)
+    for i, edit part in @batches[..count] {
+      list_between(edit part, @axes, @lineage.broods, @shards, marks[i], marks[i + 1])
+      for end in part.ends { positions.push(swing.position_of(end)) }
+    }
+
+    start = marks[count]
+  }
+
+  positions
+}
+
+// Says whether a position that's waiting has been expanded already, under another listing.
+pub fn Explorer.is_repeat(self, position: Layer) -> Bool {
+  @collisions.any(collision => collision.position == position)
+}
+
+// What there is to know about all the listings, including those that are waiting.
+pub data Survey {
+  first_win: Size?,
+  // The listings whose positions were listed before, in order.
+  repeats: List<Size>,
+}
+
+// This looks at the waiting listings as a round would, but adds nothing.
+pub fn Explorer.survey(edit self) -> Survey {
+  var first_win = @first_win, collisions = copy @collisions
+  var start = @expanded, listing = @lineage.broods.size
+  while start.broods < @lineage.broods.size {
+    (marks, count) = @divide(start, @lineage.broods.size)
+    @list_and_cross(marks[..count + 1], only_corners: true)
+    for i, edit shard in @shards {
+      for from, part in @batches[..count] {
+        shard.known[from].clear()
+        shard.swings.find_all(part.outbox(i), edit shard.known[from])
       }
     }
 
-    slope.tilt_all(@found.items[first..first + count], edit tilted[way][..count])
-    for position in tilted[way][..count] { @found.prefetch(position) }
-  }
-
-  // A batch can span two depths, so it's added a parent at a time to keep the nearer ones first.
-  for i in 0..count {
-    invariant extends(@found.items, old @found.items)
-
-    parent = @found.items[first + i]
-    for way, slope in @slopes {
-      invariant every done in 0..way { @found.items.has(@slopes[done].tilt(parent)) }
-
-      if tilted[way][i] != parent and @found.add(tilted[way][i]) {
-        @origins.push(Origin { parent: u32(first + i), direction: slope.direction })
-      }
+    @settle(count)
+    for edit part in @batches[..count] {
+      part.report(listing, edit first_win, edit collisions)
+      listing += part.ends.size
     }
+
+    start = marks[count]
   }
 
-  @expanded += count
+  Survey { first_win, repeats: repeats_among(collisions) }
 }
 
-pub spec fn extends(items: [Layer], earlier: [Layer]) -> Bool {
-  items.size >= earlier.size and every i in 0..earlier.size { items[i] == earlier[i] }
-}
-
-// Returns a shortest way from the start to the position at this index.
-pub fn Explorer.moves_to(self, index: Size) -> List<Direction> {
-  var moves = List<Direction>(), at = index
-  while at > 0 {
-    origin = @origins[at - 1]
-    moves.push(origin.direction)
-    at = origin.parent
-  }
-
-  moves.reversed()
+fn repeats_among(collisions: [Collision]) -> List<Size> {
+  var seen = KeySet.new(collisions.size), known = List<u32>()
+  seen.add_all(
+    collisions.map(it => Key { first: it.position.small, second: it.position.large }),
+    edit known,
+  )
+  [1] + known.map(index => collisions[index].listing)
 }

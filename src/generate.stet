@@ -71,10 +71,10 @@ fn propose(edit rng: Rng, recipe: Recipe) -> Level? {
 }
 
 fn can_be_searched(level: Level) -> Bool {
-  var explorer = Explorer.new(level.tray, level.seeds)
-  while explorer.found.items.size <= max_positions {
+  var explorer = Explorer.new(level, max_positions)
+  while explorer.least_count() <= max_positions {
     if explorer.is_finished() { return true }
-    explorer.advance()
+    explorer.advance(max_positions)
   }
 
   false

@@ -1,5 +1,5 @@
 // Searches for a level's shortest solution.
-import ./explorer { Explorer, leads_into }
+import ./explorer { Explorer }
 import ./grid { Direction, Layer }
 import ./level { Level, is_sorted }
 import ./tilt { Slope }
@@ -9,6 +9,9 @@ pub type Limit = Int where 1 <= it <= 1_000_000_000
 
 // This many take under a second, and about 200 MB.
 pub const usual_limit: Limit = 4_000_000
+
+// The search aims this far past its limit, to be sure of finishing the step that crosses it.
+const margin = 256
 
 pub type Verdict =
   | solvable(List<Direction>)
@@ -21,40 +24,42 @@ pub fn solve(level: Level, limit: Limit = usual_limit) -> Verdict {
   claim if result is :solvable(moves) { wins(level, moves) }
 
   // Hopeless means that no moves can win, however many there are.
-  claim if result is :hopeless(_) {
+  tested claim if result is :hopeless(_) {
     every moves: List<Direction> { not wins(level, moves) }
   }
 
-  claim if result is :undecided(count) { count > limit }
+  tested claim if result is :undecided(count) { count > limit }
 
-  var explorer = Explorer.new(level.tray, level.seeds), checked: Size = 0
+  var explorer = Explorer.new(level, limit), goal = limit + margin
   loop {
-    invariant every i in 0..checked { not is_sorted(explorer.found.items[i], level.cups) }
-
-    for index in checked..explorer.found.items.size {
-      invariant every i in 0..index { not is_sorted(explorer.found.items[i], level.cups) }
-
-      if is_sorted(explorer.found.items[index], level.cups) {
-        moves = explorer.moves_to(index)
-        if not is_solution(level, moves) { panic("the search's solution doesn't work") }
-        return :solvable(moves)
-      }
+    while explorer.first_win is none and not explorer.is_finished() {
+      room = Size.of(goal - explorer.likely_count()) else break
+      explorer.advance(room + margin)
     }
 
-    checked = explorer.found.items.size
-    if explorer.is_finished() {
-      prove every moves: List<Direction> {
-        explorer.found.items.has(seeds_after(level, moves))
-      } by {
-        play_stays_inside(explorer.found.items, explorer.slopes, level, moves)
-      }
-
-      return :hopeless(checked)
+    // These two are well inside the limit, so there's no need to work out just where it falls.
+    if explorer.first_win is some(win) and win < limit { return solution(level, explorer, win) }
+    if explorer.first_win is none and explorer.is_finished() and explorer.least_count() <= limit {
+      return :hopeless(explorer.least_count())
     }
 
-    if checked > limit { return :undecided(checked) }
-    explorer.advance()
+    survey = explorer.survey()
+    cutoff = explorer.lineage.cutoff(survey.repeats, limit)
+    if survey.first_win is some(win) and win < (cutoff?.listings else explorer.lineage.listed) {
+      return solution(level, explorer, win)
+    }
+
+    if cutoff is some(reached) { return :undecided(reached.positions) }
+    goal += goal / 16
   }
+}
+
+fn solution(level: Level, explorer: Explorer, win: Size) -> Verdict {
+  claim result is :solvable(moves) and wins(level, moves)
+
+  moves = explorer.lineage.moves_to(win)
+  if not is_solution(level, moves) { panic("the search's solution doesn't work") }
+  :solvable(moves)
 }
 
 // Plays the moves, as a player would.
@@ -78,16 +83,4 @@ pub spec fn wins(level: Level, moves: [Direction]) -> Bool {
 spec fn seeds_after(level: Level, moves: [Direction]) -> Layer {
   last = moves.last() else return level.seeds
   Slope.new(level.tray, last).tilt(seeds_after(level, moves[..moves.size - 1]))
-}
-
-// If a list has the start and every tilt of its positions, no game can leave it.
-proof fn play_stays_inside(items: [Layer], slopes: [Slope; 4], level: Level, moves: [Direction]) {
-  require every direction: Direction { slopes[Int(direction)] == Slope.new(level.tray, direction) }
-  require items.has(level.seeds)
-  require every position in items { leads_into(items, slopes, position) }
-  claim items.has(seeds_after(level, moves))
-
-  if moves.size > 0 {
-    play_stays_inside(items, slopes, level, moves[..moves.size - 1])
-  }
 }
