@@ -89,8 +89,8 @@ fn Explorer.expand_children(edit self, end: Size) {
 
 // Shares out a round's broods. Returns where each batch starts and ends, and how many there are.
 fn Explorer.divide(self, start: Mark, end: Size) -> ([Mark; batch_count + 1], Size) {
-  total = min(end - start.broods, batch_count * batch.max_broods)
-  count = if total < 256 { 1 } else { batch_count }
+  count = if end - start.broods < 256 or @lineage.listed < 10_000 { 1 } else { batch_count }
+  total = min(end - start.broods, count * batch.max_broods)
   var marks = [start; batch_count + 1]
   for i in 1..=count {
     marks[i].broods = start.broods + total * i / count
@@ -104,10 +104,10 @@ fn Explorer.divide(self, start: Mark, end: Size) -> ([Mark; batch_count + 1], Si
 }
 
 fn Explorer.list_and_cross(edit self, marks: [Mark], only_corners: Bool) {
-  for i, edit part in @batches[..marks.size - 1] {
+  for_each(edit @batches[..marks.size - 1], marks.size > 2, (i, edit part) => {
     list_between(edit part, @axes, @lineage.broods, @shards, marks[i], marks[i + 1])
     part.cross(@axes, only_corners)
-  }
+  })
 }
 
 fn list_between(
@@ -127,12 +127,12 @@ fn list_between(
 }
 
 fn Explorer.finish_round(edit self, count: Size) {
-  for i, edit shard in @shards {
+  for_each(edit @shards, count > 1, (i, edit shard) => {
     for from, part in @batches[..count] {
       shard.known[from].clear()
       shard.swings.add_all(part.outbox(i), edit shard.known[from])
     }
-  }
+  })
 
   @settle(count)
   for edit part in @batches[..count] {
@@ -142,9 +142,9 @@ fn Explorer.finish_round(edit self, count: Size) {
 }
 
 fn Explorer.settle(edit self, count: Size) {
-  for from, edit part in @batches[..count] {
+  for_each(edit @batches[..count], count > 1, (from, edit part) => {
     for i, shard in @shards { part.settle(i, shard.known[from]) }
-  }
+  })
 }
 
 // Returns the positions that are waiting to be expanded, in order. They follow those that have
@@ -183,12 +183,12 @@ pub fn Explorer.survey(edit self) -> Survey {
   while start.broods < @lineage.broods.size {
     (marks, count) = @divide(start, @lineage.broods.size)
     @list_and_cross(marks[..count + 1], only_corners: true)
-    for i, edit shard in @shards {
+    for_each(edit @shards, count > 1, (i, edit shard) => {
       for from, part in @batches[..count] {
         shard.known[from].clear()
         shard.swings.find_all(part.outbox(i), edit shard.known[from])
       }
-    }
+    })
 
     @settle(count)
     for edit part in @batches[..count] {
@@ -209,4 +209,12 @@ fn repeats_among(collisions: [Collision]) -> List<Size> {
     edit known,
   )
   [1] + known.map(index => collisions[index].listing)
+}
+
+inline fn for_each<T>(edit items: [T], uses_cores: Bool, work: pure fn(Int, edit T)) {
+  if uses_cores {
+    items.parallel_each(work)
+  } else {
+    for i, edit item in items { work(i, edit item) }
+  }
 }
