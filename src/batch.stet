@@ -1,8 +1,11 @@
 // One core's share of a round of the search: a run of listings, and the swings that they lead to.
+import hint
+import masks
+import cpu/simd512
 import ./grid { Layer }
 import ./key_set { Key, blank_key }
 import ./lineage { Brood }
-import ./swing { Axes, Outcome, both_ends, far_end, near_end, shard_count, shard_of, win_flag }
+import ./swing { Axes, Outcome, far_end, is_corner, near_end, shard_count, shard_of, win_flag }
 
 // A batch has the children of at most this many broods.
 pub const max_broods = 1024
@@ -10,30 +13,36 @@ pub const max_broods = 1024
 // A number for each shard.
 pub type Counts = [Size; shard_count]
 
-// A position that could only be tilted one way across, and found that swing already known. It's an
-// end of that swing too, so it has been listed twice.
+// A corner that found its other swing already known, and so has been listed twice.
 pub data Collision { listing: Size, position: Layer }
 
-// The lists are only kept so that their memory is used again.
+// The lists never shrink, so that their memory is used again without being cleared.
 pub type Batch {
-  // The listings' positions.
-  pub readonly ends: List<Key> = [],
-  // What each of them added. Until `settle`, it's what each would add if its swing were new.
-  pub readonly broods: List<Brood> = [],
+  // The swings that the broods added, a shard at a time, and where each shard's start.
+  far_ends: List<Key> = [],
+  near_ends: List<Key> = [],
+  starts: Counts = [0; shard_count],
+  // For each listing: its position, the swing that it leads to, and what it added. Until `settle`,
+  // that's what it would add if its swing were new.
+  size: Size = 0,
+  ends: List<Key> = [],
+  swings: List<Key> = [],
+  outcomes: List<Outcome> = [],
+  broods: List<Brood> = [],
+  // Each shard has room for `size` swings, and for the index of the listing that led to each.
+  sent: List<Key> = [],
+  sources: List<u16> = [],
+  sent_counts: Counts = [0; shard_count],
   // These two count listings from the batch's first.
   first_win: Size? = none,
   collisions: List<Collision> = [],
-  parents: List<Brood> = [],
-  swings: List<Key> = [],
-  near_ends: List<Key> = [],
-  outcomes: List<Outcome> = [],
-  sent: List<Key> = [],
-  sources: List<u16> = [],
-  starts: Counts = [0; shard_count],
-  sent_counts: Counts = [0; shard_count],
 }
 
 pub fn Batch.new() -> Batch { Batch {} }
+
+pub fn Batch.ends(self) -> [Key] { @ends[..@size] }
+
+pub fn Batch.broods(self) -> [Brood] { @broods[..@size] }
 
 // Counts the swings that these broods added to each shard.
 pub simd fn count_swings(broods: [Brood]) -> Counts {
@@ -57,106 +66,168 @@ pub simd fn count_swings(broods: [Brood]) -> Counts {
 type Cursors { packed: u64 }
 
 inline fn Cursors.new(starts: Counts) -> Cursors {
-  var packed: u64 = 0
-  for shard, start in starts { packed |= u64(u16(start)) << (16 * shard) }
-  Cursors { packed }
+  Cursors { packed: u64(starts[0] | (starts[1] << 16) | (starts[2] << 32) | (starts[3] << 48)) }
 }
 
 inline fn Cursors.get(self, shard: Int) -> Size { u16.wrap(@packed >> (16 * shard)) }
 
-inline fn Cursors.add(edit self, shard: Int, amount: Bool) {
-  @packed +%= u64(amount) << (16 * shard)
+// Returns the counter for this brood's shard, and moves it on.
+inline fn Cursors.next(edit self, brood: Brood) -> Size {
+  shift = Int(brood & 0b11_0000)
+  at = u16.wrap(@packed >> shift)
+  @packed +%= u64(1) << shift
+  at
 }
 
 pub fn Batch.start_at(edit self, start: Layer) {
-  @ends.clear()
-  @ends.extend(swing.first_ends(start))
+  @ends = swing.first_ends(start).list()
+  @size = @ends.size
 }
 
-pub fn Batch.clear(edit self) { @swings.clear() }
+pub fn Batch.clear(edit self) { @far_ends.clear() }
 
 // Takes the swings that the batch's broods added to a shard.
 pub fn Batch.load(edit self, shard: Int, swings: [Key]) {
-  @starts[shard] = @swings.size
-  @swings.extend(swings)
+  @starts[shard] = @far_ends.size
+  @far_ends.extend(swings)
 }
 
 // Lists the children of these broods, once their swings are loaded.
 pub simd fn Batch.list(edit self, axes: Axes, broods: [Brood]) {
-  resize(edit @near_ends, @swings.size, blank_key)
-  axes.find_near_ends(@swings, edit @near_ends)
+  simd512.enable()
+  count = @far_ends.size
+  @near_ends.grow_to(count, blank_key)
+  axes.find_near_ends(@far_ends, edit @near_ends[..count])
 
-  @parents.clear()
-  for brood in broods {
-    if brood != 0 { @parents.push(brood) }
+  @ends.grow_to(2 * count, blank_key)
+  @size = merge(broods, @starts, @near_ends[..count], @far_ends, edit @ends)
+}
+
+// Puts the ends that are listed in order, and returns how many there are. It stores every end, and
+// overwrites those that aren't listed.
+simd fn merge(broods: [Brood], starts: Counts, near: [Key], far: [Key], edit ends: [Key]) -> Size {
+  require near.size == far.size
+
+  simd512.enable()
+  hint.no_inline()
+
+  var cursors = Cursors.new(starts), count: Size = 0
+  each_where(
+    broods,
+    brood => brood != 0,
+    i => {
+      brood = broods[i]
+      at = cursors.next(brood)
+      ends[count] = near[at]
+      count += Int(brood & near_end)
+      ends[count] = far[at]
+      count += Int(brood & far_end) / 2
+    },
+  )
+
+  count
+}
+
+// Visits the index of each item that passes a test. It tests 64 at once, with no branch for each.
+inline fn each_where<T>(items: [T], is_wanted: fn(T) -> Bool, visit: fn(Size)) {
+  for first in 0..items.size by 64 {
+    var wanted: u64 = 0
+    if items.size - first >= 64 {
+      wanted = masks.bitmask_x64(k => is_wanted(items[first + k]))
+    } else {
+      for k, item in items[first..] { wanted |= u64(is_wanted(item)) << k }
+    }
+
+    while wanted != 0 {
+      visit(first + masks.first_set_bit(wanted))
+      wanted = masks.clear_first_set_bit(wanted)
+    }
   }
-
-  // Each end is stored whether or not it's listed, and then overwritten if it isn't.
-  resize(edit @ends, 2 * @parents.size, blank_key)
-  (far_ends, near_ends) = (@swings[..], @near_ends[..@swings.size])
-  edit ends = @ends[..]
-  var cursors = Cursors.new(@starts), count: Size = 0
-  for brood in @parents {
-    shard = shard_of(brood)
-    at = cursors.get(shard)
-    cursors.add(shard, true)
-    ends[count] = near_ends[at]
-    count += Int(brood & near_end)
-    ends[count] = far_ends[at]
-    count += Int(brood & far_end != 0)
-  }
-
-  @ends.truncate(count)
 }
 
 // Tilts each end across its axis, and sorts the swings that they lead to by shard. With
 // `only_corners`, it just sends those of the ends that could collide.
 pub simd fn Batch.cross(edit self, axes: Axes, only_corners: Bool) {
-  count = @ends.size
-  resize(edit @swings, count, blank_key)
-  resize(edit @outcomes, count, 0)
-  axes.cross(@ends, edit @swings, edit @outcomes)
-  @first_win = @outcomes.find_where(outcome => outcome & win_flag != 0)
+  simd512.enable()
+  size = @size
+  @swings.grow_to(size, blank_key)
+  @outcomes.grow_to(size, 0)
+  @broods.grow_to(size, 0)
+  axes.cross(@ends[..size], edit @swings[..size], edit @outcomes[..size])
 
-  resize(edit @broods, count, 0)
-  for i, outcome in @outcomes {
-    @broods[i] = if outcome & both_ends == 0 { 0 } else { u8.wrap(outcome & ~win_flag) }
+  edit broods = @broods[..size]
+  var flags: u8 = 0
+  for i, outcome in @outcomes[..size] {
+    broods[i] = u8.wrap(outcome)
+    flags |= u8.wrap(outcome)
   }
 
-  @sent.grow_to(shard_count * count, blank_key)
-  @sources.grow_to(shard_count * count, 0)
-  edit sent = @sent[..]
-  edit sources = @sources[..sent.size]
-  starts: Counts = [0, count, 2 * count, 3 * count]
-  var cursors = Cursors.new(starts)
-  unwanted = if only_corners { both_ends } else { 0 }
-  for i, brood in @broods {
-    shard = shard_of(brood)
-    at = cursors.get(shard)
-    sent[at] = @swings[i]
-    sources[at] = u16(i)
-    cursors.add(shard, (brood != 0) & (brood & both_ends != unwanted))
+  @first_win = if flags & win_flag == 0 {
+    none
+  } else {
+    broods.find_where(it => it & win_flag != 0)
   }
 
-  for shard in 0..shard_count { @sent_counts[shard] = cursors.get(shard) - starts[shard] }
   @collisions.clear()
+
+  @sent.grow_to(shard_count * size, blank_key)
+  @sources.grow_to(shard_count * size, 0)
+  @sent_counts =
+    send(broods, @swings[..size], only_corners, edit @sent, edit @sources[..@sent.size])
 }
 
-pub fn Batch.outbox(self, shard: Int) -> [Key] {
-  @sent[shard * @ends.size..][..@sent_counts[shard]]
-}
+// Returns how many swings were sent to each shard.
+simd fn send(
+  broods: [Brood],
+  swings: [Key],
+  only_corners: Bool,
+  edit sent: [Key],
+  edit sources: [u16],
+) -> Counts {
+  require sent.size == sources.size, swings.size == broods.size, broods.size <= 2 * max_broods
 
-// Takes note that the swings at these indexes of a shard's outbox were already known.
-pub fn Batch.settle(edit self, shard: Int, known: [u32]) {
-  sources = @sources[shard * @ends.size..]
-  for index in known {
-    listing = Int(sources[index])
-    if @broods[listing] & both_ends != both_ends {
-      @collisions.push(Collision { listing, position: swing.position_of(@ends[listing]) })
+  simd512.enable()
+  hint.no_inline()
+
+  starts: Counts = [0, broods.size, 2 * broods.size, 3 * broods.size]
+  var cursors = Cursors.new(starts)
+  if only_corners {
+    each_where(broods, is_corner, i => {
+      at = cursors.next(broods[i])
+      (sent[at], sources[at]) = (swings[i], u16(i))
+    })
+  } else {
+    for i, brood in broods {
+      at = cursors.next(brood)
+      sent[at] = swings[i]
+      sources[at] = u16(i)
     }
-
-    @broods[listing] = 0
   }
+
+  var counts = starts
+  for shard, edit count in counts { count = cursors.get(shard) - count }
+  counts
+}
+
+pub fn Batch.outbox(self, shard: Int) -> [Key] { @sent[shard * @size..][..@sent_counts[shard]] }
+
+// Takes note of which swings in a shard's outbox were new.
+pub simd fn Batch.settle(edit self, shard: Int, is_new: [Bool]) {
+  simd512.enable()
+  sources = @sources[shard * @size..][..@sent_counts[shard]]
+  edit broods = @broods[..]
+  each_where(
+    is_new[..sources.size],
+    answer => not answer,
+    i => {
+      listing = Int(sources[i])
+      if is_corner(broods[listing]) {
+        @collisions.push(Collision { listing, position: swing.position_of(@ends[listing]) })
+      }
+
+      broods[listing] = 0
+    },
+  )
 }
 
 // Passes on what the batch found, given the listing that it starts at.
@@ -171,11 +242,4 @@ pub fn Batch.report(
   for collision in @collisions {
     collisions.push(Collision { ..collision, listing: first + collision.listing })
   }
-}
-
-fn resize<T: Copy>(edit list: List<T>, size: Size, filler: T) {
-  from filler
-
-  list.grow_to(size, filler)
-  list.truncate(size)
 }

@@ -16,8 +16,8 @@ import ./swing { Axes, shard_count }
 
 const batch_count = 4
 
-// A set of swings, and which of those that each batch last sent it were already there.
-type Shard { swings: KeySet, known: [List<u32>; batch_count] }
+// A set of swings, and which of those that each batch last sent it were new.
+type Shard { swings: KeySet, is_new: [List<Bool>; batch_count] }
 
 // A place in the lineage: how many broods come before it, and how many swings they put in each
 // shard.
@@ -39,7 +39,7 @@ pub type Explorer {
 pub fn Explorer.new(level: Level, expected: Size) -> Explorer {
   // A swing seldom adds more than 1.7 positions, on average.
   swings_per_shard = expected * 10 / 17 / shard_count
-  shard = Shard { swings: KeySet.new(swings_per_shard), known: [List<u32>(); batch_count] }
+  shard = Shard { swings: KeySet.new(swings_per_shard), is_new: [List<Bool>(); batch_count] }
   var explorer = Explorer {
     lineage: Lineage.new(),
     first_win: none,
@@ -120,30 +120,37 @@ fn list_between(
 ) {
   part.clear()
   for i, shard in shards {
-    part.load(i, shard.swings.keys[start.swings[i]..end.swings[i]])
+    part.load(i, shard.swings.keys()[start.swings[i]..end.swings[i]])
   }
 
   part.list(axes, broods[start.broods..end.broods])
 }
 
 fn Explorer.finish_round(edit self, count: Size) {
-  for_each(edit @shards, count > 1, (i, edit shard) => {
-    for from, part in @batches[..count] {
-      shard.known[from].clear()
-      shard.swings.add_all(part.outbox(i), edit shard.known[from])
-    }
-  })
-
-  @settle(count)
+  @look_up(count, is_adding: true)
   for edit part in @batches[..count] {
     part.report(@lineage.broods.size, edit @first_win, edit @collisions)
-    @lineage.extend(part.broods)
+    @lineage.extend(part.broods())
   }
 }
 
-fn Explorer.settle(edit self, count: Size) {
+// Each shard looks up the swings that it was sent, and then each batch collects its answers.
+fn Explorer.look_up(edit self, count: Size, is_adding: Bool) {
+  for_each(edit @shards, count > 1, (i, edit shard) => {
+    for from, part in @batches[..count] {
+      sent = part.outbox(i)
+      shard.is_new[from].grow_to(sent.size, false)
+      edit is_new = shard.is_new[from][..sent.size]
+      if is_adding {
+        shard.swings.add_all(sent, edit is_new)
+      } else {
+        shard.swings.find_all(sent, edit is_new)
+      }
+    }
+  })
+
   for_each(edit @batches[..count], count > 1, (from, edit part) => {
-    for i, shard in @shards { part.settle(i, shard.known[from]) }
+    for i, shard in @shards { part.settle(i, shard.is_new[from]) }
   })
 }
 
@@ -155,7 +162,7 @@ pub fn Explorer.waiting(edit self) -> List<Layer> {
     (marks, count) = @divide(start, @lineage.broods.size)
     for i, edit part in @batches[..count] {
       list_between(edit part, @axes, @lineage.broods, @shards, marks[i], marks[i + 1])
-      for end in part.ends { positions.push(swing.position_of(end)) }
+      for end in part.ends() { positions.push(swing.position_of(end)) }
     }
 
     start = marks[count]
@@ -183,17 +190,10 @@ pub fn Explorer.survey(edit self) -> Survey {
   while start.broods < @lineage.broods.size {
     (marks, count) = @divide(start, @lineage.broods.size)
     @list_and_cross(marks[..count + 1], only_corners: true)
-    for_each(edit @shards, count > 1, (i, edit shard) => {
-      for from, part in @batches[..count] {
-        shard.known[from].clear()
-        shard.swings.find_all(part.outbox(i), edit shard.known[from])
-      }
-    })
-
-    @settle(count)
+    @look_up(count, is_adding: false)
     for edit part in @batches[..count] {
       part.report(listing, edit first_win, edit collisions)
-      listing += part.ends.size
+      listing += part.ends().size
     }
 
     start = marks[count]
@@ -203,12 +203,16 @@ pub fn Explorer.survey(edit self) -> Survey {
 }
 
 fn repeats_among(collisions: [Collision]) -> List<Size> {
-  var seen = KeySet.new(collisions.size), known = List<u32>()
-  seen.add_all(
-    collisions.map(it => Key { first: it.position.small, second: it.position.large }),
-    edit known,
-  )
-  [1] + known.map(index => collisions[index].listing)
+  keys = collisions.map(it => Key { first: it.position.small, second: it.position.large })
+  var seen = KeySet.new(keys.size)
+  var is_new = List.filled(keys.size, false)
+  var repeats: List<Size> = [1]
+  seen.add_all(keys, edit is_new)
+  for i, collision in collisions {
+    if not is_new[i] { repeats.push(collision.listing) }
+  }
+
+  repeats
 }
 
 inline fn for_each<T>(edit items: [T], uses_cores: Bool, work: pure fn(Int, edit T)) {

@@ -13,6 +13,7 @@ pub const blank_key = Key { first: 0, second: 0 }
 type Bucket = [u32; bucket_size]
 
 const bucket_size = 16
+const buckets_per_page = 64
 
 // How many keys a bucket is meant to have on average, and how many make the table grow.
 const usual_load = 9
@@ -28,97 +29,124 @@ const lead = 24
 type Places { homes: [u32; batch_size + lead], tags: [u32; batch_size] }
 
 pub type KeySet {
-  pub readonly keys: List<Key>,
-  buckets: List<Bucket>,
+  // The keys are at the start of this. The rest isn't touched, so it takes no memory.
+  stored: List<Key> = [],
+  size: Size = 0,
+  buckets: List<Bucket> = [],
   // The most keys that it's likely to get. It only decides how the table grows.
   expected: Size,
+  places: Places,
 }
 
-pub fn KeySet.new(expected: Size) -> KeySet { KeySet { keys: [], buckets: [], expected } }
+pub fn KeySet.new(expected: Size) -> KeySet { KeySet { expected, places: Places.new() } }
 
-// Adds the keys in order, and pushes the index of each one that was already there to `known`.
-pub simd fn KeySet.add_all(edit self, keys: [Key], edit known: List<u32>) {
+pub inline fn KeySet.keys(self) -> [Key] { @stored[..@size] }
+
+// Adds the keys in order, and says which were new.
+pub simd fn KeySet.add_all(edit self, keys: [Key], edit is_new: [Bool]) {
+  require is_new.size == keys.size
+
   simd512.enable()
-  if @keys.size + keys.size > @buckets.size * max_load { @grow(@keys.size + keys.size) }
+  if @size + keys.size > @stored.size { @grow(@size + keys.size) }
 
-  var places = Places.new(), size = @keys.size, known_count = known.size
-  @keys.grow_by(keys.size, blank_key)
-  known.grow_by(keys.size, 0)
-  edit buckets = @buckets[..]
-  edit stored = @keys[..]
-  edit indexes = known[..]
-  numbers = number_mask(buckets)
   for first in 0..keys.size by batch_size {
-    batch = keys[first..min(first + batch_size, keys.size)]
-    places.locate(buckets, batch)
-    for i, key in batch {
-      buckets.prefetch(places.homes[i + lead])
-      is_new = add(edit buckets, edit stored, size, key, places.homes[i], places.tags[i], numbers)
-      indexes[known_count] = u32(first + i)
-      size += Int(is_new)
-      known_count += Int(not is_new)
+    end = min(first + batch_size, keys.size)
+    @add_batch(keys[first..end], edit is_new[first..end])
+  }
+}
+
+inline fn KeySet.add_batch(edit self, keys: [Key], edit is_new: [Bool]) {
+  require is_new.size == keys.size, keys.size <= batch_size
+
+  @places.locate(@buckets, keys)
+  var done: Size = 0
+  loop {
+    (done, @size) =
+      add_quickly(edit @buckets, edit @stored, @size, keys, done, @places, edit is_new)
+    if done == keys.size { return }
+
+    (key, tag) = (keys[done], @places.tags[done])
+    (bucket, slot) = search(@buckets, @stored, key, @places.homes[done], tag)
+    is_new[done] = @buckets[bucket][slot] == 0
+    if is_new[done] {
+      @stored[@size] = key
+      @size += 1
+      @buckets[bucket][slot] = tag | u32(@size)
     }
+
+    done += 1
+  }
+}
+
+// Adds keys from `first` on, until it comes to one whose bucket is full or has another key with its
+// tag. Returns where it stopped, and how many keys are now stored.
+//
+// Whether a key is new is hard to predict, so both answers take the same path. The key is stored,
+// and then compared with the one that its entry names, which may be itself.
+simd fn add_quickly(
+  edit buckets: [Bucket],
+  edit stored: [Key],
+  size: Size,
+  keys: [Key],
+  first: Size,
+  places: Places,
+  edit is_new: [Bool],
+) -> (Size, Size) {
+  require is_new.size == keys.size, keys.size <= batch_size
+  require size + keys.size - first <= stored.size, stored.size < 1 << 32
+
+  simd512.enable()
+  hint.no_inline()
+
+  numbers = number_mask(buckets)
+  var count = size
+  for i in first..keys.size {
+    invariant size <= count <= size + i - first
+
+    buckets.prefetch(places.homes[i + lead])
+    (key, tag) = (keys[i], places.tags[i])
+    stored[count] = key
+    edit bucket = buckets[places.homes[i]]
+    slot = first_candidate(bucket, tag, numbers) else return (i, count)
+    is_empty = bucket[slot] == 0
+    entry = if is_empty { tag | u32(count + 1) } else { bucket[slot] }
+    bucket[slot] = entry
+    if stored[Int(entry & numbers) - 1] != key { return (i, count) }
+    is_new[i] = is_empty
+    count += Int(is_empty)
   }
 
-  @keys.truncate(size)
-  known.truncate(known_count)
+  (keys.size, count)
 }
 
-// Pushes the index of each key that's in the set to `known`.
-pub simd fn KeySet.find_all(self, keys: [Key], edit known: List<u32>) {
-  simd512.enable()
-  if @keys.is_empty() { return }
+// Says which of the keys aren't in the set.
+pub simd fn KeySet.find_all(edit self, keys: [Key], edit is_new: [Bool]) {
+  require is_new.size == keys.size
 
-  var places = Places.new()
+  simd512.enable()
+  is_new.fill(true)
+  if @size == 0 { return }
+
   numbers = number_mask(@buckets)
   for first in 0..keys.size by batch_size {
     batch = keys[first..min(first + batch_size, keys.size)]
-    places.locate(@buckets, batch)
+    @places.locate(@buckets, batch)
     for i, key in batch {
-      @buckets.prefetch(places.homes[i + lead])
-      (home, tag) = (places.homes[i], places.tags[i])
+      @buckets.prefetch(@places.homes[i + lead])
+      (home, tag) = (@places.homes[i], @places.tags[i])
       if first_candidate(@buckets[home], tag, numbers) is some(slot) and @buckets[home][slot] == 0 {
         continue
       }
 
-      (bucket, slot) = search(@buckets, @keys, key, home, tag)
-      if @buckets[bucket][slot] != 0 { known.push(u32(first + i)) }
+      (bucket, slot) = search(@buckets, @stored, key, home, tag)
+      is_new[first + i] = @buckets[bucket][slot] == 0
     }
   }
 }
 
-// Returns whether the key is new, in which case it's now at stored[size]. That's hard to predict,
-// so both answers take the same path: the key is stored, and then compared with the one that the
-// entry names, which may be itself.
-inline fn add(
-  edit buckets: [Bucket],
-  edit stored: [Key],
-  size: Size,
-  key: Key,
-  home: Size,
-  tag: u32,
-  numbers: u32,
-) -> Bool {
-  stored[size] = key
-  edit bucket = buckets[home]
-  if first_candidate(bucket, tag, numbers) is some(slot) {
-    is_empty = bucket[slot] == 0
-    entry = if is_empty { tag | u32(size + 1) } else { bucket[slot] }
-    bucket[slot] = entry
-    other = stored[Int(entry & numbers) - 1]
-    if (other.first ^ key.first) | (other.second ^ key.second) == 0 { return is_empty }
-  }
-
-  hint.cold_path()
-  (later, slot) = search(buckets, stored, key, home, tag)
-  if buckets[later][slot] != 0 { return false }
-  buckets[later][slot] = tag | u32(size + 1)
-  true
-}
-
-// Returns the first slot that's empty or has this tag.
+// Returns the first slot that's empty, or has this tag or a tag of 0.
 inline fn first_candidate(bucket: Bucket, tag: u32, numbers: u32) -> masks.Lane16? {
-  slots = masks.bitmask_x16(k => (bucket[k] == 0) | (bucket[k] ^ tag <= numbers))
+  slots = masks.bitmask_x16(k => min(bucket[k], bucket[k] ^ tag) <= numbers)
   if slots == 0 { none } else { slots.trailing_zeros() }
 }
 
@@ -149,15 +177,19 @@ simd fn KeySet.grow(edit self, needed: Size) {
 
   @buckets = []
   @buckets = List.filled(capacity.ceil_div(usual_load), [u32(0); bucket_size])
-  @keys.reserve_exact(@buckets.size * max_load - @keys.size)
+  var stored = List.filled(@buckets.size * max_load, blank_key)
+  stored[..@size].copy_from(@keys())
+  @stored = stored
 
-  var places = Places.new()
-  for first in 0..@keys.size by batch_size {
-    batch = @keys[first..min(first + batch_size, @keys.size)]
-    places.locate(@buckets, batch)
+  // A new page that's read before it's written has to be mapped twice, which stops every core.
+  for at in 0..@buckets.size by buckets_per_page { @buckets[at][0] = 0 }
+
+  for first in 0..@size by batch_size {
+    batch = @stored[first..min(first + batch_size, @size)]
+    @places.locate(@buckets, batch)
     for i in 0..batch.size {
-      @buckets.prefetch(places.homes[i + lead])
-      file(edit @buckets, places.homes[i], places.tags[i] | u32(first + i + 1))
+      @buckets.prefetch(@places.homes[i + lead])
+      file(edit @buckets, @places.homes[i], @places.tags[i] | u32(first + i + 1))
     }
   }
 }

@@ -4,17 +4,17 @@ import random
 fn compare_with_set(batches: [List<Key>], expected: Size) {
   var set = KeySet.new(expected), model = Set<Key>()
   for batch in batches {
-    var found = List<u32>(), known = List<u32>(), expected_known = List<u32>()
-    set.find_all(batch, edit found)
-    expect found == List.filled_by(batch.size, i => u32(i)).filter(i => model.has(batch[i]))
+    var is_new = List.filled(batch.size, false)
+    set.find_all(batch, edit is_new)
+    expect is_new == batch.map(key => not model.has(key))
 
-    set.add_all(batch, edit known)
+    set.add_all(batch, edit is_new)
     for i, key in batch {
-      if model.has(key) { expected_known.push(u32(i)) }
+      expect is_new[i] == not model.has(key)
       model.add(key)
     }
 
-    expect known == expected_known and set.keys == model.keys()
+    expect set.keys() == model.keys()
   }
 }
 

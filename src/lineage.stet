@@ -6,8 +6,7 @@
 import ./grid { Direction }
 import ./swing { both_ends, far_end }
 
-// What expanding a listing added: the Ends of a new swing and then its shard, as in an Outcome.
-// It's 0 if the swing was already known.
+// What expanding a listing added. That's its Outcome, or 0 if the swing was already known.
 pub type Brood = u8
 
 pub const start_listings = 2

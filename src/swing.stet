@@ -20,15 +20,23 @@ pub const both_ends: Ends = near_end | far_end
 // Swings are shared out among this many sets, so that each core can fill one.
 pub const shard_count = 4
 
-// What tilting across does to a position: the Ends of the swing that it leads to, then two bits for
-// that swing's shard, and then whether the position is itself a win. It's as wide as a vector's
-// lane.
+// What tilting across does to a position: the Ends of the swing that it leads to, these flags, and
+// that swing's shard. It's as wide as a vector's lane.
 pub type Outcome = u64
 
-pub const shard_shift = 2
-pub const win_flag: Outcome = 1 << 4
+// This is always set, so that no outcome is 0.
+pub const swing_flag: u8 = 1 << 2
 
-pub inline fn shard_of(outcome: Outcome) -> Int { Int(outcome >> shard_shift) % shard_count }
+// The position is itself a win.
+pub const win_flag: u8 = 1 << 3
+
+pub const shard_shift = 4
+
+pub inline fn shard_of(outcome: u8) -> Int { Int(outcome >> shard_shift) % shard_count }
+
+// A corner is a position that can only be tilted one way across, and so is an end of both its
+// swings.
+pub inline fn is_corner(outcome: u8) -> Bool { (outcome ^ (outcome >> 1)) & 1 == 1 }
 
 // A level, as the swings along one axis see it. For columns it's transposed, so that they're rows.
 type View { near: Slope, far: Slope, cups: Layer }
@@ -120,7 +128,7 @@ pub simd fn Axes.cross(self, ends: [Key], edit swings: [Key], edit outcomes: [Ou
     outcomes[i] = (if differ(across.near.nudge(seen), seen) { u64(near_end) } else { 0 })
       | (if differ(far, seen) { u64(far_end) } else { 0 })
       | (pick_shard(swing) << shard_shift)
-      | (if is_sorted(seen, across.cups) { win_flag } else { 0 })
+      | (if is_sorted(seen, across.cups) { u64(win_flag | swing_flag) } else { u64(swing_flag) })
   }
 }
 

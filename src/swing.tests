@@ -14,7 +14,7 @@ fn compare_with_model(level: Level) {
     near = model.tilt(level.tray, level.seeds, toward)
     far = model.tilt(level.tray, level.seeds, away)
     expect position_of(starts[i]) == level.seeds
-    expect (outcomes[i] & win_flag != 0) == model.is_sorted(level.seeds, level.cups)
+    expect (outcomes[i] & u64(win_flag) != 0) == model.is_sorted(level.seeds, level.cups)
     expect (outcomes[i] & u64(near_end) != 0) == (near != level.seeds)
     expect (outcomes[i] & u64(far_end) != 0) == (far != level.seeds)
     expect near == far or (position_of(near_ends[i]), position_of(swings[i])) == (near, far)
