@@ -1,7 +1,7 @@
 // Builds the numbered levels. It tries random trays until one makes a good puzzle.
 import random { Rng }
+import ./census { Census }
 import ./cups
-import ./explorer { Explorer }
 import ./grid { Direction, Layer, Square }
 import ./level { Level }
 import ./search
@@ -71,13 +71,9 @@ fn propose(edit rng: Rng, recipe: Recipe) -> Level? {
 }
 
 fn can_be_searched(level: Level) -> Bool {
-  var explorer = Explorer.new(level, max_positions)
-  while explorer.least_count() <= max_positions {
-    if explorer.is_finished() { return true }
-    explorer.advance(max_positions)
-  }
-
-  false
+  var census = Census.new(level.tray, level.seeds, max_positions)
+  census.count_past(max_positions)
+  census.least_count() <= max_positions
 }
 
 // The slots have to both hold a large seed and pass a small one, or they're just decoration.

@@ -171,8 +171,13 @@ simd fn KeySet.grow(edit self, needed: Size) {
   simd512.enable()
   var capacity = max(@buckets.size * usual_load, 10)
   while capacity < needed {
-    larger = capacity * if capacity < 100_000 { 16 } else { 2 }
-    capacity = if capacity < @expected < 2 * larger { @expected } else { larger }
+    is_small = capacity < 100_000
+    larger = capacity * if is_small { 16 } else { 2 }
+    capacity = if capacity < @expected < larger * if is_small { 4 } else { 2 } {
+      @expected
+    } else {
+      larger
+    }
   }
 
   @buckets = []
