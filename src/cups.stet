@@ -1,15 +1,15 @@
 // Chooses where a level's cups go. They're put under a position that the seeds can reach, so the
 // level can be solved, and under the best sorted one, so that solving it feels like sorting.
 import ./explorer { Explorer }
-import ./grid { Layer, Squares, side }
+import ./grid { Direction, Layer, Squares, side }
 import ./level { Level }
 import ./tilt { Slope }
 import ./tray { Tray }
 
 pub data Choice {
   cups: Layer,
-  // The fewest tilts that fill the cups.
-  tilts: Size,
+  // The first of the shortest ways to fill the cups.
+  solution: List<Direction>,
   // This is 0 if each size of seed ends in one heap, and the two heaps don't touch.
   untidiness: Int,
 }
@@ -25,14 +25,18 @@ pub fn choose(tray: Tray, seeds: Layer, wanted_tilts: Size) -> Choice? {
   }
 
   openings = Openings.new(tray)
-  var best: Choice? = none
-  for cups in explorer.waiting() {
-    untidiness = openings.untidiness(cups)
-    if best is some(choice) and choice.untidiness <= untidiness { continue }
-    if not explorer.is_repeat(cups) { best = Choice { cups, tilts, untidiness } }
+  candidates = explorer.waiting()
+  var best: Size? = none, untidiness = Int.max_value()
+  for i, cups in candidates {
+    if openings.least_untidiness(cups) >= untidiness { continue }
+    if openings.untidiness(cups) < untidiness and not explorer.is_repeat(cups) {
+      (best, untidiness) = (i, openings.untidiness(cups))
+    }
   }
 
-  best else choose(tray, seeds, tilts - 1)
+  chosen = best else return choose(tray, seeds, tilts - 1)
+  solution = explorer.lineage.moves_to(explorer.lineage.broods.size + chosen)
+  Choice { cups: candidates[chosen], solution, untidiness }
 }
 
 // The squares that have no divider on their left, and those that have none above them.
@@ -46,6 +50,21 @@ fn Openings.new(tray: Tray) -> Openings {
 fn Openings.untidiness(self, seeds: Layer) -> Int {
   is_mixed = @spread(seeds.small) & seeds.large != 0
   @extra_heaps(seeds.small) + @extra_heaps(seeds.large) + Int(is_mixed)
+}
+
+// This is much quicker, and seldom lower. Each pair of seeds that touch joins two heaps, except
+// for one pair in each ring of seeds. It only knows about the rings that are blocks of four.
+inline fn Openings.least_untidiness(self, seeds: Layer) -> Int {
+  var least = Int(@spread(seeds.small) & seeds.large != 0)
+  for set in [seeds.small, seeds.large] {
+    (side_by_side, stacked) = (set & (set <<% 1) & @left, set & (set <<% side) & @up)
+    blocks = side_by_side & (side_by_side <<% side) & stacked & (stacked <<% 1)
+    heaps =
+      set.count_ones() - side_by_side.count_ones() - stacked.count_ones() + blocks.count_ones()
+    least += max(heaps - 1, 0)
+  }
+
+  least
 }
 
 // Counts the heaps after the first. Seeds are in one heap if they touch with no divider between.

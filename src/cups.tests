@@ -27,14 +27,21 @@ test "the cups are under the tidiest position that takes the wanted tilts" (seed
     return
   }
 
-  expect choice.tilts == min(wanted, distances.values().max() else 0)
-  expect distances.get(choice.cups) == choice.tilts
+  expect choice.solution.size == min(wanted, distances.values().max() else 0)
+  expect distances.get(choice.cups) == choice.solution.size
   for position, tilts in distances {
-    expect tilts != choice.tilts
+    expect tilts != choice.solution.size
       or Openings.new(level.tray).untidiness(position) >= choice.untidiness
   }
 
   // A tie goes to the first one found, which is the order that the model has them in.
-  candidates = distances.keys().filter(position => distances[position] == choice.tilts)
+  candidates = distances.keys().filter(position => distances[position] == choice.solution.size)
   expect choice.cups == candidates.min_by(position => Openings.new(level.tray).untidiness(position))
+}
+
+test "the quick bound on untidiness is never too high" (seed: u64) {
+  var rng = random.new(seed)
+  level = model.random_level(edit rng)
+  openings = Openings.new(level.tray)
+  expect openings.least_untidiness(level.seeds) <= openings.untidiness(level.seeds)
 }

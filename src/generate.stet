@@ -1,4 +1,5 @@
 // Builds the numbered levels. It tries random trays until one makes a good puzzle.
+import parallel
 import random { Rng }
 import ./census { Census }
 import ./cups
@@ -13,6 +14,11 @@ pub const usual_set = 1
 
 // A level has at most this many positions, so a hint can always finish its search.
 const max_positions = 200_000
+
+const attempts_at_once = 4
+
+// A slice of an attempt takes about a tenth of a millisecond.
+const positions_per_slice = 8_000
 
 data Recipe {
   width: Length,
@@ -45,6 +51,9 @@ const recipes = [
 
 fn recipe_for(number: LevelNumber) -> Recipe { recipes[min(number, recipes.size) - 1] }
 
+// In a large tray, most attempts are slow to fail, since they have too many positions.
+fn Recipe.is_crowded(self) -> Bool { @width * @height > 50 }
+
 // A level, with one of its shortest solutions.
 pub data Puzzle { level: Level, solution: List<Direction> }
 
@@ -53,27 +62,92 @@ pub fn generate(set: Int, number: LevelNumber) -> Puzzle {
   claim search.wins(result.level, result.solution)
 
   recipe = recipe_for(number)
-  var rng = random.stream(set, number)
-  loop {
-    level = propose(edit rng, recipe) else continue
-    :solvable(solution) = search.solve(level) else panic("the cups were put where the seeds can go")
-    puzzle = Puzzle { level, solution }
-    if needs_its_slots(puzzle) and can_be_searched(level) { return puzzle }
+  var agenda = Agenda { recipe, rng: random.stream(set, number) }
+  if recipe.is_crowded() {
+    agenda = parallel.work_through(
+      agenda,
+      at_once: attempts_at_once,
+      next: (edit it) => it.next(),
+      run: (take attempt) => attempt.continued(recipe),
+      finish: (edit it, take attempt) => it.put_back(attempt),
+    )
+  } else {
+    while agenda.next() is some(attempt) { agenda.put_back(attempt.continued(recipe)) }
+  }
+
+  (_, puzzle) = agenda.earliest_success else panic("it only stops once it has a level")
+  if not search.is_solution(puzzle.level, puzzle.solution) {
+    panic("the level's solution doesn't work")
+  }
+
+  puzzle
+}
+
+// The level is the first attempt that succeeds. Later ones may be started before it has ended, so
+// they go a slice at a time, and are dropped once they can't be the first.
+type Agenda {
+  recipe: Recipe,
+  rng: Rng,
+  started: Size = 0,
+  paused: List<Attempt> = [],
+  earliest_success: (Size, Puzzle)? = none,
+}
+
+type Attempt { number: Size, stage: Stage }
+
+type Stage = drawn(Tray, Layer) | counting(Puzzle, Box<Census>) | succeeded(Puzzle) | failed
+
+fn Agenda.next(edit self) -> Attempt? {
+  if @earliest_success is some((winner, _)) { @paused.retain(attempt => attempt.number < winner) }
+  if @paused.pop() is some(attempt) { return attempt }
+  if @earliest_success is not none { return none }
+
+  tray = random_tray(edit @rng, @recipe)
+  seeds = scatter(edit @rng, tray, @recipe)
+  @started += 1
+  Attempt { number: @started, stage: :drawn(tray, seeds) }
+}
+
+fn Agenda.put_back(edit self, take attempt: Attempt) {
+  if attempt.stage is :succeeded(puzzle) {
+    if @earliest_success is some((winner, _)) and winner < attempt.number { return }
+    @earliest_success = (attempt.number, puzzle)
+  } else if attempt.stage is not :failed {
+    @paused.push(attempt)
   }
 }
 
-fn propose(edit rng: Rng, recipe: Recipe) -> Level? {
-  tray = random_tray(edit rng, recipe)
-  seeds = scatter(edit rng, tray, recipe)
-  choice = try cups.choose(tray, seeds, recipe.tilts)
-  if choice.tilts < recipe.tilts or choice.untidiness > recipe.max_untidiness { return none }
-  Level { tray, seeds, cups: choice.cups }
+// Does one slice of an attempt.
+fn Attempt.continued(take self, recipe: Recipe) -> Attempt {
+  Attempt { number, stage } = take self
+  next: Stage = match take stage {
+    :drawn(tray, seeds) => if propose(tray, seeds, recipe) is some(puzzle) {
+      :counting(puzzle, Box.of(Census.new(tray, seeds, max_positions)))
+    } else {
+      :failed
+    }
+    :counting(puzzle, census) => count_more(puzzle, census)
+    ended => ended
+  }
+
+  Attempt { number, stage: next }
 }
 
-fn can_be_searched(level: Level) -> Bool {
-  var census = Census.new(level.tray, level.seeds, max_positions)
-  census.count_past(max_positions)
-  census.least_count() <= max_positions
+fn propose(tray: Tray, seeds: Layer, recipe: Recipe) -> Puzzle? {
+  choice = try cups.choose(tray, seeds, recipe.tilts)
+  if choice.solution.size < recipe.tilts or choice.untidiness > recipe.max_untidiness {
+    return none
+  }
+
+  puzzle = Puzzle { level: Level { tray, seeds, cups: choice.cups }, solution: choice.solution }
+  if needs_its_slots(puzzle) { puzzle } else { none }
+}
+
+fn count_more(take puzzle: Puzzle, take census: Box<Census>) -> Stage {
+  var counted = census
+  counted.count_past(min(counted.least_count() + positions_per_slice, max_positions))
+  if counted.least_count() > max_positions { return :failed }
+  if counted.is_finished() { :succeeded(puzzle) } else { :counting(puzzle, counted) }
 }
 
 // The slots have to both hold a large seed and pass a small one, or they're just decoration.
