@@ -1,10 +1,10 @@
 // One core's share of a round of the search: a run of listings, and the swings that they lead to.
 import hint
-import masks
 import cpu/simd512
 import ./grid { Layer }
 import ./key_set { Key, blank_key }
 import ./lineage { Brood }
+import ./sift { each_where }
 import ./swing { Axes, Outcome, far_end, is_corner, near_end, shard_count, shard_of, win_flag }
 
 // A batch has the children of at most this many broods.
@@ -126,23 +126,6 @@ simd fn merge(broods: [Brood], starts: Counts, near: [Key], far: [Key], edit end
   )
 
   count
-}
-
-// Visits the index of each item that passes a test. It tests 64 at once, with no branch for each.
-inline fn each_where<T>(items: [T], is_wanted: fn(T) -> Bool, visit: fn(Size)) {
-  for first in 0..items.size by 64 {
-    var wanted: u64 = 0
-    if items.size - first >= 64 {
-      wanted = masks.bitmask_x64(k => is_wanted(items[first + k]))
-    } else {
-      for k, item in items[first..] { wanted |= u64(is_wanted(item)) << k }
-    }
-
-    while wanted != 0 {
-      visit(first + masks.first_set_bit(wanted))
-      wanted = masks.clear_first_set_bit(wanted)
-    }
-  }
 }
 
 // Tilts each end across its axis, and sorts the swings that they lead to by shard. With

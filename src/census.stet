@@ -1,99 +1,134 @@
-// Finds out whether a tray has too many positions. It explores as an Explorer does, but it has no
-// order or lineage to keep, and stays on one core.
+// Explores a tray on one core, for the generator, which has a tray for each. It lists the same
+// positions in the same order as an Explorer, but with one set of swings and nothing to share out.
 import cpu/simd512
 import ./grid { Layer }
 import ./key_set { Key, KeySet, blank_key }
-import ./swing { Axes, Outcome, far_end, near_end }
+import ./lineage { Brood, Lineage }
+import ./sift { each_where }
+import ./swing { Axes, Outcome, far_end, is_corner, near_end }
 import ./tray { Tray }
-import ./lineage
 
-// How many swings are expanded together. They're few enough to stay in the nearest cache.
+// The children of this many broods are expanded together. They stay in the nearest cache.
 const batch_size = 128
+const max_children = 2 * batch_size
 
 pub type Census {
+  pub readonly lineage: Lineage,
+  // How many tilts the waiting listings take, until `count_past` is called.
+  pub readonly tilts: Size = 1,
   axes: Axes,
   swings: KeySet,
-  // Which ends of each swing are listed.
-  listed_ends: List<swing.Ends>,
-  expanded_swings: Size = 0,
-  listings: Size = 2,
-  expanded_listings: Size = 0,
+  // The children of the broods before this have been expanded.
+  expanded: Mark = Mark {},
   collisions: Size = 0,
+}
+
+// A place in the lineage: how many broods come before it, and how many swings they added.
+type Mark { broods: Size = 0, swings: Size = 0 }
+
+type Children {
+  size: Size = 0,
+  ends: [Key; max_children] = [blank_key; max_children],
+  swings: [Key; max_children] = [blank_key; max_children],
+  outcomes: [Outcome; max_children] = [0; max_children],
+  is_new: [Bool; max_children] = [false; max_children],
 }
 
 // `expected` is how many positions it's likely to be asked for, and only affects its speed.
 pub fn Census.new(tray: Tray, start: Layer, expected: Size) -> Census {
-  axes = Axes.new(tray, Layer.empty())
-  var census = Census { axes, swings: KeySet.new(expected * 10 / 16), listed_ends: [] }
-  var scratch = Scratch {}
-  scratch.ends[..2].copy_from(swing.first_ends(start))
-  census.expand(2, edit scratch)
+  var census = Census {
+    lineage: Lineage.new(),
+    axes: Axes.new(tray, Layer.empty()),
+    swings: KeySet.new(expected * 10 / 16),
+  }
+
+  var children = Children { size: lineage.start_listings }
+  children.ends[..children.size].copy_from(swing.first_ends(start))
+  census.expand(edit children)
   census
 }
 
-pub fn Census.is_finished(self) -> Bool { @expanded_listings == @listings }
+pub fn Census.is_finished(self) -> Bool { @lineage.waiting() == 0 }
 
-// Returns a number that the count of positions is sure to reach. It's exact once it's finished.
-pub fn Census.least_count(self) -> Size {
-  @listings - 1 - (@collisions + @listings - @expanded_listings) / 2
-}
+pub fn Census.least_count(self) -> Size { @lineage.least_count(@collisions) }
 
-type Scratch {
-  near_ends: [Key; batch_size] = [blank_key; batch_size],
-  ends: [Key; 2 * batch_size] = [blank_key; 2 * batch_size],
-  swings: [Key; 2 * batch_size] = [blank_key; 2 * batch_size],
-  outcomes: [Outcome; 2 * batch_size] = [0; 2 * batch_size],
-  is_new: [Bool; 2 * batch_size] = [false; 2 * batch_size],
+// Expands every listing that's waiting, which leaves those that take one tilt more.
+pub fn Census.add_a_tilt(edit self) {
+  var children = Children {}
+  end = @lineage.broods.size
+  while @expanded.broods < end {
+    @expanded = @list(@expanded, end, edit children)
+    @expand(edit children)
+  }
+
+  @tilts += 1
 }
 
 // Goes on until it's finished, or sure that there are more positions than this.
-pub simd fn Census.count_past(edit self, goal: Size) {
-  simd512.enable()
-  var scratch = Scratch {}
+pub fn Census.count_past(edit self, goal: Size) {
+  var children = Children {}
   while not @is_finished() and @least_count() <= goal {
-    far_ends = @swings.keys()[@expanded_swings..].first_items(batch_size)
-    listed = @listed_ends[@expanded_swings..][..far_ends.size]
-    @axes.find_near_ends(far_ends, edit scratch.near_ends[..far_ends.size])
-
-    var count: Size = 0
-    for i, far in far_ends {
-      invariant count <= 2 * i
-
-      scratch.ends[count] = scratch.near_ends[i]
-      count += Int(listed[i] & near_end)
-      scratch.ends[count] = far
-      count += Int(listed[i] & far_end) >> 1
-    }
-
-    @expanded_swings += far_ends.size
-    @expand(count, edit scratch)
+    @expanded = @list(@expanded, @lineage.broods.size, edit children)
+    @expand(edit children)
   }
 }
 
-simd fn Census.expand(edit self, count: Size, edit scratch: Scratch) {
-  require count <= 2 * batch_size
+// Visits each listing that's waiting, with its position as the end of a swing.
+pub inline fn Census.each_farthest(self, visit: fn(Size, Key)) {
+  var children = Children {}, mark = @expanded, listing = @lineage.broods.size
+  while mark.broods < @lineage.broods.size {
+    mark = @list(mark, @lineage.broods.size, edit children)
+    for i, end in children.ends[..children.size] { visit(listing + i, end) }
+    listing += children.size
+  }
+}
 
+// Says whether a waiting position is also an end of a swing that takes fewer tilts.
+pub fn Census.is_repeat(self, end: Key) -> Bool {
+  var swings = [blank_key], outcomes = [Outcome(0)]
+  @axes.cross([end], edit swings, edit outcomes)
+  is_corner(u8(outcomes[0])) and @swings.keys()[..@expanded.swings].has(swings[0])
+}
+
+// Lists the children of a batch of the broods before `end`, and returns where that batch ends.
+simd fn Census.list(self, start: Mark, end: Size, edit children: Children) -> Mark {
   simd512.enable()
+  broods = @lineage.broods[start.broods..end].first_items(batch_size)
+  far_ends = @swings.keys()[start.swings..][..broods.count(brood => brood != 0)]
+  edit near_ends = children.swings[..far_ends.size]
+  @axes.find_near_ends(far_ends, edit near_ends)
 
-  @axes.cross(scratch.ends[..count], edit scratch.swings[..count], edit scratch.outcomes[..count])
-  @swings.add_all(scratch.swings[..count], edit scratch.is_new[..count])
+  // This stores every end, and overwrites those that aren't listed.
+  var at: Size = 0, count: Size = 0
+  each_where(
+    broods,
+    brood => brood != 0,
+    i => {
+      children.ends[count] = near_ends[at]
+      count += Int(broods[i] & near_end)
+      children.ends[count] = far_ends[at]
+      count += Int(broods[i] & far_end) >> 1
+      at += 1
+    },
+  )
 
-  var listed = [u8(0); 2 * batch_size], new_count: Size = 0
-  for i in 0..count {
-    invariant new_count <= i
+  children.size = count
+  Mark { broods: start.broods + broods.size, swings: start.swings + far_ends.size }
+}
 
-    listed[new_count] = u8.wrap(scratch.outcomes[i])
-    new_count += Int(scratch.is_new[i])
+simd fn Census.expand(edit self, edit children: Children) {
+  simd512.enable()
+  size = children.size
+  @axes.cross(children.ends[..size], edit children.swings[..size], edit children.outcomes[..size])
+  @swings.add_all(children.swings[..size], edit children.is_new[..size])
+
+  var broods = [Brood(0); max_children], collisions: u16 = 0
+  for i in 0..size { broods[i] = u8.wrap(children.outcomes[i]) }
+  for i in 0..size {
+    collisions += u16(is_corner(broods[i]) & (not children.is_new[i]))
+    broods[i] = if children.is_new[i] { broods[i] } else { 0 }
   }
 
-  var collisions: u64 = 0
-  for i in 0..count {
-    outcome = scratch.outcomes[i]
-    collisions += if scratch.is_new[i] { 0 } else { (outcome ^ (outcome >> 1)) & 1 }
-  }
-
-  @listed_ends.extend(listed[..new_count])
-  @listings += lineage.count_children(listed[..new_count])
-  @expanded_listings += count
-  @collisions += Int(collisions)
+  @lineage.extend(broods[..size])
+  @collisions += collisions
 }

@@ -1,8 +1,8 @@
 // Chooses where a level's cups go. They're put under a position that the seeds can reach, so the
 // level can be solved, and under the best sorted one, so that solving it feels like sorting.
-import ./explorer { Explorer }
+import ./census { Census }
 import ./grid { Direction, Layer, Squares, side }
-import ./level { Level }
+import ./swing
 import ./tilt { Slope }
 import ./tray { Tray }
 
@@ -17,26 +17,29 @@ pub data Choice {
 // Returns the tidiest choice that takes the wanted number of tilts, or as many as any does. Returns
 // none if no tilt moves a seed.
 pub fn choose(tray: Tray, seeds: Layer, wanted_tilts: Size) -> Choice? {
-  if wanted_tilts == 0 { return none }
-  var explorer = Explorer.new(Level { tray, seeds, cups: Layer.empty() }, 0), tilts = 1
-  while tilts < wanted_tilts and not explorer.is_finished() {
-    explorer.advance_one_tilt()
-    tilts += 1
-  }
+  var census = Census.new(tray, seeds, 0)
+  choose_by(edit census, tray, wanted_tilts)
+    else if census.tilts > 1 { choose(tray, seeds, census.tilts - 1) } else { none }
+}
+
+// Takes a new census as far as this many tilts, and returns the tidiest choice that takes just that
+// many. In a tie, it's the first that was found.
+pub fn choose_by(edit census: Census, tray: Tray, tilts: Size) -> Choice? {
+  while census.tilts < tilts and not census.is_finished() { census.add_a_tilt() }
+  if census.tilts != tilts { return none }
 
   openings = Openings.new(tray)
-  candidates = explorer.waiting()
-  var best: Size? = none, untidiness = Int.max_value()
-  for i, cups in candidates {
-    if openings.least_untidiness(cups) >= untidiness { continue }
-    if openings.untidiness(cups) < untidiness and not explorer.is_repeat(cups) {
-      (best, untidiness) = (i, openings.untidiness(cups))
+  var best: (Size, Layer)? = none, untidiness = Int.max_value()
+  census.each_farthest((listing, end) => {
+    cups = swing.position_of(end)
+    if openings.least_untidiness(cups) >= untidiness { return }
+    if openings.untidiness(cups) < untidiness and not census.is_repeat(end) {
+      (best, untidiness) = ((listing, cups), openings.untidiness(cups))
     }
-  }
+  })
 
-  chosen = best else return choose(tray, seeds, tilts - 1)
-  solution = explorer.lineage.moves_to(explorer.lineage.broods.size + chosen)
-  Choice { cups: candidates[chosen], solution, untidiness }
+  (listing, cups) = try best
+  Choice { cups, solution: census.lineage.moves_to(listing), untidiness }
 }
 
 // The squares that have no divider on their left, and those that have none above them.

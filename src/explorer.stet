@@ -56,31 +56,16 @@ pub fn Explorer.new(level: Level, expected: Size) -> Explorer {
   explorer
 }
 
-pub fn Explorer.is_finished(self) -> Bool { @lineage.broods.size == @lineage.listed }
+pub fn Explorer.is_finished(self) -> Bool { @lineage.waiting() == 0 }
 
-// Returns a number that the count of positions is sure to reach. It's exact once it's finished.
-pub fn Explorer.least_count(self) -> Size {
-  // Any listing that's waiting might be one of a corner's two. The start has two as well.
-  waiting = @lineage.listed - @lineage.broods.size
-  @lineage.listed - 1 - (@collisions.size + waiting) / 2
-}
+pub fn Explorer.least_count(self) -> Size { @lineage.least_count(@collisions.size) }
 
 // Returns a little less than the number of positions that have been listed, as a rule.
 pub fn Explorer.likely_count(self) -> Int { @lineage.listed - 1 - @collisions.size * 3 / 2 }
 
 // Expands some more listings, but not so many that they add much more than `room`.
 pub fn Explorer.advance(edit self, room: Size) {
-  @expand_children(min(@lineage.broods.size, @expanded.broods + room / 4 + 1))
-}
-
-// Expands every listing that's waiting, which leaves those that take one tilt more.
-pub fn Explorer.advance_one_tilt(edit self) {
-  end = @lineage.broods.size
-  while @expanded.broods < end { @expand_children(end) }
-}
-
-// Does one round, on the children of some of the broods before `end`.
-fn Explorer.expand_children(edit self, end: Size) {
+  end = min(@lineage.broods.size, @expanded.broods + room / 4 + 1)
   (marks, count) = @divide(@expanded, end)
   @list_and_cross(marks[..count + 1], only_corners: false)
   @expanded = marks[count]
@@ -105,25 +90,15 @@ fn Explorer.divide(self, start: Mark, end: Size) -> ([Mark; batch_count + 1], Si
 
 fn Explorer.list_and_cross(edit self, marks: [Mark], only_corners: Bool) {
   for_each(edit @batches[..marks.size - 1], marks.size > 2, (i, edit part) => {
-    list_between(edit part, @axes, @lineage.broods, @shards, marks[i], marks[i + 1])
+    (start, end) = (marks[i], marks[i + 1])
+    part.clear()
+    for from, shard in @shards {
+      part.load(from, shard.swings.keys()[start.swings[from]..end.swings[from]])
+    }
+
+    part.list(@axes, @lineage.broods[start.broods..end.broods])
     part.cross(@axes, only_corners)
   })
-}
-
-fn list_between(
-  edit part: Batch,
-  axes: Axes,
-  broods: [Brood],
-  shards: [Shard; shard_count],
-  start: Mark,
-  end: Mark,
-) {
-  part.clear()
-  for i, shard in shards {
-    part.load(i, shard.swings.keys()[start.swings[i]..end.swings[i]])
-  }
-
-  part.list(axes, broods[start.broods..end.broods])
 }
 
 fn Explorer.finish_round(edit self, count: Size) {
@@ -152,28 +127,6 @@ fn Explorer.look_up(edit self, count: Size, is_adding: Bool) {
   for_each(edit @batches[..count], count > 1, (from, edit part) => {
     for i, shard in @shards { part.settle(i, shard.is_new[from]) }
   })
-}
-
-// Returns the positions that are waiting to be expanded, in order. They follow those that have
-// been.
-pub fn Explorer.waiting(edit self) -> List<Layer> {
-  var positions = List<Layer>(), start = @expanded
-  while start.broods < @lineage.broods.size {
-    (marks, count) = @divide(start, @lineage.broods.size)
-    for i, edit part in @batches[..count] {
-      list_between(edit part, @axes, @lineage.broods, @shards, marks[i], marks[i + 1])
-      for end in part.ends() { positions.push(swing.position_of(end)) }
-    }
-
-    start = marks[count]
-  }
-
-  positions
-}
-
-// Says whether a position that's waiting has been expanded already, under another listing.
-pub fn Explorer.is_repeat(self, position: Layer) -> Bool {
-  @collisions.any(collision => collision.position == position)
 }
 
 // What there is to know about all the listings, including those that are waiting.

@@ -121,11 +121,7 @@ fn Agenda.put_back(edit self, take attempt: Attempt) {
 fn Attempt.continued(take self, recipe: Recipe) -> Attempt {
   Attempt { number, stage } = take self
   next: Stage = match take stage {
-    :drawn(tray, seeds) => if propose(tray, seeds, recipe) is some(puzzle) {
-      :counting(puzzle, Box.of(Census.new(tray, seeds, max_positions)))
-    } else {
-      :failed
-    }
+    :drawn(tray, seeds) => propose(tray, seeds, recipe)
     :counting(puzzle, census) => count_more(puzzle, census)
     ended => ended
   }
@@ -133,14 +129,12 @@ fn Attempt.continued(take self, recipe: Recipe) -> Attempt {
   Attempt { number, stage: next }
 }
 
-fn propose(tray: Tray, seeds: Layer, recipe: Recipe) -> Puzzle? {
-  choice = try cups.choose(tray, seeds, recipe.tilts)
-  if choice.solution.size < recipe.tilts or choice.untidiness > recipe.max_untidiness {
-    return none
-  }
-
+fn propose(tray: Tray, seeds: Layer, recipe: Recipe) -> Stage {
+  var census = Box.of(Census.new(tray, seeds, max_positions))
+  choice = cups.choose_by(edit census, tray, recipe.tilts) else return :failed
+  if choice.untidiness > recipe.max_untidiness { return :failed }
   puzzle = Puzzle { level: Level { tray, seeds, cups: choice.cups }, solution: choice.solution }
-  if needs_its_slots(puzzle) { puzzle } else { none }
+  if needs_its_slots(puzzle) { :counting(puzzle, census) } else { :failed }
 }
 
 fn count_more(take puzzle: Puzzle, take census: Box<Census>) -> Stage {

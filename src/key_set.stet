@@ -29,7 +29,7 @@ const lead = 24
 type Places { homes: [u32; batch_size + lead], tags: [u32; batch_size] }
 
 pub type KeySet {
-  // The keys are at the start of this. The rest isn't touched, so it takes no memory.
+  // The keys are at the start of this, and the rest is room for the next batch.
   stored: List<Key> = [],
   size: Size = 0,
   buckets: List<Bucket> = [],
@@ -47,7 +47,7 @@ pub simd fn KeySet.add_all(edit self, keys: [Key], edit is_new: [Bool]) {
   require is_new.size == keys.size
 
   simd512.enable()
-  if @size + keys.size > @stored.size { @grow(@size + keys.size) }
+  if @size + keys.size > @buckets.size * max_load { @grow(@size + keys.size) }
 
   for first in 0..keys.size by batch_size {
     end = min(first + batch_size, keys.size)
@@ -59,6 +59,7 @@ inline fn KeySet.add_batch(edit self, keys: [Key], edit is_new: [Bool]) {
   require is_new.size == keys.size, keys.size <= batch_size
 
   @places.locate(@buckets, keys)
+  @stored.grow_to(@size + keys.size, blank_key)
   var done: Size = 0
   loop {
     (done, @size) =
@@ -182,9 +183,7 @@ simd fn KeySet.grow(edit self, needed: Size) {
 
   @buckets = []
   @buckets = List.filled(capacity.ceil_div(usual_load), [u32(0); bucket_size])
-  var stored = List.filled(@buckets.size * max_load, blank_key)
-  stored[..@size].copy_from(@keys())
-  @stored = stored
+  @stored.reserve_exact(@buckets.size * max_load - @stored.size)
 
   // A new page that's read before it's written has to be mapped twice, which stops every core.
   for at in 0..@buckets.size by buckets_per_page { @buckets[at][0] = 0 }

@@ -24,7 +24,17 @@ pub fn Lineage.extend(edit self, broods: [Brood]) {
   @listed += count_children(broods)
 }
 
-pub simd fn count_children(broods: [Brood]) -> Size {
+// Returns how many listings haven't been expanded.
+pub fn Lineage.waiting(self) -> Size { @listed - @broods.size }
+
+// Returns a number that the count of positions is sure to reach, and is exact if nothing is
+// waiting. A corner that's listed twice causes a collision each time, and any waiting listing
+// might.
+pub fn Lineage.least_count(self, collisions: Size) -> Size {
+  @listed - (start_listings - 1) - (collisions + @waiting()) / 2
+}
+
+simd fn count_children(broods: [Brood]) -> Size {
   var total: Size = 0
   for brood in broods { total += Int((brood & 1) + ((brood >> 1) & 1)) }
   total
