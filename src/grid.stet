@@ -10,6 +10,9 @@ pub data Square { row: Coordinate, column: Coordinate }
 // A set of squares, with a byte for each row. A square is bit 8 * row + column.
 pub type Squares = u64
 
+pub const left_column: Squares = 0x0101_0101_0101_0101
+pub const right_column: Squares = 0x8080_8080_8080_8080
+
 pub type Direction = left | right | up | down
 
 // The size of a seed, or of the seeds that a cup is for.
@@ -24,19 +27,21 @@ pub fn Square.mask(self) -> Squares { u64(1) << (side * @row + @column) }
 
 pub fn Square.is_in(self, set: Squares) -> Bool { set & @mask() != 0 }
 
-pub fn squares_where(is_wanted: fn(Square) -> Bool) -> Squares {
-  claim every square: Square { square.is_in(result) == is_wanted(square) }
+// Returns the squares in a rectangle at the top left.
+pub fn rectangle(width: Int, height: Int) -> Squares {
+  require 1 <= width <= side, 1 <= height <= side
 
-  var found: Squares = 0
-  for bit in 0..side * side {
-    invariant every square: Square {
-      square.is_in(found) == (side * square.row + square.column < bit and is_wanted(square))
-    }
+  (left_column * ((u64(1) << width) - 1)) >> (side * (side - height))
+}
 
-    if is_wanted(square_at(bit)) { found |= square_at(bit).mask() }
+// Returns the squares whose neighbor in this direction is in the set.
+pub fn with_neighbor_in(set: Squares, direction: Direction) -> Squares {
+  match direction {
+    :left => (set <<% 1) & ~left_column
+    :right => (set >> 1) & ~right_column
+    :up => set <<% side
+    :down => set >> side
   }
-
-  found
 }
 
 // Returns none at the edge of the grid.

@@ -1,12 +1,9 @@
 // The fast tilt. It packs the seeds of all eight rows toward one end at once, with shifts and
 // masks. To tilt up or down, it transposes the tray so that the columns become rows. There are no
 // branches, so a vector holds a tray in each lane.
-import ./grid { Coordinate, Direction, Layer, Square, Squares, side }
+import ./grid { Coordinate, Direction, Layer, Square, Squares, left_column, right_column, side }
 import ./line { Barriers, Line, along, seeds_along }
-import ./tray { Divider, Tray }
-
-const left_column: Squares = 0x0101_0101_0101_0101
-const right_column: Squares = 0x8080_8080_8080_8080
+import ./tray { Dividers, Tray }
 
 // A tray that's tipped in one direction, with the squares that have a wall or a slot on that side.
 pub data Slope { direction: Direction, walls: Squares, slots: Squares }
@@ -18,19 +15,8 @@ pub fn Slope.new(tray: Tray, direction: Direction) -> Slope {
       and square.is_in(result.slots) == (tray.divider(square, direction) == :slot)
   }
 
-  Slope {
-    direction,
-    walls: squares_behind(:wall, tray, direction),
-    slots: squares_behind(:slot, tray, direction),
-  }
-}
-
-fn squares_behind(divider: Divider, tray: Tray, direction: Direction) -> Squares {
-  claim every square: Square {
-    square.is_in(result) == (tray.divider(square, direction) == divider)
-  }
-
-  grid.squares_where(square => tray.divider(square, direction) == divider)
+  Dividers { walls, slots } = tray.dividers(direction)
+  Slope { direction, walls, slots }
 }
 
 // Returns where the seeds come to rest.

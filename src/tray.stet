@@ -1,5 +1,5 @@
 // A tray's shape: its size, and the dividers between its squares.
-import ./grid { Direction, Square, side }
+import ./grid { Direction, Square, Squares, side }
 
 pub type Length = Int where 1 <= it <= side
 
@@ -10,13 +10,26 @@ pub type Divider = open | slot | wall
 pub type Tray {
   pub readonly width: Length,
   pub readonly height: Length,
-  left_of: [[Divider; side]; side],
-  above: [[Divider; side]; side],
+  left_of: Dividers,
+  above: Dividers,
+}
+
+// The squares that have a wall on one side, and those that have a slot there.
+pub data Dividers { walls: Squares, slots: Squares }
+
+fn Dividers.at(self, square: Square) -> Divider {
+  if square.is_in(@walls) { :wall } else if square.is_in(@slots) { :slot } else { :open }
+}
+
+fn Dividers.set(edit self, square: Square, divider: Divider) {
+  mask = square.mask()
+  @walls = if divider == :wall { @walls | mask } else { @walls & ~mask }
+  @slots = if divider == :slot { @slots | mask } else { @slots & ~mask }
 }
 
 // Returns a tray with nothing inside its rim.
 pub fn Tray.new(width: Length, height: Length) -> Tray {
-  all_open = [[Divider.open; side]; side]
+  all_open = Dividers { walls: 0, slots: 0 }
   Tray { width, height, left_of: all_open, above: all_open }
 }
 
@@ -35,20 +48,39 @@ pub fn Tray.neighbor(self, square: Square, direction: Direction) -> Square? {
 pub fn Tray.divider(self, square: Square, direction: Direction) -> Divider {
   next = @neighbor(square, direction) else return :wall
   match direction {
-    :left => @left_of[square.row][square.column]
-    :right => @left_of[next.row][next.column]
-    :up => @above[square.row][square.column]
-    :down => @above[next.row][next.column]
+    :left => @left_of.at(square)
+    :right => @left_of.at(next)
+    :up => @above.at(square)
+    :down => @above.at(next)
   }
+}
+
+// Returns what `divider` would for every square at once.
+pub fn Tray.dividers(self, direction: Direction) -> Dividers {
+  claim every square: Square {
+    square.is_in(result.walls) == (@divider(square, direction) == :wall)
+      and square.is_in(result.slots) == (@divider(square, direction) == :slot)
+  }
+
+  inside = grid.rectangle(@width, @height)
+  has_neighbor = inside & grid.with_neighbor_in(inside, direction)
+  (walls, slots) = match direction {
+    :left => (@left_of.walls, @left_of.slots)
+    :right => (@left_of.walls >> 1, @left_of.slots >> 1)
+    :up => (@above.walls, @above.slots)
+    :down => (@above.walls >> side, @above.slots >> side)
+  }
+
+  Dividers { walls: walls | ~has_neighbor, slots: slots & ~walls & has_neighbor }
 }
 
 pub fn Tray.set_divider(edit self, square: Square, direction: Direction, divider: Divider) {
   next = @neighbor(square, direction) else panic("the rim can't be changed")
   match direction {
-    :left => @left_of[square.row][square.column] = divider
-    :right => @left_of[next.row][next.column] = divider
-    :up => @above[square.row][square.column] = divider
-    :down => @above[next.row][next.column] = divider
+    :left => @left_of.set(square, divider)
+    :right => @left_of.set(next, divider)
+    :up => @above.set(square, divider)
+    :down => @above.set(next, divider)
   }
 }
 
@@ -84,5 +116,13 @@ test "the rim is a wall" (width: Length, height: Length) {
     expect (tray.divider(square, :right) == :wall) == (square.column == width - 1)
     expect (tray.divider(square, :up) == :wall) == (square.row == 0)
     expect (tray.divider(square, :down) == :wall) == (square.row == height - 1)
+  }
+}
+
+test "the dividers of every square agree with those of each" (tray: Tray, direction: Direction) {
+  Dividers { walls, slots } = tray.dividers(direction)
+  for square in grid.squares {
+    expect square.is_in(walls) == (tray.divider(square, direction) == :wall)
+    expect square.is_in(slots) == (tray.divider(square, direction) == :slot)
   }
 }
