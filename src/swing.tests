@@ -27,6 +27,24 @@ test "a position leads to the swings that the model's tilts do" (seed: u64, is_w
   compare_with_model(if is_won { Level { ..level, cups: level.seeds } } else { level })
 }
 
+test "tilting many trays, along either axis, matches the model" (seed: u64) {
+  var rng = random.new(seed)
+  tray = model.random_tray(edit rng)
+  positions = List
+    .filled_by(rng.below(20), _ => model.random_layer(edit rng, tray))
+    .filter(seeds => (seeds.small | seeds.large).count_ones() < 64)
+  ways = positions.map(_ => rng.below(2))
+  ends = List.filled_by(ways.size, i => first_ends(positions[i])[ways[i]])
+  var swings = copy ends, near_ends = copy ends, outcomes = List.filled(ends.size, Outcome(0))
+  axes = Axes.new(tray, Layer.empty())
+  axes.cross(ends, edit swings, edit outcomes)
+  axes.find_near_ends(swings, edit near_ends)
+  for i, seeds in positions {
+    expect position_of(near_ends[i]) == model.tilt(tray, seeds, Direction.all[2 * ways[i]])
+    expect position_of(swings[i]) == model.tilt(tray, seeds, Direction.all[2 * ways[i] + 1])
+  }
+}
+
 test "a full tray isn't mistaken for its transpose" {
   seeds = Layer.new(0xff, ~u64(0xff))
   cups = each(seeds, transpose_layer(seeds))

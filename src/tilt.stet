@@ -41,27 +41,6 @@ pub inline fn Slope.nudge(self, seeds: Layer) -> Layer {
   }
 }
 
-// Tilts many trays of the same shape, several at a time.
-pub simd fn Slope.tilt_all(self, positions: [Layer], edit tilted: [Layer]) {
-  require tilted.size == positions.size
-  claim every i in 0..positions.size { tilted[i] == @tilt(positions[i]) }
-
-  // Each direction gets a loop of its own, in which it's a constant.
-  match @direction {
-    :left => tilt_each(Slope { ..self, direction: :left }, positions, edit tilted)
-    :right => tilt_each(Slope { ..self, direction: :right }, positions, edit tilted)
-    :up => tilt_each(Slope { ..self, direction: :up }, positions, edit tilted)
-    :down => tilt_each(Slope { ..self, direction: :down }, positions, edit tilted)
-  }
-}
-
-inline fn tilt_each(slope: Slope, positions: [Layer], edit tilted: [Layer]) {
-  require tilted.size == positions.size
-  claim every i in 0..positions.size { tilted[i] == slope.tilt(positions[i]) }
-
-  for i in 0..positions.size { tilted[i] = slope.tilt(positions[i]) }
-}
-
 // Seven steps are enough, even for a seed that first has to wait for those ahead of it.
 inline fn compact_rows(seeds: Layer, slope: Slope) -> Layer {
   proved require slope.direction is :left | :right

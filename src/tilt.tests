@@ -9,15 +9,6 @@ test "a tilt matches the model" (seed: u64, direction: Direction) {
   expect Slope.new(tray, direction).tilt(seeds) == model.tilt(tray, seeds, direction)
 }
 
-test "tilting many trays matches the model" (seed: u64, direction: Direction) {
-  var rng = random.new(seed)
-  tray = model.random_tray(edit rng)
-  positions = List.filled_by(rng.below(20), _ => model.random_layer(edit rng, tray))
-  var tilted = List.filled(positions.size, Layer.empty())
-  Slope.new(tray, direction).tilt_all(positions, edit tilted)
-  expect tilted == positions.map(seeds => model.tilt(tray, seeds, direction))
-}
-
 test "an animation ends where its tilt does" (seed: u64, direction: Direction) {
   var rng = random.new(seed)
   tray = model.random_tray(edit rng)
