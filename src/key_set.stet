@@ -2,6 +2,7 @@
 import hint
 import masks
 import cpu/simd512
+import ./pages
 
 pub data Key { first: u64, second: u64 }
 
@@ -183,7 +184,7 @@ simd fn KeySet.grow(edit self, needed: Size) {
 
   @buckets = []
   @buckets = List.filled(capacity.ceil_div(usual_load), [u32(0); bucket_size])
-  @stored.reserve_exact(@buckets.size * max_load - @stored.size)
+  pages.make_room(edit @stored, @buckets.size * max_load, item_bytes: 16)
 
   // A new page that's read before it's written has to be mapped twice, which stops every core.
   for at in 0..@buckets.size by buckets_per_page { @buckets[at][0] = 0 }

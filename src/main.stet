@@ -1,5 +1,6 @@
 // The command line, and taking over the terminal.
 import cli
+import cores
 import io
 import screen_io { ScreenIo }
 import terminal
@@ -156,6 +157,8 @@ fn run(command: Command) -> u8 {
 }
 
 fn main() -> u8 {
+  // Much of a search's time would otherwise go on faults of fresh memory.
+  cores.use_huge_pages()
   options = cli.read<Options>("seedtray") catch e { return cli.report(e) }
   run(options.command else :play(Pick {})) catch e {
     match e {

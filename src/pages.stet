@@ -1,0 +1,17 @@
+// Memory comes about four times as fast in huge pages as in small ones.
+
+const megabyte = 1 << 20
+
+// Reserves room for this many items in all. A list that grows in place keeps its small pages, so
+// one that's about to be large is moved to a new block. If that has 4 MB or more, its huge pages
+// are only taken as they're used.
+pub fn make_room<T: Copy>(edit list: List<T>, size: Size, item_bytes: Size) {
+  if size * item_bytes < megabyte or list.size * item_bytes > 4 * megabyte {
+    list.reserve_exact(size - list.size)
+  } else {
+    var moved = List<T>()
+    moved.reserve_exact(max(size, 4 * megabyte / item_bytes))
+    moved.extend(list)
+    list = moved
+  }
+}
