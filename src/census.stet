@@ -9,8 +9,9 @@ import ./swing { Axes, Outcome, far_end, is_corner, near_end }
 import ./tray { Tray }
 
 // The children of this many broods are expanded together. They stay in the nearest cache.
-const batch_size = 128
+const batch_size = 256
 const max_children = 2 * batch_size
+const lanes = 8
 
 pub type Census {
   pub readonly lineage: Lineage,
@@ -119,7 +120,14 @@ simd fn Census.list(self, start: Mark, end: Size, edit children: Children) -> Ma
 simd fn Census.expand(edit self, edit children: Children) {
   simd512.enable()
   size = children.size
-  @axes.cross(children.ends[..size], edit children.swings[..size], edit children.outcomes[..size])
+
+  // A vector that's partly leftovers is quicker than doing the last few one by one.
+  padded = size.round_up(lanes)
+  @axes.cross(
+    children.ends[..padded],
+    edit children.swings[..padded],
+    edit children.outcomes[..padded],
+  )
   @swings.add_all(children.swings[..size], edit children.is_new[..size])
 
   var broods = [Brood(0); max_children], collisions: u16 = 0

@@ -3,43 +3,47 @@ import hint
 import masks
 import cpu/simd512
 import ./pages
+import ./sift { each_where }
 
 pub data Key { first: u64, second: u64 }
 
 pub const blank_key = Key { first: 0, second: 0 }
 
-// A bucket is a cache line, and fills from its start. An entry is 0 if it's empty. Otherwise its
-// low bits are a key's number, counting from 1, and the rest are a tag from that key's hash. A key
-// whose bucket is full goes in the next one.
-type Bucket = [u32; bucket_size]
+// The table's entries come in buckets, which are a cache line each and fill from their start. A key
+// whose home bucket is full goes in the next one. An entry is 0 if it's empty. Otherwise its low
+// bits are a key's number, counting from 1, and the rest are a tag from that key's hash,
+// which is never 0.
+type Entry = u32
 
 const bucket_size = 16
-const buckets_per_page = 64
 
 // How many keys a bucket is meant to have on average, and how many make the table grow.
 const usual_load = 9
 const max_load = 12
 
-// Hashes are worked out for this many keys at a time.
-const batch_size = 512
+const batch_size = 256
 
 // A large table isn't in the cache, so each bucket is fetched this many keys before it's needed.
 const lead = 24
 
-// Where a batch of keys belong: each one's bucket and tag.
-type Places { homes: [u32; batch_size + lead], tags: [u32; batch_size] }
+// For each key of a batch: where its home bucket starts, its tag, and the entry that it met there.
+type Probes {
+  homes: [u32; batch_size + lead] = [0; batch_size + lead],
+  tags: [u32; batch_size] = [0; batch_size],
+  met: [Entry; batch_size] = [0; batch_size],
+}
 
 pub type KeySet {
   // The keys are at the start of this, and the rest is room for the next batch.
   stored: List<Key> = [],
   size: Size = 0,
-  buckets: List<Bucket> = [],
+  entries: List<Entry> = [],
+  probes: Probes = Probes {},
   // The most keys that it's likely to get. It only decides how the table grows.
   expected: Size,
-  places: Places,
 }
 
-pub fn KeySet.new(expected: Size) -> KeySet { KeySet { expected, places: Places.new() } }
+pub fn KeySet.new(expected: Size) -> KeySet { KeySet { expected } }
 
 pub inline fn KeySet.keys(self) -> [Key] { @stored[..@size] }
 
@@ -48,185 +52,206 @@ pub simd fn KeySet.add_all(edit self, keys: [Key], edit is_new: [Bool]) {
   require is_new.size == keys.size
 
   simd512.enable()
-  if @size + keys.size > @buckets.size * max_load { @grow(@size + keys.size) }
 
-  for first in 0..keys.size by batch_size {
-    end = min(first + batch_size, keys.size)
-    @add_batch(keys[first..end], edit is_new[first..end])
-  }
-}
-
-inline fn KeySet.add_batch(edit self, keys: [Key], edit is_new: [Bool]) {
-  require is_new.size == keys.size, keys.size <= batch_size
-
-  @places.locate(@buckets, keys)
+  if @size + keys.size > max_keys(@entries) { @grow(@size + keys.size) }
   @stored.grow_to(@size + keys.size, blank_key)
-  var done: Size = 0
-  loop {
-    (done, @size) =
-      add_quickly(edit @buckets, edit @stored, @size, keys, done, @places, edit is_new)
-    if done == keys.size { return }
-
-    (key, tag) = (keys[done], @places.tags[done])
-    (bucket, slot) = search(@buckets, @stored, key, @places.homes[done], tag)
-    is_new[done] = @buckets[bucket][slot] == 0
-    if is_new[done] {
-      @stored[@size] = key
-      @size += 1
-      @buckets[bucket][slot] = tag | u32(@size)
-    }
-
-    done += 1
+  for first in 0..keys.size by batch_size {
+    batch = keys[first..].first_items(batch_size)
+    @add_batch(batch)
+    for i, edit answer in is_new[first..first + batch.size] { answer = @probes.met[i] == 0 }
   }
 }
 
-// Adds keys from `first` on, until it comes to one whose bucket is full or has another key with its
-// tag. Returns where it stopped, and how many keys are now stored.
-//
-// Whether a key is new is hard to predict, so both answers take the same path. The key is stored,
-// and then compared with the one that its entry names, which may be itself.
-simd fn add_quickly(
-  edit buckets: [Bucket],
+// This takes a matching tag to mean that a key is known, and only then checks, by which time the
+// other key has reached the cache. About one key in a thousand turns out to need more care.
+inline fn KeySet.add_batch(edit self, keys: [Key]) {
+  require keys.size <= batch_size
+
+  @probes.locate(@entries, keys)
+
+  // A larger table has shorter tags and so more mistakes, each of which wastes the rest of its run.
+  run = max((1 << number_mask(@entries).leading_zeros()) / 64, 4)
+  var first: Size = 0
+  while first < keys.size {
+    part = keys.first_items(first + run)
+    (stop, size) = add_by_tags(edit @entries, edit @stored, @size, part, first, edit @probes)
+    @size = size
+    first = @first_mistake(keys[..stop], first)
+    if first < part.size {
+      @take_back(first, stop)
+      @add_carefully(keys[first], first)
+      first += 1
+    }
+  }
+}
+
+// Adds keys from `first` on, unless their tag is there, until it comes to a full bucket. Returns
+// where it stopped, and how many keys are now stored. There's no branch on whether a key is new.
+simd fn add_by_tags(
+  edit entries: [Entry],
   edit stored: [Key],
   size: Size,
   keys: [Key],
   first: Size,
-  places: Places,
-  edit is_new: [Bool],
+  edit probes: Probes,
 ) -> (Size, Size) {
-  require is_new.size == keys.size, keys.size <= batch_size
-  require size + keys.size - first <= stored.size, stored.size < 1 << 32
+  require keys.size <= batch_size, size + keys.size - first <= stored.size, stored.size < 1 << 32
 
   simd512.enable()
   hint.no_inline()
 
-  numbers = number_mask(buckets)
+  numbers = number_mask(entries)
   var count = size
   for i in first..keys.size {
     invariant size <= count <= size + i - first
 
-    buckets.prefetch(places.homes[i + lead])
-    (key, tag) = (keys[i], places.tags[i])
-    stored[count] = key
-    edit bucket = buckets[places.homes[i]]
-    slot = first_candidate(bucket, tag, numbers) else return (i, count)
-    is_empty = bucket[slot] == 0
-    entry = if is_empty { tag | u32(count + 1) } else { bucket[slot] }
-    bucket[slot] = entry
-    if stored[Int(entry & numbers) - 1] != key { return (i, count) }
-    is_new[i] = is_empty
-    count += Int(is_empty)
+    entries.prefetch(probes.homes[i + lead])
+    stored[count] = keys[i]
+    at = first_candidate(entries, probes.homes[i], probes.tags[i], numbers) else return (i, count)
+    met = entries[at]
+    probes.met[i] = met
+    entry = if met == 0 { probes.tags[i] | u32(count + 1) } else { met }
+    entries[at] = entry
+    stored.prefetch(Int(entry & numbers) - 1)
+    count += Int(met == 0)
   }
 
   (keys.size, count)
 }
 
-// Says which of the keys aren't in the set.
-pub simd fn KeySet.find_all(edit self, keys: [Key], edit is_new: [Bool]) {
-  require is_new.size == keys.size
+// Returns the first entry in a bucket that's empty or has this tag.
+inline fn first_candidate(entries: [Entry], home: u32, tag: u32, numbers: u32) -> Size? {
+  bucket = entries[home..Int(home) + bucket_size]
+  slots = masks.bitmask_x16(k => min(bucket[k], bucket[k] ^ tag) <= numbers)
+  if slots == 0 { none } else { Int(home) + slots.trailing_zeros() }
+}
 
+// Returns the index of the first key that met another key's entry, or else the number of keys.
+simd fn KeySet.first_mistake(self, keys: [Key], first: Size) -> Size {
   simd512.enable()
-  is_new.fill(true)
-  if @size == 0 { return }
-
-  numbers = number_mask(@buckets)
-  for first in 0..keys.size by batch_size {
-    batch = keys[first..min(first + batch_size, keys.size)]
-    @places.locate(@buckets, batch)
-    for i, key in batch {
-      @buckets.prefetch(@places.homes[i + lead])
-      (home, tag) = (@places.homes[i], @places.tags[i])
-      if first_candidate(@buckets[home], tag, numbers) is some(slot) and @buckets[home][slot] == 0 {
-        continue
+  hint.no_inline()
+  (numbers, stored, met) = (number_mask(@entries), @stored[..], @probes.met[first..keys.size])
+  var mistake = keys.size
+  each_where(
+    met,
+    entry => entry != 0,
+    i => {
+      if stored[Int(met[i] & numbers) - 1] != keys[first + i] {
+        hint.cold_path()
+        mistake = min(mistake, first + i)
       }
+    },
+  )
 
-      (bucket, slot) = search(@buckets, @stored, key, home, tag)
-      is_new[first + i] = @buckets[bucket][slot] == 0
+  mistake
+}
+
+// Removes what this part of the batch added, so that the keys can still be stored in order.
+inline fn KeySet.take_back(edit self, first: Size, end: Size) {
+  @size -= @probes.met[first..end].count(entry => entry == 0)
+  (numbers, kept) = (number_mask(@entries), u32(@size))
+  for home in @probes.homes[first..end] {
+    edit bucket = @entries[home..Int(home) + bucket_size]
+    for k in 0..bucket_size {
+      bucket[k] = if bucket[k] & numbers > kept { 0 } else { bucket[k] }
     }
   }
 }
 
-// Returns the first slot that's empty, or has this tag or a tag of 0.
-inline fn first_candidate(bucket: Bucket, tag: u32, numbers: u32) -> masks.Lane16? {
-  slots = masks.bitmask_x16(k => min(bucket[k], bucket[k] ^ tag) <= numbers)
-  if slots == 0 { none } else { slots.trailing_zeros() }
+fn KeySet.add_carefully(edit self, key: Key, index: Size) {
+  at = @search(key, index)
+  @probes.met[index] = @entries[at]
+  if @entries[at] == 0 {
+    @stored[@size] = key
+    @size += 1
+    @entries[at] = @probes.tags[index] | u32(@size)
+  }
 }
 
-// Returns the bucket and the slot that have the key, or else the empty ones where it belongs.
-fn search(buckets: [Bucket], stored: [Key], key: Key, home: Size, tag: u32) -> (Size, Size) {
-  hint.no_inline()
-  numbers = number_mask(buckets)
-  var at = home
+// Returns where the entry is for this key of the batch, or else the empty one where it belongs.
+fn KeySet.search(self, key: Key, index: Size) -> Size {
+  (numbers, tag) = (number_mask(@entries), @probes.tags[index])
+  var at: Size = @probes.homes[index]
   loop {
-    for slot, entry in buckets[at] {
-      if entry == 0 or (entry ^ tag <= numbers and stored[Int(entry & numbers) - 1] == key) {
-        return (at, slot)
-      }
+    entry = @entries[at]
+    if entry == 0 or (entry ^ tag <= numbers and @stored[Int(entry & numbers) - 1] == key) {
+      return at
     }
 
-    at = (at + 1) % buckets.size
+    at = if at + 1 == @entries.size { 0 } else { at + 1 }
+  }
+}
+
+// Says which of the keys aren't in the set. It's quick for those.
+pub simd fn KeySet.find_all(edit self, keys: [Key], edit is_new: [Bool]) {
+  require is_new.size == keys.size
+
+  simd512.enable()
+
+  is_new.fill(true)
+  if @size == 0 { return }
+  numbers = number_mask(@entries)
+  for first in 0..keys.size by batch_size {
+    batch = keys[first..].first_items(batch_size)
+    @probes.locate(@entries, batch)
+    for i, key in batch {
+      @entries.prefetch(@probes.homes[i + lead])
+      candidate = first_candidate(@entries, @probes.homes[i], @probes.tags[i], numbers)
+      if candidate is some(at) and @entries[at] == 0 { continue }
+      is_new[first + i] = @entries[@search(key, i)] == 0
+    }
   }
 }
 
 // A small table grows 16 times over, since each growth files every key again.
 simd fn KeySet.grow(edit self, needed: Size) {
   simd512.enable()
-  var capacity = max(@buckets.size * usual_load, 10)
+  hint.no_inline()
+  var capacity = max(@entries.size / bucket_size * usual_load, 10)
   while capacity < needed {
-    is_small = capacity < 100_000
-    larger = capacity * if is_small { 16 } else { 2 }
-    capacity = if capacity < @expected < larger * if is_small { 4 } else { 2 } {
-      @expected
-    } else {
-      larger
-    }
+    (factor, slack) = if capacity < 100_000 { (16, 4) } else { (2, 2) }
+    larger = capacity * factor
+    capacity = if capacity < @expected < larger * slack { @expected } else { larger }
   }
 
-  @buckets = []
-  @buckets = List.filled(capacity.ceil_div(usual_load), [u32(0); bucket_size])
-  pages.make_room(edit @stored, @buckets.size * max_load, item_bytes: 16)
-
-  // A new page that's read before it's written has to be mapped twice, which stops every core.
-  for at in 0..@buckets.size by buckets_per_page { @buckets[at][0] = 0 }
-
+  @entries = []  // This frees the old table first.
+  @entries = pages.zeros(capacity.ceil_div(usual_load) * bucket_size)
+  pages.make_room(edit @stored, max_keys(@entries), item_bytes: 16)
   for first in 0..@size by batch_size {
-    batch = @stored[first..min(first + batch_size, @size)]
-    @places.locate(@buckets, batch)
+    batch = @stored[first..@size].first_items(batch_size)
+    @probes.locate(@entries, batch)
     for i in 0..batch.size {
-      @buckets.prefetch(@places.homes[i + lead])
-      file(edit @buckets, @places.homes[i], @places.tags[i] | u32(first + i + 1))
+      @entries.prefetch(@probes.homes[i + lead])
+      file(edit @entries, @probes.homes[i], @probes.tags[i] | u32(first + i + 1))
     }
   }
 }
 
-inline fn file(edit buckets: [Bucket], home: Size, entry: u32) {
-  var at = home
-  while buckets[at][bucket_size - 1] != 0 { at = (at + 1) % buckets.size }
-  edit bucket = buckets[at]
+inline fn file(edit entries: [Entry], home: Size, entry: Entry) {
+  var start = home
+  while entries[start + bucket_size - 1] != 0 { start = (start + bucket_size) % entries.size }
+  edit bucket = entries[start..start + bucket_size]
   bucket[masks.bitmask_x16(k => bucket[k] == 0).trailing_zeros()] = entry
 }
 
-// The bits of an entry that are a key's number.
-inline fn number_mask(buckets: [Bucket]) -> u32 {
-  u32((1 << (buckets.size * max_load).bit_width()) - 1)
-}
+inline fn max_keys(entries: [Entry]) -> Size { entries.size / bucket_size * max_load }
 
-inline fn Places.new() -> Places {
-  Places { homes: [0; batch_size + lead], tags: [0; batch_size] }
-}
+// The bits of an entry that are a key's number.
+inline fn number_mask(entries: [Entry]) -> u32 { u32((1 << max_keys(entries).bit_width()) - 1) }
 
 // A hash is a fraction of the table's size. The whole part is the bucket, and the rest is the tag.
-inline fn Places.locate(edit self, buckets: [Bucket], batch: [Key]) {
-  require batch.size <= batch_size
+inline fn Probes.locate(edit self, entries: [Entry], batch: [Key]) {
+  require batch.size <= batch_size, entries.size < 1 << 32
 
-  (count, tag_mask) = (u32(buckets.size), ~number_mask(buckets))
+  (buckets, numbers) = (u32(entries.size / bucket_size), number_mask(entries))
+  least_tag = numbers + 1
   for i, key in batch {
-    scaled = u64(hash(key)) * u64(count)
-    @homes[i] = u32(scaled >> 32)
-    @tags[i] = u32.wrap(scaled) & tag_mask
+    scaled = u64(hash(key)) * u64(buckets)
+    @homes[i] = u32((scaled >> 32) * bucket_size)
+    @tags[i] = max(u32.wrap(scaled) & ~numbers, least_tag)
   }
 
-  for i in 0..min(lead, batch.size) { buckets.prefetch(@homes[i]) }
+  for home in @homes[..min(lead, batch.size)] { entries.prefetch(home) }
 }
 
 inline fn hash(key: Key) -> u32 {

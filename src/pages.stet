@@ -1,5 +1,6 @@
 // Memory comes about four times as fast in huge pages as in small ones.
 
+const small_page = 4096
 const megabyte = 1 << 20
 
 // Reserves room for this many items in all. A list that grows in place keeps its small pages, so
@@ -14,4 +15,12 @@ pub fn make_room<T: Copy>(edit list: List<T>, size: Size, item_bytes: Size) {
     moved.extend(list)
     list = moved
   }
+}
+
+// Returns zeros that are ready to be read and then written. A new page that's read first has to be
+// mapped twice, and the second time stops every core.
+pub fn zeros(size: Size) -> List<u32> {
+  var list = List.filled(size, u32(0))
+  for at in 0..size by small_page / 4 { list[at] = 0 }
+  list
 }

@@ -125,14 +125,12 @@ pub simd fn Axes.cross(self, ends: [Key], edit swings: [Key], edit outcomes: [Ou
     far = across.far.tilt(seen)
     swing = key_of(far, is_columns)
     swings[i] = swing
-    outcomes[i] = (if differ(across.near.nudge(seen), seen) { u64(near_end) } else { 0 })
-      | (if differ(far, seen) { u64(far_end) } else { 0 })
+    outcomes[i] = (if across.near.moves_rows(seen) { u64(near_end) } else { 0 })
+      | (if across.far.moves_rows(seen) { u64(far_end) } else { 0 })
       | (pick_shard(swing) << shard_shift)
       | (if is_sorted(seen, across.cups) { u64(win_flag | swing_flag) } else { u64(swing_flag) })
   }
 }
-
-inline fn differ(a: Layer, b: Layer) -> Bool { (a.small ^ b.small) | (a.large ^ b.large) != 0 }
 
 // This has to be unrelated to KeySet's hash, or each shard would use just a part of its table.
 inline fn pick_shard(key: Key) -> u64 {

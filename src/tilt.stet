@@ -34,11 +34,19 @@ pub inline fn Slope.tilt(self, seeds: Layer) -> Layer {
 }
 
 // Returns one frame of a tilt's animation, in which each seed that can move goes one square.
-pub inline fn Slope.nudge(self, seeds: Layer) -> Layer {
+pub fn Slope.nudge(self, seeds: Layer) -> Layer {
   match @direction {
     :left | :right => step_rows(seeds, self)
     :up | :down => transpose_layer(step_rows(transpose_layer(seeds), @transposed()))
   }
+}
+
+// Says whether a tilt along the rows would move any seed.
+pub inline fn Slope.moves_rows(self, seeds: Layer) -> Bool {
+  proved require @direction is :left | :right
+
+  (small, large) = free_seeds(seeds, self)
+  small | large != 0
 }
 
 // Seven steps are enough, even for a seed that first has to wait for those ahead of it.
@@ -79,16 +87,27 @@ inline fn step_rows(seeds: Layer, slope: Slope) -> Layer {
 
   // A seed moves into an empty square, so adding its bit carries it right and no further, and
   // taking away half of its bit moves it left.
-  full = seeds.small | seeds.large
+  (small, large) = free_seeds(seeds, slope)
   if slope.direction is :left {
-    small = seeds.small & ~(full <<% 1) & ~(slope.walls | left_column)
-    large = seeds.large & ~(full <<% 1) & ~(slope.walls | slope.slots | left_column)
     Layer.new(seeds.small - (small >> 1), seeds.large - (large >> 1))
   } else {
-    small = seeds.small & ~(full >> 1) & ~(slope.walls | right_column)
-    large = seeds.large & ~(full >> 1) & ~(slope.walls | slope.slots | right_column)
     Layer.new(seeds.small + small, seeds.large + large)
   }
+}
+
+// Returns the small seeds and the large ones that can move one square along their row.
+inline fn free_seeds(seeds: Layer, slope: Slope) -> (Squares, Squares) {
+  full = seeds.small | seeds.large
+  (blocked, edge) = if slope.direction is :left {
+    (full <<% 1, left_column)
+  } else {
+    (full >> 1, right_column)
+  }
+
+  (
+    seeds.small & ~blocked & ~(slope.walls | edge),
+    seeds.large & ~blocked & ~(slope.walls | slope.slots | edge),
+  )
 }
 
 // The same slope, for seeds that have been transposed.
