@@ -9,7 +9,7 @@ import ./swing { Axes, Outcome, far_end, is_corner, near_end }
 import ./tray { Tray }
 
 // The children of this many broods are expanded together. They stay in the nearest cache.
-const batch_size = 256
+const batch_size = 128
 const max_children = 2 * batch_size
 const lanes = 8
 

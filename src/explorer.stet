@@ -91,7 +91,6 @@ fn Explorer.divide(self, start: Mark, end: Size) -> ([Mark; batch_count + 1], Si
 fn Explorer.list_and_cross(edit self, marks: [Mark], only_corners: Bool) {
   for_each(edit @batches[..marks.size - 1], marks.size > 2, (i, edit part) => {
     (start, end) = (marks[i], marks[i + 1])
-    part.clear()
     for from, shard in @shards {
       part.load(from, shard.swings.keys()[start.swings[from]..end.swings[from]])
     }
@@ -103,7 +102,7 @@ fn Explorer.list_and_cross(edit self, marks: [Mark], only_corners: Bool) {
 
 fn Explorer.finish_round(edit self, count: Size) {
   @look_up(count, is_adding: true)
-  for edit part in @batches[..count] {
+  for part in @batches[..count] {
     part.report(@lineage.broods.size, edit @first_win, edit @collisions)
     @lineage.extend(part.broods())
   }
@@ -126,6 +125,7 @@ fn Explorer.look_up(edit self, count: Size, is_adding: Bool) {
 
   for_each(edit @batches[..count], count > 1, (from, edit part) => {
     for i, shard in @shards { part.settle(i, shard.is_new[from]) }
+    part.finish()
   })
 }
 
@@ -144,9 +144,9 @@ pub fn Explorer.survey(edit self) -> Survey {
     (marks, count) = @divide(start, @lineage.broods.size)
     @list_and_cross(marks[..count + 1], only_corners: true)
     @look_up(count, is_adding: false)
-    for edit part in @batches[..count] {
+    for part in @batches[..count] {
       part.report(listing, edit first_win, edit collisions)
-      listing += part.ends().size
+      listing += part.broods().size
     }
 
     start = marks[count]

@@ -31,8 +31,7 @@ pub const swing_flag: u8 = 1 << 2
 pub const win_flag: u8 = 1 << 3
 
 pub const shard_shift = 4
-
-pub inline fn shard_of(outcome: u8) -> Int { Int(outcome >> shard_shift) % shard_count }
+pub const shard_bits: u8 = (shard_count - 1) << shard_shift
 
 // A corner is a position that can only be tilted one way across, and so is an end of both its
 // swings.
