@@ -55,7 +55,7 @@ pub fn Game.restart(edit self) {
 }
 
 pub fn Game.hint(self, limit: Limit = search.usual_limit) -> Hint {
-  claim if result is :dead_end(_) | :impossible {
+  tested claim if result is :dead_end(_) | :impossible {
     every moves: List<Direction> { not search.wins(@level, moves) }
   }
 

@@ -28,7 +28,7 @@ pub fn solve(level: Level, limit: Limit = usual_limit) -> Verdict {
     every moves: List<Direction> { not wins(level, moves) }
   }
 
-  tested claim if result is :undecided(count) { count > limit }
+  claim if result is :undecided(count) { count > limit }
 
   var explorer = Explorer.new(level, limit), goal = limit + margin
   loop {

@@ -83,16 +83,28 @@ inline fn step_rows(seeds: Layer, slope: Slope) -> Layer {
   claim every index in 0..side {
     seeds_along(result, slope.direction, index)
       == step_line(seeds_along(seeds, slope.direction, index), slope.barriers(index))
-  } by bits
-
-  // A seed moves into an empty square, so adding its bit carries it right and no further, and
-  // taking away half of its bit moves it left.
-  (small, large) = free_seeds(seeds, slope)
-  if slope.direction is :left {
-    Layer.new(seeds.small - (small >> 1), seeds.large - (large >> 1))
-  } else {
-    Layer.new(seeds.small + small, seeds.large + large)
   }
+
+  (small, large) = free_seeds(seeds, slope)
+  is_left = slope.direction is :left
+  stepped_seeds = Layer.new(moved(seeds.small, small, is_left), moved(seeds.large, large, is_left))
+  prove stepped_seeds == shifted(seeds, slope) by bits
+  stepped_seeds
+}
+
+// Moves some of a set's seeds into the empty squares beside them. Adding a seed's bit carries it
+// one square right, and taking away half of its bit moves it left.
+inline fn moved(set: Squares, movers: Squares, is_left: Bool) -> Squares {
+  proved require movers & ~set == 0
+  proved require if is_left {
+    movers & 1 == 0 and (movers >> 1) & set == 0
+  } else {
+    movers >> 63 == 0 and (movers <<% 1) & set == 0
+  }
+
+  claim result == set ^ movers ^ (if is_left { movers >> 1 } else { movers <<% 1 }) by bits
+
+  if is_left { set - (movers >> 1) } else { set + movers }
 }
 
 // Returns the small seeds and the large ones that can move one square along their row.
@@ -160,6 +172,25 @@ inline fn choose(mask: u64, inside: u64, outside: u64) -> u64 {
 
 fn Slope.barriers(self, index: Coordinate) -> Barriers {
   Barriers { walls: along(@walls, @direction, index), slots: along(@slots, @direction, index) }
+}
+
+// What `step_rows` does, with no carries.
+fn shifted(seeds: Layer, slope: Slope) -> Layer {
+  proved require slope.direction is :left | :right
+  claim every index in 0..side {
+    seeds_along(result, slope.direction, index)
+      == step_line(seeds_along(seeds, slope.direction, index), slope.barriers(index))
+  } by bits
+
+  empty = ~(seeds.small | seeds.large)
+  is_left = slope.direction is :left
+  has_room = if is_left { (empty <<% 1) & ~left_column } else { (empty >> 1) & ~right_column }
+  small = seeds.small & has_room & ~slope.walls
+  large = seeds.large & has_room & ~(slope.walls | slope.slots)
+  Layer.new(
+    seeds.small ^ small ^ (if is_left { small >> 1 } else { small <<% 1 }),
+    seeds.large ^ large ^ (if is_left { large >> 1 } else { large <<% 1 }),
+  )
 }
 
 // What `step_rows` does to one row.

@@ -57,10 +57,9 @@ pub fn Tray.divider(self, square: Square, direction: Direction) -> Divider {
 
 // Returns what `divider` would for every square at once.
 pub fn Tray.dividers(self, direction: Direction) -> Dividers {
-  claim every square: Square {
-    square.is_in(result.walls) == (@divider(square, direction) == :wall)
-      and square.is_in(result.slots) == (@divider(square, direction) == :slot)
-  }
+  claim every row in 0..side {
+    every column in 0..side { result.agree_at(Square { row, column }, self, direction) }
+  } by bits
 
   inside = grid.rectangle(@width, @height)
   has_neighbor = inside & grid.with_neighbor_in(inside, direction)
@@ -72,6 +71,11 @@ pub fn Tray.dividers(self, direction: Direction) -> Dividers {
   }
 
   Dividers { walls: walls | ~has_neighbor, slots: slots & ~walls & has_neighbor }
+}
+
+pub spec fn Dividers.agree_at(self, square: Square, tray: Tray, direction: Direction) -> Bool {
+  square.is_in(@walls) == (tray.divider(square, direction) == :wall)
+    and square.is_in(@slots) == (tray.divider(square, direction) == :slot)
 }
 
 pub fn Tray.set_divider(edit self, square: Square, direction: Direction, divider: Divider) {
