@@ -22,3 +22,22 @@ test "a set and a number choose one level" {
 test "levels go on past the last recipe" {
   expect recipe_for(Int.max_value()) == recipes[recipes.size - 1]
 }
+
+test "attempts that overlap give the same level, whichever ends first" (
+  set: Int,
+  number: EasyLevel,
+  seed: u64,
+) {
+  var agenda = Agenda { recipe: recipe_for(number), rng: random.stream(set, number) }
+  var rng = random.new(seed), running = List<Attempt>()
+  loop {
+    while running.size < attempts_at_once and agenda.next() is some(attempt) {
+      running.push(attempt)
+    }
+
+    if running.is_empty() { break }
+    agenda.put_back(running.swap_remove(rng.below(running.size)).continued(agenda.recipe))
+  }
+
+  expect agenda.earliest_success.map(success => success.1) == generate(set, number)
+}

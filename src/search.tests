@@ -44,3 +44,24 @@ test "a large seed at a slot can make a level hopeless" {
   expect solve(drawing.parse("{rim}\n|( ):[ ]  o   O |\n{rim}")) == :solvable([:left])
   expect solve(drawing.parse("{rim}\n|( ):[ ]  O   o |\n{rim}")) == :hopeless(2)
 }
+
+// It's only past 10,000 positions that a round has several batches.
+test "a search that's shared out gives the plain one's answers" {
+  set_time_limit(120s)
+  var level = drawing.parse(crowded), search = plain.Search.new(level.tray, level.seeds)
+  while search.positions.size <= 24_000 { search.advance() }
+  expect solve(level, 24_000) == :undecided(search.positions.size)
+
+  // These cups are under a position that's expanded, one that's still waiting, and the very last.
+  for index in [13_000, 22_000, search.positions.size - 1] {
+    level.cups = search.positions[index]
+    expect solve(level, 24_000) == :solvable(search.moves_to(level.cups))
+  }
+
+  count = search.positions.size
+  search.advance()
+  level.cups = search.positions[count]
+  expect solve(level, 24_000) == :undecided(count)
+}
+
+const crowded: [u8] = embed "../test/crowded.txt"
