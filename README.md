@@ -29,21 +29,29 @@ A level's file is a drawing, which can be pasted into a message or changed by ha
     +---+---+---+
 
 ## How it works
-A position is two 64-bit words, with a byte for each row. src/tilt.stet packs all the rows toward one end with shifts and masks, and transposes the words to tilt up or down. It does that for a tray in each vector lane, at about 3 ns a tilt on a server with AVX-512. A breadth-first search (src/explorer.stet) finds 4 million positions there in 0.3 s and 160 MB, and 200 million in 26 s and 9 GB. The generator puts the cups under a well sorted position that the search reached.
+A position is two 64-bit words, with a byte for each row. src/tilt.stet packs all the rows toward one end with shifts and masks, and transposes the words to tilt up or down. It does that for a tray in each vector lane, at about 3 ns a tilt on a server with AVX-512.
+
+Tilting left and then right ends just as tilting right does. So the two positions that opposite tilts reach are stored as one *swing* (src/swing.stet), and each is only tilted across. The breadth-first search (src/explorer.stet) shares its swings among four hash sets, so that four cores can add to them, and still gives the same answer on any number of cores. On that server it finds 4 million positions in 50 ms and 80 MB, and 200 million in 4 s and 2.7 GB.
+
+The generator tries random trays, several at once for the hard levels. It explores each on one core (src/census.stet), and puts the cups under a well sorted position that it reached. The hardest levels take about 8 ms.
+
+`bench/load.py PROGRAM...` times a club's levels for a term, and checks that the programs agree.
 
 ## What's proved, and what isn't
 Proved, for every tray and position:
-- Each tilt, alone or in a batch, leaves every row or column just as the plain seed-by-seed version in src/line.stet does.
+- Each tilt that a player makes, or that a solution is checked with, leaves every row or column just as the plain seed-by-seed version in src/line.stet does.
 - In that version, no seed vanishes, appears, changes size or passes another. None gets through a wall, no large one gets through a slot, and none stops while it could still slide.
-- If a search or a hint finds a position hopeless, no sequence of tilts wins from it. A search only gives up once it's past its limit.
+- If a search gives up, the count that it reports is over its limit.
 - Undoing a tilt puts the game back exactly as it was.
 
 Checked on every call: each solution that a search finds is played through before it's used. It's proved that no generated level and no suggested move skips that check.
 
 Only tested:
+- That if a search or a hint finds a position hopeless, no sequence of tilts wins from it, and that its counts of positions are right.
+- The searches' batches of tilts. They call the proved tilt, but choosing each lane's dividers and packing its key aren't proved.
 - That solutions are the shortest, and how many tilts a hint says to undo.
 - That the generator always comes up with a level, and that searches end.
 - Placing dividers in a tray, the editor, and that a saved level reads back the same.
 - The screens, and that their words match what the search found.
 
-The tests compare tilts and searches with a separate slow model, and test/levels.py replays the built program's solutions with another.
+The tests compare tilts and searches with a separate slow model, and the searches' order, moves and counts with a plain search (src/plain.tests). test/levels.py replays the built program's solutions with another model, and test/answers.py checks its levels and verdicts against those that the plain search gave.

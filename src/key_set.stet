@@ -103,6 +103,7 @@ simd fn add_by_tags(
   numbers = number_mask(entries)
   var count = size
   for i in first..keys.size {
+    // This is why the next number fits. A guard on it would make a branch of `met == 0`.
     invariant size <= count <= size + i - first
 
     entries.prefetch(probes.homes[i + lead])
