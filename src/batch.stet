@@ -1,5 +1,4 @@
 // One core's share of a round of the search: a run of listings, and the swings that they lead to.
-import hint
 import cpu/simd512
 import ./grid { Layer }
 import ./key_set { Key, blank_key }
@@ -110,7 +109,6 @@ simd fn merge(broods: [Brood], starts: Cursors, near: [Key], far: [Key], edit en
   require near.size == far.size
 
   simd512.enable()
-  hint.no_inline()
 
   var cursors = starts, count: Size = 0
   each_where(
@@ -173,7 +171,6 @@ simd fn send(
   require mail.size == sources.size, swings.size == broods.size, broods.size <= max_listings
 
   simd512.enable()
-  hint.no_inline()
 
   var cursors = starts
   if only_corners {

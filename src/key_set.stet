@@ -1,5 +1,4 @@
 // An exact set of 128-bit keys, which are added many at a time and kept in the order they came.
-import hint
 import masks
 import cpu/simd512
 import ./pages
@@ -98,7 +97,6 @@ simd fn add_by_tags(
   require keys.size <= batch_size, size + keys.size - first <= stored.size, stored.size < 1 << 32
 
   simd512.enable()
-  hint.no_inline()
 
   numbers = number_mask(entries)
   var count = size
@@ -130,17 +128,14 @@ inline fn first_candidate(entries: [Entry], home: u32, tag: u32, numbers: u32) -
 // Returns the index of the first key that met another key's entry, or else the number of keys.
 simd fn KeySet.first_mistake(self, keys: [Key], first: Size) -> Size {
   simd512.enable()
-  hint.no_inline()
   (numbers, stored, met) = (number_mask(@entries), @stored[..], @probes.met[first..keys.size])
   var mistake = keys.size
   each_where(
     met,
     entry => entry != 0,
     i => {
-      if stored[Int(met[i] & numbers) - 1] != keys[first + i] {
-        hint.cold_path()
-        mistake = min(mistake, first + i)
-      }
+      other = stored[Int(met[i] & numbers) - 1]
+      if other != keys[first + i] { mistake = min(mistake, first + i) }
     },
   )
 
@@ -207,7 +202,6 @@ pub simd fn KeySet.find_all(edit self, keys: [Key], edit is_new: [Bool]) {
 // A small table grows 16 times over, since each growth files every key again.
 simd fn KeySet.grow(edit self, needed: Size) {
   simd512.enable()
-  hint.no_inline()
   var capacity = max(@entries.size / bucket_size * usual_load, 10)
   while capacity < needed {
     (factor, slack) = if capacity < 100_000 { (16, 4) } else { (2, 2) }
