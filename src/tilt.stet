@@ -1,6 +1,8 @@
 // The fast tilt. It packs the seeds of all eight rows toward one end at once, with shifts and
 // masks. To tilt up or down, it transposes the tray so that the columns become rows. There are no
 // branches, so a vector holds a tray in each lane.
+part lemmas/tilt
+
 import ./grid { Coordinate, Direction, Layer, Square, Squares, left_column, right_column, side }
 import ./line { Barriers, Line, along, seeds_along }
 import ./tray { Dividers, Tray }
@@ -33,6 +35,12 @@ pub inline fn Slope.tilt(self, seeds: Layer) -> Layer {
   }
 }
 
+// Where a player's tilt leaves the seeds. What's claimed of a search is in terms of this.
+pub spec fn tilted(tray: Tray, seeds: Layer, direction: Direction) -> Layer {
+  opaque
+  Slope.new(tray, direction).tilt(seeds)
+}
+
 // Returns one frame of a tilt's animation, in which each seed that can move goes one square.
 pub fn Slope.nudge(self, seeds: Layer) -> Layer {
   match @direction {
@@ -44,6 +52,7 @@ pub fn Slope.nudge(self, seeds: Layer) -> Layer {
 // Says whether a tilt along the rows would move any seed.
 pub inline fn Slope.moves_rows(self, seeds: Layer) -> Bool {
   proved require @direction is :left | :right
+  claim result == (@tilt(seeds) != seeds) by { a_free_seed_moves(self, seeds) }
 
   (small, large) = free_seeds(seeds, self)
   small | large != 0
