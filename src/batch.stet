@@ -3,7 +3,7 @@ import cpu/simd512
 import ./grid { Layer }
 import ./key_set { Key, blank_key }
 import ./lineage { Brood }
-import ./sift { each_where }
+import ./sift { Sift }
 import ./swing {
   Axes, Outcome, far_end, is_corner, near_end, shard_bits, shard_count, shard_shift, win_flag,
 }
@@ -111,17 +111,16 @@ simd fn merge(broods: [Brood], starts: Cursors, near: [Key], far: [Key], edit en
   simd512.enable()
 
   var cursors = starts, count: Size = 0
-  each_where(
-    broods,
-    brood => brood != 0,
-    i => {
-      at = cursors.next(broods[i])
-      ends[count] = near[at]
-      count += Int(broods[i] & near_end)
-      ends[count] = far[at]
-      count += Int(broods[i] & far_end) >> 1
-    },
-  )
+  var sift = Sift.new()
+  while sift.next(broods, brood => brood != 0) is some(i) {
+    invariant sift.is_over(broods, brood => brood != 0)
+
+    at = cursors.next(broods[i])
+    ends[count] = near[at]
+    count += Int(broods[i] & near_end)
+    ends[count] = far[at]
+    count += Int(broods[i] & far_end) >> 1
+  }
 
   count
 }
@@ -174,11 +173,14 @@ simd fn send(
 
   var cursors = starts
   if only_corners {
-    each_where(broods, is_corner, i => {
+    var sift = Sift.new()
+    while sift.next(broods, is_corner) is some(i) {
+      invariant sift.is_over(broods, is_corner)
+
       at = cursors.next(broods[i])
       mail[at] = swings[i]
       sources[at] = u16(i)
-    })
+    }
   } else {
     for i, brood in broods {
       at = cursors.next(brood)
@@ -195,18 +197,18 @@ pub simd fn Batch.settle(edit self, shard: Size, is_new: [Bool]) {
   simd512.enable()
   sources = @sources[@starts[shard]..@starts[shard + 1]]
   edit broods = @broods[..]
-  each_where(
-    is_new[..sources.size],
-    answer => not answer,
-    i => {
-      listing = Int(sources[i])
-      if is_corner(broods[listing]) {
-        @collisions.push(Collision { listing, position: swing.position_of(@ends[listing]) })
-      }
+  answers = is_new[..sources.size]
+  var sift = Sift.new()
+  while sift.next(answers, answer => not answer) is some(i) {
+    invariant sift.is_over(answers, answer => not answer)
 
-      broods[listing] = 0
-    },
-  )
+    listing = Int(sources[i])
+    if is_corner(broods[listing]) {
+      @collisions.push(Collision { listing, position: swing.position_of(@ends[listing]) })
+    }
+
+    broods[listing] = 0
+  }
 }
 
 // Puts the collisions in order, once every shard's answers are settled.

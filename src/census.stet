@@ -4,7 +4,7 @@ import cpu/simd512
 import ./grid { Layer }
 import ./key_set { Key, KeySet, blank_key }
 import ./lineage { Brood, Lineage }
-import ./sift { each_where }
+import ./sift { Sift }
 import ./swing { Axes, Outcome, far_end, is_corner, near_end }
 import ./tray { Tray }
 
@@ -101,17 +101,16 @@ simd fn Census.list(self, start: Mark, end: Size, edit children: Children) -> Ma
 
   // This stores every end, and overwrites those that aren't listed.
   var at: Size = 0, count: Size = 0
-  each_where(
-    broods,
-    brood => brood != 0,
-    i => {
-      children.ends[count] = near_ends[at]
-      count += Int(broods[i] & near_end)
-      children.ends[count] = far_ends[at]
-      count += Int(broods[i] & far_end) >> 1
-      at += 1
-    },
-  )
+  var sift = Sift.new()
+  while sift.next(broods, brood => brood != 0) is some(i) {
+    invariant sift.is_over(broods, brood => brood != 0)
+
+    children.ends[count] = near_ends[at]
+    count += Int(broods[i] & near_end)
+    children.ends[count] = far_ends[at]
+    count += Int(broods[i] & far_end) >> 1
+    at += 1
+  }
 
   children.size = count
   Mark { broods: start.broods + broods.size, swings: start.swings + far_ends.size }

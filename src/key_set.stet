@@ -2,7 +2,7 @@
 import masks
 import cpu/simd512
 import ./pages
-import ./sift { each_where }
+import ./sift { Sift }
 
 pub data Key { first: u64, second: u64 }
 
@@ -130,14 +130,13 @@ simd fn KeySet.first_mistake(self, keys: [Key], first: Size) -> Size {
   simd512.enable()
   (numbers, stored, met) = (number_mask(@entries), @stored[..], @probes.met[first..keys.size])
   var mistake = keys.size
-  each_where(
-    met,
-    entry => entry != 0,
-    i => {
-      other = stored[Int(met[i] & numbers) - 1]
-      if other != keys[first + i] { mistake = min(mistake, first + i) }
-    },
-  )
+  var sift = Sift.new()
+  while sift.next(met, entry => entry != 0) is some(i) {
+    invariant sift.is_over(met, entry => entry != 0)
+
+    other = stored[Int(met[i] & numbers) - 1]
+    if other != keys[first + i] { mistake = min(mistake, first + i) }
+  }
 
   mistake
 }
