@@ -1,4 +1,6 @@
 // An exact set of 128-bit keys, which are added many at a time and kept in the order they came.
+part lemmas/key_set
+
 import masks
 import cpu/simd512
 import ./pages
@@ -30,6 +32,8 @@ type Probes {
   homes: [u32; batch_size + lead] = [0; batch_size + lead],
   tags: [u32; batch_size] = [0; batch_size],
   met: [Entry; batch_size] = [0; batch_size],
+  // How many keys were stored when `add_by_tags` came to it.
+  sizes: ProofOnly<List<Size>> = proof_only([]),
 }
 
 pub type KeySet {
@@ -41,22 +45,50 @@ pub type KeySet {
   // The most keys that it's likely to get. It only decides how the table grows.
   expected: Size,
 }
+  claim @size <= @stored.size and is_filed(@entries, @stored[..@size])
 
-pub fn KeySet.new(expected: Size) -> KeySet { KeySet { expected } }
+pub fn KeySet.new(expected: Size) -> KeySet {
+  claim result.keys().is_empty()
+
+  KeySet { expected }
+}
+
+// What adding keys to a plain list would leave, one at a time and leaving out those that it has.
+pub spec fn with_all(known: [Key], keys: [Key]) -> [Key] {
+  claim every key: Key { result.has(key) == (known.has(key) or keys.has(key)) }
+
+  last = keys.last() else return known
+  before = with_all(known, keys[..keys.size - 1])
+  if before.has(last) { before } else { before + [last] }
+}
 
 pub inline fn KeySet.keys(self) -> [Key] { @stored[..@size] }
 
 // Adds the keys in order, and says which were new.
 pub simd fn KeySet.add_all(edit self, keys: [Key], edit is_new: [Bool]) {
   require is_new.size == keys.size
+  spec known = old @stored[..@size]
+  claim @keys() == with_all(known, keys)
+
+  // No new key is taken for a known one, and no known key for a new one.
+  claim every i in 0..keys.size {
+    is_new[i] == not (known.has(keys[i]) or keys[..i].has(keys[i]))
+  }
 
   simd512.enable()
 
   if @size + keys.size > max_keys(@entries) { @grow(@size + keys.size) }
   @stored.grow_to(@size + keys.size, blank_key)
   for first in 0..keys.size by batch_size {
+    spec done = min(first, keys.size)
+
+    invariant @size <= known.size + done and known.size + keys.size <= max_keys(@entries)
+    invariant @stored[..@size] == with_all(known, keys[..done])
+    invariant every i in 0..done { is_new[i] == is_first(known, keys, i) }
+
     batch = keys[first..].first_items(batch_size)
     @add_batch(batch)
+    proof batches_add_up(known, keys, first, batch)
     for i, edit answer in is_new[first..first + batch.size] { answer = @probes.met[i] == 0 }
   }
 }
@@ -65,6 +97,10 @@ pub simd fn KeySet.add_all(edit self, keys: [Key], edit is_new: [Bool]) {
 // other key has reached the cache. About one key in a thousand turns out to need more care.
 inline fn KeySet.add_batch(edit self, keys: [Key]) {
   require keys.size <= batch_size
+  proved require @size + keys.size <= max_keys(@entries)
+  spec known = old @stored[..@size]
+  claim @entries.size == old @entries.size and @size <= old @size + keys.size
+  claim is_added(known, keys, @probes.met, keys.size, @stored[..@size])
 
   @probes.locate(@entries, keys)
 
@@ -72,13 +108,32 @@ inline fn KeySet.add_batch(edit self, keys: [Key]) {
   run = max((1 << number_mask(@entries).leading_zeros()) / 64, 4)
   var first: Size = 0
   while first < keys.size {
+    invariant first <= keys.size and @size <= known.size + first
+    invariant @entries.size == old @entries.size and @probes.are_for(@entries.size, keys)
+    invariant is_added(known, keys, @probes.met, first, @stored[..@size])
+
     part = keys.first_items(first + run)
+    spec (start, before, met_before) = (first, @stored[..@size], @probes.met)
     (stop, size) = add_by_tags(edit @entries, edit @stored, @size, part, first, edit @probes)
     @size = size
     first = @first_mistake(keys[..stop], first)
+    spec trial = Trial { keys: part, met: @probes.met, sizes: @probes.sizes, first: start, stop }
+    proof {
+      answers_stay(known, keys, met_before, @probes.met, start, before)
+      right_until_a_mistake(trial, known, keys, @stored[..@size], mask_for(@entries.size), first)
+    }
+
     if first < part.size {
+      proof later_keys_are_at_home(trial, @entries, @stored[..@size], @probes, first)
       @take_back(first, stop)
+      spec (kept, met_kept) = (@stored[..@size], @probes.met)
+      prove is_added(known, keys, met_kept, first, kept)
       @add_carefully(keys[first], first)
+      proof {
+        answers_stay(known, keys, met_kept, @probes.met, first, kept)
+        one_more_is_added(known, keys, @probes.met, first, kept, @stored[..@size])
+      }
+
       first += 1
     }
   }
@@ -95,17 +150,42 @@ simd fn add_by_tags(
   edit probes: Probes,
 ) -> (Size, Size) {
   require keys.size <= batch_size, size + keys.size - first <= stored.size, stored.size < 1 << 32
+  proved require first <= keys.size and size + keys.size - first <= max_keys(entries)
+  proved require is_filed(entries, stored[..size]) and probes.are_for(entries.size, keys)
+  claim first <= result.0 <= keys.size and size <= result.1 <= size + result.0 - first
+  claim stored[..size] == (old stored)[..size] and is_filed(entries, stored[..result.1])
+  claim probes.homes == old probes.homes and probes.tags == old probes.tags
+  claim every i in 0..first { probes.met[i] == (old probes.met)[i] }
+  claim Trial { keys, met: probes.met, sizes: probes.sizes, first, stop: result.0 }.led_to(
+    stored[..result.1],
+    size,
+    mask_for(entries.size),
+  )
+  claim are_at_home(entries, stored[..result.1], size)
 
   simd512.enable()
 
   numbers = number_mask(entries)
   var count = size
+  probes.sizes = proof_only(range_list(0, first + 1).map(_ => size))
+  proof nothing_is_tried(entries, stored[..size], keys, probes, first)
   for i in first..keys.size {
     // This is why the next number fits. A guard on it would make a branch of `met == 0`.
     invariant size <= count <= size + i - first
+    invariant stored[..size] == (old stored)[..size] and is_filed(entries, stored[..count])
+    invariant every j in 0..first { probes.met[j] == (old probes.met)[j] }
+    invariant Trial { keys, met: probes.met, sizes: probes.sizes, first, stop: i }.led_to(
+      stored[..count],
+      size,
+      numbers,
+    )
+    invariant are_at_home(entries, stored[..count], size)
 
+    spec (table, known) = (entries[..], stored[..count])
+    spec trial = Trial { keys, met: probes.met, sizes: probes.sizes, first, stop: i }
     entries.prefetch(probes.homes[i + lead])
     stored[count] = keys[i]
+    prove stored[..count] == known
     at = first_candidate(entries, probes.homes[i], probes.tags[i], numbers) else return (i, count)
     met = entries[at]
     probes.met[i] = met
@@ -113,6 +193,12 @@ simd fn add_by_tags(
     entries[at] = entry
     stored.prefetch(Int(entry & numbers) - 1)
     count += Int(met == 0)
+    probes.sizes = proof_only(probes.sizes + [count])
+    prove stored[..count] == if met == 0 { known + [keys[i]] } else { known }
+    proof {
+      candidate_is_used(table, known, keys[i], at, size, entries, stored[..count])
+      one_more_is_tried(trial, known, size, numbers, met, probes, stored[..count])
+    }
   }
 
   (keys.size, count)
@@ -120,6 +206,13 @@ simd fn add_by_tags(
 
 // Returns the first entry in a bucket that's empty or has this tag.
 inline fn first_candidate(entries: [Entry], home: u32, tag: u32, numbers: u32) -> Size? {
+  claim if result is some(at) {
+    home <= at < home + bucket_size
+      and at < entries.size
+      and is_candidate(entries[at], tag, numbers)
+      and every other in home..at { not is_candidate(entries[other], tag, numbers) }
+  }
+
   bucket = entries[home..Int(home) + bucket_size]
   slots = masks.bitmask_x16(k => min(bucket[k], bucket[k] ^ tag) <= numbers)
   if slots == 0 { none } else { Int(home) + slots.trailing_zeros() }
@@ -127,12 +220,20 @@ inline fn first_candidate(entries: [Entry], home: u32, tag: u32, numbers: u32) -
 
 // Returns the index of the first key that met another key's entry, or else the number of keys.
 simd fn KeySet.first_mistake(self, keys: [Key], first: Size) -> Size {
+  claim first <= result <= keys.size
+  claim every i in first..result {
+    @probes.met[i] == 0 or @stored.get((@probes.met[i] & mask_for(@entries.size)) - 1) == keys[i]
+  }
+
   simd512.enable()
   (numbers, stored, met) = (number_mask(@entries), @stored[..], @probes.met[first..keys.size])
   var mistake = keys.size
   var sift = Sift.new()
   while sift.next(met, entry => entry != 0) is some(i) {
-    invariant sift.is_over(met, entry => entry != 0)
+    invariant sift.is_over(met, entry => entry != 0) and first <= mistake <= keys.size
+    invariant every j in first..min(mistake, first + sift.done) {
+      @probes.met[j] == 0 or @stored.get((@probes.met[j] & numbers) - 1) == keys[j]
+    }
 
     other = stored[Int(met[i] & numbers) - 1]
     if other != keys[first + i] { mistake = min(mistake, first + i) }
@@ -143,32 +244,79 @@ simd fn KeySet.first_mistake(self, keys: [Key], first: Size) -> Size {
 
 // Removes what this part of the batch added, so that the keys can still be stored in order.
 inline fn KeySet.take_back(edit self, first: Size, end: Size) {
-  @size -= @probes.met[first..end].count(entry => entry == 0)
-  (numbers, kept) = (number_mask(@entries), u32(@size))
-  for home in @probes.homes[first..end] {
-    edit bucket = @entries[home..Int(home) + bucket_size]
-    for k in 0..bucket_size {
-      bucket[k] = if bucket[k] & numbers > kept { 0 } else { bucket[k] }
+  proved require first <= end <= batch_size
+  spec left = old @size - (old @probes.met)[first..end].count(entry => entry == 0)
+  proved require are_in_buckets(@entries, left, @probes.homes[first..end])
+  claim @size == left and @stored == old @stored and @probes == old @probes
+  claim @entries.size == old @entries.size
+
+  size = @size - @probes.met[first..end].count(entry => entry == 0)
+  keep_first(edit @entries, u32(size), @probes.homes[first..end])
+  proof later_keys_can_go(old @entries, @stored[..@size], @entries, @stored[..size])
+  @size = size
+}
+
+// Removes the entries of all but this many keys, given the buckets that those are in.
+inline fn keep_first(edit entries: [Entry], kept: u32, homes: [u32]) {
+  proved require are_in_buckets(entries, kept, homes)
+  claim every at in 0..entries.size {
+    entries[at] == if_kept((old entries)[at], mask_for(entries.size), kept)
+  }
+
+  numbers = number_mask(entries)
+  for done, home in homes {
+    invariant every at in 0..entries.size {
+      entries[at] == if_kept((old entries)[at], numbers, kept)
+        or (entries[at] == (old entries)[at] and not is_in_buckets(at, homes[..done]))
     }
+
+    keep_in_bucket(edit entries[home..Int(home) + bucket_size], numbers, kept)
   }
 }
 
+inline fn keep_in_bucket(edit bucket: [Entry], numbers: u32, kept: u32) {
+  require bucket.size == bucket_size
+  claim every k in 0..bucket_size { bucket[k] == if_kept((old bucket)[k], numbers, kept) }
+
+  for k in 0..bucket_size { bucket[k] = if_kept(bucket[k], numbers, kept) }
+}
+
+inline fn if_kept(entry: Entry, numbers: u32, kept: u32) -> Entry {
+  if entry & numbers > kept { 0 } else { entry }
+}
+
 fn KeySet.add_carefully(edit self, key: Key, index: Size) {
+  proved require @probes.is_for(@entries.size, index, key) and @size < max_keys(@entries)
+  spec known = old @stored[..@size]
+  claim @stored[..@size] == if known.has(key) { known } else { known + [key] }
+  claim (@probes.met[index] == 0) == not known.has(key)
+  claim every i in 0..index { @probes.met[i] == (old @probes.met)[i] }
+  claim @probes.homes == old @probes.homes and @probes.tags == old @probes.tags
+  claim @entries.size == old @entries.size
+
   at = @search(key, index)
   @probes.met[index] = @entries[at]
   if @entries[at] == 0 {
     @stored[@size] = key
     @size += 1
     @entries[at] = @probes.tags[index] | u32(@size)
+    proof key_is_filed(old @entries, known, key, at, @entries, @stored[..@size])
   }
 }
 
 // Returns where the entry is for this key of the batch, or else the empty one where it belongs.
 fn KeySet.search(self, key: Key, index: Size) -> Size {
+  proved require @probes.is_for(@entries.size, index, key)
+  claim result < @entries.size and (@entries[result] != 0) == @keys().has(key)
+  claim is_taken_up_to(@entries, home_of(@entries.size, key), result)
+
   (numbers, tag) = (number_mask(@entries), @probes.tags[index])
   var at: Size = @probes.homes[index]
   loop {
+    invariant is_missed_up_to(@entries, @stored[..@size], key, at)
+
     entry = @entries[at]
+    proof entry_is_probed(@entries, @stored[..@size], key, at)
     if entry == 0 or (entry ^ tag <= numbers and @stored[Int(entry & numbers) - 1] == key) {
       return at
     }
@@ -180,6 +328,7 @@ fn KeySet.search(self, key: Key, index: Size) -> Size {
 // Says which of the keys aren't in the set. It's quick for those.
 pub simd fn KeySet.find_all(edit self, keys: [Key], edit is_new: [Bool]) {
   require is_new.size == keys.size
+  claim @keys() == old @keys()
 
   simd512.enable()
 
@@ -200,6 +349,9 @@ pub simd fn KeySet.find_all(edit self, keys: [Key], edit is_new: [Bool]) {
 
 // A small table grows 16 times over, since each growth files every key again.
 simd fn KeySet.grow(edit self, needed: Size) {
+  claim @size == old @size and @stored == old @stored and needed <= max_keys(@entries)
+  proved require @size <= needed
+
   simd512.enable()
   var capacity = max(@entries.size / bucket_size * usual_load, 10)
   while capacity < needed {
@@ -211,35 +363,70 @@ simd fn KeySet.grow(edit self, needed: Size) {
   @entries = []  // This frees the old table first.
   @entries = pages.zeros(capacity.ceil_div(usual_load) * bucket_size)
   pages.make_room(edit @stored, max_keys(@entries), item_bytes: 16)
-  for first in 0..@size by batch_size {
-    batch = @stored[first..@size].first_items(batch_size)
-    @probes.locate(@entries, batch)
+  file_all(edit @entries, @stored[..@size], edit @probes)
+}
+
+inline fn file_all(edit entries: [Entry], keys: [Key], edit probes: Probes) {
+  proved require keys.size <= max_keys(entries) and every entry in entries { entry == 0 }
+  claim is_filed(entries, keys)
+
+  proof nothing_is_filed(entries, keys[..0])
+  for first in 0..keys.size by batch_size {
+    invariant is_filed(entries, keys[..min(first, keys.size)])
+
+    batch = keys[first..].first_items(batch_size)
+    probes.locate(entries, batch)
     for i in 0..batch.size {
-      @entries.prefetch(@probes.homes[i + lead])
-      file(edit @entries, @probes.homes[i], @probes.tags[i] | u32(first + i + 1))
+      invariant is_filed(entries, keys[..first + i])
+
+      entries.prefetch(probes.homes[i + lead])
+      spec (table, known) = (entries[..], keys[..first + i])
+      prove probes.is_for(entries.size, i, batch[i])
+      proof buckets_fill_in_order(entries, known)
+      at = first_gap(entries, probes.homes[i])
+      entries[at] = probes.tags[i] | u32(first + i + 1)
+      proof key_is_filed(table, known, batch[i], at, entries, keys[..first + i + 1])
     }
   }
 }
 
-inline fn file(edit entries: [Entry], home: Size, entry: Entry) {
+// Returns the first empty entry, from the start of this bucket on.
+inline fn first_gap(entries: [Entry], home: Size) -> Size {
+  proved require home % bucket_size == 0 and are_in_order(entries)
+  claim result < entries.size and entries[result] == 0 and is_taken_up_to(entries, home, result)
+
   var start = home
-  while entries[start + bucket_size - 1] != 0 { start = (start + bucket_size) % entries.size }
-  edit bucket = entries[start..start + bucket_size]
-  bucket[masks.bitmask_x16(k => bucket[k] == 0).trailing_zeros()] = entry
+  while entries[start + bucket_size - 1] != 0 {
+    invariant start % bucket_size == 0 and is_taken_up_to(entries, home, start)
+
+    prove every at in start..start + bucket_size { entries[at] != 0 }
+    start = (start + bucket_size) % entries.size
+  }
+
+  bucket = entries[start..start + bucket_size]
+  gaps = masks.bitmask_x16(k => bucket[k] == 0)
+  start + gaps.trailing_zeros()
 }
 
 inline fn max_keys(entries: [Entry]) -> Size { entries.size / bucket_size * max_load }
 
 // The bits of an entry that are a key's number.
-inline fn number_mask(entries: [Entry]) -> u32 { u32((1 << max_keys(entries).bit_width()) - 1) }
+inline fn number_mask(entries: [Entry]) -> u32 {
+  claim result == mask_for(entries.size)
+
+  u32((1 << max_keys(entries).bit_width()) - 1)
+}
 
 // A hash is a fraction of the table's size. The whole part is the bucket, and the rest is the tag.
 inline fn Probes.locate(edit self, entries: [Entry], batch: [Key]) {
   require batch.size <= batch_size, entries.size < 1 << 32
+  claim @are_for(entries.size, batch)
 
   (buckets, numbers) = (u32(entries.size / bucket_size), number_mask(entries))
   least_tag = numbers + 1
   for i, key in batch {
+    invariant every j in 0..i { @is_for(entries.size, j, batch[j]) }
+
     scaled = u64(hash(key)) * u64(buckets)
     @homes[i] = u32((scaled >> 32) * bucket_size)
     @tags[i] = max(u32.wrap(scaled) & ~numbers, least_tag)
