@@ -4,6 +4,8 @@
 // The start is listings 0 and 1, which are crossed along the rows and along the columns. Any other
 // listing is an end of a swing, and is crossed along the other axis from its parent.
 import ./grid { Direction }
+import ./level { Level }
+import ./listings { are_broods, child_count, listed_after }
 import ./swing { both_ends, far_end }
 
 // What expanding a listing added. That's its Outcome, or 0 if the swing was already known.
@@ -15,11 +17,28 @@ pub const start_listings = 2
 const positions_per_step = 32
 
 pub type Lineage { pub readonly broods: List<Brood>, pub readonly listed: Size }
+  claim @listed == start_listings + @broods.sum(brood => child_count(brood))
 
 pub fn Lineage.new() -> Lineage { Lineage { broods: [], listed: start_listings } }
 
+// Says whether this is the family tree of a level's search, as far as it has got.
+pub spec fn Lineage.is_of(self, level: Level) -> Bool {
+  are_broods(level, 0, @broods) and @listed == listed_after(level, @broods.size)
+}
+
+pub proof fn it_grows_in_step(level: Level, before: Lineage, broods: [Brood], after: Lineage) {
+  require before.is_of(level), are_broods(level, before.broods.size, broods)
+  require after.broods == before.broods + broods
+  claim after.is_of(level)
+
+  listings.at_the_start(level)
+  listings.children_add_up(level, 0, after.broods)
+}
+
 // Records what the next listings added.
 pub fn Lineage.extend(edit self, broods: [Brood]) {
+  claim @broods == old @broods + broods
+
   @broods.extend(broods)
   @listed += count_children(broods)
 }
@@ -35,6 +54,8 @@ pub fn Lineage.least_count(self, collisions: Size) -> Size {
 }
 
 simd fn count_children(broods: [Brood]) -> Size {
+  claim result == broods.sum(brood => child_count(brood))
+
   var total: Size = 0
   for brood in broods { total += Int((brood & 1) + ((brood >> 1) & 1)) }
   total
