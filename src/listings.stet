@@ -32,6 +32,9 @@ pub spec fn child_count(brood: Brood) -> Int { Int(has_near_end(brood)) + Int(ha
 
 pub spec fn listed_after(level: Level, expanded: Int) -> Int {
   opaque
+
+  claim result >= 0
+
   ends_after(level, expanded).size
 }
 
@@ -104,4 +107,47 @@ pub spec fn swings_in(level: Level, shard: Int?, expanded: Int) -> [Key] {
   (before, last) = (swings_in(level, shard, expanded - 1), expanded - 1)
   is_added = brood_of(level, last) != 0 and is_for(level, last, shard)
   if is_added { before + [swing_of(level, last)] } else { before }
+}
+
+// The listings of a level's search, from `first` up to `end`.
+pub spec data Run { level: Level, first: Int, end: Int }
+
+pub spec fn Run.up_to(self, count: Int) -> Run { Run { ..self, end: @first + count } }
+
+pub spec fn Run.children(self) -> Run {
+  Run { ..self, first: listed_after(@level, @first), end: listed_after(@level, @end) }
+}
+
+pub spec fn Run.has_size(self, size: Int) -> Bool { @first >= 0 and @end == @first + size }
+
+pub spec fn Run.has_ends(self, ends: [Key]) -> Bool {
+  @has_size(ends.size) and are_ends(@level, @first, ends)
+}
+
+pub spec fn Run.has_swings(self, swings: [Key]) -> Bool {
+  @has_size(swings.size) and every i in 0..swings.size { swings[i] == swing_of(@level, @first + i) }
+}
+
+pub spec fn Run.has_outcomes(self, outcomes: [u8]) -> Bool {
+  @has_size(outcomes.size)
+    and every i in 0..outcomes.size { outcomes[i] == outcome_at(@level, @first + i) }
+}
+
+pub spec fn Run.has_broods(self, broods: [Brood]) -> Bool {
+  @has_size(broods.size) and are_broods(@level, @first, broods)
+}
+
+pub spec fn Run.senders_to(self, shard: Int?) -> [Int] { senders(@level, shard, @first, @end) }
+
+// Says whether these start with which of the swings that the run sends to a shard are new.
+pub spec fn Run.has_answers(self, shard: Int?, is_new: [Bool]) -> Bool {
+  asking = @senders_to(shard)
+  asking.size <= is_new.size
+    and every i in 0..asking.size { is_new[i] == (brood_of(@level, asking[i]) != 0) }
+}
+
+// The swings that the run adds to a shard.
+pub spec fn Run.added_to(self, shard: Int?) -> [Key] {
+  after = swings_in(@level, shard, @end)
+  after[min(swings_in(@level, shard, @first).size, after.size)..]
 }

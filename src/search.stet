@@ -32,7 +32,11 @@ pub fn solve(level: Level, limit: Limit = usual_limit) -> Verdict {
 
   var explorer = Explorer.new(level, limit), goal = limit + margin
   loop {
+    invariant explorer.level == level and explorer.is_right()
+
     while explorer.first_win is none and not explorer.is_finished() {
+      invariant explorer.level == level and explorer.is_right()
+
       room = Size.of(goal - explorer.likely_count()) else break
       explorer.advance(room + margin)
     }
