@@ -55,9 +55,7 @@ pub fn Game.restart(edit self) {
 }
 
 pub fn Game.hint(self, limit: Limit = search.usual_limit) -> Hint {
-  tested claim if result is :dead_end(_) | :impossible {
-    every moves: List<Direction> { not search.wins(@level, moves) }
-  }
+  claim if result is :dead_end(_) | :impossible { search.is_hopeless(@level) }
 
   claim if result is :tilt(direction, count) {
     any moves: List<Direction> {

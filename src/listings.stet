@@ -38,6 +38,13 @@ pub spec fn listed_after(level: Level, expanded: Int) -> Int {
   ends_after(level, expanded).size
 }
 
+// How many listings take fewer than this many tilts.
+pub spec fn horizon(level: Level, tilts: Int) -> Int {
+  claim result >= 0
+
+  if tilts <= 0 { 0 } else { listed_after(level, horizon(level, tilts - 1)) }
+}
+
 // Says whether the search has this listing, or runs out before it.
 pub spec fn is_listing(level: Level, listing: Int) -> Bool {
   0 <= listing < listed_after(level, listing)

@@ -1,8 +1,12 @@
 // Searches for a level's shortest solution.
+part lemmas/search
+
 import ./explorer { Explorer }
 import ./grid { Direction, Layer }
 import ./level { Level, is_sorted }
-import ./tilt { Slope }
+import ./listings { brood_of, end_of, horizon, is_first_win, is_listing, listed_after, swing_of }
+import ./swing { end_at, far_way, is_along_columns, near_way }
+import ./tilt { is_full, is_vertical, tilted }
 
 // How many positions a search may find before it gives up. They're numbered in 32 bits.
 pub type Limit = Int where 1 <= it <= 1_000_000_000
@@ -24,9 +28,7 @@ pub fn solve(level: Level, limit: Limit = usual_limit) -> Verdict {
   claim if result is :solvable(moves) { wins(level, moves) }
 
   // Hopeless means that no moves can win, however many there are.
-  tested claim if result is :hopeless(_) {
-    every moves: List<Direction> { not wins(level, moves) }
-  }
+  claim if result is :hopeless(_) { is_hopeless(level) }
 
   claim if result is :undecided(count) { count > limit }
 
@@ -44,6 +46,7 @@ pub fn solve(level: Level, limit: Limit = usual_limit) -> Verdict {
     // These two are well inside the limit, so there's no need to work out just where it falls.
     if explorer.first_win is some(win) and win < limit { return solution(level, explorer, win) }
     if explorer.first_win is none and explorer.is_finished() and explorer.least_count() <= limit {
+      proof a_finished_search_is_complete(level, explorer.lineage.listed)
       return :hopeless(explorer.least_count())
     }
 
@@ -84,7 +87,11 @@ pub spec fn wins(level: Level, moves: [Direction]) -> Bool {
   is_sorted(seeds_after(level, moves), level.cups)
 }
 
-spec fn seeds_after(level: Level, moves: [Direction]) -> Layer {
+pub spec fn is_hopeless(level: Level) -> Bool {
+  every moves: List<Direction> { not wins(level, moves) }
+}
+
+pub spec fn seeds_after(level: Level, moves: [Direction]) -> Layer {
   last = moves.last() else return level.seeds
-  Slope.new(level.tray, last).tilt(seeds_after(level, moves[..moves.size - 1]))
+  tilted(level.tray, seeds_after(level, moves[..moves.size - 1]), last)
 }
