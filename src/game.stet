@@ -63,6 +63,10 @@ pub fn Game.hint(self, limit: Limit = search.usual_limit) -> Hint {
     }
   }
 
+  // No win takes fewer tilts than it says.
+  claim if result is :tilt(_, count) { search.takes_at_least(@level, count) }
+  claim if result is :already_solved { @level.is_solved() }
+
   match search.solve(@level, limit) {
     :solvable(moves) => :tilt(moves.first() else return :already_solved, moves.size)
     :undecided(count) => :unsure(count)

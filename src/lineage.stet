@@ -5,7 +5,7 @@
 // listing is an end of a swing, and is crossed along the other axis from its parent.
 import ./grid { Direction }
 import ./level { Level }
-import ./listings { are_broods, child_count, listed_after }
+import ./listings { are_broods, child_count, descendants_from, horizon, listed_after }
 import ./swing { both_ends, far_end }
 
 // What expanding a listing added. That's its Outcome, or 0 if the swing was already known.
@@ -65,21 +65,47 @@ simd fn count_children(broods: [Brood]) -> Size {
 pub fn Lineage.moves_to(self, listing: Size) -> List<Direction> {
   require listing < @listed
 
+  // Every listing that takes fewer tilts comes before it.
+  claim every level: Level { not @is_of(level) or horizon(level, result.size) <= listing }
+
   // `first_child` is the first listing that `parent` or a later one added.
   var is_far = List<Bool>(), at = listing, parent = @broods.size, first_child = @listed
   while at >= start_listings {
+    invariant first_child == @listed_after(parent)
+    invariant every level: Level {
+      not @is_of(level) or descendants_from(level, at, is_far.size) <= listing
+    }
+
     while first_child > at {
+      invariant first_child == @listed_after(parent)
+
       // No brood has more than two children, so this can't go too far back.
       skipped = (first_child - at + 1) / 2
       first_child -= count_children(@broods[parent - skipped..parent])
       parent -= skipped
     }
 
+    prove every level: Level {
+      not @is_of(level) or descendants_from(level, parent, is_far.size + 1) <= listing
+    } by {
+      listings.at_the_start(level)
+      listings.children_add_up(level, 0, @broods[..parent])
+      listings.descendants_keep_order(level, parent, at, is_far.size)
+    }
+
     is_far.push(at > first_child or @broods[parent] & both_ends == far_end)
     at = parent
   }
 
+  prove every level: Level { not @is_of(level) or horizon(level, is_far.size) <= listing } by {
+    listings.descendants_keep_order(level, 0, at, is_far.size)
+  }
+
   List.filled_by(is_far.size, i => direction((at + i) % 2 == 1, is_far[is_far.size - 1 - i]))
+}
+
+spec fn Lineage.listed_after(self, expanded: Int) -> Int? {
+  start_listings + (try @broods.slice(0, expanded)).sum(brood => child_count(brood))
 }
 
 table direction(is_columns: Bool, is_far: Bool) -> Direction {

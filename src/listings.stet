@@ -38,12 +38,19 @@ pub spec fn listed_after(level: Level, expanded: Int) -> Int {
   ends_after(level, expanded).size
 }
 
-// How many listings take fewer than this many tilts.
-pub spec fn horizon(level: Level, tilts: Int) -> Int {
-  claim result >= 0
+// Where the listings start that are this many tilts on from a listing, or from any later one.
+pub spec fn descendants_from(level: Level, listing: Int, tilts: Int) -> Int {
+  claim result >= min(listing, 0)
 
-  if tilts <= 0 { 0 } else { listed_after(level, horizon(level, tilts - 1)) }
+  if tilts <= 0 {
+    listing
+  } else {
+    listed_after(level, descendants_from(level, listing, tilts - 1))
+  }
 }
+
+// How many listings take fewer than this many tilts.
+pub spec fn horizon(level: Level, tilts: Int) -> Int { descendants_from(level, 0, tilts) }
 
 // Says whether the search has this listing, or runs out before it.
 pub spec fn is_listing(level: Level, listing: Int) -> Bool {

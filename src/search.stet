@@ -25,7 +25,8 @@ pub type Verdict =
   | undecided(Size)
 
 pub fn solve(level: Level, limit: Limit = usual_limit) -> Verdict {
-  claim if result is :solvable(moves) { wins(level, moves) }
+  // A solution wins, and no shorter one does.
+  claim if result is :solvable(moves) { wins(level, moves) and takes_at_least(level, moves.size) }
 
   // Hopeless means that no moves can win, however many there are.
   claim if result is :hopeless(_) { is_hopeless(level) }
@@ -62,10 +63,12 @@ pub fn solve(level: Level, limit: Limit = usual_limit) -> Verdict {
 }
 
 fn solution(level: Level, explorer: Explorer, win: Size) -> Verdict {
-  claim result is :solvable(moves) and wins(level, moves)
+  proved require explorer.lineage.is_of(level) and is_first_win(level, 0, win, none)
+  claim result is :solvable(moves) and wins(level, moves) and takes_at_least(level, moves.size)
 
   moves = explorer.lineage.moves_to(win)
   if not is_solution(level, moves) { panic("the search's solution doesn't work") }
+  proof the_first_win_is_nearest(level, win, moves.size)
   :solvable(moves)
 }
 
@@ -85,6 +88,10 @@ pub fn is_solution(level: Level, moves: [Direction]) -> Bool {
 
 pub spec fn wins(level: Level, moves: [Direction]) -> Bool {
   is_sorted(seeds_after(level, moves), level.cups)
+}
+
+pub spec fn takes_at_least(level: Level, tilts: Int) -> Bool {
+  every moves: List<Direction> { moves.size >= tilts or not wins(level, moves) }
 }
 
 pub spec fn is_hopeless(level: Level) -> Bool {

@@ -222,3 +222,22 @@ pub proof fn all_are_listings(level: Level, expanded: Int) {
     listed_in_time(level, listing, expanded)
   }
 }
+
+pub proof fn descendants_keep_order(level: Level, earlier: Int, later: Int, tilts: Int) {
+  require tilts >= 0
+  decreases tilts
+  claim if earlier <= later {
+    descendants_from(level, earlier, tilts) <= descendants_from(level, later, tilts)
+  }
+
+  claim if listed_after(level, earlier) <= later {
+    descendants_from(level, earlier, tilts + 1) <= descendants_from(level, later, tilts)
+  }
+
+  if tilts > 0 {
+    descendants_keep_order(level, earlier, later, tilts - 1)
+    bound = descendants_from(level, later, tilts - 1)
+    listings_only_grow(level, min(descendants_from(level, earlier, tilts - 1), bound), bound)
+    listings_only_grow(level, min(descendants_from(level, earlier, tilts), bound), bound)
+  }
+}

@@ -233,3 +233,13 @@ proof fn a_finished_search_is_complete(level: Level, listed: Int) {
     every_win_is_found(level, moves, listed)
   }
 }
+
+proof fn the_first_win_is_nearest(level: Level, win: Int, tilts: Int) {
+  require is_first_win(level, 0, win, none), horizon(level, tilts) <= win
+  claim takes_at_least(level, tilts)
+
+  prove every moves: List<Direction> { moves.size >= tilts or not wins(level, moves) } by {
+    horizons_widen(level, moves.size + 1, tilts)
+    every_win_is_found(level, moves, win)
+  }
+}
