@@ -1,14 +1,25 @@
 // One attempt at a level, with undo and hints.
 import ./grid { Direction, Layer }
 import ./level { Level }
-import ./search { Limit }
-import ./tilt { Slope }
+import ./search { Limit, is_hopeless }
+import ./tilt { Slope, tilted }
 
 pub type Game {
   // The level with its seeds where they are now.
   pub readonly level: Level,
   // Where the seeds were before each tilt.
   pub readonly past: List<Layer>,
+}
+  // Each position in the game is one tilt from the one before it.
+  claim every i in 0..@past.size {
+    any way: Direction { tilted(@level.tray, @past[i], way) == @after(i + 1).seeds }
+  }
+  // Nothing that a player does changes which level it is.
+  claim every method { @after(0) == (old self).after(0) }
+
+// The level as it was after this many of the game's tilts.
+pub spec fn Game.after(self, tilts: Int) -> Level {
+  Level { ..@level, seeds: @past.get(tilts) else @level.seeds }
 }
 
 pub type Hint =
@@ -22,7 +33,11 @@ pub type Hint =
   // The search gave up after this many positions.
   | unsure(Size)
 
-pub fn Game.new(level: Level) -> Game { Game { level, past: [] } }
+pub fn Game.new(level: Level) -> Game {
+  claim result.level == level and result.past.is_empty()
+
+  Game { level, past: [] }
+}
 
 // Returns false, and counts no move, if nothing slides. A solved tray stays still, so that one key
 // too many doesn't spoil a win.
@@ -40,22 +55,37 @@ pub fn Game.tilt(edit self, direction: Direction) -> Bool {
   @level.tilt(direction)
   if @level.seeds == before { return false }
   @past.push(before)
+  prove tilted(@level.tray, before, direction) == @level.seeds
   true
 }
 
 // Returns false if there's nothing to undo.
 pub fn Game.undo(edit self) -> Bool {
+  spec tilts = old @past.size
+  claim result == (tilts > 0)
+  claim @level == (old self).after(tilts - 1) and @past == (old @past)[..max(tilts - 1, 0)]
+
   @level.seeds = @past.pop() else return false
   true
 }
 
 pub fn Game.restart(edit self) {
+  claim self == Game.new((old self).after(0))
+
   @level.seeds = @past.first() else return
   @past.clear()
 }
 
 pub fn Game.hint(self, limit: Limit = search.usual_limit) -> Hint {
-  claim if result is :dead_end(_) | :impossible { search.is_hopeless(@level) }
+  claim if result is :dead_end(_) | :impossible { is_hopeless(@level) }
+  claim if result is :impossible { is_hopeless(@after(0)) }
+
+  // Undoing fewer tilts than it says is no use, and after that many a search doesn't say hopeless.
+  claim if result is :dead_end(count) {
+    1 <= count <= @past.size
+      and (every undone in 0..count { is_hopeless(@after(@past.size - undone)) })
+      and search.solve(@after(@past.size - count), limit) is not :hopeless(_)
+  }
 
   claim if result is :tilt(direction, count) {
     any moves: List<Direction> {
@@ -80,7 +110,28 @@ pub fn Game.hint(self, limit: Limit = search.usual_limit) -> Hint {
 // Given that the game is hopeless now, returns how many tilts it took to become so, as far as a
 // search can tell. It can bisect, since whatever follows a hopeless position is hopeless too.
 fn Game.first_hopeless(self, limit: Limit) -> Size {
-  @past.partition_point(seeds => search.solve(Level { ..@level, seeds }, limit) is not :hopeless(_))
+  proved require is_hopeless(@level)
+  claim result <= @past.size and every tilts in result..=@past.size { is_hopeless(@after(tilts)) }
+  claim result == 0 or search.solve(@after(result - 1), limit) is not :hopeless(_)
+
+  first = @past.partition_point(
+    seeds => search.solve(Level { ..@level, seeds }, limit) is not :hopeless(_)
+  )
+  proof no_way_back(self, first, @past.size)
+  first
+}
+
+proof fn no_way_back(game: Game, first: Int, last: Int) {
+  require 0 <= first <= last <= game.past.size, is_hopeless(game.after(first))
+  decreases last
+  claim every tilts in first..=last { is_hopeless(game.after(tilts)) }
+
+  if first < last {
+    no_way_back(game, first, last - 1)
+    prove every way: Direction { is_hopeless(search.after_a_tilt(game.after(last - 1), way)) } by {
+      search.hopeless_stays_hopeless(game.after(last - 1), way)
+    }
+  }
 }
 
 // Undo puts back all that a tilt changed.

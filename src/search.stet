@@ -95,7 +95,14 @@ pub spec fn takes_at_least(level: Level, tilts: Int) -> Bool {
 }
 
 pub spec fn is_hopeless(level: Level) -> Bool {
-  every moves: List<Direction> { not wins(level, moves) }
+  every moves: Moves { not wins(level, moves.ways) }
+}
+
+// These may be any number of tilts, even more than a List could hold.
+spec data Moves { ways: List<Direction> }
+
+pub spec fn after_a_tilt(level: Level, way: Direction) -> Level {
+  Level { ..level, seeds: tilted(level.tray, level.seeds, way) }
 }
 
 pub spec fn seeds_after(level: Level, moves: [Direction]) -> Layer {

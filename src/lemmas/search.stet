@@ -228,9 +228,9 @@ proof fn a_finished_search_is_complete(level: Level, listed: Int) {
   require listed_after(level, listed) == listed, is_first_win(level, 0, listed, none)
   claim is_hopeless(level)
 
-  prove every moves: List<Direction> { not wins(level, moves) } by {
-    horizons_stop(level, listed, moves.size + 1)
-    every_win_is_found(level, moves, listed)
+  prove every moves: Moves { not wins(level, moves.ways) } by {
+    horizons_stop(level, listed, moves.ways.size + 1)
+    every_win_is_found(level, moves.ways, listed)
   }
 }
 
@@ -241,5 +241,24 @@ proof fn the_first_win_is_nearest(level: Level, win: Int, tilts: Int) {
   prove every moves: List<Direction> { moves.size >= tilts or not wins(level, moves) } by {
     horizons_widen(level, moves.size + 1, tilts)
     every_win_is_found(level, moves, win)
+  }
+}
+
+proof fn moves_carry_on(level: Level, way: Direction, moves: [Direction]) {
+  claim seeds_after(after_a_tilt(level, way), moves) == seeds_after(level, [way] + moves)
+
+  if moves.size > 0 {
+    moves_carry_on(level, way, moves[..moves.size - 1])
+    prove ([way] + moves)[..moves.size] == [way] + moves[..moves.size - 1]
+  }
+}
+
+pub proof fn hopeless_stays_hopeless(level: Level, way: Direction) {
+  require is_hopeless(level)
+  claim is_hopeless(after_a_tilt(level, way))
+
+  prove every moves: Moves { not wins(after_a_tilt(level, way), moves.ways) } by {
+    moves_carry_on(level, way, moves.ways)
+    prove not wins(level, Moves { ways: [way] + moves.ways }.ways)
   }
 }
