@@ -77,25 +77,12 @@ pub fn Game.restart(edit self) {
 }
 
 pub fn Game.hint(self, limit: Limit = search.usual_limit) -> Hint {
-  claim if result is :dead_end(_) | :impossible { is_hopeless(@level) }
-  claim if result is :impossible { is_hopeless(@after(0)) }
+  claim @bears_out(result)
 
-  // Undoing fewer tilts than it says is no use, and after that many a search doesn't say hopeless.
+  // It doesn't say to undo more than it has to, as far as a search can tell.
   claim if result is :dead_end(count) {
-    1 <= count <= @past.size
-      and (every undone in 0..count { is_hopeless(@after(@past.size - undone)) })
-      and search.solve(@after(@past.size - count), limit) is not :hopeless(_)
+    search.solve(@after(@past.size - count), limit) is not :hopeless(_)
   }
-
-  claim if result is :tilt(direction, count) {
-    any moves: List<Direction> {
-      moves.size == count and moves.first() == direction and search.wins(@level, moves)
-    }
-  }
-
-  // No win takes fewer tilts than it says.
-  claim if result is :tilt(_, count) { search.takes_at_least(@level, count) }
-  claim if result is :already_solved { @level.is_solved() }
 
   match search.solve(@level, limit) {
     :solvable(moves) => :tilt(moves.first() else return :already_solved, moves.size)
@@ -104,6 +91,21 @@ pub fn Game.hint(self, limit: Limit = search.usual_limit) -> Hint {
       first = @first_hopeless(limit)
       if first == 0 { :impossible } else { :dead_end(@past.size - first + 1) }
     }
+  }
+}
+
+// Says whether what a hint tells the player is true.
+pub spec fn Game.bears_out(self, hint: Hint) -> Bool {
+  match hint {
+    :already_solved => @level.is_solved()
+    :tilt(direction, count) => search.takes_at_least(@level, count) and any moves: List<Direction> {
+      moves.size == count and moves.first() == direction and search.wins(@level, moves)
+    }
+    :dead_end(count) => 1 <= count <= @past.size
+      and is_hopeless(@level)
+      and every undone in 0..count { is_hopeless(@after(@past.size - undone)) }
+    :impossible => is_hopeless(@level) and is_hopeless(@after(0))
+    :unsure(_) => true
   }
 }
 

@@ -4,12 +4,14 @@ import ./game { Game, Hint }
 import ./grid { Direction, Layer }
 import ./layout { Message, is_letter_pressed, tilts }
 import ./level { Level }
+import ./search { takes_at_least }
 import ./tilt { Slope }
 
 const frame_time = 35ms
 
 // Seeds that are still being shown on their way. The game itself is already at the end of the tilt.
-type Slide { slope: Slope, shown: Layer }
+type Slide { slope: Slope, shown: Layer, start: ProofOnly<Layer>, frames: ProofOnly<Size> }
+  claim @frames < grid.side - 1 and @shown == @slope.frame(@start, @frames)
 
 pub type Play {
   title: Text,
@@ -20,6 +22,15 @@ pub type Play {
   hint: Hint? = none,
   slide: Slide? = none,
 }
+  // The best possible score can be had from the level's start, and no better one can.
+  claim if @fewest is some(fewest) {
+    takes_at_least(@game.after(0), fewest)
+      and any moves: List<Direction> { moves.size == fewest and search.wins(@game.after(0), moves) }
+  }
+  // The hint that's showing is true of the game as it is now.
+  claim if @hint is some(hint) { @game.bears_out(hint) }
+  // An animation is on its way to where the seeds really are.
+  claim if @slide is some(slide) { slide.slope.tilt(slide.start) == @game.level.seeds }
 
 pub fn Play.new(title: Str, level: Level) -> Play {
   game = Game.new(level)
@@ -42,10 +53,10 @@ pub fn show(edit play: Play, more_keys: [(Str, Str)]) {
   }
 
   if is_letter_pressed('h') and play.hint is none { play.hint = play.game.hint() }
-  if is_letter_pressed('u') and play.game.undo() { play.forget_position() }
+  if is_letter_pressed('u') and play.game.undo() { (play.hint, play.slide) = (none, none) }
   if is_letter_pressed('r') {
     play.game.restart()
-    play.forget_position()
+    (play.hint, play.slide) = (none, none)
   }
 
   if play.slide is not none and ui.every("slide", frame_time) { play.animate() }
@@ -57,18 +68,31 @@ pub fn show(edit play: Play, more_keys: [(Str, Str)]) {
 fn Play.tilt(edit self, direction: Direction) {
   before = @game.level.seeds
   if not @game.tilt(direction) { return }
-  @forget_position()
-  @slide = Slide { slope: Slope.new(@game.level.tray, direction), shown: before }
+  slope = Slope.new(@game.level.tray, direction)
+  @hint = none
+  @slide = Slide { slope, shown: before, start: proof_only(before), frames: proof_only(0) }
   @animate()
 }
 
 fn Play.animate(edit self) {
+  // Each call counts a frame, so an animation is over by its seventh.
+  claim if @slide is some(now) { old @slide is some(was) and now.frames == was.frames + 1 }
+
   slide = @slide else return
   shown = slide.slope.nudge(slide.shown)
-  @slide = if shown == @game.level.seeds { none } else { Slide { ..slide, shown } }
+  proof tilt.animations_end(slide.slope, slide.start)
+  @slide = if shown == @game.level.seeds {
+    none
+  } else {
+    Slide { ..slide, shown, frames: proof_only(slide.frames + 1) }
+  }
 }
 
-fn Play.forget_position(edit self) { (@hint, @slide) = (none, none) }
+fn Play.is_unbeatable(self) -> Bool {
+  claim if result { takes_at_least(@game.after(0), @game.past.size) }
+
+  @game.past.size == @fewest
+}
 
 fn Play.heading(self) -> Text {
   best = if @fewest is some(fewest) { "    Best possible: {fewest}" } else { "" }
@@ -78,7 +102,7 @@ fn Play.heading(self) -> Text {
 fn Play.message(self) -> Message {
   used = @game.past.size
   if used > 0 and @slide is none and @game.level.is_solved() {
-    praise = if used == @fewest { "Nobody can beat that!" } else { "Well done!" }
+    praise = if @is_unbeatable() { "Nobody can beat that!" } else { "Well done!" }
     return Message { text: "★ All sorted in {tilts(used)}. {praise} ★", tone: :good }
   }
 

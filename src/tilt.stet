@@ -43,10 +43,20 @@ pub spec fn tilted(tray: Tray, seeds: Layer, direction: Direction) -> Layer {
 
 // Returns one frame of a tilt's animation, in which each seed that can move goes one square.
 pub fn Slope.nudge(self, seeds: Layer) -> Layer {
+  claim every index in 0..side {
+    seeds_along(result, @direction, index)
+      == step_line(seeds_along(seeds, @direction, index), @barriers(index))
+  }
+
   match @direction {
     :left | :right => step_rows(seeds, self)
     :up | :down => transpose_layer(step_rows(transpose_layer(seeds), @transposed()))
   }
+}
+
+// What an animation shows after this many frames.
+pub spec fn Slope.frame(self, seeds: Layer, frames: Int) -> Layer {
+  if frames <= 0 { seeds } else { @nudge(@frame(seeds, frames - 1)) }
 }
 
 // Says whether a tilt along the rows would move any seed.

@@ -172,3 +172,26 @@ pub proof fn tilting_transposed(slope: Slope, seeds: Layer) {
 
   transposing_back(slope.transposed().tilt(transpose_layer(seeds)))
 }
+
+// An animation ends where its tilt does, by its seventh frame.
+pub proof fn animations_end(slope: Slope, seeds: Layer) {
+  claim slope.frame(seeds, side - 1) == slope.tilt(seeds)
+
+  way = slope.direction
+  prove every index in 0..side {
+    seeds_along(slope.frame(seeds, side - 1), way, index)
+      == seeds_along(slope.tilt(seeds), way, index)
+  } by {
+    frames_are_steps(slope, seeds, index, side - 1)
+    seven_steps_are_a_slide(seeds_along(seeds, way, index), slope.barriers(index))
+  }
+
+  same_lines(slope.frame(seeds, side - 1), slope.tilt(seeds), way)
+}
+
+proof fn frames_are_steps(slope: Slope, seeds: Layer, index: Coordinate, frames: Int) {
+  claim seeds_along(slope.frame(seeds, frames), slope.direction, index)
+    == stepped(seeds_along(seeds, slope.direction, index), slope.barriers(index), frames)
+
+  if frames > 0 { frames_are_steps(slope, seeds, index, frames - 1) }
+}
