@@ -167,7 +167,7 @@ simd fn merge(
     invariant cursors.are_past(starts, parents.up_to(done))
 
     proof {
-      zeros_are_skipped(parents, broods, done, i)
+      listings.zeros_are_skipped(parents, broods, done, i)
       next_swing_is_mailed(parents, starts, far, i)
       listings.one_expansion(parents.level, parents.first + i)
     }
@@ -180,7 +180,7 @@ simd fn merge(
     count += Int(broods[i] & far_end) >> 1
   }
 
-  proof zeros_are_skipped(parents, broods, done, broods.size)
+  proof listings.zeros_are_skipped(parents, broods, done, broods.size)
   count
 }
 

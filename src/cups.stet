@@ -25,7 +25,15 @@ pub fn choose(tray: Tray, seeds: Layer, wanted_tilts: Size) -> Choice? {
 // Takes a new census as far as this many tilts, and returns the tidiest choice that takes just that
 // many. In a tie, it's the first that was found.
 pub fn choose_by(edit census: Census, tray: Tray, tilts: Size) -> Choice? {
-  while census.tilts < tilts and not census.is_finished() { census.add_a_tilt() }
+  proved require census.is_right()
+  claim census.level == old census.level and census.is_right()
+
+  while census.tilts < tilts and not census.is_finished() {
+    invariant census.level == old census.level and census.is_right()
+
+    census.add_a_tilt()
+  }
+
   if census.tilts != tilts { return none }
 
   openings = Openings.new(tray)

@@ -94,8 +94,20 @@ type Agenda {
 }
 
 type Attempt { number: Size, stage: Stage }
+  claim @stage.is_right()
 
 type Stage = drawn(Tray, Layer) | counting(Puzzle, Box<Census>) | succeeded(Puzzle) | failed
+
+spec fn Stage.is_right(self) -> Bool {
+  match self {
+    :counting(puzzle, census) => is_counted_by(puzzle.level, census)
+    :drawn(_, _) | :succeeded(_) | :failed => true
+  }
+}
+
+spec fn is_counted_by(level: Level, census: Census) -> Bool {
+  census.is_right() and census.level.tray == level.tray and census.level.seeds == level.seeds
+}
 
 fn Agenda.next(edit self) -> Attempt? {
   if @earliest_success is some((winner, _)) { @paused.retain(attempt => attempt.number < winner) }
@@ -130,6 +142,8 @@ fn Attempt.continued(take self, recipe: Recipe) -> Attempt {
 }
 
 fn propose(tray: Tray, seeds: Layer, recipe: Recipe) -> Stage {
+  claim result.is_right()
+
   var census = Box.of(Census.new(tray, seeds, max_positions))
   choice = cups.choose_by(edit census, tray, recipe.tilts) else return :failed
   if choice.untidiness > recipe.max_untidiness { return :failed }
@@ -138,6 +152,9 @@ fn propose(tray: Tray, seeds: Layer, recipe: Recipe) -> Stage {
 }
 
 fn count_more(take puzzle: Puzzle, take census: Box<Census>) -> Stage {
+  proved require is_counted_by(puzzle.level, census)
+  claim result.is_right()
+
   var counted = census
   counted.count_past(min(counted.least_count() + positions_per_slice, max_positions))
   if counted.least_count() > max_positions { return :failed }

@@ -76,21 +76,6 @@ proof fn swings_are_loaded(batch: Batch, parents: Run) {
   claim are_mailed(parents, batch.starts, batch.mail[..batch.starts[shard_count]])
 }
 
-proof fn zeros_are_skipped(parents: Run, broods: [Brood], from: Int, to: Int) {
-  require parents.has_broods(broods), 0 <= from <= to <= broods.size
-  require every i in from..to { broods[i] == 0 }
-  claim parents.up_to(to).children() == parents.up_to(from).children()
-  claim every shard in 0..shard_count {
-    added_count(parents.up_to(to), shard) == added_count(parents.up_to(from), shard)
-  }
-
-  prove every listing in parents.first + from..parents.first + to {
-    brood_of(parents.level, listing) == broods[listing - parents.first]
-  }
-
-  listings.nothing_is_added(parents.level, parents.first + from, parents.first + to)
-}
-
 proof fn next_swing_is_mailed(parents: Run, starts: Starts, mail: [Key], i: Int) {
   spec level = parents.level
   spec parent = parents.first + i

@@ -90,7 +90,7 @@ pub proof fn children_add_up(level: Level, first: Int, broods: [Brood]) {
 }
 
 // Listings that add nothing change nothing.
-pub proof fn nothing_is_added(level: Level, first: Int, end: Int) {
+proof fn nothing_is_added(level: Level, first: Int, end: Int) {
   require 0 <= first <= end, every listing in first..end { brood_of(level, listing) == 0 }
   decreases end - first
   claim listed_after(level, end) == listed_after(level, first)
@@ -107,6 +107,22 @@ pub proof fn nothing_is_added(level: Level, first: Int, end: Int) {
       unfold swings_in(level, shard, end)
     }
   }
+}
+
+pub proof fn zeros_are_skipped(parents: Run, broods: [Brood], from: Int, to: Int) {
+  require parents.has_broods(broods), 0 <= from <= to <= broods.size
+  require every i in from..to { broods[i] == 0 }
+  claim parents.up_to(to).children() == parents.up_to(from).children()
+  claim every shard: Int? {
+    swings_in(parents.level, shard, parents.first + to)
+      == swings_in(parents.level, shard, parents.first + from)
+  }
+
+  prove every listing in parents.first + from..parents.first + to {
+    brood_of(parents.level, listing) == broods[listing - parents.first]
+  }
+
+  nothing_is_added(parents.level, parents.first + from, parents.first + to)
 }
 
 pub proof fn swings_only_grow(level: Level, shard: Int?, fewer: Int, more: Int) {
