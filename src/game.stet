@@ -1,7 +1,7 @@
 // One attempt at a level, with undo and hints.
 import ./grid { Direction, Layer }
 import ./level { Level }
-import ./search { Limit, is_hopeless }
+import ./search { Limit, is_hopeless, is_small }
 import ./tilt { Slope, tilted }
 
 pub type Game {
@@ -84,6 +84,13 @@ pub fn Game.hint(self, limit: Limit = search.usual_limit) -> Hint {
     search.solve(@after(@past.size - count), limit) is not :hopeless(_)
   }
 
+  // In a generated level it's never unsure, and undoing what it says to does bring back a win.
+  claim if is_small(@after(0)) and limit >= search.usual_limit {
+    result is not :unsure(_)
+      and if result is :dead_end(count) { not is_hopeless(@after(@past.size - count)) }
+  }
+
+  proof if is_small(@after(0)) { it_stays_small(self, @past.size) }
   match search.solve(@level, limit) {
     :solvable(moves) => :tilt(moves.first() else return :already_solved, moves.size)
     :undecided(count) => :unsure(count)
@@ -114,13 +121,30 @@ pub spec fn Game.bears_out(self, hint: Hint) -> Bool {
 fn Game.first_hopeless(self, limit: Limit) -> Size {
   proved require is_hopeless(@level)
   claim result <= @past.size and every tilts in result..=@past.size { is_hopeless(@after(tilts)) }
-  claim result == 0 or search.solve(@after(result - 1), limit) is not :hopeless(_)
+  claim result == 0 or may_be_won(@after(result - 1), limit)
 
-  first = @past.partition_point(
-    seeds => search.solve(Level { ..@level, seeds }, limit) is not :hopeless(_)
-  )
-  proof no_way_back(self, first, @past.size)
-  first
+  var low: Size = 0, high = @past.size
+  while low < high {
+    invariant low <= high <= @past.size and is_hopeless(@after(high))
+    invariant low == 0 or may_be_won(@after(low - 1), limit)
+
+    middle = (low + high) / 2
+    verdict = search.solve(Level { ..@level, seeds: @past[middle] }, limit)
+    prove if verdict is :solvable(moves) {
+      search.wins(@after(middle), search.Moves { ways: moves }.ways)
+    }
+
+    if verdict is :hopeless(_) { high = middle } else { low = middle + 1 }
+  }
+
+  proof no_way_back(self, low, @past.size)
+  low
+}
+
+// A search doesn't call it hopeless. In a generated level, that means that it isn't.
+spec fn may_be_won(level: Level, limit: Limit) -> Bool {
+  search.solve(level, limit) is not :hopeless(_)
+    and if is_small(level) and limit >= search.usual_limit { not is_hopeless(level) }
 }
 
 proof fn no_way_back(game: Game, first: Int, last: Int) {
@@ -132,6 +156,19 @@ proof fn no_way_back(game: Game, first: Int, last: Int) {
     no_way_back(game, first, last - 1)
     prove every way: Direction { is_hopeless(search.after_a_tilt(game.after(last - 1), way)) } by {
       search.hopeless_stays_hopeless(game.after(last - 1), way)
+    }
+  }
+}
+
+proof fn it_stays_small(game: Game, last: Int) {
+  require 0 <= last <= game.past.size, is_small(game.after(0))
+  decreases last
+  claim every tilts in 0..=last { is_small(game.after(tilts)) }
+
+  if last > 0 {
+    it_stays_small(game, last - 1)
+    prove every way: Direction { is_small(search.after_a_tilt(game.after(last - 1), way)) } by {
+      search.small_stays_small(game.after(last - 1), way)
     }
   }
 }

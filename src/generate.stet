@@ -61,6 +61,9 @@ pub data Puzzle { level: Level, solution: List<Direction> }
 pub fn generate(set: Int, number: LevelNumber) -> Puzzle {
   claim search.wins(result.level, result.solution)
 
+  // That makes sure that its hints are never unsure, as Game.hint claims.
+  claim search.is_small(result.level)
+
   recipe = recipe_for(number)
   var agenda = Agenda { recipe, rng: random.stream(set, number) }
   if recipe.is_crowded() {
@@ -92,6 +95,7 @@ type Agenda {
   paused: List<Attempt> = [],
   earliest_success: (Size, Puzzle)? = none,
 }
+  claim if @earliest_success is some((_, puzzle)) { search.is_small(puzzle.level) }
 
 type Attempt { number: Size, stage: Stage }
   claim @stage.is_right()
@@ -101,7 +105,8 @@ type Stage = drawn(Tray, Layer) | counting(Puzzle, Box<Census>) | succeeded(Puzz
 spec fn Stage.is_right(self) -> Bool {
   match self {
     :counting(puzzle, census) => is_counted_by(puzzle.level, census)
-    :drawn(_, _) | :succeeded(_) | :failed => true
+    :succeeded(puzzle) => search.is_small(puzzle.level)
+    :drawn(_, _) | :failed => true
   }
 }
 
@@ -158,7 +163,9 @@ fn count_more(take puzzle: Puzzle, take census: Box<Census>) -> Stage {
   var counted = census
   counted.count_past(min(counted.least_count() + positions_per_slice, max_positions))
   if counted.least_count() > max_positions { return :failed }
-  if counted.is_finished() { :succeeded(puzzle) } else { :counting(puzzle, counted) }
+  if not counted.is_finished() { return :counting(puzzle, counted) }
+  proof search.a_short_search_is_small(puzzle.level, counted.level, counted.lineage.listed)
+  :succeeded(puzzle)
 }
 
 // The slots have to both hold a large seed and pass a small one, or they're just decoration.

@@ -122,10 +122,12 @@ pub data Cutoff { listings: Size, positions: Size }
 // depend on how the work was really divided. Returns none if the expanded listings don't get there.
 // `repeats` has every listing whose position was listed before, in order.
 pub fn Lineage.cutoff(self, repeats: [Size], limit: Size) -> Cutoff? {
-  claim if result is some(reached) { reached.positions > limit }
+  claim if result is some(reached) { limit < reached.positions <= @listed }
 
   var listings: Size = start_listings, expanded: Size = 0, repeats_passed: Size = 0
   loop {
+    invariant listings == @listed_after(expanded)
+
     positions = listings - repeats.partition_point(repeat => repeat < listings)
     if positions > limit { return Cutoff { listings, positions } }
     waiting = positions - (expanded - repeats_passed)

@@ -29,10 +29,13 @@ pub type Play {
   }
   // The hint that's showing is true of the game as it is now.
   claim if @hint is some(hint) { @game.bears_out(hint) }
+  claim if search.is_small(@game.after(0)) { @hint is not some(:unsure(_)) }
   // An animation is on its way to where the seeds really are.
   claim if @slide is some(slide) { slide.slope.tilt(slide.start) == @game.level.seeds }
 
 pub fn Play.new(title: Str, level: Level) -> Play {
+  claim result.game.after(0) == level
+
   game = Game.new(level)
   match game.hint() {
     :tilt(_, fewest) => Play { title, game, fewest }
@@ -45,6 +48,8 @@ const own_keys = [("←↑↓→", "tilt (or w a s d)"), ("h", "hint"), ("u", "u
 
 // `more_keys` are those that the caller handles.
 pub fn show(edit play: Play, more_keys: [(Str, Str)]) {
+  claim play.game.after(0) == (old play).game.after(0)
+
   for direction in Direction.all {
     if ui.is_pressed(layout.arrow_key(direction))
         or is_letter_pressed(layout.letter_key(direction)) {

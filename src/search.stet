@@ -1,8 +1,9 @@
 // Searches for a level's shortest solution.
-part lemmas/search
+part lemmas/search, lemmas/small_levels
 
 import ./explorer { Explorer }
 import ./grid { Direction, Layer }
+import ./key_set { Key }
 import ./level { Level, is_sorted }
 import ./listings { brood_of, end_of, horizon, is_first_win, is_listing, listed_after, swing_of }
 import ./swing { end_at, far_way, is_along_columns, near_way }
@@ -32,6 +33,7 @@ pub fn solve(level: Level, limit: Limit = usual_limit) -> Verdict {
   claim if result is :hopeless(_) { is_hopeless(level) }
 
   claim if result is :undecided(count) { count > limit }
+  claim if is_small(level) and limit >= usual_limit { result is not :undecided(_) }
 
   var explorer = Explorer.new(level, limit), goal = limit + margin
   loop {
@@ -55,6 +57,10 @@ pub fn solve(level: Level, limit: Limit = usual_limit) -> Verdict {
     cutoff = explorer.lineage.cutoff(survey.repeats, limit)
     if survey.first_win is some(win) and win < (cutoff?.listings else explorer.lineage.listed) {
       return solution(level, explorer, win)
+    }
+
+    proof if is_small(level) {
+      small_levels_list_little(level, explorer.lineage.broods.size)
     }
 
     if cutoff is some(reached) { return :undecided(reached.positions) }
@@ -99,7 +105,17 @@ pub spec fn is_hopeless(level: Level) -> Bool {
 }
 
 // These may be any number of tilts, even more than a List could hold.
-spec data Moves { ways: List<Direction> }
+pub spec data Moves { ways: List<Direction> }
+
+// Its seeds are in a position that some search of its tray listed, and that search finished in
+// under a quarter of the usual limit.
+pub spec fn is_small(level: Level) -> Bool {
+  opaque
+  any other: Level {
+    other.tray == level.tray
+      and any listed in 0..usual_limit / 4 { is_within(level, other, listed) }
+  }
+}
 
 pub spec fn after_a_tilt(level: Level, way: Direction) -> Level {
   Level { ..level, seeds: tilted(level.tray, level.seeds, way) }

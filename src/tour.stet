@@ -3,8 +3,11 @@ import extra/term_ui as ui
 import ./generate { LevelNumber }
 import ./layout { is_letter_pressed }
 import ./play { Play }
+import ./search
 
 pub type Tour { set: Int, number: LevelNumber, current: Play }
+  // A numbered level can be won, and its hints are never unsure.
+  claim not search.is_hopeless(@current.game.after(0)) and search.is_small(@current.game.after(0))
 
 pub fn Tour.new(set: Int, number: LevelNumber) -> Tour {
   Tour { set, number, current: Play.new("Level {number}", generate.generate(set, number).level) }
