@@ -83,9 +83,32 @@ pub fn Layer.at(self, square: Square) -> Kind? {
 
 // Replaces whatever the square held.
 pub fn Layer.set(edit self, square: Square, kind: Kind?) {
+  claim every other: Square {
+    @at(other) == if other == square { kind } else { (old self).at(other) }
+  }
+
   mask = square.mask()
   @small = if kind == :small { @small | mask } else { @small & ~mask }
   @large = if kind == :large { @large | mask } else { @large & ~mask }
+}
+
+pub proof fn same_squares(a: Layer, b: Layer) {
+  require every square: Square { a.at(square) == b.at(square) }
+  claim a == b
+
+  prove every square: Square { not (square.is_in(a.small) and square.is_in(a.large)) }
+  prove every square: Square { not (square.is_in(b.small) and square.is_in(b.large)) }
+
+  same_members(a.small, b.small)
+  same_members(a.large, b.large)
+}
+
+pub proof fn same_members(a: Squares, b: Squares) {
+  require every square: Square { square.is_in(a) == square.is_in(b) }
+  claim a == b
+
+  first = square_at((a ^ b).trailing_zeros() % 64)
+  prove a == b or first.is_in(a) != first.is_in(b) by bits
 }
 
 test "setting a square changes that square alone" (layer: Layer, square: Square, kind: Kind?) {

@@ -29,6 +29,8 @@ fn Dividers.set(edit self, square: Square, divider: Divider) {
 
 // Returns a tray with nothing inside its rim.
 pub fn Tray.new(width: Length, height: Length) -> Tray {
+  claim result.width == width and result.height == height and result.is_tidy()
+
   all_open = Dividers { walls: 0, slots: 0 }
   Tray { width, height, left_of: all_open, above: all_open }
 }
@@ -36,7 +38,12 @@ pub fn Tray.new(width: Length, height: Length) -> Tray {
 pub fn Tray.has(self, square: Square) -> Bool { square.row < @height and square.column < @width }
 
 // Returns the tray's squares in reading order.
-pub fn Tray.squares(self) -> List<Square> { grid.squares.filter(square => @has(square)) }
+pub fn Tray.squares(self) -> List<Square> {
+  claim every square: Square { result.has(square) == @has(square) }
+
+  prove every square: Square { grid.squares[side * square.row + square.column] == square }
+  grid.squares.filter(square => @has(square))
+}
 
 // Returns none at the rim, and for a square that's outside the tray.
 pub fn Tray.neighbor(self, square: Square, direction: Direction) -> Square? {
@@ -79,6 +86,21 @@ pub spec fn Dividers.agree_at(self, square: Square, tray: Tray, direction: Direc
 }
 
 pub fn Tray.set_divider(edit self, square: Square, direction: Direction, divider: Divider) {
+  claim @width == old @width and @height == old @height
+  claim if (old self).is_tidy() { @is_tidy() } by bits
+
+  // It's the same from both sides, and no other divider changes.
+  claim every other: Square {
+    every way: Direction {
+      @divider(other, way)
+        == if is_same_side(square, direction, other, way) {
+          divider
+        } else {
+          (old self).divider(other, way)
+        }
+    }
+  }
+
   next = @neighbor(square, direction) else panic("the rim can't be changed")
   match direction {
     :left => @left_of.set(square, divider)
@@ -88,8 +110,59 @@ pub fn Tray.set_divider(edit self, square: Square, direction: Direction, divider
   }
 }
 
+// Says whether these are the same side of one square, or the sides where two squares touch.
+pub spec fn is_same_side(
+  square: Square,
+  direction: Direction,
+  other: Square,
+  way: Direction,
+) -> Bool {
+  (other == square and way == direction)
+    or (square.neighbor(direction) == other and other.neighbor(way) == square)
+}
+
+// It stores nothing but what `divider` shows.
+pub spec fn Tray.is_tidy(self) -> Bool {
+  inside = grid.rectangle(@width, @height)
+  @left_of.are_within(inside & ~grid.left_column) and @above.are_within(inside & ~0xff)
+}
+
+spec fn Dividers.are_within(self, set: Squares) -> Bool {
+  @walls & @slots == 0 and (@walls | @slots) & ~set == 0
+}
+
+pub proof fn same_dividers(a: Tray, b: Tray) {
+  require a.is_tidy(), b.is_tidy(), a.width == b.width, a.height == b.height
+  require every square: Square { look_alike(a, b, square) }
+  claim a == b
+
+  same_sides(a, b, :right)
+  same_sides(a, b, :down)
+  prove if a.dividers(:right) == b.dividers(:right) { a.left_of == b.left_of } by bits
+  prove if a.dividers(:down) == b.dividers(:down) { a.above == b.above } by bits
+}
+
+proof fn same_sides(a: Tray, b: Tray, way: Direction) {
+  require every square: Square { a.divider(square, way) == b.divider(square, way) }
+  claim a.dividers(way) == b.dividers(way)
+
+  prove every square: Square {
+    a.dividers(way).agree_at(square, a, way) and b.dividers(way).agree_at(square, b, way)
+  }
+
+  grid.same_members(a.dividers(way).walls, b.dividers(way).walls)
+  grid.same_members(a.dividers(way).slots, b.dividers(way).slots)
+}
+
+pub spec fn look_alike(a: Tray, b: Tray, square: Square) -> Bool {
+  a.divider(square, :right) == b.divider(square, :right)
+    and a.divider(square, :down) == b.divider(square, :down)
+}
+
 // Keeps the dividers that are inside both the old rim and the new one.
 pub fn Tray.resized(self, width: Length, height: Length) -> Tray {
+  claim result.width == width and result.height == height and result.is_tidy()
+
   var tray = Tray.new(width, height)
   for square in tray.squares() {
     for direction in [Direction.right, :down] {
