@@ -5,6 +5,15 @@ import ./tray { Tray }
 
 pub data Level { tray: Tray, seeds: Layer, cups: Layer }
 
+// It has nothing outside its rim, so a drawing can show all of it.
+pub spec fn Level.is_tidy(self) -> Bool {
+  @tray.is_tidy() and is_inside(@seeds, @tray) and is_inside(@cups, @tray)
+}
+
+pub spec fn is_inside(layer: Layer, tray: Tray) -> Bool {
+  every square: Square { tray.has(square) or layer.at(square) is none }
+}
+
 // Says whether every seed is in a cup of its own size. Cups may be left over.
 pub inline fn is_sorted(seeds: Layer, cups: Layer) -> Bool {
   claim result == every row in 0..side {
