@@ -126,9 +126,10 @@ pub inline fn Census.each_farthest(self, visit: fn(Size, Key)) {
 
   var children = Children {}, mark = @expanded, listing = @lineage.broods.size
   while mark.broods < @lineage.broods.size {
-    invariant mark.is_in(@level)
+    invariant mark.is_in(@level) and listing == listed_after(@level, mark.broods)
 
     mark = @list(mark, @lineage.broods.size, edit children)
+    proof listings.all_are_listings(@level, mark.broods)
     for i, end in children.ends[..children.size] { visit(listing + i, end) }
     listing += children.size
   }

@@ -2,6 +2,8 @@
 // level can be solved, and under the best sorted one, so that solving it feels like sorting.
 import ./census { Census }
 import ./grid { Direction, Layer, Squares, side }
+import ./level { is_inside }
+import ./search
 import ./swing
 import ./tilt { Slope }
 import ./tray { Tray }
@@ -17,6 +19,8 @@ pub data Choice {
 // Returns the tidiest choice that takes the wanted number of tilts, or as many as any does. Returns
 // none if no tilt moves a seed.
 pub fn choose(tray: Tray, seeds: Layer, wanted_tilts: Size) -> Choice? {
+  claim if is_inside(seeds, tray) and result is some(choice) { is_inside(choice.cups, tray) }
+
   var census = Census.new(tray, seeds, 0)
   choose_by(edit census, tray, wanted_tilts)
     else if census.tilts > 1 { choose(tray, seeds, census.tilts - 1) } else { none }
@@ -25,8 +29,10 @@ pub fn choose(tray: Tray, seeds: Layer, wanted_tilts: Size) -> Choice? {
 // Takes a new census as far as this many tilts, and returns the tidiest choice that takes just that
 // many. In a tie, it's the first that was found.
 pub fn choose_by(edit census: Census, tray: Tray, tilts: Size) -> Choice? {
-  proved require census.is_right()
+  proved require census.is_right() and census.level.tray == tray
+  spec starts_inside = is_inside(old census.level.seeds, tray)
   claim census.level == old census.level and census.is_right()
+  claim if starts_inside and result is some(choice) { is_inside(choice.cups, tray) }
 
   while census.tilts < tilts and not census.is_finished() {
     invariant census.level == old census.level and census.is_right()
@@ -39,7 +45,10 @@ pub fn choose_by(edit census: Census, tray: Tray, tilts: Size) -> Choice? {
   openings = Openings.new(tray)
   var best: (Size, Layer)? = none, untidiness = Int.max_value()
   census.each_farthest((listing, end) => {
+    invariant if starts_inside and best is some((_, chosen)) { is_inside(chosen, tray) }
+
     cups = swing.position_of(end)
+    proof if starts_inside { search.listings_stay_inside(census.level, listing) }
     if openings.least_untidiness(cups) >= untidiness { return }
     if openings.untidiness(cups) < untidiness and not census.is_repeat(end) {
       (best, untidiness) = ((listing, cups), openings.untidiness(cups))

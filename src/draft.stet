@@ -8,6 +8,9 @@ import ./tray { Divider, Length, Tray }
 const suggested_tilts = 6
 
 pub type Draft { pub readonly level: Level, pub readonly cursor: Square, past: List<Level> }
+  // Nothing is ever outside the rim, where a saved drawing would lose it.
+  claim @level.is_tidy() and every earlier in @past { earlier.is_tidy() }
+  claim @level.tray.has(@cursor)
 
 // Each change is made at the cursor, apart from the last two.
 pub type Change =
@@ -27,10 +30,14 @@ pub table Refusal | message: Str {
 }
 
 pub fn blank_level() -> Level {
+  claim result.is_tidy()
+
   Level { tray: Tray.new(5, 4), seeds: Layer.empty(), cups: Layer.empty() }
 }
 
 pub fn Draft.new(level: Level) -> Draft {
+  proved require level.is_tidy()
+
   Draft { level, cursor: Square { row: 0, column: 0 }, past: [] }
 }
 
@@ -48,12 +55,17 @@ pub fn Draft.apply(edit self, change: Change) {
 pub fn Draft.undo(edit self) { @replace_level(@past.pop() else return) }
 
 fn Draft.replace_level(edit self, level: Level) {
+  proved require level.is_tidy()
+
   @level = level
   @cursor.row = min(@cursor.row, level.tray.height - 1)
   @cursor.column = min(@cursor.column, level.tray.width - 1)
 }
 
 fn changed(before: Level, square: Square, change: Change) -> Level {
+  proved require before.is_tidy() and before.tray.has(square)
+  claim if succeeds { result.is_tidy() }
+
   var level = before
   match change {
     :toggle_seed(kind) => toggle(edit level.seeds, square, kind)
@@ -90,6 +102,8 @@ table next_divider(divider: Divider) -> Divider {
 }
 
 fn move_rim(edit level: Level, direction: Direction) {
+  claim if succeeds { level.is_tidy() }
+
   width = level.tray.width + Int(direction is :right) - Int(direction is :left)
   height = level.tray.height + Int(direction is :down) - Int(direction is :up)
   level.tray = level.tray.resized(
@@ -97,7 +111,17 @@ fn move_rim(edit level: Level, direction: Direction) {
     Length.of(height) else fail Refusal.size_limit,
   )
 
-  for square in grid.squares {
+  prove every square: Square {
+    grid.squares[grid.side * square.row + square.column] == square
+  }
+
+  for done, square in grid.squares {
+    invariant every other: Square {
+      grid.side * other.row + other.column >= done
+        or level.tray.has(other)
+        or (level.seeds.at(other) is none and level.cups.at(other) is none)
+    }
+
     if not level.tray.has(square) { clear(edit level, square) }
   }
 }

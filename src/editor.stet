@@ -18,7 +18,11 @@ pub type Editor {
   pub save_problem: Text? = none,
 }
 
-pub fn Editor.new(title: Str, level: Level) -> Editor { Editor { title, draft: Draft.new(level) } }
+pub fn Editor.new(title: Str, level: Level) -> Editor {
+  proved require level.is_tidy()
+
+  Editor { title, draft: Draft.new(level) }
+}
 
 const change_keys: List<(Char, Change)> = [
   ('1', :toggle_seed(:small)),

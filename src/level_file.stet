@@ -12,6 +12,7 @@ pub type LevelFile {
   contents: List<u8>?,
   pub readonly level: Level,
 }
+  claim @level.is_tidy()
 
 pub fn read(path: Path) -> Level {
   parse(path, io.read(path) catch e { fail FileError { message: "{e}" } })
@@ -19,6 +20,8 @@ pub fn read(path: Path) -> Level {
 
 // A missing file stands for `blank`, and isn't made until there's something else to save.
 pub fn LevelFile.open(path: Path, blank: Level) -> LevelFile {
+  proved require blank.is_tidy()
+
   contents = io.read(path) catch e {
     if e.reason is :missing { return LevelFile { path, contents: none, level: blank } }
     fail FileError { message: "{e}" }
@@ -29,6 +32,13 @@ pub fn LevelFile.open(path: Path, blank: Level) -> LevelFile {
 
 // A club may share a folder, so this refuses to replace what somebody else has saved meanwhile.
 pub fn LevelFile.save(edit self, level: Level) {
+  // So what it writes reads back as this level.
+  proved require level.is_tidy()
+  claim if succeeds { @level == level }
+  claim if succeeds and level != old @level {
+    @contents is some(saved) and drawing.parse(saved) == level
+  }
+
   if level == @level { return }
   contents = drawing.draw(level).into_bytes()
   io.update(@path, wait: 1s, found => {

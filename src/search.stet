@@ -4,7 +4,7 @@ part lemmas/search, lemmas/small_levels
 import ./explorer { Explorer }
 import ./grid { Direction, Layer }
 import ./key_set { Key }
-import ./level { Level, is_sorted }
+import ./level { Level, is_inside, is_sorted }
 import ./listings { brood_of, end_of, horizon, is_first_win, is_listing, listed_after, swing_of }
 import ./swing { end_at, far_way, is_along_columns, near_way }
 import ./tilt { is_full, is_vertical, tilted }

@@ -4,6 +4,7 @@
 part lemmas/tilt
 
 import ./grid { Coordinate, Direction, Layer, Square, Squares, left_column, right_column, side }
+import ./level
 import ./line { Barriers, Line, along, seeds_along }
 import ./tray { Dividers, Tray }
 

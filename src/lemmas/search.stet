@@ -262,3 +262,21 @@ pub proof fn hopeless_stays_hopeless(level: Level, way: Direction) {
     prove not wins(level, Moves { ways: [way] + moves.ways }.ways)
   }
 }
+
+pub proof fn listings_stay_inside(level: Level, listing: Int) {
+  require is_inside(level.seeds, level.tray), is_listing(level, listing)
+  decreases listing
+  claim is_inside(swing.position_of(end_of(level, listing)), level.tray)
+
+  the_start_is_listed(level)
+  unfold position_at(level, listing)
+  if is_full(level.seeds) {
+    full_trays_list_nothing(level, listing)
+  } else if listing >= 2 {
+    parent = parent_of(level, listing, listing)
+    listings_have_parents(level, listing)
+    listings_stay_inside(level, parent)
+    unfold position_at(level, parent)
+    tilt.seeds_stay_inside(level.tray, position_at(level, parent), way_to(level, listing, parent))
+  }
+}

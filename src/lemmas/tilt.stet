@@ -195,3 +195,75 @@ proof fn frames_are_steps(slope: Slope, seeds: Layer, index: Coordinate, frames:
 
   if frames > 0 { frames_are_steps(slope, seeds, index, frames - 1) }
 }
+
+// No tilt takes a seed over the rim.
+pub proof fn seeds_stay_inside(tray: Tray, seeds: Layer, way: Direction) {
+  require level.is_inside(seeds, tray)
+  claim level.is_inside(tilted(tray, seeds, way), tray)
+
+  (slope, inside) = (Slope.new(tray, way), grid.rectangle(tray.width, tray.height))
+  inside_is_a_rectangle(seeds, tray)
+  inside_is_a_rectangle(slope.tilt(seeds), tray)
+  lines_are_within(seeds, inside, way)
+  lines_are_within(slope.tilt(seeds), inside, way)
+  prove every index in 0..side {
+    is_within(seeds_along(slope.tilt(seeds), way, index), along(inside, way, index))
+  } by {
+    the_rim_is_a_wall(tray, way)
+    lines_are_walled(slope, inside, index)
+    slides_stay_within(
+      seeds_along(seeds, way, index),
+      slope.barriers(index),
+      along(inside, way, index),
+    )
+  }
+}
+
+proof fn inside_is_a_rectangle(seeds: Layer, tray: Tray) {
+  spec strays = (seeds.small | seeds.large) & ~grid.rectangle(tray.width, tray.height)
+  claim level.is_inside(seeds, tray) == (strays == 0)
+
+  prove every square: Square {
+    square.is_in(strays) == (not tray.has(square) and seeds.at(square) is not none)
+  } by {
+    strays_are_outside(seeds, tray, square)
+  }
+
+  if level.is_inside(seeds, tray) { grid.same_members(strays, 0) }
+}
+
+proof fn strays_are_outside(seeds: Layer, tray: Tray, square: Square) {
+  spec inside = grid.rectangle(tray.width, tray.height)
+  claim square.is_in((seeds.small | seeds.large) & ~inside)
+    == (not tray.has(square) and seeds.at(square) is not none) by bits
+}
+
+fn is_within(seeds: Line, depths: line.Depths) -> Bool {
+  (seeds.small | seeds.large) & ~depths == 0
+}
+
+// There's a wall wherever a seed could slide out of these squares.
+fn is_walled(depths: line.Depths, barriers: Barriers) -> Bool {
+  depths & ~(depths <<% 1) & ~barriers.walls == 0
+}
+
+proof fn the_rim_is_a_wall(tray: Tray, way: Direction) {
+  spec inside = grid.rectangle(tray.width, tray.height)
+  claim inside & ~grid.with_neighbor_in(inside, way) & ~Slope.new(tray, way).walls == 0 by bits
+}
+
+proof fn lines_are_walled(slope: Slope, set: Squares, index: Coordinate) {
+  require set & ~grid.with_neighbor_in(set, slope.direction) & ~slope.walls == 0
+  claim is_walled(along(set, slope.direction, index), slope.barriers(index)) by bits
+}
+
+proof fn lines_are_within(seeds: Layer, set: Squares, way: Direction) {
+  claim ((seeds.small | seeds.large) & ~set == 0) == every index in 0..side {
+    is_within(seeds_along(seeds, way, index), along(set, way, index))
+  } by bits
+}
+
+proof fn slides_stay_within(seeds: Line, barriers: Barriers, depths: line.Depths) {
+  require seeds.small & seeds.large == 0, is_within(seeds, depths), is_walled(depths, barriers)
+  claim is_within(line.slide(seeds, barriers), depths) by bits
+}
