@@ -46,13 +46,20 @@ pub fn Draft.move_cursor(edit self, direction: Direction) {
 }
 
 pub fn Draft.apply(edit self, change: Change) {
+  claim if fails { self == old self }
+  claim @past == if @level == old @level { old @past } else { old @past + [old @level] }
+
   level = changed(@level, @cursor, change)
   if level == @level { return }
   @past.push(@level)
   @replace_level(level)
 }
 
-pub fn Draft.undo(edit self) { @replace_level(@past.pop() else return) }
+pub fn Draft.undo(edit self) {
+  claim if (old @past).last() is some(last) { @level == last and @past + [last] == old @past }
+
+  @replace_level(@past.pop() else return)
+}
 
 fn Draft.replace_level(edit self, level: Level) {
   proved require level.is_tidy()

@@ -17,6 +17,9 @@ pub type Editor {
   trial: Play? = none,
   pub save_problem: Text? = none,
 }
+  // What it says of the level is true of the level as it is now.
+  claim if @verdict is some(:hopeless(_)) { search.is_hopeless(@draft.level) }
+  claim if @verdict is some(:solvable(moves)) { search.wins(@draft.level, moves) }
 
 pub fn Editor.new(title: Str, level: Level) -> Editor {
   proved require level.is_tidy()
