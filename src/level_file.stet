@@ -11,6 +11,8 @@ pub type LevelFile {
   // What it held when it was last read or saved, or none if it was missing.
   contents: List<u8>?,
   pub readonly level: Level,
+  // What the saves since then tried to write. One that reported a failure may have taken effect.
+  unconfirmed: List<List<u8>> = [],
 }
   claim @level.is_tidy()
 
@@ -39,20 +41,27 @@ pub fn LevelFile.save(edit self, level: Level) {
     @contents is some(saved) and drawing.parse(saved) == level
   }
 
-  if level == @level { return }
+  if level == @level and not @may_hold_a_failed_save() { return }
   contents = drawing.draw(level).into_bytes()
   io.update(@path, wait: 1s, found => {
-    // A save that reported a failure may have taken effect all the same.
-    if found != @contents and found != contents {
+    is_own = found == @contents or @unconfirmed.any(tried => found == tried)
+    if not is_own and found != contents {
       fail FileError { message: "somebody else has changed {@path.display()}" }
     }
 
     copy contents
   }) catch io.Error(e) {
+    @unconfirmed.push_unique(contents)
     fail FileError { message: "{e}" }
   }
 
-  (@contents, @level) = (contents, level)
+  (@contents, @level, @unconfirmed) = (contents, level, [])
+}
+
+fn LevelFile.may_hold_a_failed_save(self) -> Bool {
+  if @unconfirmed.is_empty() { return false }
+  found = io.read(@path) catch e { return e.reason is not :missing }
+  @unconfirmed.has(found)
 }
 
 fn parse(path: Path, contents: [u8]) -> Level {
