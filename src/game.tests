@@ -52,6 +52,13 @@ test "a hint whose search didn't finish doesn't say hopeless" {
   expect after([:down, :left]).hint(limit: 1) == :unsure(2)
 }
 
+test "a hint only undoes as far as its searches can tell" {
+  hopeless = drawing.parse(pitfall.replace("( )", "[ ]"))
+  var game = Game.new(hopeless)
+  for direction in [Direction.down, :left, :right] { expect game.tilt(direction) }
+  expect game.hint() == :impossible and game.hint(limit: 2) == :dead_end(2)
+}
+
 test "obeying the hints wins from any position" (set: Int, moves: List<Direction>) {
   var game = Game.new(generate.generate(set, 3).level)
   for direction in moves.first_items(10) { _ = game.tilt(direction) }

@@ -55,6 +55,19 @@ test "a level that can't be won says so at the start" {
   expect screen_after("", pitfall.replace("( )", "[ ]")).contains("This level is hopeless")
 }
 
+test "a level that's already sorted says so, and has no best score" {
+  screen = screen_after("", "+---+\n|(o)|\n+---+")
+  expect screen.contains("No seed needs to move.") and not screen.contains("Best possible")
+}
+
+test "a search that gave up is shown as not sure, and never as hopeless" {
+  var play = Play.new("Pitfall", drawing.parse(pitfall)), session = ui.Session.new((80, 24))
+  for direction in [Direction.down, :left] { play.tilt(direction) }
+  play.hint = play.game.hint(limit: 1)
+  screen = render(edit session, edit play)
+  expect screen.contains("Not sure. I tried 2 positions") and not screen.contains("hopeless")
+}
+
 test "seeds slide a square at a time, and the praise waits for them" {
   rim = "+---+---+---+"
   var play = Play.new("Runway", drawing.parse("{rim}\n|( )      o |\n{rim}"))

@@ -2,6 +2,7 @@
 """Checks the built program, $PROGRAM, which unlike the tests uses real vector instructions."""
 import os
 import pathlib
+import re
 import subprocess
 
 from handmade import seeds_in, tilt
@@ -18,6 +19,21 @@ def is_sorted(picture):
     return all(picture[y][x - 1] + picture[y][x] in ("(o", "[O") for y, x in seeds_in(picture))
 
 
+def wins(drawing, moves):
+    picture = [list(row) for row in drawing.splitlines()]
+    for direction in moves:
+        tilt(picture, direction)
+    return is_sorted(picture)
+
+
+def count_positions(drawing):
+    """With no cups a level is hopeless, and the search says how many positions it has."""
+    pathlib.Path("bare.txt").write_text(re.sub(r"[][()]", " ", drawing))
+    code, answer = run("solve", "bare.txt")
+    assert code == 1, (drawing, answer)
+    return int(re.search(r"reached: ([\d,]+)", answer)[1].replace(",", ""))
+
+
 for number, fewest in enumerate(FEWEST_TILTS, start=1):
     for level_set in range(1, 6):
         code, drawing = run("generate", "--level", str(number), "--set", str(level_set))
@@ -32,6 +48,11 @@ for number, fewest in enumerate(FEWEST_TILTS, start=1):
             assert not is_sorted(picture), (drawing, answer)
             tilt(picture, direction)
         assert is_sorted(picture), (drawing, answer)
+
+        assert count_positions(drawing) <= 200_000, drawing
+        with_gaps = drawing.replace(":", " ").replace("...", "   ")
+        with_walls = drawing.replace(":", "|").replace("...", "---")
+        assert not wins(with_gaps, moves) and not wins(with_walls, moves), (drawing, answer)
 
 # This tray has no cups, and more positions than the usual limit. A separate seed-by-seed program
 # counted them.
