@@ -111,7 +111,6 @@ pub fn Batch.start_at(edit self, level: Level) {
   claim @has_ends(Run { level, first: 0, end: 2 })
 
   @ends = swing.first_ends(level.seeds).list()
-  proof listings.at_the_start(level)
   @size = @ends.size
 }
 
@@ -137,7 +136,6 @@ pub fn Batch.list(edit self, axes: Axes, broods: [Brood], parents: ProofOnly<Run
   @tilted.grow_to(count, blank_key)
   @ends.grow_to(2 * count, blank_key)
   axes.find_near_ends(@mail[..count], edit @tilted[..count])
-  proof swings_are_loaded(self, parents)
   @size = merge(broods, @starts, @tilted[..count], @mail[..count], edit @ends, parents)
 }
 
@@ -200,9 +198,6 @@ pub simd fn Batch.cross(edit self, axes: Axes, only_corners: Bool, run: ProofOnl
   edit broods = @broods[..size]
   var flags: u8 = 0
   for i, outcome in @outcomes[..size] {
-    invariant every j in 0..i { broods[j] == outcome_at(run.level, run.first + j) }
-    invariant flags & win_flag != 0 or every j in 0..i { broods[j] & win_flag == 0 }
-
     broods[i] = u8.wrap(outcome)
     flags |= u8.wrap(outcome)
   }
@@ -254,8 +249,6 @@ simd fn send(
   if only_corners {
     var sift = Sift.new()
     while sift.next(broods, is_corner) is some(i) {
-      invariant sift.is_over(broods, is_corner)
-
       at = cursors.next(broods[i])
       mail[at] = swings[i]
       sources[at] = u16(i)
@@ -307,8 +300,6 @@ pub simd fn Batch.settle(edit self, shard: Size, is_new: [Bool], run: ProofOnly<
 
     broods[listing] = 0
   }
-
-  prove are_cleared(before, broods, sources, answers, sources.size)
 }
 
 // Puts the collisions in order, once every shard's answers are settled.

@@ -34,12 +34,7 @@ pub fn choose_by(edit census: Census, tray: Tray, tilts: Size) -> Choice? {
   claim census.level == old census.level and census.is_right()
   claim if starts_inside and result is some(choice) { is_inside(choice.cups, tray) }
 
-  while census.tilts < tilts and not census.is_finished() {
-    invariant census.level == old census.level and census.is_right()
-
-    census.add_a_tilt()
-  }
-
+  while census.tilts < tilts and not census.is_finished() { census.add_a_tilt() }
   if census.tilts != tilts { return none }
 
   openings = Openings.new(tray)

@@ -141,10 +141,6 @@ fn strips_in(text: [u8]) -> List<Strip> {
 
   var strips = List<Strip>(), line_number = 0
   for line in text.split('\n') {
-    invariant 0 <= line_number <= text.parts('\n').size
-    invariant _rest.remaining() == text.parts('\n')[line_number..]
-    invariant strips.map(strip => strip.symbols) == filled_lines(text.parts('\n')[..line_number])
-
     line_number += 1
     if not line.trim().is_empty() { strips.push(Strip { line_number, symbols: line.trim() }) }
   }
@@ -157,10 +153,6 @@ fn bare_tray(strips: [Strip]) -> Tray {
   claim if succeeds { result.is_tidy() and have_size_of(strips, result) }
   claim every drawn: Level {
     if are_strips_of(strips, drawn) { succeeds and are_one_size(result, drawn.tray) }
-  }
-
-  prove every drawn: Level { line_of(drawn, 0) == rim_of(drawn.tray.width) } by {
-    rims_are_walls(drawn, 0)
   }
 
   top = strips.first() else fail ParseError { line_number: 1, problem: :bad_width }

@@ -80,7 +80,6 @@ pub fn Explorer.advance(edit self, room: Size) {
   (marks, count) = @divide(@expanded, end)
   runs = @list_and_cross(marks[..count + 1], only_corners: false)
   @expanded = marks[count]
-  proof listings.listings_only_grow(@level, @expanded.broods, @lineage.broods.size)
   @finish_round(count, runs)
 }
 
@@ -160,8 +159,6 @@ inline fn list(
 
   parents: ProofOnly<Run> = proof_only(Run { level, first: start.broods, end: end.broods })
   for from, shard in shards {
-    invariant part.has_swings(parents, from)
-
     proof listings.swings_only_grow(level, from, end.broods, tree.broods.size)
     part.load(from, shard.swings.keys()[start.swings[from]..end.swings[from]], parents)
   }
@@ -182,7 +179,6 @@ fn Explorer.finish_round(edit self, count: Size, runs: ProofOnly<List<Run>>) {
   @look_up(count, is_adding: true, runs, proof_only(Run { level: @level, first, end }))
   for i, part in @batches[..count] {
     invariant @lineage.is_of(@level) and @lineage.broods.size == (runs.get(i)?.first else end)
-    invariant is_first_win(@level, 0, @lineage.broods.size, @first_win)
 
     part.report(@lineage.broods.size, edit @first_win, edit @collisions, proof_only(runs[i]))
     spec before = @lineage
@@ -224,9 +220,6 @@ fn Explorer.look_up(
   })
 
   for_each(edit @batches[..count], count > 1, (from, edit part) => {
-    invariant every j in 0..from { is_answered(@batches[j], runs[j], is_adding) }
-    invariant every j in from..count { is_crossed(@batches[j], runs[j], is_adding) }
-
     collect(edit part, from, @shards, runs, is_adding)
   })
 }
@@ -245,7 +238,6 @@ inline fn Shard.add(
 
   for from, part in batches {
     invariant @swings.keys() == swings_in(round.level, index, runs.get(from)?.first else round.end)
-    invariant every i in 0..from { runs[i].has_answers(index, @is_new[i]) }
 
     sent = part.outbox(index)
     proof {
@@ -306,7 +298,6 @@ pub fn Explorer.survey(edit self) -> Survey {
   var first_win = @first_win, collisions = copy @collisions
   var start = @expanded, listing = @lineage.broods.size
   while start.broods < @lineage.broods.size {
-    invariant @is_right() and start.is_in(@level) and start.broods <= @lineage.broods.size
     invariant listing == listed_after(@level, start.broods)
     invariant is_first_win(@level, 0, listing, first_win)
 
@@ -316,7 +307,6 @@ pub fn Explorer.survey(edit self) -> Survey {
     @look_up(count, is_adding: false, runs, proof_only(Run { level: @level, first: listing, end }))
     for i, part in @batches[..count] {
       invariant listing == (runs.get(i)?.first else end)
-      invariant is_first_win(@level, 0, listing, first_win)
 
       part.report(listing, edit first_win, edit collisions, proof_only(runs[i]))
       listing += part.broods().size

@@ -125,15 +125,11 @@ fn Game.first_hopeless(self, limit: Limit) -> Size {
 
   var low: Size = 0, high = @past.size
   while low < high {
-    invariant low <= high <= @past.size and is_hopeless(@after(high))
-    invariant low == 0 or may_be_won(@after(low - 1), limit)
+    // The first hopeless position is from `low` to `high`.
+    invariant is_hopeless(@after(high)) and (low == 0 or may_be_won(@after(low - 1), limit))
 
     middle = (low + high) / 2
     verdict = search.solve(Level { ..@level, seeds: @past[middle] }, limit)
-    prove if verdict is :solvable(moves) {
-      search.wins(@after(middle), search.Moves { ways: moves }.ways)
-    }
-
     if verdict is :hopeless(_) { high = middle } else { low = middle + 1 }
   }
 

@@ -96,9 +96,6 @@ pub proof fn same_squares(a: Layer, b: Layer) {
   require every square: Square { a.at(square) == b.at(square) }
   claim a == b
 
-  prove every square: Square { not (square.is_in(a.small) and square.is_in(a.large)) }
-  prove every square: Square { not (square.is_in(b.small) and square.is_in(b.large)) }
-
   same_members(a.small, b.small)
   same_members(a.large, b.large)
 }

@@ -80,12 +80,6 @@ pub simd fn KeySet.add_all(edit self, keys: [Key], edit is_new: [Bool]) {
   if @size + keys.size > max_keys(@entries) { @grow(@size + keys.size) }
   @stored.grow_to(@size + keys.size, blank_key)
   for first in 0..keys.size by batch_size {
-    spec done = min(first, keys.size)
-
-    invariant @size <= known.size + done and known.size + keys.size <= max_keys(@entries)
-    invariant @stored[..@size] == with_all(known, keys[..done])
-    invariant every i in 0..done { is_new[i] == is_first(known, keys, i) }
-
     batch = keys[first..].first_items(batch_size)
     @add_batch(batch)
     proof batches_add_up(known, keys, first, batch)
@@ -109,7 +103,8 @@ inline fn KeySet.add_batch(edit self, keys: [Key]) {
   var first: Size = 0
   while first < keys.size {
     invariant first <= keys.size and @size <= known.size + first
-    invariant @entries.size == old @entries.size and @probes.are_for(@entries.size, keys)
+
+    // The keys before `first` have their right answers, and no later one is stored.
     invariant is_added(known, keys, @probes.met, first, @stored[..@size])
 
     part = keys.first_items(first + run)
@@ -126,14 +121,7 @@ inline fn KeySet.add_batch(edit self, keys: [Key]) {
     if first < part.size {
       proof later_keys_are_at_home(trial, @entries, @stored[..@size], @probes, first)
       @take_back(first, stop)
-      spec (kept, met_kept) = (@stored[..@size], @probes.met)
-      prove is_added(known, keys, met_kept, first, kept)
       @add_carefully(keys[first], first)
-      proof {
-        answers_stay(known, keys, met_kept, @probes.met, first, kept)
-        one_more_is_added(known, keys, @probes.met, first, kept, @stored[..@size])
-      }
-
       first += 1
     }
   }
@@ -172,17 +160,13 @@ simd fn add_by_tags(
   for i in first..keys.size {
     // This is why the next number fits. A guard on it would make a branch of `met == 0`.
     invariant size <= count <= size + i - first
-    invariant stored[..size] == (old stored)[..size] and is_filed(entries, stored[..count])
-    invariant every j in 0..first { probes.met[j] == (old probes.met)[j] }
     invariant Trial { keys, met: probes.met, sizes: probes.sizes, first, stop: i }.led_to(
       stored[..count],
       size,
       numbers,
     )
-    invariant are_at_home(entries, stored[..count], size)
 
     spec (table, known) = (entries[..], stored[..count])
-    spec trial = Trial { keys, met: probes.met, sizes: probes.sizes, first, stop: i }
     entries.prefetch(probes.homes[i + lead])
     stored[count] = keys[i]
     prove stored[..count] == known
@@ -194,11 +178,7 @@ simd fn add_by_tags(
     stored.prefetch(Int(entry & numbers) - 1)
     count += Int(met == 0)
     probes.sizes = proof_only(probes.sizes + [count])
-    prove stored[..count] == if met == 0 { known + [keys[i]] } else { known }
-    proof {
-      candidate_is_used(table, known, keys[i], at, size, entries, stored[..count])
-      one_more_is_tried(trial, known, size, numbers, met, probes, stored[..count])
-    }
+    proof candidate_is_used(table, known, keys[i], at, size, entries, stored[..count])
   }
 
   (keys.size, count)
@@ -230,7 +210,6 @@ simd fn KeySet.first_mistake(self, keys: [Key], first: Size) -> Size {
   var mistake = keys.size
   var sift = Sift.new()
   while sift.next(met, entry => entry != 0) is some(i) {
-    invariant sift.is_over(met, entry => entry != 0) and first <= mistake <= keys.size
     invariant every j in first..min(mistake, first + sift.done) {
       @probes.met[j] == 0 or @stored.get((@probes.met[j] & numbers) - 1) == keys[j]
     }
@@ -370,18 +349,12 @@ inline fn file_all(edit entries: [Entry], keys: [Key], edit probes: Probes) {
   proved require keys.size <= max_keys(entries) and every entry in entries { entry == 0 }
   claim is_filed(entries, keys)
 
-  proof nothing_is_filed(entries, keys[..0])
   for first in 0..keys.size by batch_size {
-    invariant is_filed(entries, keys[..min(first, keys.size)])
-
     batch = keys[first..].first_items(batch_size)
     probes.locate(entries, batch)
     for i in 0..batch.size {
-      invariant is_filed(entries, keys[..first + i])
-
       entries.prefetch(probes.homes[i + lead])
       spec (table, known) = (entries[..], keys[..first + i])
-      prove probes.is_for(entries.size, i, batch[i])
       proof buckets_fill_in_order(entries, known)
       at = first_gap(entries, probes.homes[i])
       entries[at] = probes.tags[i] | u32(first + i + 1)
@@ -399,7 +372,6 @@ inline fn first_gap(entries: [Entry], home: Size) -> Size {
   while entries[start + bucket_size - 1] != 0 {
     invariant start % bucket_size == 0 and is_taken_up_to(entries, home, start)
 
-    prove every at in start..start + bucket_size { entries[at] != 0 }
     start = (start + bucket_size) % entries.size
   }
 

@@ -31,7 +31,6 @@ pub proof fn it_grows_in_step(level: Level, before: Lineage, broods: [Brood], af
   require after.broods == before.broods + broods
   claim after.is_of(level)
 
-  listings.at_the_start(level)
   listings.children_add_up(level, 0, after.broods)
 }
 
@@ -88,7 +87,6 @@ pub fn Lineage.moves_to(self, listing: Size) -> List<Direction> {
     prove every level: Level {
       not @is_of(level) or descendants_from(level, parent, is_far.size + 1) <= listing
     } by {
-      listings.at_the_start(level)
       listings.children_add_up(level, 0, @broods[..parent])
       listings.descendants_keep_order(level, parent, at, is_far.size)
     }

@@ -37,11 +37,10 @@ pub fn solve(level: Level, limit: Limit = usual_limit) -> Verdict {
 
   var explorer = Explorer.new(level, limit), goal = limit + margin
   loop {
+    // It has just what the search in listings.stet does, which the lemmas below are about.
     invariant explorer.level == level and explorer.is_right()
 
     while explorer.first_win is none and not explorer.is_finished() {
-      invariant explorer.level == level and explorer.is_right()
-
       room = Size.of(goal - explorer.likely_count()) else break
       explorer.advance(room + margin)
     }
@@ -96,6 +95,7 @@ pub spec fn wins(level: Level, moves: [Direction]) -> Bool {
   is_sorted(seeds_after(level, moves), level.cups)
 }
 
+// No fewer tilts can win.
 pub spec fn takes_at_least(level: Level, tilts: Int) -> Bool {
   every moves: List<Direction> { moves.size >= tilts or not wins(level, moves) }
 }
@@ -105,7 +105,7 @@ pub spec fn is_hopeless(level: Level) -> Bool {
 }
 
 // These may be any number of tilts, even more than a List could hold.
-pub spec data Moves { ways: List<Direction> }
+spec data Moves { ways: List<Direction> }
 
 // Its seeds are in a position that some search of its tray listed, and that search finished in
 // under a quarter of the usual limit.

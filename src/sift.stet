@@ -38,10 +38,6 @@ pub inline fn Sift.next<T>(edit self, items: [T], is_wanted: fn(T) -> Bool) -> S
     invariant @is_over(items, is_wanted) and start <= @done
     invariant every k in start..@done { not is_wanted(items[k]) }
 
-    prove every k in @done..min(@end, items.size) {
-      not has_bit(@wanted, k + 64 - @end) and not is_wanted(items[k])
-    }
-
     if @end >= items.size { return none }
     @wanted = wanted_among(items, @end, is_wanted)
     @done = proof_only(@end)
@@ -49,10 +45,6 @@ pub inline fn Sift.next<T>(edit self, items: [T], is_wanted: fn(T) -> Bool) -> S
   }
 
   i = @end - 64 + masks.first_set_bit(@wanted)
-  prove every k in @done..i {
-    not has_bit(@wanted, k + 64 - @end) and not is_wanted(items[k])
-  }
-
   @wanted = masks.clear_first_set_bit(@wanted)
   @done = proof_only(i + 1)
   i
@@ -66,13 +58,7 @@ inline fn wanted_among<T>(items: [T], first: Size, is_wanted: fn(T) -> Bool) -> 
 
   if items.size - first >= 64 { return masks.bitmask_x64(k => is_wanted(items[first + k])) }
   var wanted: u64 = 0
-  for k, item in items[first..] {
-    invariant every j in 0..64 {
-      has_bit(wanted, j) == (j < k and is_wanted(items[first + j]))
-    }
-
-    wanted |= u64(is_wanted(item)) << k
-  }
+  for k, item in items[first..] { wanted |= u64(is_wanted(item)) << k }
 
   wanted
 }

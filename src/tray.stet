@@ -146,10 +146,6 @@ proof fn same_sides(a: Tray, b: Tray, way: Direction) {
   require every square: Square { a.divider(square, way) == b.divider(square, way) }
   claim a.dividers(way) == b.dividers(way)
 
-  prove every square: Square {
-    a.dividers(way).agree_at(square, a, way) and b.dividers(way).agree_at(square, b, way)
-  }
-
   grid.same_members(a.dividers(way).walls, b.dividers(way).walls)
   grid.same_members(a.dividers(way).slots, b.dividers(way).slots)
 }

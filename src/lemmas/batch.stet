@@ -43,8 +43,6 @@ pub spec fn Batch.is_settled(self, run: Run, shards: Int) -> Bool {
 pub proof fn outboxes_are_right(batch: Batch, run: Run, shard: Size) {
   require batch.is_sent(run), shard < shard_count
   claim are_swings(run.level, run.senders_to(shard), batch.outbox(shard))
-
-  unfold batch.is_sent(run)
 }
 
 spec fn Cursors.at(self, shard: Int) -> Int {
@@ -71,11 +69,6 @@ spec fn are_mailed(parents: Run, starts: Starts, mail: [Key]) -> Bool {
   }
 }
 
-proof fn swings_are_loaded(batch: Batch, parents: Run) {
-  require batch.has_swings(parents, shard_count)
-  claim are_mailed(parents, batch.starts, batch.mail[..batch.starts[shard_count]])
-}
-
 proof fn next_swing_is_mailed(parents: Run, starts: Starts, mail: [Key], i: Int) {
   spec level = parents.level
   spec parent = parents.first + i
@@ -89,15 +82,11 @@ proof fn next_swing_is_mailed(parents: Run, starts: Starts, mail: [Key], i: Int)
   claim every shard in 0..shard_count {
     added_count(parents.up_to(i + 1), shard)
       == added_count(parents.up_to(i), shard) + Int(shard == own)
-  } by {
-    listings.swing_is_kept(level, shard, parent, parents.end)
   }
 
-  unfold are_mailed(parents, starts, mail)
   listings.one_expansion(level, parent)
   listings.swing_is_kept(level, own, parent, parents.end)
   listings.swings_only_grow(level, own, parents.first, parent)
-  prove parents.added_to(own).get(added_count(parents.up_to(i), own)) == swing_of(level, parent)
 }
 
 // Next, sending the swings that the children lead to.
@@ -110,10 +99,6 @@ proof fn wins_are_found(run: Run, outcomes: [u8], win: Size?) {
     is_first_win(run.level, run.first, run.end, run.first + at)
   } else {
     is_first_win(run.level, run.first, run.end, none)
-  }
-
-  prove every listing in run.first..run.end {
-    outcome_at(run.level, listing) == outcomes[listing - run.first]
   }
 }
 
@@ -147,7 +132,6 @@ proof fn outcomes_add_up(level: Level, shard: Int, first: Int, outcomes: [u8]) {
   claim senders(level, shard, first, first + outcomes.size).size
     == outcomes.count(it => adds_to(it, shard))
 
-  unfold senders(level, shard, first, first + outcomes.size)
   if outcomes.size > 0 {
     outcomes_add_up(level, shard, first, outcomes[..outcomes.size - 1])
     swing.outcomes_unpack(level.tray, level.cups, listings.end_of(level, first + outcomes.size - 1))
@@ -168,8 +152,6 @@ proof fn one_more_sends(run: Run, i: Int) {
   claim every shard in 0..shard_count {
     run.up_to(i + 1).senders_to(shard).size
       == run.up_to(i).senders_to(shard).size + Int(shard == own)
-  } by {
-    unfold senders(run.level, shard, run.first, run.first + i + 1)
   }
 
   swing.outcomes_unpack(run.level.tray, run.level.cups, listings.end_of(run.level, run.first + i))
@@ -207,20 +189,7 @@ proof fn a_shard_is_settled(before: Batch, after: Batch, run: Run, shard: Size, 
     after.is_sent(run) and after.is_settled(run, shard + 1)
   }
 
-  unfold before.is_sent(run)
-  unfold after.is_sent(run)
   from = run.senders_to(shard)
   prove sources.size == from.size and every i in 0..from.size { from[i] == run.first + sources[i] }
   listings.who_sends(run.level, shard, run.first, run.end)
-  if run.has_answers(shard, is_new) {
-    prove every i in 0..after.size {
-      listing = run.first + i
-      is_own = swing.shard_of(swing_of(run.level, listing)) == shard
-      after.broods[i] == if is_own { brood_of(run.level, listing) } else { before.broods[i] }
-    } by {
-      unfold brood_of(run.level, run.first + i)
-      at = senders(run.level, shard, run.first, run.first + i).size
-      prove if listings.is_for(run.level, run.first + i, shard) { sources.get(at) == i }
-    }
-  }
 }

@@ -70,12 +70,6 @@ spec fn rim_of(width: Length) -> [u8] {
 proof fn rims_are_walls(level: Level, y: Int) {
   require y == 0 or y == 2 * level.tray.height
   claim line_of(level, y) == rim_of(level.tray.width)
-
-  prove every x in 0..line_of(level, y).size {
-    line_of(level, y)[x] == rim_of(level.tray.width)[x]
-  } by {
-    unfold symbol_at(level, x, y)
-  }
 }
 
 proof fn one_square_more(level: Level, square: Square) {
@@ -121,10 +115,6 @@ proof fn one_row_more(level: Level, row: Int) {
       + ['+', '\n']
       + line_of(level, 2 * row + 1)[..end]
       + ['|', '\n']
-
-  prove line_of(level, 2 * row) == line_of(level, 2 * row)[..end] + ['+']
-  prove line_of(level, 2 * row + 1) == line_of(level, 2 * row + 1)[..end] + ['|']
-  unfold first_lines(level, 2 * row + 2) 2
 }
 
 // Next, cutting a drawing into lines.
@@ -152,7 +142,6 @@ proof fn lines_are_bare(level: Level, y: Int) {
 
   prove every x in 0..line.size { line[x] != '\n' } by { unfold symbol_at(level, x, y) }
   prove line[0] is '+' | '|' by { unfold symbol_at(level, 0, y) }
-  prove line[line.size - 1] is '+' | '|' by { unfold symbol_at(level, line.size - 1, y) }
 }
 
 proof fn lines_split(level: Level, count: Int, rest: [u8]) {
@@ -165,7 +154,6 @@ proof fn lines_split(level: Level, count: Int, rest: [u8]) {
     line = line_of(level, count - 1)
     lines_are_bare(level, count - 1)
     lines_split(level, count - 1, line + ['\n'] + rest)
-    parts_join(line, '\n', rest)
     prove lines_of(level, count) == lines_of(level, count - 1) + [line]
   }
 }
@@ -176,8 +164,6 @@ proof fn drawings_split(level: Level, strips: [Strip]) {
 
   lines = lines_of(level, 2 * level.tray.height + 1)
   lines_split(level, lines.size, [])
-  prove drawing_of(level).parts('\n') == lines + [[]]
-  prove filled_lines(lines + [[]]) == lines
 }
 
 // Last, reading each square.
@@ -212,10 +198,6 @@ proof fn squares_are_shown(level: Level, square: Square) {
   claim shows(line_of(level, 2 * square.row + 1), line_of(level, 2 * square.row + 2), level, square)
 
   (x, y) = (square_width * square.column, 2 * square.row)
-  squares_are_drawn(level, square)
-  prove symbol_at(level, x, y + 2) == '+' and symbol_at(level, x + square_width, y + 2) == '+'
-  prove symbol_at(level, x + square_width, y + 1)
-    == divider_symbol(level.tray.divider(square, :right), :right)
   prove every at in x + 1..x + square_width {
     symbol_at(level, at, y + 2) == divider_symbol(level.tray.divider(square, :down), :down)
   }
@@ -243,7 +225,7 @@ proof fn all_is_read(level: Level, drawn: Level, squares: [Square]) {
   require every i in 0..squares.size { is_read(level, drawn, squares[i]) }
   claim level == drawn
 
-  prove every square: Square { is_read(level, drawn, square) } by { cases level.tray.has(square) }
+  prove every square: Square { is_read(level, drawn, square) }
 
   tray.same_dividers(level.tray, drawn.tray)
   grid.same_squares(level.seeds, drawn.seeds)

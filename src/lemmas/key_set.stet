@@ -99,27 +99,14 @@ spec fn is_candidate(entry: Entry, tag: u32, numbers: u32) -> Bool {
   min(entry, entry ^ tag) <= numbers
 }
 
-proof fn tags_compare(entry: Entry, tag: u32, numbers: u32) {
-  require numbers & (numbers +% 1) == 0, tag & numbers == 0
-  claim (entry ^ tag <= numbers) == (entry & ~numbers == tag) by bits
-  claim (entry <= numbers) == (entry & ~numbers == 0) by bits
-}
-
 proof fn entries_unpack(tag: u32, number: u32, numbers: u32) {
   require numbers & (numbers +% 1) == 0, tag & numbers == 0, number <= numbers
   claim (tag | number) & numbers == number and (tag | number) & ~numbers == tag by bits
 }
 
-proof fn nothing_is_filed(entries: [Entry], keys: [Key]) {
-  require keys.size == 0, every entry in entries { entry == 0 }
-  claim is_filed(entries, keys)
-}
-
 proof fn buckets_fill_in_order(entries: [Entry], keys: [Key]) {
   require is_filed(entries, keys)
   claim are_in_order(entries)
-
-  unfold is_filed(entries, keys)
 }
 
 proof fn key_is_filed(table: [Entry], keys: [Key], key: Key, at: Int, after: [Entry], more: [Key]) {
@@ -129,7 +116,6 @@ proof fn key_is_filed(table: [Entry], keys: [Key], key: Key, at: Int, after: [En
   require after == table.with_item_at(at, tag_of(table.size, key) | u32(more.size))
   claim is_filed(after, more)
 
-  unfold is_filed(table, keys)
   entries_unpack(tag_of(table.size, key), u32(more.size), mask_for(table.size))
   prove number_at(after, at) == more.size and number_at(table, at) == 0
   prove every other in 0..table.size {
@@ -138,8 +124,7 @@ proof fn key_is_filed(table: [Entry], keys: [Key], key: Key, at: Int, after: [En
 
   prove is_in_place(after, more, at)
   prove every other in 0..table.size { after[other] == 0 or is_in_place(after, more, other) }
-  prove every i in 0..more.size { is_listed(after, i + 1) } by { cases i < keys.size }
-  unfold is_filed(after, more)
+  prove every i in 0..more.size { is_listed(after, i + 1) }
 }
 
 // A key's own entry would come before any empty one.
@@ -147,10 +132,6 @@ proof fn key_is_missing(entries: [Entry], keys: [Key], key: Key, end: Int) {
   require is_filed(entries, keys), 0 <= end < entries.size, entries[end] == 0
   require is_missed_up_to(entries, keys, key, end)
   claim not keys.has(key)
-
-  unfold is_filed(entries, keys)
-  prove number_at(entries, end) == 0
-  prove every i in 0..keys.size { keys[i] != key } by { prove is_listed(entries, i + 1) }
 }
 
 proof fn entry_is_probed(entries: [Entry], keys: [Key], key: Key, at: Int) {
@@ -167,7 +148,6 @@ proof fn entry_is_probed(entries: [Entry], keys: [Key], key: Key, at: Int) {
   }
 
   unfold is_filed(entries, keys)
-  tags_compare(entries[at], tag_of(entries.size, key), mask_for(entries.size))
 }
 
 // No key's probe passes a later key's entry, so the last keys can be dropped.
@@ -179,14 +159,7 @@ proof fn later_keys_can_go(table: [Entry], keys: [Key], after: [Entry], kept: [K
 
   claim is_filed(after, kept)
 
-  unfold is_filed(table, keys)
-  prove every at in 0..table.size {
-    number_at(after, at) == if number_at(table, at) > kept.size { 0 } else { number_at(table, at) }
-  }
-
   prove every at in 0..table.size { after[at] == 0 or is_in_place(after, kept, at) }
-  prove every i in 0..kept.size { is_listed(after, i + 1) } by { prove is_listed(table, i + 1) }
-  unfold is_filed(after, kept)
 }
 
 // Next, the answers to a batch. A key is new if it isn't known, and didn't come earlier.
@@ -205,10 +178,7 @@ spec fn is_added(known: [Key], keys: [Key], met: [Entry], done: Int, stored: [Ke
 pub proof fn adding_in_parts(known: [Key], some_keys: [Key], more: [Key]) {
   claim with_all(with_all(known, some_keys), more) == with_all(known, some_keys + more)
 
-  if more.size > 0 {
-    adding_in_parts(known, some_keys, more[..more.size - 1])
-    prove (some_keys + more)[..some_keys.size + more.size - 1] == some_keys + more[..more.size - 1]
-  }
+  if more.size > 0 { adding_in_parts(known, some_keys, more[..more.size - 1]) }
 }
 
 proof fn batches_add_up(known: [Key], keys: [Key], first: Int, batch: [Key]) {
@@ -218,12 +188,7 @@ proof fn batches_add_up(known: [Key], keys: [Key], first: Int, batch: [Key]) {
   claim with_all(before, batch) == with_all(known, keys[..first + batch.size])
   claim every i in first..first + batch.size {
     is_first(before, batch, i - first) == is_first(known, keys, i)
-  } by {
-    prove keys[..i] == keys[..first] + batch[..i - first]
   }
-
-  adding_in_parts(known, keys[..first], batch)
-  prove keys[..first] + batch == keys[..first + batch.size]
 }
 
 proof fn answers_stay(
@@ -237,24 +202,6 @@ proof fn answers_stay(
   require is_added(known, keys, met, done, set), now.size == met.size
   require every i in 0..done { now[i] == met[i] }
   claim is_added(known, keys, now, done, set)
-}
-
-proof fn one_more_is_added(
-  known: [Key],
-  keys: [Key],
-  met: [Entry],
-  done: Int,
-  before: [Key],
-  after: [Key],
-) {
-  require is_added(known, keys, met, done, before), done < keys.size
-  require (met[done] == 0) == not before.has(keys[done])
-  require after == if met[done] == 0 { before + [keys[done]] } else { before }
-  claim is_added(known, keys, met, done + 1, after)
-
-  prove keys[..done + 1][..done] == keys[..done]
-
-  unfold with_all(known, keys[..done + 1])
 }
 
 // Last, a run of `add_by_tags`, over the keys from `first` up to `stop`.
@@ -318,8 +265,6 @@ proof fn nothing_is_tried(
     stored.size,
     mask_for(entries.size),
   )
-
-  unfold is_filed(entries, stored)
 }
 
 // What a step of `add_by_tags` does to the table.
@@ -355,45 +300,7 @@ proof fn candidate_is_used(
 
     key_is_filed(table, known, key, at, after, stored)
     entries_unpack(tag, u32(stored.size), mask_for(table.size))
-    unfold are_at_home(table, known, size)
-    prove every other in 0..table.size {
-      number_at(after, other) == if other == at { stored.size } else { number_at(table, other) }
-    }
-
-    unfold are_at_home(after, stored, size)
   }
-}
-
-proof fn one_more_is_tried(
-  trial: Trial,
-  known: [Key],
-  size: Int,
-  numbers: u32,
-  met: Entry,
-  probes: Probes,
-  stored: [Key],
-) {
-  require trial.led_to(known, size, numbers), 0 <= trial.stop < trial.keys.size <= trial.met.size
-
-  spec key = trial.keys[trial.stop]
-
-  require probes.met == trial.met.with_item_at(trial.stop, met)
-  require probes.sizes == trial.sizes + [stored.size]
-  require stored == if met == 0 { known + [key] } else { known }
-  require if met == 0 { not known.has(key) } else { 1 <= met & numbers <= known.size }
-
-  spec next = Trial { ..trial, met: probes.met, sizes: probes.sizes, stop: trial.stop + 1 }
-  claim next.led_to(stored, size, numbers)
-
-  unfold trial.led_to(known, size, numbers)
-  prove stored[..known.size] == known
-  prove every i in trial.first..trial.stop { next.step_led_to(i, stored, numbers) } by {
-    prove trial.step_led_to(i, known, numbers)
-    prove stored[..trial.sizes[i]] == known[..trial.sizes[i]]
-  }
-
-  prove next.step_led_to(trial.stop, stored, numbers)
-  unfold next.led_to(stored, size, numbers)
 }
 
 // Until a key meets another's entry, going by tags does just what a plain list would.
@@ -423,16 +330,8 @@ proof fn right_until_a_mistake(
   claim if end == trial.stop { trial.sizes[end] == stored.size }
   claim is_added(known, keys, trial.met, end, stored[..trial.sizes[end]])
 
-  unfold trial.led_to(stored, before.size, numbers)
   if end > trial.first {
     right_until_a_mistake(trial, known, keys, stored, numbers, end - 1)
-    prove trial.step_led_to(end - 1, stored, numbers)
-    earlier = stored[..trial.sizes[end - 1]]
-    prove if trial.met[end - 1] != 0 {
-      earlier[(trial.met[end - 1] & numbers) - 1] == keys[end - 1]
-    }
-
-    one_more_is_added(known, keys, trial.met, end - 1, earlier, stored[..trial.sizes[end]])
   }
 }
 
@@ -456,9 +355,6 @@ proof fn later_keys_are_at_home(
   claim are_in_buckets(entries, trial.sizes[from], probes.homes[from..trial.stop])
 
   later_keys_were_tried(trial, stored, size, mask_for(entries.size), from)
-  unfold are_at_home(entries, stored, size)
-  homes = probes.homes[from..trial.stop]
-  prove every i in from..trial.stop { homes[i - from] == home_of(entries.size, trial.keys[i]) }
 }
 
 proof fn later_keys_were_tried(trial: Trial, stored: [Key], size: Int, numbers: u32, from: Int) {
@@ -470,10 +366,7 @@ proof fn later_keys_were_tried(trial: Trial, stored: [Key], size: Int, numbers: 
     any i in from..trial.stop { trial.keys[i] == stored[n] }
   }
 
-  unfold trial.led_to(stored, size, numbers)
   if from < trial.stop {
     later_keys_were_tried(trial, stored, size, numbers, from + 1)
-    prove trial.step_led_to(from, stored, numbers)
-    prove trial.met[from..trial.stop] == [trial.met[from]] + trial.met[from + 1..trial.stop]
   }
 }

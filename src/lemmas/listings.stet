@@ -6,27 +6,18 @@ proof fn ends_only_grow(level: Level, fewer: Int, more: Int) {
   decreases more - fewer
   claim ends_after(level, fewer).is_prefix_of(ends_after(level, more))
 
-  if fewer < more {
-    ends_only_grow(level, fewer, more - 1)
-    unfold ends_after(level, more)
-    unfold ends_after(level, more - 1)
-  }
+  if fewer < more { ends_only_grow(level, fewer, more - 1) }
 }
 
 pub proof fn listings_only_grow(level: Level, fewer: Int, more: Int) {
   require fewer <= more
   claim listed_after(level, fewer) <= listed_after(level, more)
-
-  ends_only_grow(level, fewer, more)
 }
 
 pub proof fn at_the_start(level: Level) {
   claim listed_after(level, 0) == 2 and is_listing(level, 0) and is_listing(level, 1)
   claim are_ends(level, 0, swing.first_ends(level.seeds))
   claim every shard: Int? { swings_in(level, shard, 0).is_empty() }
-
-  unfold ends_after(level, 0)
-  ends_only_grow(level, 0, 1)
 }
 
 // Whatever is listed was listed before its own turn came.
@@ -38,7 +29,6 @@ pub proof fn listed_in_time(level: Level, listing: Int, expanded: Int) {
   if expanded <= listing {
     listings_only_grow(level, expanded, listing)
   } else {
-    unfold ends_after(level, expanded)
     if listing < listed_after(level, expanded - 1) { listed_in_time(level, listing, expanded - 1) }
   }
 }
@@ -47,7 +37,6 @@ proof fn ends_are_settled(level: Level, listing: Int, expanded: Int) {
   require 0 <= listing < listed_after(level, expanded)
   claim ends_after(level, expanded).get(listing) == end_of(level, listing)
 
-  listed_in_time(level, listing, expanded)
   ends_only_grow(level, min(listing, expanded), max(listing, expanded))
 }
 
@@ -70,7 +59,6 @@ pub proof fn one_expansion(level: Level, parent: Int) {
   }
 
   prove ends_after(level, parent + 1) == before + children(level, reached, brood) by {
-    unfold ends_after(level, parent + 1)
     unfold brood_of(level, parent)
   }
 
@@ -101,11 +89,6 @@ proof fn nothing_is_added(level: Level, first: Int, end: Int) {
   if first < end {
     nothing_is_added(level, first, end - 1)
     one_expansion(level, end - 1)
-    prove every shard: Int? {
-      swings_in(level, shard, end) == swings_in(level, shard, end - 1)
-    } by {
-      unfold swings_in(level, shard, end)
-    }
   }
 }
 
@@ -118,10 +101,6 @@ pub proof fn zeros_are_skipped(parents: Run, broods: [Brood], from: Int, to: Int
       == swings_in(parents.level, shard, parents.first + from)
   }
 
-  prove every listing in parents.first + from..parents.first + to {
-    brood_of(parents.level, listing) == broods[listing - parents.first]
-  }
-
   nothing_is_added(parents.level, parents.first + from, parents.first + to)
 }
 
@@ -130,10 +109,7 @@ pub proof fn swings_only_grow(level: Level, shard: Int?, fewer: Int, more: Int) 
   decreases more - fewer
   claim swings_in(level, shard, fewer).is_prefix_of(swings_in(level, shard, more))
 
-  if fewer < more {
-    swings_only_grow(level, shard, fewer, more - 1)
-    unfold swings_in(level, shard, more)
-  }
+  if fewer < more { swings_only_grow(level, shard, fewer, more - 1) }
 }
 
 // Where a listing's swing is kept.
@@ -146,9 +122,6 @@ pub proof fn swing_is_kept(level: Level, shard: Int?, listing: Int, expanded: In
   claim if is_added {
     swings_in(level, shard, expanded).get(at) == swing_of(level, listing)
   }
-
-  unfold swings_in(level, shard, listing + 1)
-  swings_only_grow(level, shard, listing + 1, expanded)
 }
 
 pub spec fn adds_to(brood: Brood, shard: Int?) -> Bool {
@@ -163,7 +136,6 @@ pub proof fn swings_add_up(level: Level, shard: Int?, first: Int, broods: [Brood
   if broods.size > 0 {
     swings_add_up(level, shard, first, broods[..broods.size - 1])
     one_expansion(level, first + broods.size - 1)
-    swing_is_kept(level, shard, first + broods.size - 1, first + broods.size)
   }
 }
 
@@ -173,11 +145,8 @@ pub proof fn shards_have_their_swings(level: Level, shard: Int?, expanded: Int, 
   claim swings_in(level, shard, expanded).has(reached)
     == (is_reached(level, reached, expanded) and (shard is none or shard == shard_of(reached)))
 
-  unfold swings_in(level, shard, expanded)
   if expanded > 0 {
     shards_have_their_swings(level, shard, expanded - 1, reached)
-    swing.outcomes_unpack(level.tray, level.cups, end_of(level, expanded - 1))
-    unfold brood_of(level, expanded - 1)
   }
 }
 
@@ -192,7 +161,6 @@ pub proof fn who_sends(level: Level, shard: Int?, first: Int, end: Int) {
       or all.get(senders(level, shard, first, listing).size) == listing
   }
 
-  unfold senders(level, shard, first, end)
   if first < end { who_sends(level, shard, first, end - 1) }
 }
 
@@ -216,17 +184,12 @@ pub proof fn a_run_is_added(level: Level, shard: Int?, first: Int, end: Int, sen
     (brood_of(level, listings[i]) == 0) == (known.has(sent[i]) or sent[..i].has(sent[i]))
   }
 
-  unfold senders(level, shard, first, end)
   if first < end {
     unfold swings_in(level, shard, end)
     if is_for(level, end - 1, shard) {
       earlier = sent[..sent.size - 1]
       a_run_is_added(level, shard, first, end - 1, earlier)
       shards_have_their_swings(level, shard, end - 1, swing_of(level, end - 1))
-      swing.outcomes_unpack(level.tray, level.cups, end_of(level, end - 1))
-      unfold brood_of(level, end - 1)
-      unfold with_all(known, sent)
-      prove every i in 0..earlier.size { earlier[..i] == sent[..i] }
     } else {
       a_run_is_added(level, shard, first, end - 1, sent)
     }

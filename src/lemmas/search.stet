@@ -21,7 +21,6 @@ proof fn the_start_is_listed(level: Level) {
   claim position_at(level, 0) == level.seeds and position_at(level, 1) == level.seeds
   claim crosses_columns(level, 1) and crosses_columns(level, 0) == is_full(level.seeds)
 
-  listings.at_the_start(level)
   swing.ends_unpack(level.seeds, false)
   swing.ends_unpack(level.seeds, not is_full(level.seeds))
 }
@@ -39,11 +38,7 @@ proof fn ends_of_a_swing(level: Level, listing: Int) {
   claim swing.position_of(near) == tilted(level.tray, position, near_way(is_columns))
   claim swing.position_of(far) == tilted(level.tray, position, far_way(is_columns))
 
-  unfold position_at(level, listing)
-  unfold swing.swing_from(level.tray, end_of(level, listing))
-  unfold swing.near_end_of(level.tray, far)
   tilt.full_trays_are_apart(level.tray, position, near_way(is_columns))
-  tilt.full_trays_are_apart(level.tray, position, far_way(is_columns))
   swing.ends_unpack(tilted(level.tray, position, near_way(is_columns)), is_columns)
   swing.ends_unpack(tilted(level.tray, position, far_way(is_columns)), is_columns)
   tilt.only_the_last_tilt_counts(level.tray, position, far_way(is_columns), near_way(is_columns))
@@ -88,11 +83,9 @@ proof fn listings_have_parents(level: Level, listing: Int) {
   listings.at_the_start(level)
   the_start_is_listed(level)
   if listing >= 2 {
-    listings.listed_in_time(level, parent, listing)
     listings_have_parents(level, parent)
     listings.one_expansion(level, parent)
     ends_of_a_swing(level, parent)
-    unfold position_at(level, listing)
     tilt.full_trays_are_apart(
       level.tray,
       position_at(level, parent),
@@ -121,14 +114,12 @@ proof fn tilts_across_are_found(level: Level, listing: Int, way: Direction) {
     tilts_across_are_found(level, earlier, way)
     listings.listings_only_grow(level, earlier + 1, listing + 1)
   } else {
-    unfold brood_of(level, listing)
     prove brood_of(level, listing) == listings.outcome_at(level, listing)
     swing.outcomes_unpack(level.tray, level.cups, end_of(level, listing))
-    unfold position_at(level, listing)
     if next != position_at(level, listing) {
       is_second = way is :right | :down and swing.has_near_end(brood_of(level, listing))
       child = listed_after(level, listing) + Int(is_second)
-      prove position_at(level, child) == next by { unfold position_at(level, child) }
+      prove position_at(level, child) == next
     }
   }
 }
@@ -140,10 +131,10 @@ proof fn all_tilts_are_found(level: Level, listing: Int, way: Direction, expande
   spec next = tilted(level.tray, position_at(level, listing), way)
   claim is_found(level, next, listed_after(level, expanded))
 
-  listings.at_the_start(level)
   the_start_is_listed(level)
   listings_have_parents(level, listing)
   if is_vertical(way) == crosses_columns(level, listing) {
+    // This is the listing's own axis to cross.
     tilts_across_are_found(level, listing, way)
     listings.listings_only_grow(level, listing + 1, expanded)
   } else if listing < 2 {
@@ -174,10 +165,8 @@ proof fn every_position_is_found(level: Level, moves: [Direction]) {
   decreases moves.size
   claim is_found(level, seeds_after(level, moves), horizon(level, moves.size + 1))
 
-  listings.at_the_start(level)
   the_start_is_listed(level)
   horizons_widen(level, 1, moves.size + 1)
-  prove horizon(level, 1) == 2
   if is_full(level.seeds) {
     full_trays_stay(level, moves)
   } else if moves.last() is some(last) {
@@ -210,17 +199,6 @@ proof fn every_win_is_found(level: Level, moves: [Direction], listed: Int) {
   every_position_is_found(level, moves)
   prove every listing in 0..listed { not is_sorted(position_at(level, listing), level.cups) } by {
     swing.outcomes_unpack(level.tray, level.cups, end_of(level, listing))
-    unfold position_at(level, listing)
-  }
-}
-
-proof fn horizons_stop(level: Level, listed: Int, tilts: Int) {
-  require listed_after(level, listed) == listed
-  claim horizon(level, tilts) <= listed
-
-  if tilts > 0 {
-    horizons_stop(level, listed, tilts - 1)
-    listings.listings_only_grow(level, horizon(level, tilts - 1), listed)
   }
 }
 
@@ -229,7 +207,6 @@ proof fn a_finished_search_is_complete(level: Level, listed: Int) {
   claim is_hopeless(level)
 
   prove every moves: Moves { not wins(level, moves.ways) } by {
-    horizons_stop(level, listed, moves.ways.size + 1)
     every_win_is_found(level, moves.ways, listed)
   }
 }
@@ -247,10 +224,7 @@ proof fn the_first_win_is_nearest(level: Level, win: Int, tilts: Int) {
 proof fn moves_carry_on(level: Level, way: Direction, moves: [Direction]) {
   claim seeds_after(after_a_tilt(level, way), moves) == seeds_after(level, [way] + moves)
 
-  if moves.size > 0 {
-    moves_carry_on(level, way, moves[..moves.size - 1])
-    prove ([way] + moves)[..moves.size] == [way] + moves[..moves.size - 1]
-  }
+  if moves.size > 0 { moves_carry_on(level, way, moves[..moves.size - 1]) }
 }
 
 pub proof fn hopeless_stays_hopeless(level: Level, way: Direction) {
@@ -259,7 +233,6 @@ pub proof fn hopeless_stays_hopeless(level: Level, way: Direction) {
 
   prove every moves: Moves { not wins(after_a_tilt(level, way), moves.ways) } by {
     moves_carry_on(level, way, moves.ways)
-    prove not wins(level, Moves { ways: [way] + moves.ways }.ways)
   }
 }
 
@@ -269,14 +242,10 @@ pub proof fn listings_stay_inside(level: Level, listing: Int) {
   claim is_inside(swing.position_of(end_of(level, listing)), level.tray)
 
   the_start_is_listed(level)
-  unfold position_at(level, listing)
-  if is_full(level.seeds) {
-    full_trays_list_nothing(level, listing)
-  } else if listing >= 2 {
+  if not is_full(level.seeds) and listing >= 2 {
     parent = parent_of(level, listing, listing)
     listings_have_parents(level, listing)
     listings_stay_inside(level, parent)
-    unfold position_at(level, parent)
     tilt.seeds_stay_inside(level.tray, position_at(level, parent), way_to(level, listing, parent))
   }
 }

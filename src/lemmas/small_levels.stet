@@ -13,10 +13,7 @@ pub proof fn a_short_search_is_small(level: Level, other: Level, listed: Int) {
   require listed_after(other, listed) == listed, listed < usual_limit / 4
   claim is_small(level)
 
-  listings.at_the_start(other)
-  listings.listings_only_grow(other, 0, listed)
   the_start_is_listed(other)
-  prove is_within(level, other, listed)
 }
 
 // No tilt leads out of the positions that a finished search has listed.
@@ -24,8 +21,6 @@ proof fn there_is_no_way_out(level: Level, listed: Int, position: Layer, way: Di
   require listed_after(level, listed) == listed, is_found(level, position, listed)
   claim is_found(level, tilted(level.tray, position, way), listed)
 
-  listings.at_the_start(level)
-  listings.listings_only_grow(level, 0, listed)
   listings.all_are_listings(level, listed)
   if is_full(level.seeds) {
     full_trays_list_nothing(level, listed)
@@ -41,17 +36,13 @@ proof fn full_trays_list_nothing(level: Level, expanded: Int) {
   require is_full(level.seeds), expanded >= 0
   claim listed_after(level, expanded) == 2
 
-  listings.at_the_start(level)
   if expanded > 0 {
     parent = expanded - 1
     full_trays_list_nothing(level, parent)
     listings.one_expansion(level, parent)
     the_start_is_listed(level)
-    unfold brood_of(level, parent)
-    unfold position_at(level, parent)
     swing.outcomes_unpack(level.tray, level.cups, end_of(level, parent))
     tilt.full_trays_are_apart(level.tray, level.seeds, near_way(crosses_columns(level, parent)))
-    tilt.full_trays_are_apart(level.tray, level.seeds, far_way(crosses_columns(level, parent)))
   }
 }
 
@@ -59,7 +50,6 @@ pub proof fn small_stays_small(level: Level, way: Direction) {
   require is_small(level)
   claim is_small(after_a_tilt(level, way))
 
-  unfold is_small(level)
   prove every other: Level {
     every listed in 0..usual_limit / 4 {
       if is_within(level, other, listed) { is_within(after_a_tilt(level, way), other, listed) }
@@ -98,13 +88,6 @@ proof fn swings_stay_within(level: Level, other: Level, listed: Int, listing: In
   claim all_swings(other, listed).has(swing_of(level, listing))
 
   listings_stay_within(level, other, listed, listing)
-  unfold position_at(level, listing)
-  unfold swing.swing_from(level.tray, end_of(level, listing))
-  position = position_at(level, listing)
-  if range_list(0, listed).first_where(it => position_at(other, it) == position) is some(at) {
-    prove swings_along(other, listed, crosses_columns(level, listing))[at]
-      == swing_of(level, listing)
-  }
 }
 
 proof fn each_swing_is_new(level: Level, other: Level, listed: Int, expanded: Int) {
@@ -118,12 +101,9 @@ proof fn each_swing_is_new(level: Level, other: Level, listed: Int, expanded: In
     listings.is_reached(level, key, expanded) and all_swings(other, listed).has(key)
   }
 
-  listings.at_the_start(level)
   if expanded > 0 {
     each_swing_is_new(level, other, listed, expanded - 1)
     listings.one_expansion(level, expanded - 1)
-    unfold listings.swings_in(level, none, expanded)
-    unfold brood_of(level, expanded - 1)
     if is_listing(level, expanded - 1) { swings_stay_within(level, other, listed, expanded - 1) }
   }
 }
@@ -144,7 +124,6 @@ proof fn small_levels_list_little(level: Level, expanded: Int) {
   require is_small(level), expanded >= 0
   claim listed_after(level, expanded) <= usual_limit
 
-  unfold is_small(level)
   prove every other: Level {
     every listed in 0..usual_limit / 4 {
       if is_within(level, other, listed) { listed_after(level, expanded) <= usual_limit }

@@ -21,7 +21,6 @@ pub proof fn outcomes_unpack(tray: Tray, cups: Layer, end: Key) {
   claim has_win(outcome) == is_sorted(position, cups)
   claim outcome != 0 and shard_in(outcome) == shard_of(swing_from(tray, end))
 
-  unfold outcome_of(tray, cups, end)
   parts_unpack(
     tilted(tray, position, near_way(is_columns)) != position,
     tilted(tray, position, far_way(is_columns)) != position,
@@ -51,8 +50,6 @@ spec fn seen_along(position: Layer, is_columns: Bool) -> Layer {
 proof fn ends_are_seen(end: Key) {
   claim seen_in(end) == seen_along(position_of(end), is_along_columns(end))
   claim transpose_layer(seen_in(end)) == seen_along(position_of(end), not is_along_columns(end))
-
-  tilt.transposing_back(seen_in(end))
 }
 
 spec fn view_of(tray: Tray, cups: Layer, is_columns: Bool) -> View {
@@ -77,7 +74,6 @@ proof fn views_agree(tray: Tray, cups: Layer, position: Layer, is_columns: Bool)
   claim (seen_along(far, is_columns) == seen) == (far == position)
   claim is_sorted(seen, view.cups) == is_sorted(position, cups)
 
-  unfold view_of(tray, cups, is_columns)
   if is_columns {
     tilt.tilting_transposed(Slope.new(tray, :up), position)
     tilt.tilting_transposed(Slope.new(tray, :down), position)

@@ -139,7 +139,6 @@ pub proof fn full_trays_are_apart(tray: Tray, seeds: Layer, direction: Direction
       seeds_along(slope.tilt(seeds), direction, index) == seeds_along(seeds, direction, index)
     } by {
       full_lines(seeds, direction, index)
-      full_lines(slope.tilt(seeds), direction, index)
       full_lines_are_apart(seeds_along(seeds, direction, index), slope.barriers(index))
     }
 
@@ -203,13 +202,11 @@ pub proof fn seeds_stay_inside(tray: Tray, seeds: Layer, way: Direction) {
 
   (slope, inside) = (Slope.new(tray, way), grid.rectangle(tray.width, tray.height))
   inside_is_a_rectangle(seeds, tray)
-  inside_is_a_rectangle(slope.tilt(seeds), tray)
   lines_are_within(seeds, inside, way)
   lines_are_within(slope.tilt(seeds), inside, way)
   prove every index in 0..side {
     is_within(seeds_along(slope.tilt(seeds), way, index), along(inside, way, index))
   } by {
-    the_rim_is_a_wall(tray, way)
     lines_are_walled(slope, inside, index)
     slides_stay_within(
       seeds_along(seeds, way, index),
@@ -223,19 +220,7 @@ proof fn inside_is_a_rectangle(seeds: Layer, tray: Tray) {
   spec strays = (seeds.small | seeds.large) & ~grid.rectangle(tray.width, tray.height)
   claim level.is_inside(seeds, tray) == (strays == 0)
 
-  prove every square: Square {
-    square.is_in(strays) == (not tray.has(square) and seeds.at(square) is not none)
-  } by {
-    strays_are_outside(seeds, tray, square)
-  }
-
   if level.is_inside(seeds, tray) { grid.same_members(strays, 0) }
-}
-
-proof fn strays_are_outside(seeds: Layer, tray: Tray, square: Square) {
-  spec inside = grid.rectangle(tray.width, tray.height)
-  claim square.is_in((seeds.small | seeds.large) & ~inside)
-    == (not tray.has(square) and seeds.at(square) is not none) by bits
 }
 
 fn is_within(seeds: Line, depths: line.Depths) -> Bool {
@@ -245,11 +230,6 @@ fn is_within(seeds: Line, depths: line.Depths) -> Bool {
 // There's a wall wherever a seed could slide out of these squares.
 fn is_walled(depths: line.Depths, barriers: Barriers) -> Bool {
   depths & ~(depths <<% 1) & ~barriers.walls == 0
-}
-
-proof fn the_rim_is_a_wall(tray: Tray, way: Direction) {
-  spec inside = grid.rectangle(tray.width, tray.height)
-  claim inside & ~grid.with_neighbor_in(inside, way) & ~Slope.new(tray, way).walls == 0 by bits
 }
 
 proof fn lines_are_walled(slope: Slope, set: Squares, index: Coordinate) {
