@@ -42,6 +42,9 @@ pub fn Game.new(level: Level) -> Game {
 // Returns false, and counts no move, if nothing slides. A solved tray stays still, so that one key
 // too many doesn't spoil a win.
 pub fn Game.tilt(edit self, direction: Direction) -> Bool {
+  spec start = old @level
+  claim result
+    == (not start.is_solved() and tilted(start.tray, start.seeds, direction) != start.seeds)
   claim @level.tray == old @level.tray and @level.cups == old @level.cups
   claim if result {
     @level.seeds == Slope.new(@level.tray, direction).tilt(old @level.seeds)
