@@ -38,20 +38,27 @@ The generator tries random trays, several at once for the hard levels. It explor
 `bench/load.py PROGRAM...` times a club's levels for a term, and checks that the programs agree.
 
 ## What's proved, and what isn't
+A claim is about the calls that return. Only reading a level's text is also proved to end, and never to crash.
+
 Proved, for every tray and position:
-- Each tilt that a player makes, or that a solution is checked with, leaves every row or column just as the plain seed-by-seed version in src/line.stet does.
-- In that version, no seed vanishes, appears, changes size or passes another. None gets through a wall, no large one gets through a slot, and none stops while it could still slide.
-- If a search gives up, the count that it reports is over its limit.
-- Undoing a tilt puts the game back exactly as it was.
+- **Tilts.** Each tilt leaves every row or column just as the plain seed-by-seed version in src/line.stet does. In that version, no seed vanishes, appears, changes size or passes another. None gets through a wall, no large one gets through a slot, and none stops while it could still slide.
+- **The searches' batches.** Each lane makes the tilt that a player would, with the right dividers, and a key gives back its position. (A tray with all 64 squares full, where nothing can move, is proved separately.) Adding to a set of keys never takes a new key for a known one, or a known one for new.
+- **Hopeless.** If `solve`, a hint or the editor finds a position hopeless, no sequence of tilts wins from it. That's proved of the search that really runs, with its swings, batches and shards.
+- **Shortest.** No win takes fewer tilts than a search's solution, a hint's count or "Best possible", or than a game that's told "Nobody can beat that!"
+- **Undoing a dead end.** Undoing fewer tilts than a hint says leaves the game hopeless. After that many, a search no longer finds it hopeless, and in a generated level it can really be won.
+- **Never unsure.** A hint in a generated level is never unsure, wherever the player has got to. If any other search gives up, the count that it reports is over its limit.
+- **Playing.** A tilt is only ignored if nothing would move or the tray is solved. Undo puts back all that a tilt changed, and restart goes back to the level's start. A hint or an editor's verdict is never left over from a position that it isn't true of. An animation ends where its tilt does, by its seventh frame.
+- **Saving.** Any level that the editor can make is turned into text that reads back as exactly that level. Placing a divider changes it from both sides, and changes no other.
 
 Checked on every call: each solution that a search finds is played through before it's used. It's proved that no generated level and no suggested move skips that check.
 
 Only tested:
-- That if a search or a hint finds a position hopeless, no sequence of tilts wins from it, and that its counts of positions are right.
-- The searches' batches of tilts. They call the proved tilt, but choosing each lane's dividers and packing its key aren't proved.
-- That solutions are the shortest, and how many tilts a hint says to undo.
-- That the generator always comes up with a level, and that searches end.
-- Placing dividers in a tray, the editor, and that a saved level reads back the same.
-- The screens, and that their words match what the search found.
+- That the counts of positions are right, and so just when a search of a handmade level gives up, and that a generated level has at most 200,000. Looking keys up without adding them only serves those counts.
+- Which of several shortest solutions is given.
+- That searches end, and that the generator always comes up with a level, which follows its recipe and needs its slots.
+- That the saved text reaches the file, when the disk fails or two editors share it, and that what `generate` prints reads back.
+- What each key does, in a game or the editor. The screens and the commands' output, and that their words match what was proved.
+
+The proofs of the searches go by way of src/listings.stet, which says what a search lists if it goes one step at a time. The Explorer and the Census are proved to list the same, and src/lemmas/search.stet shows that this misses no position. The other lemmas are in src/lemmas too.
 
 The tests compare tilts and searches with a separate slow model, and the searches' order, moves and counts with a plain search (src/plain.tests). test/levels.py replays the built program's solutions with another model, and test/answers.py checks its levels and verdicts against those that the plain search gave.
