@@ -22,6 +22,14 @@ fn Dividers.at(self, square: Square) -> Divider {
 }
 
 fn Dividers.set(edit self, square: Square, divider: Divider) {
+  claim every other: Square {
+    @at(other) == if other == square { divider } else { (old self).at(other) }
+  }
+
+  claim every set: Squares {
+    if (old self).are_within(set) and square.is_in(set) { @are_within(set) }
+  }
+
   mask = square.mask()
   @walls = if divider == :wall { @walls | mask } else { @walls & ~mask }
   @slots = if divider == :slot { @slots | mask } else { @slots & ~mask }
@@ -87,7 +95,7 @@ pub spec fn Dividers.agree_at(self, square: Square, tray: Tray, direction: Direc
 
 pub fn Tray.set_divider(edit self, square: Square, direction: Direction, divider: Divider) {
   claim @width == old @width and @height == old @height
-  claim if (old self).is_tidy() { @is_tidy() } by bits
+  claim if (old self).is_tidy() { @is_tidy() }
 
   // It's the same from both sides, and no other divider changes.
   claim every other: Square {
@@ -102,6 +110,11 @@ pub fn Tray.set_divider(edit self, square: Square, direction: Direction, divider
   }
 
   next = @neighbor(square, direction) else panic("the rim can't be changed")
+  proof {
+    where_dividers_go(@width, @height, square)
+    where_dividers_go(@width, @height, next)
+  }
+
   match direction {
     :left => @left_of.set(square, divider)
     :right => @left_of.set(next, divider)
@@ -129,6 +142,14 @@ pub spec fn Tray.is_tidy(self) -> Bool {
 
 spec fn Dividers.are_within(self, set: Squares) -> Bool {
   @walls & @slots == 0 and (@walls | @slots) & ~set == 0
+}
+
+proof fn where_dividers_go(width: Length, height: Length, square: Square) {
+  require square.row < height, square.column < width
+
+  spec inside = grid.rectangle(width, height)
+  claim square.column == 0 or square.is_in(inside & ~grid.left_column) by bits
+  claim square.row == 0 or square.is_in(inside & ~0xff) by bits
 }
 
 pub proof fn same_dividers(a: Tray, b: Tray) {
