@@ -156,7 +156,6 @@ simd fn add_by_tags(
   numbers = number_mask(entries)
   var count = size
   probes.sizes = proof_only(range_list(0, first + 1).map(_ => size))
-  proof nothing_is_tried(entries, stored[..size], keys, probes, first)
   for i in first..keys.size {
     // This is why the next number fits. A guard on it would make a branch of `met == 0`.
     invariant size <= count <= size + i - first

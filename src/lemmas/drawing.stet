@@ -141,7 +141,7 @@ proof fn lines_are_bare(level: Level, y: Int) {
   claim not line.has('\n') and line.trim() == line
 
   prove every x in 0..line.size { line[x] != '\n' } by { unfold symbol_at(level, x, y) }
-  prove line[0] is '+' | '|' by { unfold symbol_at(level, 0, y) }
+  prove line[0] is '+' | '|'
 }
 
 proof fn lines_split(level: Level, count: Int, rest: [u8]) {

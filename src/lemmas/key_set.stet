@@ -123,15 +123,7 @@ proof fn key_is_filed(table: [Entry], keys: [Key], key: Key, at: Int, after: [En
   }
 
   prove is_in_place(after, more, at)
-  prove every other in 0..table.size { after[other] == 0 or is_in_place(after, more, other) }
   prove every i in 0..more.size { is_listed(after, i + 1) }
-}
-
-// A key's own entry would come before any empty one.
-proof fn key_is_missing(entries: [Entry], keys: [Key], key: Key, end: Int) {
-  require is_filed(entries, keys), 0 <= end < entries.size, entries[end] == 0
-  require is_missed_up_to(entries, keys, key, end)
-  claim not keys.has(key)
 }
 
 proof fn entry_is_probed(entries: [Entry], keys: [Key], key: Key, at: Int) {
@@ -143,9 +135,8 @@ proof fn entry_is_probed(entries: [Entry], keys: [Key], key: Key, at: Int) {
     entries[at] ^ tag_of(entries.size, key) <= mask_for(entries.size)
   }
 
-  claim if entries[at] == 0 and is_missed_up_to(entries, keys, key, at) { not keys.has(key) } by {
-    key_is_missing(entries, keys, key, at)
-  }
+  // A key's own entry would come before any empty one.
+  claim if entries[at] == 0 and is_missed_up_to(entries, keys, key, at) { not keys.has(key) }
 
   unfold is_filed(entries, keys)
 }
@@ -248,23 +239,6 @@ spec fn is_in_buckets(at: Int, homes: [u32]) -> Bool {
 
 spec fn are_in_buckets(entries: [Entry], size: Int, homes: [u32]) -> Bool {
   every at in 0..entries.size { number_at(entries, at) <= size or is_in_buckets(at, homes) }
-}
-
-proof fn nothing_is_tried(
-  entries: [Entry],
-  stored: [Key],
-  keys: [Key],
-  probes: Probes,
-  first: Int,
-) {
-  require is_filed(entries, stored), 0 <= first <= keys.size <= batch_size
-  require probes.sizes.size == first + 1, probes.sizes[first] == stored.size
-  claim are_at_home(entries, stored, stored.size)
-  claim Trial { keys, met: probes.met, sizes: probes.sizes, first, stop: first }.led_to(
-    stored,
-    stored.size,
-    mask_for(entries.size),
-  )
 }
 
 // What a step of `add_by_tags` does to the table.
