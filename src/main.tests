@@ -159,6 +159,20 @@ test "of two editors on one file, one saves and the other prints its level" with
   })
 }
 
+test "a maker whose saved level is replaced is told, and gets it printed" with scenarios {
+  with_levels(() => {
+    maker = start_command("make done", has_terminal: true)
+    press(maker, "2", "1/0 large")
+    expect becomes_true(1s, () => saved_level("done") is some(level) and level.seeds.large == 1)
+
+    theirs = "+---+\n|[o]|\n+---+\n"
+    scenarios.write_file("done", theirs)
+    press(maker, "", "Not saved: somebody else")
+    press(maker, "q", "|(O)|")
+    expect maker.wait_for_exit(1s) == 2 and scenarios.read_file("done") == theirs
+  })
+}
+
 test "a full disk is reported, and the level is saved once there's room" with scenarios {
   with_levels(() => {
     maker = start_command("make mine", has_terminal: true)
