@@ -40,3 +40,40 @@ test "a failed save is no excuse to overwrite somebody else's change" {
   expect file.save(drawing.parse(changed_again)) fails FileError { .. }
   expect Fs.files["mine"] == theirs.bytes
 }
+
+// What can happen in a folder that two makers share.
+type Event = saves(Maker, Sample) | replaced_by(Sample) | removed
+type Maker = Int where 0 <= it < 2
+type Sample = Int where 0 <= it < samples.size
+
+const samples = [opened, changed, changed_again]
+
+test "a save only succeeds if a friend would now get that level" (events: List<Event>) {
+  var files = List.filled(2, LevelFile.open("mine", drawing.parse(opened)))
+  var is_undisturbed = [true, true]
+  for event in events.first_items(12) {
+    before = copy Fs.files.get("mine")
+    match event {
+      :saves(maker, sample) => {
+        level = drawing.parse(samples[sample])
+        files[maker].save(level) catch _ {
+          // It may only be refused because of somebody else, whose change it leaves alone.
+          expect not is_undisturbed[maker] and Fs.files.get("mine") == before
+          continue
+        }
+
+        expect read("mine") == level
+        is_undisturbed[maker] = true
+        if Fs.files.get("mine") != before { is_undisturbed[1 - maker] = false }
+      }
+      :replaced_by(sample) => {
+        io.save("mine", samples[sample])
+        is_undisturbed = [false, false]
+      }
+      :removed => {
+        io.remove("mine")
+        is_undisturbed = [false, false]
+      }
+    }
+  }
+}
