@@ -24,15 +24,12 @@ pub fn read(path: Path) -> Level {
 pub fn LevelFile.open(path: Path, blank: Level) -> LevelFile {
   proved require blank.is_tidy()
 
-  contents = io.read(path) catch e {
-    if e.reason is :missing { return LevelFile { path, contents: none, level: blank } }
-    fail FileError { message: "{e}" }
-  }
-
+  contents = read_if_there(path) else return LevelFile { path, contents: none, level: blank }
   LevelFile { path, level: parse(path, contents), contents }
 }
 
 // A club may share a folder, so this refuses to replace what somebody else has saved meanwhile.
+// It fails then even if the level hasn't changed, since a friend would no longer get it.
 pub fn LevelFile.save(edit self, level: Level) {
   // So what it writes reads back as this level.
   proved require level.is_tidy()
@@ -41,7 +38,7 @@ pub fn LevelFile.save(edit self, level: Level) {
     @contents is some(saved) and drawing.parse(saved) == level
   }
 
-  if level == @level and not @may_hold_a_failed_save() { return }
+  if level == @level and @is_intact() { return }
   contents = drawing.draw(level).into_bytes()
   io.update(@path, wait: 1s, found => {
     is_own = found == @contents or @unconfirmed.any(tried => found == tried)
@@ -58,10 +55,26 @@ pub fn LevelFile.save(edit self, level: Level) {
   (@contents, @level, @unconfirmed) = (contents, level, [])
 }
 
-fn LevelFile.may_hold_a_failed_save(self) -> Bool {
-  if @unconfirmed.is_empty() { return false }
-  found = io.read(@path) catch e { return e.reason is not :missing }
-  @unconfirmed.has(found)
+// Says whether the file still gives the level that was last read or saved. A save that reported a
+// failure doesn't count, since it may not survive a power cut.
+fn LevelFile.is_intact(self) -> Bool {
+  found = read_if_there(@path) else return @contents is none
+  level = drawing.parse(found) catch _ { return false }
+  level == @level and not @unconfirmed.has(found)
+}
+
+fn read_if_there(path: Path) -> List<u8>? {
+  {
+    // A pipe can't be saved to, and reading it again would wait forever.
+    if io.stat(path) is some(stat) and stat.kind is not :file | :folder {
+      fail io.error(path, :not_file)
+    }
+
+    io.read(path)
+  } catch e {
+    if e.reason is not :missing { fail FileError { message: "{e}" } }
+    return none
+  }
 }
 
 fn parse(path: Path, contents: [u8]) -> Level {

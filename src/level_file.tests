@@ -77,3 +77,16 @@ test "a save only succeeds if a friend would now get that level" (events: List<E
     }
   }
 }
+
+test "a level that hasn't changed isn't written" {
+  var missing = LevelFile.open("new", drawing.parse(opened))
+  missing.save(missing.level)
+  expect not Fs.files.has("new")
+
+  // Somebody who only changes the line endings hasn't changed the level.
+  var file = LevelFile.open("mine", drawing.parse(opened))
+  respelled = opened.replace("\n", "\r\n")
+  io.save("mine", respelled)
+  file.save(file.level)
+  expect Fs.files["mine"] == respelled.bytes
+}

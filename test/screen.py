@@ -40,3 +40,8 @@ run(["challenge", "mine.txt"], [("hopeless", "q")])
 
 run(["make", "mine.txt"], [("Editing", "\x1b[C1\x1b[C2q")])
 run(["challenge", "mine.txt"], [("Challenge", "\x1b[D"), ("Nobody", "q")])
+
+# The editor keeps looking at its file, so it would hang on a pipe.
+os.mkfifo("pipe")
+refused = subprocess.run([os.environ["PROGRAM"], "make", "pipe"], capture_output=True, timeout=30)
+assert refused.returncode == 2 and b'"pipe"' in refused.stderr, refused
