@@ -45,6 +45,15 @@ test "a bad file or option is reported" with scenarios {
   })
 }
 
+test "output that's lost is an error" with scenarios {
+  with_levels(() => {
+    command = start_command(each("solve easy", "solve stuck", "solve stuck --limit 1", "generate"))
+    command.close_output()
+    expect command.wait_for_exit(1s) == 2
+    expect command.stderr() == "seedtray: \"standard output\": it's closed\n"
+  })
+}
+
 test "a generated level can be solved" with scenarios {
   with_levels(() => {
     scenarios.write_file("made", run_command("generate --level 2 --set 7").stdout)
