@@ -52,25 +52,24 @@ const save_interval = 250ms
 type Failure { message: LogLine }
 
 fn print_solution(level: Level, limit: search.Limit) -> u8 {
-  match search.solve(level, limit) {
-    :solvable([]) => Console.print("Every seed is already in its cup.")
+  (exit_code, answer): (u8, Text) = match search.solve(level, limit) {
+    :solvable([]) => (0, "Every seed is already in its cup.")
     :solvable(moves) => {
       names = moves.map(direction => direction.name).join(" ")
-      Console.print("Solved in {moves.size.with_noun("tilt", "tilts")}: {names}")
+      (0, "Solved in {layout.tilts(moves.size)}: {names}")
     }
-    :hopeless(count) => {
-      Console.print(
-        "Hopeless. Positions that can be reached: {count.with_commas()}. None is a win."
-      )
-      return exit_hopeless
-    }
-    :undecided(count) => {
-      Console.print("Not sure. Positions tried: {count.with_commas()}. A higher --limit may tell.")
-      return exit_undecided
-    }
+    :hopeless(count) => (
+      exit_hopeless,
+      "Hopeless. Positions that can be reached: {count.with_commas()}. None is a win.",
+    )
+    :undecided(count) => (
+      exit_undecided,
+      "Not sure. Positions tried: {count.with_commas()}. A higher --limit may tell.",
+    )
   }
 
-  0
+  io.write_stdout("{answer}\n")
+  exit_code
 }
 
 // Runs the view until the player leaves, puts the terminal back, and returns the exit code.
