@@ -61,3 +61,10 @@ code, answer = run("solve", crowded)
 assert code == 3 and answer.startswith("Not sure."), answer
 code, answer = run("solve", crowded, "--limit", "6000000")
 assert code == 1 and "reached: 5,058,760." in answer, answer
+
+# A file that's far too large to be a level is refused without being read into memory.
+with open("film.mp4", "wb") as film:
+    film.truncate(1 << 26)
+for command in ["solve", "challenge", "make"]:
+    done = subprocess.run([os.environ["PROGRAM"], command, "film.mp4"], capture_output=True)
+    assert done.returncode == 2 and b"too large" in done.stderr, done
