@@ -143,6 +143,11 @@ fn make_level(named: cli.File) -> u8 {
 }
 
 fn run(command: Command) -> u8 {
+  // Whatever file is named, no more than a megabyte of it is taken into memory.
+  claim before io.read(_, max_bytes) { max_bytes <= 1 << 20 }
+  claim before io.update(_, max_bytes, _, _) { max_bytes <= 1 << 20 }
+  claim never uses files except [io.read, io.update, io.stat]
+
   match command {
     :play(pick) => play_numbered(pick)
     :challenge(file) => play_challenge(level_file.read(file.path()))
