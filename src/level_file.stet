@@ -3,6 +3,9 @@ import io
 import ./drawing
 import ./level { Level }
 
+// The largest drawing has under 600 bytes, so this leaves plenty for indents and blank lines.
+const max_bytes = 1 << 20
+
 pub data FileError { message: LogLine }
 
 // A file that's being edited.
@@ -17,7 +20,7 @@ pub type LevelFile {
   claim @level.is_tidy()
 
 pub fn read(path: Path) -> Level {
-  parse(path, io.read(path) catch e { fail FileError { message: "{e}" } })
+  parse(path, io.read(path, max_bytes) catch e { fail FileError { message: "{e}" } })
 }
 
 // A missing file stands for `blank`, and isn't made until there's something else to save.
@@ -40,7 +43,7 @@ pub fn LevelFile.save(edit self, level: Level) {
 
   if level == @level and @is_intact() { return }
   contents = drawing.draw(level).into_bytes()
-  io.update(@path, wait: 1s, found => {
+  io.update(@path, max_bytes, wait: 1s, found => {
     is_own = found == @contents or @unconfirmed.any(tried => found == tried)
     if not is_own and found != contents {
       fail FileError { message: "somebody else has changed {@path.display()}" }
@@ -70,7 +73,7 @@ fn read_if_there(path: Path) -> List<u8>? {
       fail io.error(path, :not_file)
     }
 
-    io.read(path)
+    io.read(path, max_bytes)
   } catch e {
     if e.reason is not :missing { fail FileError { message: "{e}" } }
     return none
