@@ -68,6 +68,16 @@ test "a search that gave up is shown as not sure, and never as hopeless" {
   expect screen.contains("Not sure. I tried 2 positions") and not screen.contains("hopeless")
 }
 
+test "a hint doesn't promise another way unless a search has found one" {
+  var play = Play.new("Pitfall", drawing.parse(pitfall.replace("( )", "[ ]")))
+  var session = ui.Session.new((80, 24))
+  for direction in [Direction.down, :left, :right] { play.tilt(direction) }
+  play.hint = play.game.hint(limit: 2)
+  screen = render(edit session, edit play)
+  expect not screen.contains("try another way")
+  expect screen.contains("It's hopeless from here. Undo 2 tilts, but that may not be enough.")
+}
+
 test "seeds slide a square at a time, and the praise waits for them" {
   rim = "+---+---+---+"
   var play = Play.new("Runway", drawing.parse("{rim}\n|( )      o |\n{rim}"))
