@@ -114,6 +114,7 @@ pub spec fn Game.bears_out(self, hint: Hint) -> Bool {
     :dead_end(count) => 1 <= count <= @past.size
       and is_hopeless(@level)
       and every undone in 0..count { is_hopeless(@after(@past.size - undone)) }
+      and not is_hopeless(@after(@past.size - count))
     :impossible => is_hopeless(@level) and is_hopeless(@after(0))
     :unsure(_) => true
   }
