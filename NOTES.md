@@ -15,7 +15,7 @@
 
 ## Other rules
 - A tilt that moves nothing isn't counted. A solved tray ignores tilts, though undo and restart still work.
-- A hint gives the first tilt of a shortest solution. In a hopeless position it says how many tilts to undo, and if its search gave up, it says that it isn't sure. It only undoes as far as it can show to be hopeless, so in a large handmade level that may not be enough.
+- A hint gives the first tilt of a shortest solution. In a hopeless position it says how many tilts to undo, and if its search gave up, it says that it isn't sure. It only undoes as far as it can show to be hopeless, so in a large handmade level it may add that this may not be enough.
 - Of several shortest solutions, a search gives the first in the order left, right, up, down. It only looks at its limit after every 32 positions that it tilts, so the count that it gives up at is a little higher. Neither depends on the machine.
 - Levels get harder up to 15, and later ones are as hard as that. A set and a number give the same level for everyone, and any level may be skipped.
 - A generated level has at most 200,000 positions, so its hints are never unsure. Its solution wouldn't work if its slots were gaps or walls.

@@ -45,7 +45,7 @@ Proved, for every tray and position:
 - **The searches' batches.** Each lane makes the tilt that a player would, with the right dividers, and a key gives back its position. (A tray with all 64 squares full, where nothing can move, is proved separately.) Adding to a set of keys never takes a new key for a known one, or a known one for new.
 - **Hopeless.** If `solve`, a hint or the editor finds a position hopeless, no sequence of tilts wins from it. That's proved of the search that really runs, with its swings, batches and shards.
 - **Shortest.** No win takes fewer tilts than a search's solution, a hint's count or "Best possible", or than a game that's told "Nobody can beat that!"
-- **Undoing a dead end.** Undoing fewer tilts than a hint says leaves the game hopeless. After that many, a search no longer finds it hopeless, and in a generated level it can really be won.
+- **Undoing a dead end.** Undoing fewer tilts than a hint says leaves the game hopeless. After that many it can be won, unless the hint warns that this may not be enough. It only does so if its search gave up there, and never in a generated level.
 - **Never unsure.** A hint in a generated level is never unsure, wherever the player has got to. If any other search gives up, the count that it reports is over its limit.
 - **Playing.** A tilt is only ignored if nothing would move or the tray is solved. Undo puts back all that a tilt changed, and restart goes back to the level's start. A hint or an editor's verdict is never left over from a position that it isn't true of. An animation ends where its tilt does, by its seventh frame.
 - **Saving.** Any level that the editor can make is turned into text that reads back as exactly that level. Placing a divider changes it from both sides, and changes no other.

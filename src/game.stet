@@ -26,8 +26,10 @@ pub type Hint =
   | already_solved
   // This begins a shortest solution, which has that many tilts.
   | tilt(Direction, Size)
-  // No win is left, and none will be until at least this many tilts are undone.
+  // No win is left. Undoing this many tilts brings one back, and fewer don't.
   | dead_end(Size)
+  // No win is left until at least this many tilts are undone. The search gave up there.
+  | deep_dead_end(Size)
   // There was no win even at the start.
   | impossible
   // The search gave up after this many positions.
@@ -82,15 +84,14 @@ pub fn Game.restart(edit self) {
 pub fn Game.hint(self, limit: Limit = search.usual_limit) -> Hint {
   claim @bears_out(result)
 
-  // It doesn't say to undo more than it has to, as far as a search can tell.
-  claim if result is :dead_end(count) {
-    search.solve(@after(@past.size - count), limit) is not :hopeless(_)
+  // It's only vague about how far to undo if a search gave up there.
+  claim if result is :deep_dead_end(count) {
+    search.solve(@after(@past.size - count), limit) is :undecided(_)
   }
 
-  // In a generated level it's never unsure, and undoing what it says to does bring back a win.
+  // In a generated level it's never unsure, even of how far to undo.
   claim if is_small(@after(0)) and limit >= search.usual_limit {
-    result is not :unsure(_)
-      and if result is :dead_end(count) { not is_hopeless(@after(@past.size - count)) }
+    result is not :unsure(_) | :deep_dead_end(_)
   }
 
   proof if is_small(@after(0)) { it_stays_small(self, @past.size) }
@@ -99,7 +100,10 @@ pub fn Game.hint(self, limit: Limit = search.usual_limit) -> Hint {
     :undecided(count) => :unsure(count)
     :hopeless(_) => {
       first = @first_hopeless(limit)
-      if first == 0 { :impossible } else { :dead_end(@past.size - first + 1) }
+      if first == 0 { return :impossible }
+      count = @past.size - first + 1
+      earlier = search.solve(Level { ..@level, seeds: @past[first - 1] }, limit)
+      if earlier is :solvable(_) { :dead_end(count) } else { :deep_dead_end(count) }
     }
   }
 }
@@ -111,13 +115,18 @@ pub spec fn Game.bears_out(self, hint: Hint) -> Bool {
     :tilt(direction, count) => search.takes_at_least(@level, count) and any moves: List<Direction> {
       moves.size == count and moves.first() == direction and search.wins(@level, moves)
     }
-    :dead_end(count) => 1 <= count <= @past.size
-      and is_hopeless(@level)
-      and every undone in 0..count { is_hopeless(@after(@past.size - undone)) }
-      and not is_hopeless(@after(@past.size - count))
+    :dead_end(count) => @must_undo(count) and not is_hopeless(@after(@past.size - count))
+    :deep_dead_end(count) => @must_undo(count)
     :impossible => is_hopeless(@level) and is_hopeless(@after(0))
     :unsure(_) => true
   }
+}
+
+// It's hopeless, and stays so if fewer tilts than this are undone.
+pub spec fn Game.must_undo(self, count: Int) -> Bool {
+  1 <= count <= @past.size
+    and is_hopeless(@level)
+    and every undone in 0..count { is_hopeless(@after(@past.size - undone)) }
 }
 
 // Given that the game is hopeless now, returns how many tilts it took to become so, as far as a
@@ -141,10 +150,9 @@ fn Game.first_hopeless(self, limit: Limit) -> Size {
   low
 }
 
-// A search doesn't call it hopeless. In a generated level, that means that it isn't.
+// A search doesn't call it hopeless.
 spec fn may_be_won(level: Level, limit: Limit) -> Bool {
   search.solve(level, limit) is not :hopeless(_)
-    and if is_small(level) and limit >= search.usual_limit { not is_hopeless(level) }
 }
 
 proof fn no_way_back(game: Game, first: Int, last: Int) {

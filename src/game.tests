@@ -56,7 +56,7 @@ test "a hint only undoes as far as its searches can tell" {
   hopeless = drawing.parse(pitfall.replace("( )", "[ ]"))
   var game = Game.new(hopeless)
   for direction in [Direction.down, :left, :right] { expect game.tilt(direction) }
-  expect game.hint() == :impossible and game.hint(limit: 2) == :dead_end(2)
+  expect game.hint() == :impossible and game.hint(limit: 2) == :deep_dead_end(2)
 }
 
 test "obeying the hints wins from any position" (set: Int, moves: List<Direction>) {

@@ -29,7 +29,7 @@ pub type Play {
   }
   // The hint that's showing is true of the game as it is now.
   claim if @hint is some(hint) { @game.bears_out(hint) }
-  claim if search.is_small(@game.after(0)) { @hint is not some(:unsure(_)) }
+  claim if search.is_small(@game.after(0)) { @hint is not some(:unsure(_) | :deep_dead_end(_)) }
   // An animation is on its way to where the seeds really are.
   claim if @slide is some(slide) { slide.slope.tilt(slide.start) == @game.level.seeds }
 
@@ -121,6 +121,10 @@ fn Play.message(self) -> Message {
     }
     :dead_end(count) => Message {
       text: "It's hopeless from here. Undo {tilts(count)} and try another way.",
+      tone: :bad,
+    }
+    :deep_dead_end(count) => Message {
+      text: "It's hopeless from here. Undo {tilts(count)}, but that may not be enough.",
       tone: :bad,
     }
     :impossible => Message { text: "This level is hopeless: no tilts can sort it.", tone: :bad }
