@@ -66,6 +66,9 @@ test "a search that gave up is shown as not sure, and never as hopeless" {
   play.hint = play.game.hint(limit: 1)
   screen = render(edit session, edit play)
   expect screen.contains("Not sure. I tried 2 positions") and not screen.contains("hopeless")
+
+  // Those two are all that there are, but it gave up before it could tell.
+  expect search.solve(play.game.level) == :hopeless(2) and not screen.contains("there are more")
 }
 
 test "a hint doesn't promise another way unless a search has found one" {
