@@ -66,6 +66,6 @@ pub fn tilts(count: Int) -> Text { count.with_noun("tilt", "tilts") }
 
 pub fn not_sure(positions: Size) -> Message {
   Message {
-    text: "Not sure. I tried {positions.with_commas()} positions without a win, and there are more.",
+    text: "Not sure. I tried {positions.with_commas()} positions without a win, and gave up.",
   }
 }
