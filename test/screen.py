@@ -9,11 +9,11 @@ import subprocess
 import termios
 
 
-def run(arguments, steps):
+def run(arguments, steps, command=os.environ["PROGRAM"]):
     """For each step, waits for its text to be drawn and then types its keys."""
     keyboard, terminal = pty.openpty()
     fcntl.ioctl(terminal, termios.TIOCSWINSZ, struct.pack("4H", 24, 80, 0, 0))
-    program = subprocess.Popen([os.environ["PROGRAM"], *arguments], stdin=terminal, stdout=terminal)
+    program = subprocess.Popen([command, *arguments], preexec_fn=lambda: os.login_tty(terminal))
     try:
         for text, keys in steps:
             drawn = b""
@@ -40,6 +40,12 @@ run(["challenge", "mine.txt"], [("hopeless", "q")])
 
 run(["make", "mine.txt"], [("Editing", "\x1b[C1\x1b[C2q")])
 run(["challenge", "mine.txt"], [("Challenge", "\x1b[D"), ("Nobody", "q")])
+
+# A change that's made just before Ctrl-Z is in the file while the editor is suspended.
+script = '"$PROGRAM" make mine.txt; cp mine.txt sent.txt; kill -KILL %1'
+run(["-mc", script], [("Editing", "1\x1a")], command="sh")
+with open("sent.txt") as file:
+    assert file.read() == "+---+---+---+\n|(o):[o]  O |\n+---+---+---+\n"
 
 # The editor keeps looking at its file, so it would hang on a pipe.
 os.mkfifo("pipe")
