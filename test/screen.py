@@ -2,6 +2,7 @@
 """Makes a level in the built program, $PROGRAM, on a pseudo-terminal, and then wins it."""
 import fcntl
 import os
+import pathlib
 import pty
 import select
 import struct
@@ -41,11 +42,13 @@ run(["challenge", "mine.txt"], [("hopeless", "q")])
 run(["make", "mine.txt"], [("Editing", "\x1b[C1\x1b[C2q")])
 run(["challenge", "mine.txt"], [("Challenge", "\x1b[D"), ("Nobody", "q")])
 
-# A change that's made just before Ctrl-Z is in the file while the editor is suspended.
-script = '"$PROGRAM" make mine.txt; cp mine.txt sent.txt; kill -KILL %1'
-run(["-mc", script], [("Editing", "1\x1a")], command="sh")
-with open("sent.txt") as file:
-    assert file.read() == "+---+---+---+\n|(o):[o]  O |\n+---+---+---+\n"
+# Whichever control key takes the maker back to the shell, the file has their last change.
+script = '"$PROGRAM" make paused.txt; cp paused.txt sent.txt; kill -KILL %1; true'
+for control_key in map(chr, range(32)):
+    pathlib.Path("paused.txt").write_text("+---+\n|   |\n+---+\n")
+    # Most of them do nothing, and then q quits.
+    run(["-mc", script], [("Editing", f"1{control_key}q")], command="sh")
+    assert pathlib.Path("sent.txt").read_text() == "+---+\n| o |\n+---+\n", control_key.encode()
 
 # The editor keeps looking at its file, so it would hang on a pipe.
 os.mkfifo("pipe")
