@@ -22,6 +22,6 @@
 - Progress isn't saved. Leaving the numbered levels prints the command that carries on from there.
 - A handmade level may have spare cups. It may also be hopeless or unfinished: it's still saved, and whoever plays it is told at the start.
 - A level's file may have at most a megabyte.
-- The editor saves within a quarter of a second of each change, and again when it's left. It makes no file until something changes, and won't open one that isn't a level, or a pipe.
+- The editor saves within a quarter of a second of each change, and again when it's left or Ctrl-Z suspends it. It makes no file until something changes, and won't open one that isn't a level, or a pipe.
 - The editor won't overwrite a change that somebody else made to its file. If it can't save, or somebody has replaced or removed the level that it saved, it says so, and prints the level when it's left. A save that reported a failure but took effect counts as its own change, and the next save replaces it.
 - Shrinking a tray drops what was in its last row or column, which undo brings back.

@@ -109,12 +109,20 @@ fn play_challenge(level: Level) -> u8 {
 
 type Workbench { editor: Editor, file: LevelFile }
 
-// Editing goes on after a save fails, and the save is tried again.
 fn Workbench.autosave(edit self) {
-  if ui.every("save", save_interval) {
-    @editor.save_problem = none
-    @file.save(@editor.draft.level) catch e { @editor.save_problem = "{e.message}" }
-  }
+  if ui.every("save", save_interval) { @try_to_save() }
+
+  // Ctrl-Z stops the timer, and the maker may go on to send the file.
+  ui.intercept_keys(event => {
+    if event is :key(:char('z'), :ctrl) { @try_to_save() }
+    false
+  })
+}
+
+// Editing goes on after a save fails, and the save is tried again.
+fn Workbench.try_to_save(edit self) {
+  @editor.save_problem = none
+  @file.save(@editor.draft.level) catch e { @editor.save_problem = "{e.message}" }
 }
 
 fn Workbench.save_or_print(edit self) {
