@@ -1,9 +1,6 @@
 # Notes
 
 ## Open questions
-- SPEC.md doesn't say whether a cup traps a seed. Here it doesn't, since seeds never vanish and slide until blocked. A cup is a marked square, and a level is solved when every seed rests in a cup of its own size at the same time.
-- SPEC.md gives no size for a tray. Here it's at most 8 by 8, which is what fits a terminal of 80 by 24 with its dividers, and makes a row one byte.
-- Should a generated level be impossible without its slots? Only its own solution is checked. With gaps or walls in their place, nearly half of the levels can still be won some other way, and about 1 in 25 just as quickly. Ruling those out would change the levels that players have shared by set and number.
 - Should a level's file be read if it has a byte-order mark or non-breaking spaces, as some editors and chat apps add? Here it's refused, with a message about its rim or a line's length, though it looks right.
 
 ## Rules that must always hold
@@ -16,14 +13,16 @@
 7. A friend gets exactly the level that was made in the editor.
 
 ## Other rules
+- A cup doesn't trap a seed. It's a marked square, and a level is solved when every seed rests in a cup of its own size at the same time.
+- A tray is at most 8 by 8.
 - A tilt that moves nothing isn't counted. A solved tray ignores tilts, though undo and restart still work.
 - A hint gives the first tilt of a shortest solution. In a hopeless position it says how many tilts to undo, and if its search gave up, it says that it isn't sure. It only undoes as far as it can show to be hopeless, so in a large handmade level it may add that this may not be enough.
 - Of several shortest solutions, a search gives the first in the order left, right, up, down. It only looks at its limit after every 32 positions that it tilts, so the count that it gives up at is a little higher. Neither depends on the machine.
-- Levels get harder up to 15, and later ones are as hard as that. A set and a number give the same level for everyone, and any level may be skipped.
-- A generated level has at most 200,000 positions, so its hints are never unsure. The solution that it was built with wouldn't work if its slots were gaps or walls.
+- Levels get harder up to 15, and later ones are as hard as that. A set and a number give the same level for everyone, in every version, and any level may be skipped.
+- A generated level has at most 200,000 positions, so its hints are never unsure. The solution that it was built with wouldn't work if its slots were gaps or walls, but the level needn't be impossible without them.
 - Progress isn't saved. Leaving the numbered levels prints the command that carries on from there.
 - A handmade level may have spare cups. It may also be hopeless or unfinished: it's still saved, and whoever plays it is told at the start that it's hopeless, or that the search isn't sure.
 - A level's file may have at most a megabyte.
 - The editor saves within a quarter of a second of each change, and again when it's left or Ctrl-Z suspends it. It makes no file until something changes, and won't open one that isn't a level, or a pipe.
-- The editor won't overwrite a change that somebody else made to its file. If it can't save, or somebody has replaced or removed the level that it saved, it says so, and prints the level when it's left. A save that reported a failure but took effect counts as its own change, and the next save replaces it.
+- The editor won't overwrite a change that somebody else made to its file. If it can't save, or somebody has replaced or removed the level that it saved, it says so, and prints the level when it's left, which is the only copy that it makes. A save that reported a failure but took effect counts as its own change, and the next save replaces it.
 - Shrinking a tray drops what was in its last row or column, which undo brings back.
