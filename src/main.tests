@@ -45,6 +45,72 @@ test "a bad file or option is reported" with scenarios {
   })
 }
 
+fn solve_file(contents: [u8]) -> CommandResult {
+  scenarios.write_file("pasted", contents)
+  run_command("solve pasted")
+}
+
+// Turns each _ into a non-breaking space.
+fn pasted(text: Str) -> Text { text.replace("_", "\u{a0}") }
+
+test "a byte order mark and non-breaking spaces don't change a level" with scenarios {
+  with_levels(() => {
+    in_four = CommandResult { stdout: "Solved in 4 tilts: down left up left\n" }
+    expect solve_file(
+      "\u{feff}+---+---+---+\r\n|( ): O   o |\r\n+---+   +   +\r\n|[ ]        |\r\n+---+---+---+\r\n"
+    ) == in_four
+    expect solve_file(
+      pasted("+---+---+---+\n|( ): O _ o |\n+---+ _ + _ +\n|[ ] _ _ _ _|\n+---+---+---+\n")
+    ) == in_four
+
+    indented = """
+      \u{feff}_
+      __+---+---+---+_
+      __|_o___O__[_]|_
+      __+...+...+---+_
+      __|________(_)|_
+      __+---+---+---+_
+      _\x20
+
+      """
+    expect solve_file(pasted(indented))
+      == CommandResult { stdout: "Solved in 2 tilts: down right\n" }
+    expect solve_file(
+      pasted("+---+---+---+\n|[_]:_O___o_|\n+---+___+___+\n|(_)________|\n+---+---+---+\n")
+    )
+      == CommandResult {
+        exit_code: 1,
+        stdout: "Hopeless. Positions that can be reached: 6. None is a win.\n",
+      }
+
+    expect solve_file(
+      pasted("+---+---+---+\n|( ): O   o |\n+---+   +   +\n|[ ]________:\n+---+---+---+\n")
+    )
+      == CommandResult {
+        exit_code: 2,
+        stderr: "seedtray: \"pasted\", line 4: the rim has to be a wall\n",
+      }
+  })
+}
+
+test "any other character outside ASCII is refused, before any other mistake" with scenarios {
+  with_levels(() => {
+    contents = each(
+      "\n+---+---+---+\n| o   O  [ ]|\n+…+…+---+\n|        ( )|\n+---+---+---+\n".bytes,
+      "+---+---+---+\n|( ): O   o |\n+---+   +   +\n\u{feff}|[ ]        |\n+---+---+---+\n".bytes,
+      "+---+---+---+\n|( ): O  o |\n+---+   +   +\n|[ ]      ö |\n+---+---+---+\n".bytes,
+      // This is how Latin-1 writes a non-breaking space.
+      concat(["+---+\n| o |\n+---+\n", [0xa0]]),
+    )
+
+    scenarios.write_file("pasted", contents)
+    expect run_command(each("solve pasted", "challenge pasted", "make pasted")) == CommandResult {
+      exit_code: 2,
+      stderr: "seedtray: \"pasted\", line 4: this line has a strange character\n",
+    }
+  })
+}
+
 test "output that's lost is an error" with scenarios {
   with_levels(() => {
     command = start_command(each("solve easy", "solve stuck", "solve stuck --limit 1", "generate"))
@@ -130,6 +196,26 @@ test "the last change is saved, however the editor is left" with scenarios {
     maker.type_text(each("2q", "2\x03"))
     _ = maker.wait_for_exit(1s)
     expect scenarios.read_file("done") == "+---+\n|(O)|\n+---+\n"
+  })
+}
+
+test "a pasted level is left as it is until it changes, and is then saved as ASCII" with scenarios {
+  with_levels(() => {
+    contents = pasted("\u{feff}+---+---+\n|(_)__o_|\n+---+---+\n")
+    scenarios.write_file("pasted", contents)
+    press(start_command("challenge pasted", has_terminal: true), "a", "All sorted in 1 tilt")
+
+    visitor = start_command("make pasted", has_terminal: true)
+    press(visitor, "h", "It can be won in 1 tilt")
+    expect not becomes_true(1s, () => screen(visitor).contains("Not saved"))
+    visitor.type_text("q")
+    expect visitor.wait_for_exit(1s) == 0 and scenarios.read_file("pasted") == contents
+
+    maker = start_command("make pasted", has_terminal: true)
+    press(maker, "2", "1/0 large")
+    maker.type_text("q")
+    expect maker.wait_for_exit(1s) == 0
+    expect scenarios.read_file("pasted") == "+---+---+\n|(O)  o |\n+---+---+\n"
   })
 }
 
