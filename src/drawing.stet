@@ -14,14 +14,15 @@ import ./tray { Divider, Length, Tray }
 // Each square takes three characters, and the divider before it one more.
 const square_width = 4
 
-pub table Problem | message: LogLine {
-  bad_width       | "expected a rim such as +---+---+, from 1 to 8 squares wide"
-  bad_height      | "expected 1 to 8 rows of squares, with a line above and below each"
-  bad_length      | "this line isn't as long as the first"
-  bad_corner      | "expected a + at each corner"
-  bad_divider     | "expected a wall (| or ---), a slot (: or ...) or spaces between squares"
-  bad_square      | "expected o, O or a space, between ( ), [ ] or spaces"
-  broken_rim      | "the rim has to be a wall"
+pub table Problem   | message: LogLine {
+  strange_character | "this line has a strange character"
+  bad_width         | "expected a rim such as +---+---+, from 1 to 8 squares wide"
+  bad_height        | "expected 1 to 8 rows of squares, with a line above and below each"
+  bad_length        | "this line isn't as long as the first"
+  bad_corner        | "expected a + at each corner"
+  bad_divider       | "expected a wall (| or ---), a slot (: or ...) or spaces between squares"
+  bad_square        | "expected o, O or a space, between ( ), [ ] or spaces"
+  broken_rim        | "the rim has to be a wall"
 }
 
 pub data ParseError { line_number: Int, problem: Problem }
@@ -97,7 +98,7 @@ pub fn parse(text: [u8]) -> Level {
   claim terminates
   claim if succeeds { result.is_tidy() }
   claim every drawn: Level {
-    if drawn.is_tidy() and text == drawing_of(drawn) { succeeds and result == drawn }
+    if drawn.is_tidy() and is_pasted(text, drawing_of(drawn)) { succeeds and result == drawn }
   }
 
   strips = strips_in(text)

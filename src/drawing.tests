@@ -32,7 +32,7 @@ test "indents, blank lines and Windows line endings are ignored" {
   expect parse("\n  " + sample.replace("\n", " \r\n\n  ")) == parse(sample)
 }
 
-fn problem_in(text: Str) -> (Int, Problem)? {
+fn problem_in(text: [u8]) -> (Int, Problem)? {
   _ = parse(text) catch e { return (e.line_number, e.problem) }
   none
 }
@@ -50,6 +50,48 @@ test "a mistake is reported with its line" {
   expect problem_in("+---+\n|(o]|\n+---+") == (2, :bad_square)
   expect problem_in("+---+\n| o :\n+---+") == (2, :broken_rim)
   expect problem_in("+---+\n| o |\n+   +") == (3, :broken_rim)
+}
+
+// Adds a byte order mark, or doesn't, and makes some of the spaces non-breaking.
+fn pasted(text: Str, edit rng: random.Rng) -> Text {
+  var result = if rng.chance(0.5) { "\u{feff}" } else { "" }
+  share = rng.float()
+  for char in text.chars {
+    result.push_char(if char == ' ' and rng.chance(share) { '\u{a0}' } else { char })
+  }
+
+  result
+}
+
+test "a pasted level reads back exactly" (seed: u64) {
+  var rng = random.new(seed)
+  level = model.random_level(edit rng)
+  expect parse(pasted(" \n  " + draw(level).replace("\n", " \r\n  "), edit rng)) == level
+}
+
+type Stranger = char(Char) | lone_byte(u8) | mark
+
+test "the first line with a strange character is reported, whatever else is wrong" (
+  before: List<u8>,
+  stranger: Stranger,
+  after: List<u8>,
+  seed: u64,
+) {
+  var rng = random.new(seed)
+  ascii = " " + sample[..rng.below(sample.size + 1)] + before.map(byte => byte % 128).utf8_lossy()
+  strange = match stranger {
+    :char(char) if Int(char) < 128 or char == '\u{a0}' => return
+    :char(char) => concat(["{char}"])
+    :lone_byte(byte) => concat([[byte | 0x80], " "])
+    :mark => concat(["\u{feff}"])
+  }
+
+  expect problem_in(concat([pasted(ascii, edit rng), strange, after]))
+    == (ascii.count("\n") + 1, :strange_character)
+}
+
+test "only one byte order mark is ignored" {
+  expect problem_in("\u{feff}\u{feff}" + sample) == (1, :strange_character)
 }
 
 test "a damaged drawing is refused, or else read as it stands" (at: u8, byte: u8) {

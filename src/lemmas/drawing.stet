@@ -65,6 +65,18 @@ spec fn rim_of(width: Length) -> [u8] {
     .map(x => if x % square_width == 0 { u8('+') } else { '-' })
 }
 
+// The text is the original, perhaps after a byte order mark, with any of its spaces non-breaking.
+spec fn is_pasted(text: [u8], original: [u8]) -> Bool {
+  is_respaced(text, original)
+    or (text.starts_with([0xef, 0xbb, 0xbf]) and is_respaced(text[3..], original))
+}
+
+spec fn is_respaced(text: [u8], original: [u8]) -> Bool {
+  first = original.first() else return text.is_empty()
+  (text.first() == first and is_respaced(text[1..], original[1..]))
+    or (first == ' ' and text.starts_with([0xc2, 0xa0]) and is_respaced(text[2..], original[1..]))
+}
+
 // First, drawing.
 
 proof fn rims_are_walls(level: Level, y: Int) {
