@@ -1,7 +1,7 @@
 # Notes
 
 ## Open questions
-- Should a level's file be read if it has a byte-order mark or non-breaking spaces, as some editors and chat apps add? Here it's refused, with a message about its rim or a line's length, though it looks right.
+None.
 
 ## Rules that must always hold
 1. Seeds never vanish, appear, change size or pass one another.
@@ -10,7 +10,8 @@
 4. Every generated level has a solution that has been played through.
 5. A hint calls a position hopeless only after its search has finished, and any move that it suggests leads to a win.
 6. Undo puts every seed back where it was.
-7. A friend gets exactly the level that was made in the editor.
+7. A friend gets exactly the level that was made in the editor, even with a leading byte order mark and any of its spaces made non-breaking.
+8. A file that's all ASCII, and has ever opened, still gives the same level.
 
 ## Other rules
 - A cup doesn't trap a seed. It's a marked square, and a level is solved when every seed rests in a cup of its own size at the same time.
@@ -23,6 +24,8 @@
 - Progress isn't saved. Leaving the numbered levels prints the command that carries on from there.
 - A handmade level may have spare cups. It may also be hopeless or unfinished: it's still saved, and whoever plays it is told at the start that it's hopeless, or that the search isn't sure.
 - A level's file may have at most a megabyte.
+- The first line with a strange character is reported before any other mistake in a drawing.
+- The editor leaves a file as it's written, with any mark or non-breaking spaces, until its level changes. Then it saves plain ASCII.
 - The editor saves within a quarter of a second of each change, and again when it's left or Ctrl-Z suspends it. It makes no file until something changes, and won't open one that isn't a level, or a pipe.
 - The editor won't overwrite a change that somebody else made to its file. If it can't save, or somebody has replaced or removed the level that it saved, it says so, and prints the level when it's left, which is the only copy that it makes. A save that reported a failure but took effect counts as its own change, and the next save replaces it.
 - Shrinking a tray drops what was in its last row or column, which undo brings back.

@@ -28,6 +28,8 @@ A level's file is a drawing, which can be pasted into a message or changed by ha
     |[ ]        |
     +---+---+---+
 
+Editors and chat apps can change it unseen, so one UTF-8 byte order mark at the very start is ignored, and a non-breaking space (U+00A0) is read as a space. Nothing else is guessed at. A file with any other character outside ASCII, such as `…` for a slot, or with invalid UTF-8, is refused with "line N: this line has a strange character".
+
 ## How it works
 A position is two 64-bit words, with a byte for each row. src/tilt.stet packs all the rows toward one end with shifts and masks, and transposes the words to tilt up or down. It does that for a tray in each vector lane, at about 3 ns a tilt on a server with AVX-512.
 
@@ -48,13 +50,14 @@ Proved, for every tray and position:
 - **Undoing a dead end.** Undoing fewer tilts than a hint says leaves the game hopeless. After that many it can be won, unless the hint warns that this may not be enough. It only does so if its search gave up there, and never in a generated level.
 - **Never unsure.** A hint in a generated level is never unsure, wherever the player has got to. If any other search gives up, the count that it reports is over its limit.
 - **Playing.** A tilt is only ignored if nothing would move or the tray is solved. Undo puts back all that a tilt changed, and restart goes back to the level's start. A hint or an editor's verdict is never left over from a position that it isn't true of, though that leaves out "Not sure". An animation ends where its tilt does, by its seventh frame.
-- **Saving.** Any level that the editor can make is turned into text that reads back as exactly that level. Placing a divider changes it from both sides, and changes no other.
-- **Reading.** No command takes in a file of over a megabyte.
+- **Saving.** Any level that the editor can make is turned into text that reads back as exactly that level, even with a leading byte order mark and any of its spaces made non-breaking. Placing a divider changes it from both sides, and changes no other.
+- **Reading.** No command takes in a file of over a megabyte. Allowing for marks and non-breaking spaces changes nothing in a text that's all ASCII.
 
 Checked on every call: each solution that a search finds is played through before it's used. That check is how it's proved that a generated level's solution and a hint's moves win. That it never fails is only tested.
 
 Only tested:
 - That the counts of positions are right, and so just when a search of a handmade level gives up, and that a generated level has at most 200,000. Looking keys up without adding them only serves those counts.
+- That other characters outside ASCII are refused, and at which line.
 - Which of several shortest solutions is given.
 - That searches end, and that the generator always comes up with a level, which follows its recipe and has a solution that needs its slots.
 - That the cups which the editor chooses can be filled.

@@ -14,6 +14,9 @@ import ./tray { Divider, Length, Tray }
 // Each square takes three characters, and the divider before it one more.
 const square_width = 4
 
+const byte_order_mark = "\u{feff}"
+const non_breaking_space = "\u{a0}"
+
 pub table Problem   | message: LogLine {
   strange_character | "this line has a strange character"
   bad_width         | "expected a rim such as +---+---+, from 1 to 8 squares wide"
@@ -101,9 +104,9 @@ pub fn parse(text: [u8]) -> Level {
     if drawn.is_tidy() and is_pasted(text, drawing_of(drawn)) { succeeds and result == drawn }
   }
 
-  strips = strips_in(text)
+  strips = strips_in(as_ascii(text))
   prove every drawn: Level {
-    if text == drawing_of(drawn) { are_strips_of(strips, drawn) }
+    if is_pasted(text, drawing_of(drawn)) { are_strips_of(strips, drawn) }
   } by {
     drawings_split(drawn, strips)
   }
@@ -135,6 +138,32 @@ pub fn parse(text: [u8]) -> Level {
 pub proof fn a_level_reads_back(level: Level) {
   require level.is_tidy()
   claim parse(draw(level)) == level
+
+  drawings_are_ascii(level, 2 * level.tray.height + 1)
+  is_its_own_paste(drawing_of(level))
+}
+
+// Undoes what editors and chat apps do unseen. It doesn't guess at any other character.
+fn as_ascii(text: [u8]) -> List<u8> {
+  claim if text.is_ascii() { succeeds and result == text }
+  claim every drawn: Level {
+    if is_pasted(text, drawing_of(drawn)) { succeeds and result == drawing_of(drawn) }
+  }
+
+  plain = (text.strip_prefix(byte_order_mark) else text).replace(non_breaking_space, " ")
+  prove every drawn: Level {
+    if is_pasted(text, drawing_of(drawn)) { plain == drawing_of(drawn) and is_plain(plain) }
+  } by {
+    drawings_are_ascii(drawn, 2 * drawn.tray.height + 1)
+    pasting_is_undone(text, drawing_of(drawn))
+  }
+
+  if plain.find_where(byte => byte >= 128) is some(at) {
+    line_number = plain[..at].count(byte => byte == '\n') + 1
+    fail ParseError { line_number, problem: :strange_character }
+  }
+
+  plain
 }
 
 fn strips_in(text: [u8]) -> List<Strip> {

@@ -43,6 +43,7 @@ pub fn LevelFile.save(edit self, level: Level) {
 
   if level == @level and @is_intact() { return }
   contents = drawing.draw(level).into_bytes()
+  proof drawing.a_level_reads_back(level)
   io.update(@path, max_bytes, wait: 1s, found => {
     is_own = found == @contents or @unconfirmed.any(tried => found == tried)
     if not is_own and found != contents {

@@ -129,6 +129,59 @@ proof fn one_row_more(level: Level, row: Int) {
       + ['|', '\n']
 }
 
+// Next, undoing what pasting did.
+
+spec fn is_plain(text: [u8]) -> Bool {
+  every byte in text { byte < 128 }
+}
+
+spec fn with_plain_spaces(text: [u8]) -> [u8] { text.replace(non_breaking_space.bytes, [' ']) }
+
+proof fn drawings_are_ascii(level: Level, count: Int) {
+  decreases count
+  claim is_plain(first_lines(level, count))
+
+  if count > 0 {
+    drawings_are_ascii(level, count - 1)
+    line = line_of(level, count - 1)
+    prove every x in 0..line.size { line[x] < 128 } by { unfold symbol_at(level, x, count - 1) }
+  }
+}
+
+proof fn is_its_own_paste(text: [u8]) {
+  decreases text.size
+  claim is_respaced(text, text)
+
+  if text.size > 0 { is_its_own_paste(text[1..]) }
+}
+
+proof fn pasting_is_undone(text: [u8], original: [u8]) {
+  require is_pasted(text, original), is_plain(original)
+  claim with_plain_spaces(text.strip_prefix(byte_order_mark.bytes) else text) == original
+
+  respacing_is_undone(if is_respaced(text, original) { text } else { text[3..] }, original)
+}
+
+proof fn respacing_is_undone(text: [u8], original: [u8]) {
+  require is_respaced(text, original), is_plain(original)
+  decreases original.size
+  claim with_plain_spaces(text) == original
+
+  if original.size > 0 {
+    if text[0] == original[0] {
+      respacing_is_undone(text[1..], original[1..])
+      ascii_is_kept(text)
+    } else {
+      respacing_is_undone(text[2..], original[1..])
+    }
+  }
+}
+
+proof fn ascii_is_kept(text: [u8]) {
+  require text.size > 0, text[0] < 128
+  claim with_plain_spaces(text) == [text[0]] + with_plain_spaces(text[1..])
+}
+
 // Next, cutting a drawing into lines.
 
 spec fn filled_lines(lines: [[u8]]) -> [[u8]] {
