@@ -278,3 +278,28 @@ test "a full disk is reported, and the level is saved once there's room" with sc
     expect saved_level("mine") is some(level) and level.seeds.small == 1
   })
 }
+
+test "a level that's being tried out says that it isn't saved, until it is" with scenarios {
+  with_levels(() => {
+    warning = "Not saved: \"missing/mine.txt\": no such file or folder"
+    maker = start_command("make missing/mine.txt", has_terminal: true)
+    press(maker, "3\x1b[C1]]]++++", warning)
+    for (keys, message) in [
+      ("p", "Trying it out"),
+      ("h", "Try tilting left"),
+      ("a", "All sorted"),
+    ] {
+      press(maker, keys, message)
+      expect screen(maker).contains(warning)
+      expect ["┏", "┛"].all(corner => screen(maker).contains(corner))
+    }
+
+    scenarios.write_file("missing/other.txt", "")
+    expect becomes_true(1s, () => not screen(maker).contains("Not saved"))
+    expect screen(maker).contains("All sorted") and saved_level("missing/mine.txt") is not none
+
+    scenarios.write_file("missing/mine.txt", "")
+    press(maker, "", "Not saved: somebody else")
+    expect screen(maker).contains("All sorted")
+  })
+}
