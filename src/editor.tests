@@ -3,11 +3,15 @@ import ./drawing
 
 const right = "\x1b[C"
 
+fn render(edit session: ui.Session, edit editor: Editor) -> Text {
+  session.render((edit provider) => with ui.View = edit provider { show(edit editor) }).text()
+}
+
 fn edited(keys: Str) -> (Editor, Text) {
   var editor = Editor.new("mine", draft.blank_level()), session = ui.Session.new((80, 24))
   session.send_keys(keys)
-  frame = session.render((edit provider) => with ui.View = edit provider { show(edit editor) })
-  (editor, frame.text())
+  screen = render(edit session, edit editor)
+  (editor, screen)
 }
 
 fn screen_after(keys: Str) -> Text { edited(keys).1 }
@@ -47,4 +51,27 @@ test "trying a level out leaves it as it was" {
 test "all the keys are listed beside the largest tray" {
   screen = screen_after("]]]++++")
   expect key_help.all(((_, action)) => screen.contains(action)) and screen.contains("┛")
+}
+
+// `choice` picks one of the keys that the screen listens for.
+type Step { choice: u8, is_saved: Bool }
+
+test "every screen warns just when saving fails, and still shows the whole tray" (
+  steps: List<Step>,
+) {
+  var editor = Editor.new("mine", draft.blank_level()), session = ui.Session.new((80, 24))
+  session.send_keys("3{right}1" + each("", "p", "+p", "]]]++++p"))
+  _ = render(edit session, edit editor)
+  for step in steps.first_items(10) {
+    editor.save_problem = if step.is_saved { none } else { "the disk is full" }
+    events = session.active_events()
+    session.send_event(events[step.choice % events.size])
+    screen = render(edit session, edit editor)
+    if session.has_quit() { return }
+    expect screen.contains("Not saved") == not step.is_saved
+    expect screen.contains("the disk is full") == not step.is_saved
+
+    // The editor's cursor may cover a corner.
+    expect screen.contains("◆") or ["┏", "┓", "┗", "┛"].all(corner => screen.contains(corner))
+  }
 }
