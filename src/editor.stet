@@ -65,6 +65,7 @@ pub fn show(edit editor: Editor) {
 
   if edit editor.trial is some(trial) {
     play.show(edit trial, [("q", "back to the editor")])
+    if editor.warning() is some(warning) { layout.show_message(warning) }
   } else {
     layout.show(
       editor.heading(),
@@ -112,8 +113,12 @@ fn Editor.heading(self) -> Text {
   "Editing {@title}    Seeds/cups: {counts.join(", ")}"
 }
 
+fn Editor.warning(self) -> Message? {
+  Message { text: "Not saved: {try @save_problem}", tone: :bad }
+}
+
 fn Editor.message(self) -> Message {
-  if @save_problem is some(problem) { return Message { text: "Not saved: {problem}", tone: :bad } }
+  if @warning() is some(warning) { return warning }
   if @refusal is some(refusal) { return Message { text: refusal.message, tone: :bad } }
   verdict = @verdict else return Message {
     text: "Keys change the square that's marked by ◆. Your level is saved as you go.",

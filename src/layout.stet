@@ -37,10 +37,11 @@ pub fn show(heading: Str, level: Level, cursor: Square?, keys: [(Str, Str)], mes
     })
   })
 
-  ui.column(
-    height: :fixed(2),
-    () => ui.text(message.text, style: message.tone.style, align: :center),
-  )
+  ui.column(height: :fixed(2), () => show_message(message))
+}
+
+pub fn show_message(message: Message) {
+  ui.text(message.text, style: message.tone.style, align: :center)
 }
 
 // Takes either case, since Caps Lock is easy to hit.
