@@ -303,3 +303,24 @@ test "a level that's being tried out says that it isn't saved, until it is" with
     expect screen(maker).contains("All sorted")
   })
 }
+
+test "a long path loses its beginning, and not the counts or why it isn't saved" with scenarios {
+  with_levels(() => {
+    path = "coding-club/autumn-term/wednesday-group/hardest-level-ever.txt"
+    maker = start_command("make {path}", has_terminal: true)
+    press(
+      maker,
+      "",
+      "Editing …nesday-group/hardest-level-ever.txt    Seeds/cups: 0/0 small, 0/0 large",
+    )
+    press(maker, "1", "Not saved: \"{path}\":")
+    expect screen(maker).contains("no such file or folder")
+
+    longer = "folder-number-1/".repeat(9) + "my-level.txt"
+    other = start_command("make {longer}", has_terminal: true)
+    press(other, "1", "my-level.txt\": no such file or folder")
+    expect longer.size == 156 and screen(other).contains("Not saved: \"…")
+    other.type_text("q")
+    expect other.wait_for_exit(1s) == 2 and other.terminal_output().contains(longer)
+  })
+}
