@@ -1,4 +1,5 @@
 // These tests run the real main on a simulated machine.
+import random
 import extra/tui
 import server/scenarios { CommandResult, HostProcess, becomes_true, run_command, start_command }
 
@@ -322,5 +323,51 @@ test "a long path loses its beginning, and not the counts or why it isn't saved"
     expect longer.size == 156 and screen(other).contains("Not saved: \"…")
     other.type_text("q")
     expect other.wait_for_exit(1s) == 2 and other.terminal_output().contains(longer)
+  })
+}
+
+// Paths range from short to over 1,000 bytes, with narrow and wide characters.
+fn random_path(edit rng: random.Rng) -> Text {
+  letters = ["a", "b", "c", "-", "é", "種"][..rng.between(1, 6)]
+  var path = "x", wanted = rng.between(1, [60, 160, 2000][rng.below(3)])
+  while path.size < wanted {
+    path.add("/x")
+    for _ in 0..rng.below(70) { path.add(letters[rng.below(letters.size)]) }
+  }
+
+  path + "/mine.txt"
+}
+
+// Says whether the rows show the whole path, or else … and its end.
+fn shows_path(rows: [Str], path: Str) -> Bool {
+  text = rows.map(row => row.trim()).join("")
+  if not text.contains("…") { return text.contains(path) }
+  (_, some(rest)) = text.cut_text("…") else return false
+  (start, some(_)) = rest.cut_text("/mine.txt") else return false
+  path.ends_with("{start}/mine.txt") and tui.display_width(path) > 30
+}
+
+test "whatever the path, the counts and the reason show whole, and it's printed whole" (
+  seed: u64,
+  is_replaced: Bool,
+) with scenarios {
+  var rng = random.new(seed)
+  path = random_path(edit rng)
+  reason = if is_replaced { "somebody else has changed" } else { "no such file or folder" }
+  with_levels(() => {
+    maker = start_command("make {path}", has_terminal: true)
+    press(maker, "]]]++++", "Seeds/cups: 0/0 small, 0/0 large")
+    expect shows_path(screen(maker).lines()[..1], path)
+
+    if is_replaced { scenarios.write_file(path, "") }
+    for (keys, expected) in [("1", "1/0 small, 0/0 large"), ("p", "This level is hopeless")] {
+      press(maker, keys, expected)
+      press(maker, "", reason)
+      expect shows_path(screen(maker).lines().last_items(2), path)
+      expect screen(maker).contains("Not saved: ") and screen(maker).contains("┛")
+    }
+
+    maker.type_text("qq")
+    expect maker.wait_for_exit(1s) == 2 and maker.terminal_output().contains(path)
   })
 }
