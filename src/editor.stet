@@ -1,9 +1,12 @@
 // The screen on which a level is made.
+import unicode
 import extra/term_ui as ui
+import extra/tui
 import ./draft { Change, Draft }
 import ./grid { Direction }
 import ./layout { Message, is_letter_pressed, tilts }
 import ./level { Level }
+import ./level_file { FileError }
 import ./play { Play }
 import ./search { Verdict }
 
@@ -15,7 +18,7 @@ pub type Editor {
   refusal: draft.Refusal? = none,
   // The game, while the maker is trying the level out.
   trial: Play? = none,
-  pub save_problem: Text? = none,
+  pub save_problem: FileError? = none,
 }
   // What it says of the level is true of the level as it is now.
   claim if @verdict is some(:hopeless(_)) { search.is_hopeless(@draft.level) }
@@ -65,14 +68,18 @@ pub fn show(edit editor: Editor) {
 
   if edit editor.trial is some(trial) {
     play.show(edit trial, [("q", "back to the editor")])
-    if editor.warning() is some(warning) { layout.show_message(warning) }
+    if editor.save_problem is some(problem) {
+      ui.with_size(height: :fit, (columns, _) => layout.show_message(not_saved(problem, columns)))
+    }
   } else {
-    layout.show(
-      editor.heading(),
-      editor.draft.level,
-      editor.draft.cursor,
-      key_help,
-      editor.message(),
+    ui.with_size(
+      (columns, _) => layout.show(
+        editor.heading(columns),
+        editor.draft.level,
+        editor.draft.cursor,
+        key_help,
+        editor.message(columns),
+      )
     )
   }
 }
@@ -107,18 +114,19 @@ fn Editor.check(edit self) {
   if @verdict is none { @verdict = search.solve(@draft.level) }
 }
 
-fn Editor.heading(self) -> Text {
+fn Editor.heading(self, columns: Size) -> Text {
   Level { seeds, cups, .. } = @draft.level
   counts = grid.Kind.all.map(kind => "{seeds.count(kind)}/{cups.count(kind)} {kind.name}")
-  "Editing {@title}    Seeds/cups: {counts.join(", ")}"
+  fit_path(
+    @title,
+    columns,
+    title => "Editing {title}    Seeds/cups: {counts.join(", ")}",
+    heading => tui.display_width(heading) <= columns,
+  )
 }
 
-fn Editor.warning(self) -> Message? {
-  Message { text: "Not saved: {try @save_problem}", tone: :bad }
-}
-
-fn Editor.message(self) -> Message {
-  if @warning() is some(warning) { return warning }
+fn Editor.message(self, columns: Size) -> Message {
+  if @save_problem is some(problem) { return not_saved(problem, columns) }
   if @refusal is some(refusal) { return Message { text: refusal.message, tone: :bad } }
   verdict = @verdict else return Message {
     text: "Keys change the square that's marked by ◆. Your level is saved as you go.",
@@ -139,4 +147,34 @@ fn Editor.message(self) -> Message {
     }
     :undecided(count) => layout.not_sure(count)
   }
+}
+
+fn not_saved(problem: FileError, columns: Size) -> Message {
+  text = fit_path(
+    problem.path,
+    layout.message_rows * columns,
+    path => warning(FileError { ..problem, path }, columns),
+    warning => tui.wrap([tui.Run { text: warning }], columns).size <= layout.message_rows,
+  )
+
+  Message { text, tone: :bad }
+}
+
+// A reason that would be split between two rows starts the second.
+fn warning(problem: FileError, columns: Size) -> Text {
+  text = "Not saved: {problem.message()}"
+  start = text.strip_suffix(" {problem.reason()}") else return text
+  is_split = tui.display_width(start) <= columns < tui.display_width(text)
+  if is_split { "{start}\n{problem.reason()}" } else { text }
+}
+
+// Words a text around the path, which loses as much of its beginning as it must for the text to
+// fit. It's given no more than `max_columns`.
+fn fit_path(path: Str, max_columns: Size, word: fn(Str) -> Text, fits: fn(Str) -> Bool) -> Text {
+  for columns in reverse 2..=max_columns {
+    text = word(unicode.truncate_start(path, columns))
+    if fits(text) { return text }
+  }
+
+  word("…")
 }

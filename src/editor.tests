@@ -63,7 +63,12 @@ test "every screen warns just when saving fails, and still shows the whole tray"
   session.send_keys("3{right}1" + each("", "p", "+p", "]]]++++p"))
   _ = render(edit session, edit editor)
   for step in steps.first_items(10) {
-    editor.save_problem = if step.is_saved { none } else { "the disk is full" }
+    editor.save_problem = if step.is_saved {
+      none
+    } else {
+      FileError { path: "mine", problem: :disk(:full) }
+    }
+
     events = session.active_events()
     session.send_event(events[step.choice % events.size])
     screen = render(edit session, edit editor)

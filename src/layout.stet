@@ -6,6 +6,7 @@ import ./level { Level }
 import ./picture
 
 const sidebar_columns = 26
+pub const message_rows = 2
 
 pub table Tone | style: Style {
   plain        | Style {}
@@ -37,7 +38,7 @@ pub fn show(heading: Str, level: Level, cursor: Square?, keys: [(Str, Str)], mes
     })
   })
 
-  ui.column(height: :fixed(2), () => show_message(message))
+  ui.column(height: :fixed(message_rows), () => show_message(message))
 }
 
 pub fn show_message(message: Message) {

@@ -1,12 +1,37 @@
 // Reads and saves the files that hold levels.
 import io
+import system
 import ./drawing
 import ./level { Level }
 
 // The largest drawing has under 600 bytes, so this leaves plenty for indents and blank lines.
 const max_bytes = 1 << 20
 
-pub data FileError { message: LogLine }
+// A LogLine drops the end of any longer text that it quotes.
+const max_quoted_bytes = 1000
+
+pub data FileError { path: Text, problem: Problem }
+pub type Problem = disk(system.FsError) | bad_drawing(drawing.ParseError) | changed
+
+pub fn FileError.reason(self) -> LogLine {
+  match @problem {
+    :disk(reason) => "{reason}"
+    :bad_drawing(e) => "line {e.line_number}: {e.problem.message}"
+    :changed => "somebody else has changed it"
+  }
+}
+
+// It has the whole path, however long that is.
+pub fn FileError.message(self) -> LogLine {
+  match @problem {
+    _ if @path.size > max_quoted_bytes => "{system.unquoted_line(@path)}: {@reason()}"
+    :disk(_) => "{@path}: {@reason()}"
+    :bad_drawing(_) => "{@path}, {@reason()}"
+    :changed => "somebody else has changed {@path}"
+  }
+}
+
+fn disk_error(e: io.Error) -> FileError { FileError { path: e.path, problem: :disk(e.reason) } }
 
 // A file that's being edited.
 pub type LevelFile {
@@ -20,7 +45,7 @@ pub type LevelFile {
   claim @level.is_tidy()
 
 pub fn read(path: Path) -> Level {
-  parse(path, io.read(path, max_bytes) catch e { fail FileError { message: "{e}" } })
+  parse(path, io.read(path, max_bytes) catch e { fail disk_error(e) })
 }
 
 // A missing file stands for `blank`, and isn't made until there's something else to save.
@@ -47,13 +72,13 @@ pub fn LevelFile.save(edit self, level: Level) {
   io.update(@path, max_bytes, wait: 1s, found => {
     is_own = found == @contents or @unconfirmed.any(tried => found == tried)
     if not is_own and found != contents {
-      fail FileError { message: "somebody else has changed {@path.display()}" }
+      fail FileError { path: @path.display(), problem: :changed }
     }
 
     copy contents
   }) catch io.Error(e) {
     @unconfirmed.push_unique(contents)
-    fail FileError { message: "{e}" }
+    fail disk_error(e)
   }
 
   (@contents, @level, @unconfirmed) = (contents, level, [])
@@ -76,13 +101,13 @@ fn read_if_there(path: Path) -> List<u8>? {
 
     io.read(path, max_bytes)
   } catch e {
-    if e.reason is not :missing { fail FileError { message: "{e}" } }
+    if e.reason is not :missing { fail disk_error(e) }
     return none
   }
 }
 
 fn parse(path: Path, contents: [u8]) -> Level {
   drawing.parse(contents) catch e {
-    fail FileError { message: "{path.display()}, line {e.line_number}: {e.problem.message}" }
+    fail FileError { path: path.display(), problem: :bad_drawing(e) }
   }
 }

@@ -122,13 +122,13 @@ fn Workbench.autosave(edit self) {
 // Editing goes on after a save fails, and the save is tried again.
 fn Workbench.try_to_save(edit self) {
   @editor.save_problem = none
-  @file.save(@editor.draft.level) catch e { @editor.save_problem = "{e.message}" }
+  @file.save(@editor.draft.level) catch e { @editor.save_problem = e }
 }
 
 fn Workbench.save_or_print(edit self) {
   @file.save(@editor.draft.level) catch e {
     Console.print(drawing.draw(@editor.draft.level).trim_end())
-    fail Failure { message: "the level isn't saved, so it's printed above: {e.message}" }
+    fail Failure { message: "the level isn't saved, so it's printed above: {e.message()}" }
   }
 }
 
@@ -175,7 +175,7 @@ fn main() -> u8 {
   run(options.command else :play(Pick {})) catch e {
     match e {
       Failure(failure) => io.report(exit_error, "seedtray: {failure.message}")
-      FileError(failure) => io.report(exit_error, "seedtray: {failure.message}")
+      FileError(failure) => io.report(exit_error, "seedtray: {failure.message()}")
       io.Error(reason) => io.report(exit_error, "seedtray: {reason}")
     }
   }
