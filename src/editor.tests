@@ -39,6 +39,13 @@ test "a check's answer lasts until the level changes" {
   expect screen_after("1ch").contains("It can be won")
 }
 
+test "a check doesn't suggest choosing cups when no seed can slide" {
+  walled_in = "[[[---1dd{right}3"
+  expect screen_after("{walled_in}c").contains("Add a seed that can slide first.")
+  screen = screen_after("{walled_in}h")
+  expect screen.contains("It's hopeless: no seed can slide.") and not screen.contains("Press c")
+}
+
 test "a refusal is explained" {
   expect screen_after("w").contains("The rim is always a wall.")
 }
