@@ -1,5 +1,7 @@
 // A Session runs the view with no terminal.
+import random
 import ./drawing
+import ./model
 
 const right = "\x1b[C"
 
@@ -44,6 +46,24 @@ test "a check doesn't suggest choosing cups when no seed can slide" {
   expect screen_after("{walled_in}c").contains("Add a seed that can slide first.")
   screen = screen_after("{walled_in}h")
   expect screen.contains("It's hopeless: no seed can slide.") and not screen.contains("Press c")
+}
+
+test "in a hopeless level, the advice works, or else no seed can slide" (seed: u64) {
+  var rng = random.new(seed)
+  level = model.random_level(edit rng, max_length: 3)
+  var editor = Editor.new("mine", level), session = ui.Session.new((80, 24))
+  session.send_keys("h")
+  screen = render(edit session, edit editor)
+
+  positions = model.distances(level.tray, level.seeds).keys()
+  is_hopeless = not positions.any(seeds => model.is_sorted(seeds, level.cups))
+  if screen.contains("Press c") {
+    session.send_keys("ch")
+    expect render(edit session, edit editor).contains("It can be won")
+  }
+
+  expect screen.contains("Press c") == (is_hopeless and positions.size > 1)
+  expect screen.contains("no seed can slide") == (is_hopeless and positions.size == 1)
 }
 
 test "a refusal is explained" {
