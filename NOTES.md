@@ -30,4 +30,5 @@ None.
 - The editor saves within a quarter of a second of each change, and again when it's left or Ctrl-Z suspends it. It makes no file until something changes, and won't open one that isn't a level, or a pipe.
 - The editor won't overwrite a change that somebody else made to its file. If it can't save, or somebody has replaced or removed the level that it saved, it says so, and prints the level when it's left, which is the only copy that it makes. A save that reported a failure but took effect counts as its own change, and the next save replaces it.
 - The editor's seed counts, and the reason after "Not saved", always show whole. A path that doesn't fit in the heading's row, or the warning's two, loses its beginning, marked by "…". Printed messages have the whole path, without quotes if it's over 1,000 bytes.
+- In a hopeless level, the editor's check suggests c only if some tilt moves a seed. Otherwise it says "It's hopeless: no seed can slide."
 - Shrinking a tray drops what was in its last row or column, which undo brings back.

@@ -141,6 +141,10 @@ fn Editor.message(self, columns: Size) -> Message {
       text: "It can be won in {tilts(moves.size)}. Send the file to a friend!",
       tone: :good,
     }
+    :hopeless(_) if not @draft.level.can_slide() => Message {
+      text: "It's hopeless: no seed can slide.",
+      tone: :bad,
+    }
     :hopeless(_) => Message {
       text: "It's hopeless: no tilts can sort it. Press c to choose cups that work.",
       tone: :bad,

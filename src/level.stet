@@ -34,6 +34,10 @@ pub fn Level.tilt(edit self, direction: Direction) {
   @seeds = Slope.new(@tray, direction).tilt(@seeds)
 }
 
+pub fn Level.can_slide(self) -> Bool {
+  Direction.all.any(direction => Slope.new(@tray, direction).tilt(@seeds) != @seeds)
+}
+
 test "the seeds are sorted when each is in a cup of its size" (seeds: Layer, spare: Layer) {
   var cups = spare
   for square in grid.squares {
