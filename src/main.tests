@@ -371,3 +371,29 @@ test "whatever the path, the counts and the reason show whole, and it's printed 
     expect maker.wait_for_exit(1s) == 2 and maker.terminal_output().contains(path)
   })
 }
+
+// It has more positions than the usual limit, and no cups.
+const crowded: [u8] = embed "../test/crowded.txt"
+
+test "a game only says \"Not sure\" of the position that was searched" with scenarios {
+  with_levels(() => {
+    scenarios.write_file("crowded", crowded)
+    app = start_command("challenge crowded", has_terminal: true)
+    press(app, "", "Not sure")
+    press(app, "\x1b[D", "Tilt the tray until")
+    press(app, "h", "Not sure")
+    press(app, each("u", "r"), "Tilt the tray until")
+  })
+}
+
+test "the editor only says \"Not sure\" of the level that was searched" with scenarios {
+  with_levels(() => {
+    scenarios.write_file("crowded", crowded)
+    maker = start_command("make crowded", has_terminal: true)
+    press(maker, "1h", "Not sure")
+    press(maker, "u", "saved as you go")
+    press(maker, "h", "Not sure")
+    press(maker, "\x1b[B\x1b[B\x1b[B ", "saved as you go")
+    press(maker, "h", "It's hopeless")
+  })
+}
