@@ -13,6 +13,7 @@ None.
 7. A friend gets exactly the level that was made in the editor, even with a leading byte order mark and any of its spaces made non-breaking.
 8. A file that's all ASCII, and has ever opened, still gives the same level.
 9. While saving fails, the maker can see it, even when they're trying the level out.
+10. "Not sure" only shows for the position that was searched.
 
 ## Other rules
 - A cup doesn't trap a seed. It's a marked square, and a level is solved when every seed rests in a cup of its own size at the same time.

@@ -49,7 +49,7 @@ Proved, for every tray and position:
 - **Shortest.** No win takes fewer tilts than a search's solution, a hint's count or "Best possible", or than a game that's told "Nobody can beat that!"
 - **Undoing a dead end.** Undoing fewer tilts than a hint says leaves the game hopeless. After that many it can be won, unless the hint warns that this may not be enough. It only does so if its search gave up there, and never in a generated level.
 - **Never unsure.** A hint in a generated level is never unsure, wherever the player has got to. If any other search gives up, the count that it reports is over its limit.
-- **Playing.** A tilt is only ignored if nothing would move or the tray is solved. Undo puts back all that a tilt changed, and restart goes back to the level's start. A hint or an editor's verdict is never left over from a position that it isn't true of, though that leaves out "Not sure". An animation ends where its tilt does, by its seventh frame.
+- **Playing.** A tilt is only ignored if nothing would move or the tray is solved. Undo puts back all that a tilt changed, and restart goes back to the level's start. A hint or an editor's verdict is never left over from a position that it isn't true of. "Not sure" only shows where a search of that very position gives up, after the count that it reports. An animation ends where its tilt does, by its seventh frame.
 - **Saving.** Any level that the editor can make is turned into text that reads back as exactly that level, even with a leading byte order mark and any of its spaces made non-breaking. Placing a divider changes it from both sides, and changes no other.
 - **Reading.** No command takes in a file of over a megabyte. Allowing for marks and non-breaking spaces changes nothing in a text that's all ASCII.
 
@@ -60,9 +60,9 @@ Only tested:
 - That other characters outside ASCII are refused, and at which line.
 - Which of several shortest solutions is given.
 - That searches end, and that the generator always comes up with a level, which follows its recipe and has a solution that needs its slots.
-- That the cups which the editor chooses can be filled.
+- That the cups which the editor chooses can be filled, and that it only suggests choosing them when it can.
 - That the saved text reaches the file, when the disk fails or two editors share it, that the editor notices when it's no longer there, and that what `generate` prints reads back.
-- What each key does, in a game or the editor. The screens and the commands' output, and that their words match what was proved.
+- What each key does, in a game or the editor. The screens and the commands' output, and that their words match what was proved. That includes showing "Not saved" on every screen of the editor, and shortening a long path.
 
 The proofs of the searches go by way of src/listings.stet, which says what a search lists if it goes one step at a time. The Explorer and the Census are proved to list the same, and src/lemmas/search.stet shows that this misses no position. The other lemmas are in src/lemmas too.
 

@@ -23,6 +23,9 @@ pub type Editor {
   // What it says of the level is true of the level as it is now.
   claim if @verdict is some(:hopeless(_)) { search.is_hopeless(@draft.level) }
   claim if @verdict is some(:solvable(moves)) { search.wins(@draft.level, moves) }
+  claim if @verdict is some(:undecided(count)) {
+    search.gives_up(@draft.level, search.usual_limit, count)
+  }
 
 pub fn Editor.new(title: Str, level: Level) -> Editor {
   proved require level.is_tidy()

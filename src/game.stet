@@ -82,7 +82,7 @@ pub fn Game.restart(edit self) {
 }
 
 pub fn Game.hint(self, limit: Limit = search.usual_limit) -> Hint {
-  claim @bears_out(result)
+  claim @bears_out(result, limit)
 
   // It's only vague about how far to undo if a search gave up there.
   claim if result is :deep_dead_end(count) {
@@ -108,8 +108,8 @@ pub fn Game.hint(self, limit: Limit = search.usual_limit) -> Hint {
   }
 }
 
-// Says whether what a hint tells the player is true.
-pub spec fn Game.bears_out(self, hint: Hint) -> Bool {
+// Says whether what a hint tells the player is true, if its search had this limit.
+pub spec fn Game.bears_out(self, hint: Hint, limit: Limit) -> Bool {
   match hint {
     :already_solved => @level.is_solved()
     :tilt(direction, count) => search.takes_at_least(@level, count) and any moves: List<Direction> {
@@ -118,7 +118,7 @@ pub spec fn Game.bears_out(self, hint: Hint) -> Bool {
     :dead_end(count) => @must_undo(count) and not is_hopeless(@after(@past.size - count))
     :deep_dead_end(count) => @must_undo(count)
     :impossible => is_hopeless(@level) and is_hopeless(@after(0))
-    :unsure(_) => true
+    :unsure(count) => search.gives_up(@level, limit, count)
   }
 }
 

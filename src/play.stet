@@ -28,7 +28,7 @@ pub type Play {
       and any moves: List<Direction> { moves.size == fewest and search.wins(@game.after(0), moves) }
   }
   // The hint that's showing is true of the game as it is now.
-  claim if @hint is some(hint) { @game.bears_out(hint) }
+  claim if @hint is some(hint) { @game.bears_out(hint, search.usual_limit) }
   claim if search.is_small(@game.after(0)) { @hint is not some(:unsure(_) | :deep_dead_end(_)) }
   // An animation is on its way to where the seeds really are.
   claim if @slide is some(slide) { slide.slope.tilt(slide.start) == @game.level.seeds }

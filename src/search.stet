@@ -104,6 +104,12 @@ pub spec fn is_hopeless(level: Level) -> Bool {
   every moves: Moves { not wins(level, moves.ways) }
 }
 
+// A search of this very position gives up after this many. It's written with `returns`, or else a
+// type that claimed it would have every other proof assume that searches end.
+pub spec fn gives_up(level: Level, limit: Limit, count: Int) -> Bool {
+  if solve(level, limit) returns verdict { verdict is :undecided(tried) and tried == count }
+}
+
 // These may be any number of tilts, even more than a List could hold.
 spec data Moves { ways: List<Direction> }
 
