@@ -139,7 +139,6 @@ pub proof fn a_level_reads_back(level: Level) {
   require level.is_tidy()
   claim parse(draw(level)) == level
 
-  drawings_are_ascii(level, 2 * level.tray.height + 1)
   is_its_own_paste(drawing_of(level))
 }
 

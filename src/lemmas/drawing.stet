@@ -141,11 +141,7 @@ proof fn drawings_are_ascii(level: Level, count: Int) {
   decreases count
   claim is_plain(first_lines(level, count))
 
-  if count > 0 {
-    drawings_are_ascii(level, count - 1)
-    line = line_of(level, count - 1)
-    prove every x in 0..line.size { line[x] < 128 } by { unfold symbol_at(level, x, count - 1) }
-  }
+  if count > 0 { drawings_are_ascii(level, count - 1) }
 }
 
 proof fn is_its_own_paste(text: [u8]) {
@@ -170,16 +166,10 @@ proof fn respacing_is_undone(text: [u8], original: [u8]) {
   if original.size > 0 {
     if text[0] == original[0] {
       respacing_is_undone(text[1..], original[1..])
-      ascii_is_kept(text)
     } else {
       respacing_is_undone(text[2..], original[1..])
     }
   }
-}
-
-proof fn ascii_is_kept(text: [u8]) {
-  require text.size > 0, text[0] < 128
-  claim with_plain_spaces(text) == [text[0]] + with_plain_spaces(text[1..])
 }
 
 // Next, cutting a drawing into lines.
