@@ -68,3 +68,9 @@ with open("film.mp4", "wb") as film:
 for command in ["solve", "challenge", "make"]:
     done = subprocess.run([os.environ["PROGRAM"], command, "film.mp4"], capture_output=True)
     assert done.returncode == 2 and b"too large" in done.stderr, done
+
+# The largest file that's allowed is read, even if it's nearly all non-breaking spaces.
+level = "\ufeff+---+---+\n|( )  o |\n+---+---+\n".encode()
+padding = "\u00a0".encode() * (((1 << 20) - len(level)) // 2)
+pathlib.Path("padded.txt").write_bytes((level + padding).ljust(1 << 20))
+assert run("solve", "padded.txt") == (0, "Solved in 1 tilt: left\n")
