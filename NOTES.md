@@ -1,7 +1,7 @@
 # Notes
 
 ## Open questions
-None.
+1. Should a hint be remembered once its level is left? The ticket says "since the level was opened", so leaving a level and coming back (n and then p) starts afresh, and a child who copies the hints then wins `alone`. So does one who enters what `solve` printed.
 
 ## Rules that must always hold
 1. Seeds never vanish, appear, change size or pass one another.
@@ -14,6 +14,8 @@ None.
 8. A file that's all ASCII, and has ever opened, still gives the same level.
 9. While saving fails, the maker can see it, even when they're trying the level out.
 10. "Not sure" only shows for the position that was searched.
+11. Every score shown comes from tilts that really win that very level.
+12. A saved best is never lost or worsened, even when many children save at once, or one's game is killed.
 
 ## Other rules
 - A cup doesn't trap a seed. It's a marked square, and a level is solved when every seed rests in a cup of its own size at the same time.
@@ -23,7 +25,7 @@ None.
 - Of several shortest solutions, a search gives the first in the order left, right, up, down. It only looks at its limit after every 32 positions that it tilts, so the count that it gives up at is a little higher. Neither depends on the machine.
 - Levels get harder up to 15, and later ones are as hard as that. A set and a number give the same level for everyone, in every version, and any level may be skipped.
 - A generated level has at most 200,000 positions, so its hints are never unsure. The solution that it was built with wouldn't work if its slots were gaps or walls, but the level needn't be impossible without them.
-- Progress isn't saved. Leaving the numbered levels prints the command that carries on from there.
+- Progress is only saved in a scorebook. Leaving the numbered levels prints the command that carries on from there, with any book and player, quoted for a POSIX shell.
 - A handmade level may have spare cups. It may also be hopeless or unfinished: it's still saved, and whoever plays it is told at the start that it's hopeless, or that the search isn't sure.
 - A level's file may have at most a megabyte.
 - The first line with a strange character is reported before any other mistake in a drawing.
@@ -33,3 +35,13 @@ None.
 - The editor's seed counts, and the reason after "Not saved", always show whole. A path that doesn't fit in the heading's row, or the warning's two, loses its beginning, marked by "…". Printed messages have the whole path, without quotes if it's over 1,000 bytes.
 - In a hopeless level, the editor's check suggests c only if some tilt moves a seed. Otherwise it says "It's hopeless: no seed can slide."
 - Shrinking a tray drops what was in its last row or column, which undo brings back.
+- A win is `hinted` if h was pressed at any time since the level was opened, even if it showed nothing new. Pressing it after a win doesn't change that win.
+- Tilts that move nothing or follow the win are ignored in the book and in `enter`, as in play. A level that starts solved can't be won. Equalling one's best isn't a new best.
+- A book's heading is its first line that isn't blank, and a file with only a mark or blank lines is an empty book. Lines are numbered as in an editor, counting the blank ones.
+- In a book, spaces around a line, between its tilts or around a line of its drawing are ignored. Only the name may be in either case. A line with no tilts, or with a strange character, is malformed, and doesn't spoil the others.
+- A save only adds to the end of the book, and only if the win beats what the book has at that moment. A line that would take it over a megabyte isn't added.
+- A challenge never counts as a numbered level, even if their drawings are the same.
+- A game won't start with a book that can't be read, or is a pipe. It reads the book again for each level and each win, and goes by the last reading if that fails.
+- The best on the screen includes wins that aren't saved yet. Those are retried twice a second, and again on leaving. A game doesn't wait long for its turn at the book, but `enter` does.
+- `enter` needs at least one tilt, and refuses a file that isn't a scorebook even if the tilts don't win. `--set` can't go with `--challenge`.
+- A set's table ranks by stars alone, so the number of levels doesn't break a tie.
