@@ -9,10 +9,12 @@ pub type Game {
   pub readonly level: Level,
   // Where the seeds were before each tilt.
   pub readonly past: List<Layer>,
+  // The tilts that counted, and haven't been undone.
+  pub readonly moves: List<Direction>,
 }
   // Each position in the game is one tilt from the one before it.
-  claim every i in 0..@past.size {
-    any way: Direction { tilted(@level.tray, @past[i], way) == @after(i + 1).seeds }
+  claim @moves.size == @past.size and every i in 0..@past.size {
+    tilted(@level.tray, @past[i], @moves[i]) == @after(i + 1).seeds
   }
   // Nothing that a player does changes which level it is.
   claim every method { @after(0) == (old self).after(0) }
@@ -38,7 +40,7 @@ pub type Hint =
 pub fn Game.new(level: Level) -> Game {
   claim result.level == level and result.past.is_empty()
 
-  Game { level, past: [] }
+  Game { level, past: [], moves: [] }
 }
 
 // Returns false, and counts no move, if nothing slides. A solved tray stays still, so that one key
@@ -51,6 +53,7 @@ pub fn Game.tilt(edit self, direction: Direction) -> Bool {
   claim if result {
     @level.seeds == Slope.new(@level.tray, direction).tilt(old @level.seeds)
       and @past == old @past + [old @level.seeds]
+      and @moves == old @moves + [direction]
   } else {
     self == old self
   }
@@ -60,6 +63,7 @@ pub fn Game.tilt(edit self, direction: Direction) -> Bool {
   @level.tilt(direction)
   if @level.seeds == before { return false }
   @past.push(before)
+  @moves.push(direction)
   prove tilted(@level.tray, before, direction) == @level.seeds
   true
 }
@@ -69,8 +73,10 @@ pub fn Game.undo(edit self) -> Bool {
   spec tilts = old @past.size
   claim result == (tilts > 0)
   claim @level == (old self).after(tilts - 1) and @past == (old @past)[..max(tilts - 1, 0)]
+  claim @moves == (old @moves)[..@past.size]
 
   @level.seeds = @past.pop() else return false
+  _ = @moves.pop()
   true
 }
 
@@ -79,7 +85,11 @@ pub fn Game.restart(edit self) {
 
   @level.seeds = @past.first() else return
   @past.clear()
+  @moves.clear()
 }
+
+// A level that starts solved can't be won.
+pub fn Game.is_won(self) -> Bool { @level.is_solved() and not @moves.is_empty() }
 
 pub fn Game.hint(self, limit: Limit = search.usual_limit) -> Hint {
   claim @bears_out(result, limit)

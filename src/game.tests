@@ -23,6 +23,13 @@ test "a tilt that moves nothing isn't counted, and a solved tray stays still" {
   expect after([:left, :right]) == after([:left])
 }
 
+test "a game keeps the tilts that counted" {
+  var game = after([:up, :down, :down, :up, :left, :right])
+  expect game.moves == [:down, :up, :left] and game.is_won()
+  expect game.undo() and game.moves == [:down, :up] and not game.is_won()
+  expect not Game.new(after([:left]).level).is_won()
+}
+
 test "undo and restart go back through the same positions" (seed: u64, moves: List<Direction>) {
   var rng = random.new(seed)
   var game = Game.new(model.random_level(edit rng)), earlier = List<Game>()

@@ -106,7 +106,7 @@ fn Play.heading(self) -> Text {
 
 fn Play.message(self) -> Message {
   used = @game.past.size
-  if used > 0 and @slide is none and @game.level.is_solved() {
+  if @game.is_won() and @slide is none {
     praise = if @is_unbeatable() { "Nobody can beat that!" } else { "Well done!" }
     return Message { text: "★ All sorted in {tilts(used)}. {praise} ★", tone: :good }
   }
