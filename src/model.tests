@@ -82,3 +82,25 @@ pub fn is_solution(level: Level, moves: [Direction]) -> Bool {
   for direction in moves { seeds = tilt(level.tray, seeds, direction) }
   is_sorted(seeds, level.cups)
 }
+
+// Returns the tilts that count, if they win.
+pub fn winning_tilts(level: Level, tilts: [Direction]) -> List<Direction>? {
+  if is_sorted(level.seeds, level.cups) { return none }
+  var seeds = level.seeds, counted = List<Direction>()
+  for direction in tilts {
+    next = tilt(level.tray, seeds, direction)
+    if next != seeds { counted.push(direction) }
+    seeds = next
+    if is_sorted(seeds, level.cups) { return counted }
+  }
+
+  none
+}
+
+// Returns what a win in this many tilts earns.
+pub fn stars(level: Level, tilts: Int, is_hinted: Bool) -> Int {
+  if is_hinted { return 1 }
+  can_be_beaten = distances(level.tray, level.seeds)
+    .any((seeds, distance) => distance < tilts and is_sorted(seeds, level.cups))
+  if can_be_beaten { 2 } else { 3 }
+}
