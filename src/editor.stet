@@ -1,14 +1,13 @@
 // The screen on which a level is made.
-import unicode
 import extra/term_ui as ui
 import extra/tui
 import ./draft { Change, Draft }
 import ./grid { Direction }
 import ./layout { Message, is_letter_pressed, tilts }
 import ./level { Level }
-import ./level_file { FileError }
 import ./play { Play }
 import ./search { Verdict }
+import ./text_file { FileError }
 
 pub type Editor {
   title: Text,
@@ -71,9 +70,7 @@ pub fn show(edit editor: Editor) {
 
   if edit editor.trial is some(trial) {
     play.show(edit trial, [("q", "back to the editor")])
-    if editor.save_problem is some(problem) {
-      ui.with_size(height: :fit, (columns, _) => layout.show_message(not_saved(problem, columns)))
-    }
+    if editor.save_problem is some(problem) { layout.show_not_saved(problem) }
   } else {
     ui.with_size(
       (columns, _) => layout.show(
@@ -120,7 +117,7 @@ fn Editor.check(edit self) {
 fn Editor.heading(self, columns: Size) -> Text {
   Level { seeds, cups, .. } = @draft.level
   counts = grid.Kind.all.map(kind => "{seeds.count(kind)}/{cups.count(kind)} {kind.name}")
-  fit_path(
+  layout.fit_path(
     @title,
     columns,
     title => "Editing {title}    Seeds/cups: {counts.join(", ")}",
@@ -129,7 +126,7 @@ fn Editor.heading(self, columns: Size) -> Text {
 }
 
 fn Editor.message(self, columns: Size) -> Message {
-  if @save_problem is some(problem) { return not_saved(problem, columns) }
+  if @save_problem is some(problem) { return layout.not_saved(problem, columns) }
   if @refusal is some(refusal) { return Message { text: refusal.message, tone: :bad } }
   verdict = @verdict else return Message {
     text: "Keys change the square that's marked by ◆. Your level is saved as you go.",
@@ -154,34 +151,4 @@ fn Editor.message(self, columns: Size) -> Message {
     }
     :undecided(count) => layout.not_sure(count)
   }
-}
-
-fn not_saved(problem: FileError, columns: Size) -> Message {
-  text = fit_path(
-    problem.path,
-    layout.message_rows * columns,
-    path => warning(FileError { ..problem, path }, columns),
-    warning => tui.wrap([tui.Run { text: warning }], columns).size <= layout.message_rows,
-  )
-
-  Message { text, tone: :bad }
-}
-
-// A reason that would be split between two rows starts the second.
-fn warning(problem: FileError, columns: Size) -> Text {
-  text = "Not saved: {problem.message()}"
-  start = text.strip_suffix(" {problem.reason()}") else return text
-  is_split = tui.display_width(start) <= columns < tui.display_width(text)
-  if is_split { "{start}\n{problem.reason()}" } else { text }
-}
-
-// Words a text around the path, which loses as much of its beginning as it must for the text to
-// fit. It's given no more than `max_columns`.
-fn fit_path(path: Str, max_columns: Size, word: fn(Str) -> Text, fits: fn(Str) -> Bool) -> Text {
-  for columns in reverse 2..=max_columns {
-    text = word(unicode.truncate_start(path, columns))
-    if fits(text) { return text }
-  }
-
-  word("…")
 }

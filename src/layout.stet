@@ -1,12 +1,14 @@
 // The screen that playing and editing share. At 80 by 24, it has room for the largest tray.
+import unicode
 import extra/term_ui as ui
 import extra/tui { Style }
 import ./grid { Square }
 import ./level { Level }
 import ./picture
+import ./text_file { FileError }
 
 const sidebar_columns = 26
-pub const message_rows = 2
+const message_rows = 2
 
 pub table Tone | style: Style {
   plain        | Style {}
@@ -41,7 +43,7 @@ pub fn show(heading: Str, level: Level, cursor: Square?, keys: [(Str, Str)], mes
   ui.column(height: :fixed(message_rows), () => show_message(message))
 }
 
-pub fn show_message(message: Message) {
+fn show_message(message: Message) {
   ui.text(message.text, style: message.tone.style, align: :center)
 }
 
@@ -70,4 +72,44 @@ pub fn not_sure(positions: Size) -> Message {
   Message {
     text: "Not sure. I tried {positions.with_commas()} positions without a win, and gave up.",
   }
+}
+
+// Adds the warning below a game's screen.
+pub fn show_not_saved(problem: FileError) {
+  ui.with_size(height: :fit, (columns, _) => show_message(not_saved(problem, columns)))
+}
+
+pub fn not_saved(problem: FileError, columns: Size) -> Message {
+  text = fit_path(
+    problem.path,
+    message_rows * columns,
+    path => warning(FileError { ..problem, path }, columns),
+    warning => tui.wrap([tui.Run { text: warning }], columns).size <= message_rows,
+  )
+
+  Message { text, tone: :bad }
+}
+
+// A reason that would be split between two rows starts the second.
+fn warning(problem: FileError, columns: Size) -> Text {
+  text = "Not saved: {problem.message()}"
+  start = text.strip_suffix(" {problem.reason()}") else return text
+  is_split = tui.display_width(start) <= columns < tui.display_width(text)
+  if is_split { "{start}\n{problem.reason()}" } else { text }
+}
+
+// Words a text around the path, which loses as much of its beginning as it must for the text to
+// fit. It's given no more than `max_columns`.
+pub fn fit_path(
+  path: Str,
+  max_columns: Size,
+  word: fn(Str) -> Text,
+  fits: fn(Str) -> Bool,
+) -> Text {
+  for columns in reverse 2..=max_columns {
+    text = word(unicode.truncate_start(path, columns))
+    if fits(text) { return text }
+  }
+
+  word("…")
 }

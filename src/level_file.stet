@@ -1,37 +1,8 @@
 // Reads and saves the files that hold levels.
 import io
-import system
 import ./drawing
 import ./level { Level }
-
-// The largest drawing has under 600 bytes, so this leaves plenty for indents and blank lines.
-const max_bytes = 1 << 20
-
-// A LogLine drops the end of any longer text that it quotes.
-const max_quoted_bytes = 1000
-
-pub data FileError { path: Text, problem: Problem }
-pub type Problem = disk(system.FsError) | bad_drawing(drawing.ParseError) | changed
-
-pub fn FileError.reason(self) -> LogLine {
-  match @problem {
-    :disk(reason) => "{reason}"
-    :bad_drawing(e) => "line {e.line_number}: {e.problem.message}"
-    :changed => "somebody else has changed it"
-  }
-}
-
-// It has the whole path, however long that is.
-pub fn FileError.message(self) -> LogLine {
-  match @problem {
-    _ if @path.size > max_quoted_bytes => "{system.unquoted_line(@path)}: {@reason()}"
-    :disk(_) => "{@path}: {@reason()}"
-    :bad_drawing(_) => "{@path}, {@reason()}"
-    :changed => "somebody else has changed {@path}"
-  }
-}
-
-fn disk_error(e: io.Error) -> FileError { FileError { path: e.path, problem: :disk(e.reason) } }
+import ./text_file { FileError }
 
 // A file that's being edited.
 pub type LevelFile {
@@ -45,14 +16,15 @@ pub type LevelFile {
   claim @level.is_tidy()
 
 pub fn read(path: Path) -> Level {
-  parse(path, io.read(path, max_bytes) catch e { fail disk_error(e) })
+  parse(path, io.read(path, text_file.max_bytes) catch e { fail text_file.disk_error(e) })
 }
 
 // A missing file stands for `blank`, and isn't made until there's something else to save.
 pub fn LevelFile.open(path: Path, blank: Level) -> LevelFile {
   proved require blank.is_tidy()
 
-  contents = read_if_there(path) else return LevelFile { path, contents: none, level: blank }
+  contents = text_file.read_if_there(path)
+    else return LevelFile { path, contents: none, level: blank }
   LevelFile { path, level: parse(path, contents), contents }
 }
 
@@ -69,7 +41,7 @@ pub fn LevelFile.save(edit self, level: Level) {
   if level == @level and @is_intact() { return }
   contents = drawing.draw(level).into_bytes()
   proof drawing.a_level_reads_back(level)
-  io.update(@path, max_bytes, wait: 1s, found => {
+  io.update(@path, text_file.max_bytes, wait: 1s, found => {
     is_own = found == @contents or @unconfirmed.any(tried => found == tried)
     if not is_own and found != contents {
       fail FileError { path: @path.display(), problem: :changed }
@@ -78,7 +50,7 @@ pub fn LevelFile.save(edit self, level: Level) {
     copy contents
   }) catch io.Error(e) {
     @unconfirmed.push_unique(contents)
-    fail disk_error(e)
+    fail text_file.disk_error(e)
   }
 
   (@contents, @level, @unconfirmed) = (contents, level, [])
@@ -87,23 +59,9 @@ pub fn LevelFile.save(edit self, level: Level) {
 // Says whether the file still gives the level that was last read or saved. A save that reported a
 // failure doesn't count, since it may not survive a power cut.
 fn LevelFile.is_intact(self) -> Bool {
-  found = read_if_there(@path) else return @contents is none
+  found = text_file.read_if_there(@path) else return @contents is none
   level = drawing.parse(found) catch _ { return false }
   level == @level and not @unconfirmed.has(found)
-}
-
-fn read_if_there(path: Path) -> List<u8>? {
-  {
-    // A pipe can't be saved to, and reading it again would wait forever.
-    if io.stat(path) is some(stat) and stat.kind is not :file | :folder {
-      fail io.error(path, :not_file)
-    }
-
-    io.read(path, max_bytes)
-  } catch e {
-    if e.reason is not :missing { fail disk_error(e) }
-    return none
-  }
 }
 
 fn parse(path: Path, contents: [u8]) -> Level {

@@ -11,9 +11,10 @@ import ./editor { Editor }
 import ./generate { LevelNumber }
 import ./layout
 import ./level { Level }
-import ./level_file { FileError, LevelFile }
+import ./level_file { LevelFile }
 import ./play { Play }
 import ./search
+import ./text_file { FileError }
 import ./tour { Tour }
 
 // Tilt a tray to sort its seeds into their cups.
