@@ -14,8 +14,8 @@ import ./tray { Divider, Length, Tray }
 // Each square takes three characters, and the divider before it one more.
 const square_width = 4
 
-const byte_order_mark = "\u{feff}"
-const non_breaking_space = "\u{a0}"
+pub const byte_order_mark = "\u{feff}"
+pub const non_breaking_space = "\u{a0}"
 
 pub table Problem   | message: LogLine {
   strange_character | "this line has a strange character"

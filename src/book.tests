@@ -1,0 +1,65 @@
+import random
+import ./model
+
+const ann = "ANN,set 1 level 2,alone,left down right"
+
+fn lines_in(contents: [u8]) -> List<(Size, Text)>? {
+  (try parse(contents)).lines.map(line => (line.number, line_for(line.entry)))
+}
+
+test "a book may have a mark, non-breaking spaces, Windows line ends and blank lines" {
+  plain = "\r\n {heading} \r\n\r\n  {ann.lower_ascii()} \r\n"
+  contents = "\u{feff}" + plain.replace(" ", each(" ", "\u{a0}"))
+  expect lines_in(contents) == [(4, ann)] and parse(contents)?.malformed == []
+}
+
+test "a file with nothing in it is an empty book, and any other needs the heading" {
+  expect parse(each("", "\u{feff}", "\r\n \u{a0}\n")) == Book {}
+  expect parse(heading) == Book { has_heading: true }
+  expect parse(
+    each(ann, "seed tray scorebook", "{heading}s", "x\n{heading}", "\n\u{feff}{heading}")
+  ) is none
+}
+
+test "a malformed line is noted, and doesn't spoil the next" {
+  line = each(
+    heading,
+    "CAT,set 1 level 3,al",
+    "{ann},",
+    "{ann} sideways",
+    "ANN,set 1 level 2,alone,",
+    "ANN,set 1 level 2,quickly,left",
+    "ANN,set 1 level 0,alone,left",
+    "ANN,set 1 level 99999999999999999999,alone,left",
+    "ANN,level 2,alone,left",
+    "ANN,,alone,left",
+    "ANN,+---+---+/|( )  o |,alone,left",
+    "ANN,\u{feff}+---+---+/|( )  o |/+---+---+,alone,left",
+    "ZOË,set 1 level 2,alone,left",
+    ",set 1 level 2,alone,left",
+  )
+
+  contents = concat([heading, "\n", line, "\n", [0xff], "\n", ann])
+  expect lines_in(contents) == [(4, ann)] and parse(contents)?.malformed == [2, 3]
+}
+
+test "a challenge is written as its drawing, whatever its indent" {
+  expect lines_in("{heading}\nBEN,  +---+---+/  |( )  o |/  +---+---+,hinted,left")
+    == [(2, "BEN,+---+---+/|( )  o |/+---+---+,hinted,left")]
+}
+
+test "any entry reads back" (seed: u64, set: Int, number: LevelNumber, manner: Manner) {
+  var rng = random.new(seed)
+  entry = Entry {
+    player: Player.named("p{rng.below(1000)}") else panic("that's a name"),
+    place: each(Place.numbered(set, number), :challenge(model.random_level(edit rng))),
+    manner,
+    tilts: List.filled_by(rng.between(1, 9), _ => Direction.all[rng.below(4)]),
+  }
+
+  expect parse("{heading}\n{line_for(entry)}\n")?.lines == [Line { number: 2, entry }]
+}
+
+test "whatever follows the heading, it's still a book" (rest: List<u8>) {
+  expect parse(concat([heading, "\n", rest])) is not none
+}
