@@ -5,6 +5,7 @@ import io
 import screen_io { ScreenIo }
 import terminal
 import extra/term_ui as ui
+import ./book_file
 import ./draft
 import ./drawing
 import ./editor { Editor }
@@ -13,7 +14,9 @@ import ./layout
 import ./level { Level }
 import ./level_file { LevelFile }
 import ./play { Play }
+import ./score { Place }
 import ./search
+import ./standings
 import ./text_file { FileError }
 import ./tour { Tour }
 
@@ -26,6 +29,7 @@ type Command =
   | make(file: cli.File)          // make a level in the editor, or change one
   | generate(Pick)                // print a numbered level
   | solve(file: cli.File, Solve)  // print a shortest solution to a level
+  | scores(Scores)                // rank the players of a set, or of one level
 
 data Pick {
   level: LevelNumber = 1,         // the level's number, which sets how hard it is
@@ -36,9 +40,22 @@ data Solve {
   limit: search.Limit = search.usual_limit,  // give up after this many positions
 }
 
+data Scores {
+  book: cli.File,        // the club's scorebook
+  set: Int?,             // the set of levels, if it isn't 1
+  level: LevelNumber?,   // rank the bests on this level
+  challenge: cli.File?,  // rank the bests on a friend's level
+}
+  where challenge is none or (level is none and set is none),
+    "--challenge can't go with --level or --set"
+
 Options is cli.Cli { command as "COMMAND" }
 Pick is cli.Cli { level as "--level N", set as "--set N" }
 Solve is cli.Cli { limit as "--limit N" }
+
+Scores is cli.Cli {
+  book as "--book FILE", set as "--set N", level as "--level N", challenge as "--challenge FILE"
+}
 
 const exit_hopeless: u8 = 1
 const exit_error: u8 = 2
@@ -71,6 +88,31 @@ fn print_solution(level: Level, limit: search.Limit) -> u8 {
 
   io.write_stdout("{answer}\n")
   exit_code
+}
+
+// Returns none if the options don't name a level.
+fn named_place(set: Int?, level: LevelNumber?, challenge: cli.File?) -> Place? {
+  if challenge is some(file) { return :challenge(level_file.read(file.path())) }
+  :numbered(set else generate.usual_set, try level)
+}
+
+fn print_scores(options: Scores) -> u8 {
+  book = book_file.read(options.book.path())
+  scores = match named_place(options.set, options.level, options.challenge) {
+    some(place) => standings.level_table(book, place)
+    none => standings.set_table(book, options.set else generate.usual_set)
+  }
+
+  ignored = book.malformed.map(number => (number, "it's malformed"))
+    + scores.false_wins.map(number => (number, "its tilts don't win"))
+  for (number, reason) in ignored.sorted() {
+    io.print_error("seedtray: line {number} of the book doesn't count: {reason}")
+  }
+
+  io.write_stdout(
+    if scores.rows.is_empty() { "No wins yet.\n" } else { scores.rows.join("\n") + "\n" }
+  )
+  0
 }
 
 // Runs the view until the player leaves, puts the terminal back, and returns the exit code.
@@ -166,6 +208,7 @@ fn run(command: Command) -> u8 {
       0
     }
     :solve(file, options) => print_solution(level_file.read(file.path()), options.limit)
+    :scores(options) => print_scores(options)
   }
 }
 

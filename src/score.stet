@@ -30,6 +30,8 @@ pub fn Player.named(name: Str) -> Player? {
 // Says which level is meant. A challenge is known by its tray, seeds and cups.
 pub type Place = numbered(set: Int, number: LevelNumber) | challenge(Level)
 
+pub fn Place.is_in(self, set: Int) -> Bool { self is :numbered(own_set, _) and own_set == set }
+
 pub type Manner = alone | hinted
 
 // What somebody says that they did. Only `Referee.judge` can tell whether it's a win.
@@ -42,6 +44,8 @@ pub data Score { stars: Stars, tilts: Size }
 pub fn Score.beats(self, other: Score) -> Bool {
   @stars > other.stars or (@stars == other.stars and @tilts < other.tilts)
 }
+
+pub fn Score.is_new_best(self, best: Score?) -> Bool { @beats(best else return true) }
 
 pub fn Score.text(self) -> Text { "{stars(@stars)}, {layout.tilts(@tilts)}" }
 

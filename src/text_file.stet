@@ -10,13 +10,14 @@ pub const max_bytes = 1 << 20
 const max_quoted_bytes = 1000
 
 pub data FileError { path: Text, problem: Problem }
-pub type Problem = disk(system.FsError) | bad_drawing(drawing.ParseError) | changed
+pub type Problem = disk(system.FsError) | bad_drawing(drawing.ParseError) | changed | not_a_book
 
 pub fn FileError.reason(self) -> LogLine {
   match @problem {
     :disk(reason) => "{reason}"
     :bad_drawing(e) => "line {e.line_number}: {e.problem.message}"
     :changed => "somebody else has changed it"
+    :not_a_book => "it isn't a scorebook"
   }
 }
 
@@ -24,7 +25,7 @@ pub fn FileError.reason(self) -> LogLine {
 pub fn FileError.message(self) -> LogLine {
   match @problem {
     _ if @path.size > max_quoted_bytes => "{system.unquoted_line(@path)}: {@reason()}"
-    :disk(_) => "{@path}: {@reason()}"
+    :disk(_) | :not_a_book => "{@path}: {@reason()}"
     :bad_drawing(_) => "{@path}, {@reason()}"
     :changed => "somebody else has changed {@path}"
   }

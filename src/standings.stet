@@ -1,0 +1,81 @@
+// Works out who has won what, by playing a scorebook's lines through.
+import ./book { Book, Line }
+import ./score { Place, Player, Referee, Win }
+
+// What the lines for one level come to. A false win is given by its line's number.
+data Results { bests: Map<Player, Win>, false_wins: List<Size> }
+
+fn results(lines: [Line], referee: Referee) -> Results {
+  // Each best is a win of this level, from one of that player's own lines.
+  claim every player, best in result.bests {
+    best.entry.player == player and any line in lines { referee.judge(line.entry) == best }
+  }
+
+  // No win is overlooked, and none is better than its player's best.
+  claim every line in lines {
+    if referee.judge(line.entry) is some(win) {
+      result.bests.get(line.entry.player) is some(best) and not win.score.beats(best.score)
+    }
+  }
+
+  var bests = Map<Player, Win>(), false_wins = List<Size>()
+  for line in lines {
+    if referee.judge(line.entry) is some(win) {
+      if win.score.is_new_best(bests.get(line.entry.player)?.score) {
+        bests[line.entry.player] = win
+      }
+    } else if line.entry.place == referee.place {
+      false_wins.push(line.number)
+    }
+  }
+
+  Results { bests, false_wins }
+}
+
+pub data Table { rows: List<Text>, false_wins: List<Size> }
+
+pub fn level_table(book: Book, place: Place) -> Table {
+  Results { bests, false_wins } = results(book.lines, Referee.new(place))
+  standings = bests.map((player, best) => Standing {
+    player,
+    order: (-best.score.stars, best.score.tilts),
+    summary: best.score.text(),
+  })
+
+  Table { rows: ranked(standings), false_wins }
+}
+
+type Total { stars: Int = 0, levels: Int = 0 }
+
+pub fn set_table(book: Book, set: Int) -> Table {
+  var totals = Map<Player, Total>(), false_wins = List<Size>()
+  for place, lines in book.lines.group_by(line => line.entry.place) {
+    if not place.is_in(set) { continue }
+    found = results(lines, Referee.new(place))
+    false_wins.extend(found.false_wins)
+    for player, best in found.bests {
+      edit total = totals.get_or_insert(player, Total {})
+      total.stars += best.score.stars
+      total.levels += 1
+    }
+  }
+
+  standings = totals.map((player, total) => Standing {
+    player,
+    order: (-total.stars, 0),
+    summary: "{score.stars(total.stars)}, {total.levels.with_noun("level")}",
+  })
+
+  Table { rows: ranked(standings), false_wins }
+}
+
+// The lowest `order` comes first, and equal ones share a rank.
+type Standing { player: Player, order: (Int, Int), summary: Text }
+
+fn ranked(standings: [Standing]) -> List<Text> {
+  sorted = standings.sorted_by(standing => (standing.order, standing.player.name[..]))
+  sorted.map(standing => {
+    ahead = sorted.partition_point(other => other.order < standing.order)
+    "{ahead + 1}. {standing.player}: {standing.summary}"
+  })
+}
