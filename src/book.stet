@@ -75,3 +75,22 @@ pub fn line_for(entry: Entry) -> Text {
   tilts = entry.tilts.map(direction => direction.name).join(" ")
   "{entry.player},{place},{entry.manner.name},{tilts}"
 }
+
+// Adds a line at the end, after the heading if the book has none yet.
+pub fn with_line(contents: [u8], has_heading: Bool, line: Str) -> List<u8> {
+  // Every line that was there is still there, whole, and has the same number.
+  claim result.starts_with(contents)
+  claim every at, kept in contents.parts('\n') {
+    kept.is_empty() or result.parts('\n').get(at) == kept
+  }
+
+  // Somebody's editor may have left the last line open.
+  is_open = not contents.is_empty() and not contents.ends_with("\n")
+  concat([
+    contents,
+    if is_open { "\n" } else { "" },
+    if has_heading { "" } else { "{heading}\n" },
+    line,
+    "\n",
+  ])
+}

@@ -10,11 +10,12 @@ import ./draft
 import ./drawing
 import ./editor { Editor }
 import ./generate { LevelNumber }
+import ./grid { Direction }
 import ./layout
 import ./level { Level }
 import ./level_file { LevelFile }
 import ./play { Play }
-import ./score { Place }
+import ./score { Entry, Place, Player, Referee }
 import ./search
 import ./standings
 import ./text_file { FileError }
@@ -29,6 +30,7 @@ type Command =
   | make(file: cli.File)          // make a level in the editor, or change one
   | generate(Pick)                // print a numbered level
   | solve(file: cli.File, Solve)  // print a shortest solution to a level
+  | enter(tilts: Tilts, Enter)    // put a friend's solution in the scorebook
   | scores(Scores)                // rank the players of a set, or of one level
 
 data Pick {
@@ -39,6 +41,18 @@ data Pick {
 data Solve {
   limit: search.Limit = search.usual_limit,  // give up after this many positions
 }
+
+type Tilts = List<Direction> where it.size > 0
+
+data Enter {
+  book: cli.File,        // the club's scorebook
+  player: Player,        // whose solution it is
+  set: Int?,             // the set of levels, if it isn't 1
+  level: LevelNumber?,   // the numbered level that it wins
+  challenge: cli.File?,  // the friend's level that it wins
+}
+  where (level is none) != (challenge is none), "give either --level or --challenge",
+    challenge is none or set is none, "--challenge can't go with --set"
 
 data Scores {
   book: cli.File,        // the club's scorebook
@@ -53,11 +67,20 @@ Options is cli.Cli { command as "COMMAND" }
 Pick is cli.Cli { level as "--level N", set as "--set N" }
 Solve is cli.Cli { limit as "--limit N" }
 
+Enter is cli.Cli {
+  book as "--book FILE",
+  player as "--player NAME",
+  set as "--set N",
+  level as "--level N",
+  challenge as "--challenge FILE"
+}
+
 Scores is cli.Cli {
   book as "--book FILE", set as "--set N", level as "--level N", challenge as "--challenge FILE"
 }
 
 const exit_hopeless: u8 = 1
+const exit_not_a_win: u8 = 1
 const exit_error: u8 = 2
 const exit_undecided: u8 = 3
 const exit_interrupted: u8 = 130
@@ -94,6 +117,30 @@ fn print_solution(level: Level, limit: search.Limit) -> u8 {
 fn named_place(set: Int?, level: LevelNumber?, challenge: cli.File?) -> Place? {
   if challenge is some(file) { return :challenge(level_file.read(file.path())) }
   :numbered(set else generate.usual_set, try level)
+}
+
+fn enter_solution(tilts: Tilts, options: Enter) -> u8 {
+  place = named_place(options.set, options.level, options.challenge)
+    else panic("the options have to name a level")
+  book = book_file.open(options.book.path())
+  referee = Referee.new(place)
+  win = referee.judge(Entry { player: options.player, place, manner: :alone, tilts }) else {
+    io.write_stdout("Not a win.\n")
+    return exit_not_a_win
+  }
+
+  // This syncs the book even if it adds nothing, in case an earlier try failed just short of that.
+  is_new = book_file.save(options.book.path(), referee, win, wait: forever) catch e {
+    // A book that can't be written is only a failure if there was something to add.
+    if win.score.is_new_best(standings.best_of(book, referee, options.player)) { fail e }
+    false
+  }
+
+  verdict = if is_new { "New best." } else { "Not a new best." }
+  io.write_stdout(
+    "Won in {layout.tilts(win.score.tilts)}: {score.stars(win.score.stars)}. {verdict}\n"
+  )
+  0
 }
 
 fn print_scores(options: Scores) -> u8 {
@@ -208,6 +255,7 @@ fn run(command: Command) -> u8 {
       0
     }
     :solve(file, options) => print_solution(level_file.read(file.path()), options.limit)
+    :enter(tilts, options) => enter_solution(tilts, options)
     :scores(options) => print_scores(options)
   }
 }

@@ -1,6 +1,6 @@
 // Works out who has won what, by playing a scorebook's lines through.
 import ./book { Book, Line }
-import ./score { Place, Player, Referee, Win }
+import ./score { Place, Player, Referee, Score, Win }
 
 // What the lines for one level come to. A false win is given by its line's number.
 data Results { bests: Map<Player, Win>, false_wins: List<Size> }
@@ -30,6 +30,11 @@ fn results(lines: [Line], referee: Referee) -> Results {
   }
 
   Results { bests, false_wins }
+}
+
+pub fn best_of(book: Book, referee: Referee, player: Player) -> Score? {
+  own_lines = book.lines.filter(line => line.entry.player == player)
+  results(own_lines, referee).bests.get(player)?.score
 }
 
 pub data Table { rows: List<Text>, false_wins: List<Size> }

@@ -3,14 +3,21 @@ import io
 import system
 import ./drawing
 
-// The largest drawing has under 600 bytes, so this leaves plenty for indents and blank lines.
+// The largest drawing has under 600 bytes, so this leaves plenty for indents and blank lines. A
+// scorebook has the same limit.
 pub const max_bytes = 1 << 20
 
 // A LogLine drops the end of any longer text that it quotes.
 const max_quoted_bytes = 1000
 
 pub data FileError { path: Text, problem: Problem }
-pub type Problem = disk(system.FsError) | bad_drawing(drawing.ParseError) | changed | not_a_book
+
+pub type Problem =
+  | disk(system.FsError)
+  | bad_drawing(drawing.ParseError)
+  | changed
+  | not_a_book
+  | full_book
 
 pub fn FileError.reason(self) -> LogLine {
   match @problem {
@@ -18,6 +25,7 @@ pub fn FileError.reason(self) -> LogLine {
     :bad_drawing(e) => "line {e.line_number}: {e.problem.message}"
     :changed => "somebody else has changed it"
     :not_a_book => "it isn't a scorebook"
+    :full_book => "the book is too full"
   }
 }
 
@@ -25,7 +33,7 @@ pub fn FileError.reason(self) -> LogLine {
 pub fn FileError.message(self) -> LogLine {
   match @problem {
     _ if @path.size > max_quoted_bytes => "{system.unquoted_line(@path)}: {@reason()}"
-    :disk(_) | :not_a_book => "{@path}: {@reason()}"
+    :disk(_) | :not_a_book | :full_book => "{@path}: {@reason()}"
     :bad_drawing(_) => "{@path}, {@reason()}"
     :changed => "somebody else has changed {@path}"
   }

@@ -1,0 +1,17 @@
++---+---+---+---+---+---+---+---+
+|         O     :[O]    :       |
++   +   +   +   +---+   +---+---+
+|       |   |   |[ ]|[ ]        |
++...+...+   +   +   +   +---+   +
+|[ ] ( ) ( )  O         : O   o |
++   +---+   +   +   +   +   +   +
+|[ ] [ ] [ ] [ ]                |
++---+   +   +   +   +   +---+   +
+|[O]      O   O     :[O] ( )    |
++   +   +...+---+   +   +   +   +
+|   |[ ]  O     :[O] [ ]        |
++   +   +   +...+   +---+   +---+
+|     O : O :[ ] [ ] [o]      O |
++   +   +   +   +   +   +   +   +
+|     O :     O   O :[O]  o :   |
++---+---+---+---+---+---+---+---+
