@@ -18,13 +18,21 @@ pub table Tone | style: Style {
 
 pub data Message { text: Text, tone: Tone = :plain }
 
-// `keys` has each key's name and what it does.
-pub fn show(heading: Str, level: Level, cursor: Square?, keys: [(Str, Str)], message: Message) {
+// `keys` has each key's name and what it does. `notes` are rows at the top of the sidebar.
+pub fn show(
+  heading: Str,
+  level: Level,
+  cursor: Square?,
+  keys: [(Str, Str)],
+  message: Message,
+  notes: [Text] = [],
+) {
   ui.label(heading, style: Style { bold: true }, align: :center)
   ui.row(height: :fill, gap: 1, () => {
     ui.canvas((edit frame) => picture.paint(edit frame, level, cursor))
     ui.column(width: :fixed(sidebar_columns), () => {
       ui.spacer()
+      for note in notes { ui.label(note, style: Style { bold: true }) }
       ui.canvas(
         height: :fixed(picture.legend_rows + 1),
         (edit frame) => picture.paint_legend(edit frame),

@@ -16,6 +16,7 @@ import ./level { Level }
 import ./level_file { LevelFile }
 import ./play { Play }
 import ./score { Entry, Place, Player, Referee }
+import ./scorekeeper { Scorekeeper }
 import ./search
 import ./standings
 import ./text_file { FileError }
@@ -25,13 +26,25 @@ import ./tour { Tour }
 data Options { command: Command? }
 
 type Command =
-  | play(Pick)                    // play the numbered levels (the default)
-  | challenge(file: cli.File)     // play a friend's level
-  | make(file: cli.File)          // make a level in the editor, or change one
-  | generate(Pick)                // print a numbered level
-  | solve(file: cli.File, Solve)  // print a shortest solution to a level
-  | enter(tilts: Tilts, Enter)    // put a friend's solution in the scorebook
-  | scores(Scores)                // rank the players of a set, or of one level
+  | play(Numbered)                        // play the numbered levels (the default)
+  | challenge(file: cli.File, Challenge)  // play a friend's level
+  | make(file: cli.File)                  // make a level in the editor, or change one
+  | generate(Pick)                        // print a numbered level
+  | solve(file: cli.File, Solve)          // print a shortest solution to a level
+  | enter(tilts: Tilts, Enter)            // put a friend's solution in the scorebook
+  | scores(Scores)                        // rank the players of a set, or of one level
+
+data Numbered {
+  level: LevelNumber = 1,         // the level's number, which sets how hard it is
+  set: Int = generate.usual_set,  // any other number gives a different set of levels
+  book: cli.File? = none,         // keep your bests in this scorebook
+  player: Player? = none,         // your name in the scorebook
+} where (book is none) == (player is none), "--book and --player go together"
+
+data Challenge {
+  book: cli.File?,  // keep your best in this scorebook
+  player: Player?,  // your name in the scorebook
+} where (book is none) == (player is none), "--book and --player go together"
 
 data Pick {
   level: LevelNumber = 1,         // the level's number, which sets how hard it is
@@ -64,6 +77,12 @@ data Scores {
     "--challenge can't go with --level or --set"
 
 Options is cli.Cli { command as "COMMAND" }
+
+Numbered is cli.Cli {
+  level as "--level N", set as "--set N", book as "--book FILE", player as "--player NAME"
+}
+
+Challenge is cli.Cli { book as "--book FILE", player as "--player NAME" }
 Pick is cli.Cli { level as "--level N", set as "--set N" }
 Solve is cli.Cli { limit as "--limit N" }
 
@@ -178,22 +197,39 @@ fn run_on_screen<S: Copy + Owned>(
   if ending is :quit { 0 } else { exit_interrupted }
 }
 
-fn play_numbered(pick: Pick) -> u8 {
-  var state = Tour.new(pick.set, pick.level)
+// A game on the screen, which has a scorekeeper if there's a book.
+type Sitting<G> { game: G, keeper: Scorekeeper? }
+
+fn keeper_for(book: cli.File?, player: Player?, place: Place) -> Scorekeeper? {
+  path = (try book).path()
+  Scorekeeper.new(path, book_file.open(path), try player, place)
+}
+
+fn play_numbered(options: Numbered) -> u8 {
+  game = Tour.new(options.set, options.level)
+  var sitting = Sitting { keeper: keeper_for(options.book, options.player, game.place()), game }
   exit_code = run_on_screen(
-    edit state,
-    (edit draft, edit provider) => with ui.View = edit provider { tour.show(edit draft) },
+    edit sitting,
+    (edit state, edit provider) => with ui.View = edit provider {
+      tour.show(edit state.game, state.keeper?.card())
+      if edit state.keeper is some(keeper) { keeper.watch(state.game.place(), state.game.current) }
+    },
   )
 
-  Console.print("To carry on: seedtray play {state.bookmark()}")
+  Console.print("To carry on: seedtray play {sitting.game.bookmark()}")
   exit_code
 }
 
-fn play_challenge(level: Level) -> u8 {
-  var state = Play.new("Challenge", level)
-  run_on_screen(edit state, (edit draft, edit provider) => with ui.View = edit provider {
+fn play_challenge(level: Level, options: Challenge) -> u8 {
+  var sitting = Sitting {
+    game: Play.new("Challenge", level),
+    keeper: keeper_for(options.book, options.player, :challenge(level)),
+  }
+
+  run_on_screen(edit sitting, (edit state, edit provider) => with ui.View = edit provider {
     if layout.is_letter_pressed('q') { ui.quit() }
-    play.show(edit draft, [("q", "quit")])
+    play.show(edit state.game, [("q", "quit")], state.keeper?.card())
+    if edit state.keeper is some(keeper) { keeper.watch(:challenge(level), state.game) }
   })
 }
 
@@ -247,8 +283,8 @@ fn run(command: Command) -> u8 {
   claim never uses files except [io.read, io.update, io.stat]
 
   match command {
-    :play(pick) => play_numbered(pick)
-    :challenge(file) => play_challenge(level_file.read(file.path()))
+    :play(options) => play_numbered(options)
+    :challenge(file, options) => play_challenge(level_file.read(file.path()), options)
     :make(file) => make_level(file)
     :generate(pick) => {
       io.write_stdout(drawing.draw(generate.generate(pick.set, pick.level).level))
@@ -264,7 +300,7 @@ fn main() -> u8 {
   // Much of a search's time would otherwise go on faults of fresh memory.
   cores.use_huge_pages()
   options = cli.read<Options>("seedtray") catch e { return cli.report(e) }
-  run(options.command else :play(Pick {})) catch e {
+  run(options.command else :play(Numbered {})) catch e {
     match e {
       Failure(failure) => io.report(exit_error, "seedtray: {failure.message}")
       FileError(failure) => io.report(exit_error, "seedtray: {failure.message()}")

@@ -560,13 +560,14 @@ test "a false win in the book doesn't stand in the way of a real one" with scena
 // It can be won, but its search gives up first.
 const hard: [u8] = embed "../test/hard.txt"
 
+const hard_tilts = "down right down left up left down right down left down left down right "
+  + "left up left down left up left up right up left up left up "
+  + "right up right left down right down right up left"
+
 test "a win earns two stars where the search gives up" with scenarios {
   with_levels(() => {
     scenarios.write_file("hard", hard)
-    tilts = "down right down left up left down right down left down left down right "
-      + "left up left down left up left up right up left up left up "
-      + "right up right left down right down right up left"
-    expect enter("Zed9", "--challenge hard {tilts}")
+    expect enter("Zed9", "--challenge hard {hard_tilts}")
       == printed("Won in 38 tilts: 2 stars. New best.")
   })
 }
@@ -641,5 +642,94 @@ test "a kill, a power cut or a failing disk leaves the book as it was, or with t
   with_levels(() => {
     expect enter("Ann", "--level 1 left down up").exit_code == 0
     scenarios.check_all_or_nothing("enter --book club --player Ann --level 1 left up")
+  })
+}
+
+fn play_as(player: Str, command: Str) -> HostProcess {
+  app = start_command("{command} --book club --player {player}", has_terminal: true)
+  press(app, "", "Player: {player.upper_ascii()}")
+  app
+}
+
+test "each new best is shown, and is saved before the next key" with scenarios {
+  with_levels(() => {
+    app = play_as("ann", "play")
+    press(app, "", "no win yet")
+    press(app, "asw", "You earn 2 stars.")
+    press(app, "u", "Tilt the tray until")
+    expect screen(app).contains("2 stars, 3 tilts") and not screen(app).contains("You earn")
+
+    // An equal win, a better one that's left at once, and a win of the next level.
+    press(app, "wrawnasd", "You earn 3 stars.")
+    expect screen(app).contains("3 stars, 3 tilts")
+    press(app, "p", "3 stars, 2 tilts")
+    app.signal(:kill)
+    expect scenarios.read_file("club") == """
+      Seed tray scorebook
+      ANN,set 1 level 1,alone,left down up
+      ANN,set 1 level 1,alone,left up
+      ANN,set 1 level 2,alone,left down right
+
+      """
+  })
+}
+
+test "a hint counts until the level is opened again, whatever is undone" with scenarios {
+  with_levels(() => {
+    app = play_as("ann", "play")
+    press(app, each("haw", "aHuaw", "hraw", "hpaw"), "You earn 1 star.")
+    press(app, "npawh", "You earn 3 stars.")
+    press(app, "uw", "You earn 1 star.")
+    expect screen(app).contains("3 stars, 2 tilts")
+    expect scenarios.read_file("club")
+      == "{heading}ANN,set 1 level 1,hinted,left up\nANN,set 1 level 1,alone,left up\n"
+  })
+}
+
+test "a challenge is scored too, and h counts even where it shows nothing new" with scenarios {
+  with_levels(() => {
+    scenarios.write_file("hard", hard)
+    app = play_as("Zed9", "challenge hard")
+    press(app, "", "Not sure")
+    keys = hard_tilts.words().map(word => {
+      "{layout.letter_key(Direction.from_name(word) else panic("that's a tilt"))}"
+    })
+
+    (first_key, reward) = each(("", "2 stars"), ("h", "1 star"))
+    press(app, first_key + keys.join(""), "You earn {reward}.")
+    expect run_command("scores --book club --challenge hard")
+      == printed("1. ZED9: {reward}, 38 tilts")
+  })
+}
+
+test "a level that starts solved earns nothing" with scenarios {
+  with_levels(() => {
+    app = play_as("ann", "challenge done")
+    app.type_text("adq")
+    expect app.wait_for_exit(1s) == 0 and scenarios.read_file("club") is none
+  })
+}
+
+test "a game goes by what's in the book now, whoever has changed it" with scenarios {
+  with_levels(() => {
+    app = play_as("ann", "play")
+    expect enter("Ann", "--level 1 left up").exit_code == 0
+    press(app, "asw", "You earn 2 stars.")
+    expect screen(app).contains("3 stars, 2 tilts")
+    expect scenarios.read_file("club") == "{heading}ANN,set 1 level 1,alone,left up\n"
+
+    scenarios.write_file("club", heading)
+    press(app, "uw", "2 stars, 3 tilts")
+    expect scenarios.read_file("club") == "{heading}ANN,set 1 level 1,alone,left down up\n"
+  })
+}
+
+test "a game needs both a scorebook and a player, or neither" with scenarios {
+  with_levels(() => {
+    options =
+      each("--book club", "--player Ann", "--book club --player A.", "--book done --player Ann")
+    app = start_command("{each("play", "challenge easy")} {options}", has_terminal: true)
+    expect app.wait_for_exit(1s) == 2 and scenarios.read_file("done") == "+---+\n|(o)|\n+---+\n"
+    expect app.terminal_output().contains("isn't a scorebook") == options.contains("done")
   })
 }

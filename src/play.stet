@@ -4,6 +4,7 @@ import ./game { Game, Hint }
 import ./grid { Direction, Layer }
 import ./layout { Message, is_letter_pressed, tilts }
 import ./level { Level }
+import ./score { Manner, Player, Score }
 import ./search { takes_at_least }
 import ./tilt { Slope }
 
@@ -21,6 +22,8 @@ pub type Play {
   // It's kept until the seeds move, so that holding the key down doesn't repeat the search.
   hint: Hint? = none,
   slide: Slide? = none,
+  // How a win would count.
+  pub readonly manner: Manner = :alone,
 }
   // The best possible score can be had from the level's start, and no better one can.
   claim if @fewest is some(fewest) {
@@ -44,11 +47,21 @@ pub fn Play.new(title: Str, level: Level) -> Play {
   }
 }
 
+// What's shown when there's a scorebook. `win` is the score of the win that's on the tray.
+pub data Card { player: Player, best: Score?, win: Score? }
+
+fn Card.notes(self) -> List<Text> {
+  ["Player: {@player}", "Your best on this level:", @best?.text() else "no win yet", ""]
+}
+
 const own_keys = [("←↑↓→", "tilt (or w a s d)"), ("h", "hint"), ("u", "undo"), ("r", "restart")]
 
 // `more_keys` are those that the caller handles.
-pub fn show(edit play: Play, more_keys: [(Str, Str)]) {
+pub fn show(edit play: Play, more_keys: [(Str, Str)], card: Card? = none) {
   claim play.game.after(0) == (old play).game.after(0)
+
+  // Nothing that a player does takes a hint back.
+  claim if old play.manner == :hinted { play.manner == :hinted }
 
   for direction in Direction.all {
     if ui.is_pressed(layout.arrow_key(direction))
@@ -57,7 +70,11 @@ pub fn show(edit play: Play, more_keys: [(Str, Str)]) {
     }
   }
 
-  if is_letter_pressed('h') and play.hint is none { play.hint = play.game.hint() }
+  if is_letter_pressed('h') {
+    play.manner = :hinted
+    if play.hint is none { play.hint = play.game.hint() }
+  }
+
   if is_letter_pressed('u') and play.game.undo() { (play.hint, play.slide) = (none, none) }
   if is_letter_pressed('r') {
     play.game.restart()
@@ -67,7 +84,8 @@ pub fn show(edit play: Play, more_keys: [(Str, Str)]) {
   if play.slide is not none and ui.every("slide", frame_time) { play.animate() }
 
   shown = Level { ..play.game.level, seeds: play.slide?.shown else play.game.level.seeds }
-  layout.show(play.heading(), shown, none, own_keys[..] + more_keys, play.message())
+  keys = own_keys[..] + more_keys
+  layout.show(play.heading(), shown, none, keys, play.message(card?.win), card?.notes() else [])
 }
 
 fn Play.tilt(edit self, direction: Direction) {
@@ -104,11 +122,12 @@ fn Play.heading(self) -> Text {
   "{@title}    Tilts: {@game.past.size}{best}"
 }
 
-fn Play.message(self) -> Message {
+fn Play.message(self, win: Score?) -> Message {
   used = @game.past.size
   if @game.is_won() and @slide is none {
     praise = if @is_unbeatable() { "Nobody can beat that!" } else { "Well done!" }
-    return Message { text: "★ All sorted in {tilts(used)}. {praise} ★", tone: :good }
+    reward = if win is some(won) { "\nYou earn {score.stars(won.stars)}." } else { "" }
+    return Message { text: "★ All sorted in {tilts(used)}. {praise} ★{reward}", tone: :good }
   }
 
   hint = @hint

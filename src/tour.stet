@@ -2,10 +2,11 @@
 import extra/term_ui as ui
 import ./generate { LevelNumber }
 import ./layout { is_letter_pressed }
-import ./play { Play }
+import ./play { Card, Play }
+import ./score { Place }
 import ./search
 
-pub type Tour { set: Int, number: LevelNumber, current: Play }
+pub type Tour { set: Int, number: LevelNumber, pub readonly current: Play }
   // A numbered level can be won, and its hints are never unsure.
   claim not search.is_hopeless(@current.game.after(0)) and search.is_small(@current.game.after(0))
 
@@ -13,14 +14,17 @@ pub fn Tour.new(set: Int, number: LevelNumber) -> Tour {
   Tour { set, number, current: Play.new("Level {number}", generate.generate(set, number).level) }
 }
 
-pub fn show(edit tour: Tour) {
+pub fn show(edit tour: Tour, card: Card?) {
   if is_letter_pressed('n') or (tour.is_solved() and ui.is_pressed(:enter)) { tour.skip(1) }
   if is_letter_pressed('p') { tour.skip(-1) }
   if is_letter_pressed('q') { ui.quit() }
 
   next_key = if tour.is_solved() { "Enter" } else { "n" }
-  play.show(edit tour.current, [(next_key, "next level"), ("p", "previous level"), ("q", "quit")])
+  keys = [(next_key, "next level"), ("p", "previous level"), ("q", "quit")]
+  play.show(edit tour.current, keys, card)
 }
+
+pub fn Tour.place(self) -> Place { :numbered(@set, @number) }
 
 fn Tour.is_solved(self) -> Bool { @current.game.level.is_solved() }
 
