@@ -109,6 +109,9 @@ const time_to_stop = 5s
 
 const save_interval = 250ms
 
+// How long the last try at saving a best may wait for its turn.
+const wait_on_leaving = 2s
+
 type Failure { message: LogLine }
 
 fn print_solution(level: Level, limit: search.Limit) -> u8 {
@@ -205,6 +208,15 @@ fn keeper_for(book: cli.File?, player: Player?, place: Place) -> Scorekeeper? {
   Scorekeeper.new(path, book_file.open(path), try player, place)
 }
 
+// Tries once more to save any bests, and prints those that it can't.
+fn Sitting.save_or_print(edit self) {
+  edit keeper = @keeper else return
+  keeper.try_to_save(wait_on_leaving)
+  problem = keeper.problem else return
+  for line in keeper.unsaved_lines() { Console.print(line) }
+  fail Failure { message: "the lines that aren't saved are printed above: {problem.message()}" }
+}
+
 fn play_numbered(options: Numbered) -> u8 {
   game = Tour.new(options.set, options.level)
   var sitting = Sitting { keeper: keeper_for(options.book, options.player, game.place()), game }
@@ -214,9 +226,13 @@ fn play_numbered(options: Numbered) -> u8 {
       tour.show(edit state.game, state.keeper?.card())
       if edit state.keeper is some(keeper) { keeper.watch(state.game.place(), state.game.current) }
     },
-  )
+  ) catch failure {
+    sitting.save_or_print()
+    fail failure
+  }
 
   Console.print("To carry on: seedtray play {sitting.game.bookmark()}")
+  sitting.save_or_print()
   exit_code
 }
 
@@ -226,11 +242,20 @@ fn play_challenge(level: Level, options: Challenge) -> u8 {
     keeper: keeper_for(options.book, options.player, :challenge(level)),
   }
 
-  run_on_screen(edit sitting, (edit state, edit provider) => with ui.View = edit provider {
-    if layout.is_letter_pressed('q') { ui.quit() }
-    play.show(edit state.game, [("q", "quit")], state.keeper?.card())
-    if edit state.keeper is some(keeper) { keeper.watch(:challenge(level), state.game) }
-  })
+  exit_code = run_on_screen(
+    edit sitting,
+    (edit state, edit provider) => with ui.View = edit provider {
+      if layout.is_letter_pressed('q') { ui.quit() }
+      play.show(edit state.game, [("q", "quit")], state.keeper?.card())
+      if edit state.keeper is some(keeper) { keeper.watch(:challenge(level), state.game) }
+    },
+  ) catch failure {
+    sitting.save_or_print()
+    fail failure
+  }
+
+  sitting.save_or_print()
+  exit_code
 }
 
 type Workbench { editor: Editor, file: LevelFile }

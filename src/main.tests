@@ -1,7 +1,10 @@
 // These tests run the real main on a simulated machine.
 import random
+import sim
 import extra/tui
 import server/scenarios { CommandResult, HostProcess, becomes_true, run_command, start_command }
+import ./grid
+import ./tray
 
 const rim = "+---+---+---+---+"
 
@@ -617,10 +620,14 @@ test "a book can be filled to a megabyte, and no further" with scenarios {
   })
 }
 
+fn set_free_bytes(count: Size) {
+  scenarios.main_host().edit_disk((edit disk) => disk.free_bytes = count)
+}
+
 test "a new best isn't announced unless it's saved" with scenarios {
   with_levels(() => {
     expect enter("Ben", "--level 1 left up").exit_code == 0
-    scenarios.main_host().edit_disk((edit disk) => disk.free_bytes = 0)
+    set_free_bytes(0)
     expect enter("Ann", "--level 1 left up")
       == CommandResult { exit_code: 2, stderr: "seedtray: \"club\": the disk is full\n" }
     expect enter("Ben", "--level 1 left up") == printed("Won in 2 tilts: 3 stars. Not a new best.")
@@ -731,5 +738,126 @@ test "a game needs both a scorebook and a player, or neither" with scenarios {
     app = start_command("{each("play", "challenge easy")} {options}", has_terminal: true)
     expect app.wait_for_exit(1s) == 2 and scenarios.read_file("done") == "+---+\n|(o)|\n+---+\n"
     expect app.terminal_output().contains("isn't a scorebook") == options.contains("done")
+  })
+}
+
+const two_wins = "ANN,set 1 level 1,alone,left up\nANN,set 1 level 2,alone,left down right\n"
+
+test "a best that isn't saved is warned of on later levels too, until it is" with scenarios {
+  with_levels(() => {
+    app = play_as("ann", "play")
+    set_free_bytes(0)
+    for (keys, expected) in [("aw", "You earn"), ("n", "Level 2"), ("asdp", "3 stars, 2 tilts")] {
+      press(app, keys, expected)
+      expect screen(app).contains("Not saved: \"club\": the disk is full")
+    }
+
+    set_free_bytes(1 << 20)
+    expect becomes_true(1s, () => not screen(app).contains("Not saved"))
+    expect scenarios.read_file("club") == heading + two_wins
+    app.type_text("q")
+    expect app.wait_for_exit(1s) == 0
+  })
+}
+
+test "leaving tries once more, and then prints the unsaved lines" with scenarios {
+  with_levels(() => {
+    app = play_as("ann", "play")
+    set_free_bytes(0)
+    press(app, "awrawraswnasd", "3 stars, 3 tilts")
+    has_room = each(false, true)
+    if has_room { set_free_bytes(1 << 20) }
+    press(app, each("q", "\x03"), "To carry on")
+    expect (app.wait_for_exit(1s) == 2) == not has_room
+    expect screen(app).contains(two_wins) == not has_room
+    expect screen(app).count("ANN,") == if has_room { 0 } else { 2 }
+    expect (scenarios.read_file("club") == heading + two_wins) == has_room
+  })
+}
+
+test "a full book takes the lines that fit, and a win that's no better needs no room"
+    with scenarios {
+  with_levels(() => {
+    [short, long] = two_wins.lines() else panic("there are two")
+    scenarios.write_file("club", book_with_room(short.size + 1))
+    app = play_as("ann", "play --level 2")
+    press(app, "asd", "Not saved: \"club\": the book is too full")
+    press(app, "pawraw", "3 stars, 2 tilts")
+    press(app, "q", long)
+    expect app.wait_for_exit(1s) == 2 and not screen(app).contains(short)
+    expect scenarios.read_file("club") == book_with_room(short.size + 1) + "{short}\n"
+  })
+}
+
+test "a book that's replaced by something else during a game is left alone" with scenarios {
+  with_levels(() => {
+    app = play_as("ann", "challenge easy")
+    scenarios.write_file("club", "shopping list")
+    press(app, "a", "Not saved: \"club\": it isn't a scorebook")
+    press(app, "q", "ANN,{rim}/|( ):[ ]  o   O |/{rim},alone,left")
+    expect app.wait_for_exit(1s) == 2 and scenarios.read_file("club") == "shopping list"
+  })
+}
+
+test "it all fits beside a tray of any size, with a long name and a long path" (
+  width: tray.Length,
+  height: tray.Length,
+) with scenarios {
+  level = Level {
+    tray: tray.Tray.new(max(width, 2), height),
+    seeds: grid.Layer.new(0b10, 0),
+    cups: grid.Layer.new(0b01, 0),
+  }
+
+  with_levels(() => {
+    scenarios.write_file("mine", drawing.draw(level))
+    (name, path) = ("W".repeat(16), "missing/".repeat(30) + "club")
+    app = start_command("challenge mine --book {path} --player {name}", has_terminal: true)
+    press(app, "a", "You earn 3 stars.")
+    for part in [
+      name,
+      "3 stars, 1 tilt",
+      "Nobody can beat",
+      "Not saved",
+      "no such file or folder",
+    ] {
+      expect screen(app).contains(part)
+    }
+
+    expect ["┏", "┓", "┗", "┛", "goes in", "quit"].all(part => screen(app).contains(part))
+  })
+}
+
+test "children who win at the same moment all keep their bests, though one is killed"
+    with scenarios {
+  with_levels(() => {
+    names = ["ANN", "BEN", "CAT"]
+    apps = names.map(name => play_as(name, "play"))
+    operation = each(1..=60)
+    (_, killed) = sim.pause_at_file_operation(
+      operation,
+      1m,
+      () => {
+        apps[0].type_text("aw")
+        _ = becomes_true(1s, () => screen(apps[0]).contains("You earn"))
+      },
+      _ => {
+        for app in apps[1..] { app.type_text("aw") }
+        apps[0].signal(:kill)
+      },
+    )
+
+    // So no operation was left out.
+    if operation == 60 { expect killed is none }
+    for app in apps[1..] {
+      app.type_text("awq")
+      expect app.wait_for_exit(5s) == 0
+    }
+
+    scores = run_command("scores --book club")
+    expect scores.stderr == ""
+    for name in names[Int(killed is not none)..] {
+      expect scores.stdout.contains("{name}: 3 stars")
+    }
   })
 }
