@@ -18,6 +18,7 @@ import ./play { Play }
 import ./score { Entry, Place, Player, Referee }
 import ./scorekeeper { Scorekeeper }
 import ./search
+import ./shell
 import ./standings
 import ./text_file { FileError }
 import ./tour { Tour }
@@ -35,7 +36,8 @@ type Command =
   | scores(Scores)                        // rank the players of a set, or of one level
 
 data Numbered {
-  level: LevelNumber = 1,         // the level's number, which sets how hard it is
+  // the level's number: 1, or with a book the first that you haven't won
+  level: LevelNumber? = none,
   set: Int = generate.usual_set,  // any other number gives a different set of levels
   book: cli.File? = none,         // keep your bests in this scorebook
   player: Player? = none,         // your name in the scorebook
@@ -217,8 +219,20 @@ fn Sitting.save_or_print(edit self) {
   fail Failure { message: "the lines that aren't saved are printed above: {problem.message()}" }
 }
 
+fn Numbered.first_level(self) -> LevelNumber {
+  if @level is some(number) { return number }
+  (some(book), some(player)) = (@book, @player) else return 1
+  standings.first_unwon(book_file.open(book.path()), player, @set)
+}
+
+// Returns the options that name the book and the player, for pasting into a shell.
+fn Numbered.book_options(self) -> Text {
+  (some(book), some(player)) = (@book, @player) else return ""
+  " --book {shell.file_argument(book.text())} --player {player}"
+}
+
 fn play_numbered(options: Numbered) -> u8 {
-  game = Tour.new(options.set, options.level)
+  game = Tour.new(options.set, options.first_level())
   var sitting = Sitting { keeper: keeper_for(options.book, options.player, game.place()), game }
   exit_code = run_on_screen(
     edit sitting,
@@ -231,7 +245,7 @@ fn play_numbered(options: Numbered) -> u8 {
     fail failure
   }
 
-  Console.print("To carry on: seedtray play {sitting.game.bookmark()}")
+  Console.print("To carry on: seedtray play {sitting.game.bookmark()}{options.book_options()}")
   sitting.save_or_print()
   exit_code
 }

@@ -861,3 +861,46 @@ test "children who win at the same moment all keep their bests, though one is ki
     }
   })
 }
+
+test "play starts at the lowest level of the set that this player hasn't won" with scenarios {
+  with_levels(() => {
+    scenarios.write_file(
+      "club",
+      """
+        Seed tray scorebook
+        ANN,set 1 level 1,hinted,left up
+        ANN,set 1 level 2,alone,left
+        ANN,set 1 level 3,alone,up left down right
+        BEN,set 1 level 2,alone,left down right
+        BEN,set 2 level 1,alone,right down
+        CAT,set 1 level 2,alone,left down right
+        CAT,set 1 level 1,alone,left up
+        """,
+    )
+
+    (player, options, start) = each(
+      ("ann", "", 2),
+      ("ann", "--level 1", 1),
+      ("ben", "", 1),
+      ("ben", "--set 2", 2),
+      ("cat", "", 3),
+      ("cat", "--set 2", 1),
+    )
+
+    press(play_as(player, "play {options}"), "", "Level {start} ")
+  })
+}
+
+test "the command to carry on has the book and the player, and works" with scenarios {
+  with_levels(() => {
+    app = start_command("play --set -3 --book=\"-Ann's club\" --player ann", has_terminal: true)
+    keys = generate.generate(-3, 1).solution.map(direction => "{layout.letter_key(direction)}")
+    press(app, keys.join("") + "q", "To carry on")
+    (_, some(command)) = screen(app).cut_text("To carry on: seedtray ") else panic("it was shown")
+    expect command.starts_with("play --level 2 --set -3 --book ")
+
+    again = start_command(command.trim(), has_terminal: true)
+    press(again, "", "Level 2 ")
+    press(again, "p", "3 stars, 2 tilts")
+  })
+}

@@ -1,5 +1,6 @@
 // Works out who has won what, by playing a scorebook's lines through.
 import ./book { Book, Line }
+import ./generate { LevelNumber }
 import ./score { Place, Player, Referee, Score, Win }
 
 // What the lines for one level come to. A false win is given by its line's number.
@@ -35,6 +36,19 @@ fn results(lines: [Line], referee: Referee) -> Results {
 pub fn best_of(book: Book, referee: Referee, player: Player) -> Score? {
   own_lines = book.lines.filter(line => line.entry.player == player)
   results(own_lines, referee).bests.get(player)?.score
+}
+
+// Returns the lowest level of the set that the player hasn't won.
+pub fn first_unwon(book: Book, player: Player, set: Int) -> LevelNumber {
+  own_lines = book.lines.filter(line => line.entry.player == player)
+  by_place = own_lines.group_by(line => line.entry.place)
+  var number: LevelNumber = 1
+  while by_place.get(:numbered(set, number)) is some(lines) {
+    if results(lines, Referee.new(:numbered(set, number))).bests.is_empty() { break }
+    number += 1
+  }
+
+  number
 }
 
 pub data Table { rows: List<Text>, false_wins: List<Size> }
