@@ -1,38 +1,10 @@
 #!/usr/bin/env python3
 """Makes a level in the built program, $PROGRAM, on a pseudo-terminal, and then wins it."""
-import fcntl
 import os
 import pathlib
-import pty
-import select
-import struct
 import subprocess
-import termios
 
-
-def run(arguments, steps, command=os.environ["PROGRAM"]):
-    """For each step, waits for its text to be drawn and then types its keys."""
-    keyboard, terminal = pty.openpty()
-    fcntl.ioctl(terminal, termios.TIOCSWINSZ, struct.pack("4H", 24, 80, 0, 0))
-    program = subprocess.Popen([command, *arguments], preexec_fn=lambda: os.login_tty(terminal))
-    try:
-        for text, keys in steps:
-            drawn = b""
-            while text.encode() not in drawn:
-                assert select.select([keyboard], [], [], 30)[0], (text, drawn)
-                drawn += os.read(keyboard, 4096)
-            os.write(keyboard, keys.encode())
-
-        # It can't end while the terminal's buffer is full, so keep reading.
-        for _ in range(300):
-            if program.poll() is not None:
-                break
-            if select.select([keyboard], [], [], 0.1)[0]:
-                os.read(keyboard, 4096)
-        assert program.poll() == 0
-    finally:
-        program.kill()
-
+from terminal import run
 
 run(["make", "mine.txt"], [("Editing", "---[[3d\x1b[C4\x1b[C1\x1b[D2q")])
 with open("mine.txt") as file:

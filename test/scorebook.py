@@ -1,0 +1,66 @@
+#!/usr/bin/env python3
+"""Checks the built program's scorebook with real processes, a real shell and the largest book."""
+import os
+import pathlib
+import subprocess
+import time
+
+import terminal
+
+PROGRAM = os.environ["PROGRAM"]
+HEADING = "Seed tray scorebook\n"
+MEGABYTE = 1 << 20
+
+
+def run(*arguments):
+    return subprocess.run([PROGRAM, *arguments], capture_output=True, text=True, timeout=60)
+
+
+def start_entering(book, player):
+    arguments = ["enter", "--book", book, "--player", player, "--level", "1", "left", "up"]
+    return subprocess.Popen([PROGRAM, *arguments], stdout=subprocess.PIPE, text=True)
+
+
+# Forty children enter a win at once, each of them twice, and ten more are killed as they do.
+twins = [[start_entering("busy", f"P{number}") for _ in range(2)] for number in range(40)]
+for number in range(10):
+    victim = start_entering("busy", f"K{number}")
+    time.sleep(0.005 * number)
+    victim.kill()
+    victim.wait()
+for pair in twins:
+    verdicts = sorted(child.communicate(timeout=60)[0].split(". ")[1] for child in pair)
+    assert verdicts == ["New best.\n", "Not a new best.\n"], verdicts
+scores = run("scores", "--book", "busy")
+assert scores.stderr == "", scores
+assert all(f"1. P{number}: 3 stars, 1 level\n" in scores.stdout for number in range(40)), scores
+
+# Whatever the book is called, pasting the command opens it again, where level 1 has been won.
+for name in [b"Ann's $HOME \"club\" `x` *;\\", b"-dash", b"~", b"#a\tb\x1b\n", b"caf\xe9", "種".encode()]:
+    drawn = terminal.run(["play", b"--book=" + name, "--player", "ann"], [("Level 1", "awq")])
+    command = drawn.split(b"To carry on: seedtray")[1].replace(b"\r\n", b"\n").decode()
+    assert command.replace("\n", "").isprintable(), command
+    terminal.run(["-c", '"$PROGRAM"' + command], [("Level 2", "p"), ("3 stars", "q")], command="sh")
+
+# The largest book has the most players that fit, and room for just one more line.
+line = "{:05},set 1 level 1,alone,left up\n".format
+count = (MEGABYTE - len(HEADING)) // len(line(0)) - 1
+pathlib.Path("large").write_text(HEADING + "".join(map(line, range(count))))
+terminal.run(["play", "--book", "large", "--player", "LAST1"], [("Level 1", "aw"), ("earn", "q")])
+assert start_entering("large", "LAST2").wait(timeout=60) == 2
+rows = run("scores", "--book", "large").stdout.splitlines()
+assert len(rows) == count + 1 and rows[-1] == "1. LAST1: 3 stars, 1 level", rows[-1]
+
+pathlib.Path("scribbled").write_text((HEADING + "x\n" * MEGABYTE)[:MEGABYTE])
+scores = run("scores", "--book", "scribbled")
+assert scores.stdout == "No wins yet.\n" and scores.returncode == 0
+assert scores.stderr.count("\n") == (MEGABYTE - len(HEADING)) // 2
+
+# One byte more is refused, and so is a pipe, which a game would wait on forever.
+pathlib.Path("larger").write_text(HEADING.ljust(MEGABYTE + 1))
+os.mkfifo("piped")
+assert "too large" in run("scores", "--book", "larger").stderr
+for book in ["larger", "piped"]:
+    for command in [["play"], ["enter", "--level", "1", "left", "up"]]:
+        refused = run(*command, "--book", book, "--player", "Ann")
+        assert refused.returncode == 2 and f'"{book}"' in refused.stderr, refused
