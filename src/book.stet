@@ -21,24 +21,49 @@ pub data Book {
 
 // Returns none if it isn't a scorebook. A text with nothing but blank lines is an empty one.
 pub fn parse(contents: [u8]) -> Book? {
-  var book = Book {}, number: Size = 0
-  for written in (contents.strip_prefix(byte_order_mark) else contents).split('\n') {
-    number += 1
-    spaced = written.replace(non_breaking_space, " ")
-    line = spaced.trim()
-    if line.is_empty() { continue }
+  // What's read from a line depends on that line alone, and no entry is skipped or made up.
+  claim if result is some(book) { are_entries_of(book.lines, contents.parts('\n')) }
 
-    if not book.has_heading {
-      if line != heading.bytes { return none }
-      book.has_heading = true
-    } else if parse_entry(line) is some(entry) {
+  var book = Book {}
+  written = contents.split('\n').list()
+  for at, raw in written {
+    invariant are_entries_of(book.lines, written[..at])
+
+    number = at + 1
+    line = tidied(raw, number)
+    if parse_entry(line) is some(entry) {
+      if not book.has_heading { return none }
       book.lines.push(Line { number, entry })
-    } else {
+    } else if line.is_empty() {
+      continue
+    } else if book.has_heading {
       book.malformed.push(number)
+    } else if line == heading.bytes {
+      book.has_heading = true
+    } else {
+      return none
     }
   }
 
   book
+}
+
+spec fn are_entries_of(lines: [Line], written: [[u8]]) -> Bool {
+  (every line in lines {
+    1 <= line.number <= written.size
+      and parse_entry(tidied(written[line.number - 1], line.number)) == line.entry
+  })
+    and every at in 0..written.size {
+      if parse_entry(tidied(written[at], at + 1)) is some(entry) {
+        any line in lines { line.number == at + 1 and line.entry == entry }
+      }
+    }
+}
+
+// Undoes what editors and chat apps do unseen, as reading a level does.
+fn tidied(line: [u8], number: Int) -> List<u8> {
+  unmarked = if number == 1 { line.strip_prefix(byte_order_mark) else line } else { line }
+  copy unmarked.replace(non_breaking_space, " ").trim()
 }
 
 fn parse_entry(line: [u8]) -> Entry? {
@@ -78,19 +103,32 @@ pub fn line_for(entry: Entry) -> Text {
 
 // Adds a line at the end, after the heading if the book has none yet.
 pub fn with_line(contents: [u8], has_heading: Bool, line: Str) -> List<u8> {
-  // Every line that was there is still there, whole, and has the same number.
-  claim result.starts_with(contents)
-  claim every at, kept in contents.parts('\n') {
-    kept.is_empty() or result.parts('\n').get(at) == kept
-  }
+  claim keeps_lines(contents, result)
+
+  added: Text = if has_heading { "{line}\n" } else { "{heading}\n{line}\n" }
+  if contents.is_empty() { return added.into_bytes() }
 
   // Somebody's editor may have left the last line open.
-  is_open = not contents.is_empty() and not contents.ends_with("\n")
-  concat([
-    contents,
-    if is_open { "\n" } else { "" },
-    if has_heading { "" } else { "{heading}\n" },
-    line,
-    "\n",
-  ])
+  open_ended = contents.strip_suffix("\n") else contents
+  proof {
+    parts_join(open_ended, '\n', added.bytes)
+    parts_join(open_ended, '\n', [])
+  }
+
+  concat([open_ended, "\n", added])
+}
+
+// Every line is still there, whole, and has the same number.
+pub spec fn keeps_lines(before: [u8], after: [u8]) -> Bool {
+  after.starts_with(before) and every at, line in before.parts('\n') {
+    line.is_empty() or after.parts('\n').get(at) == line
+  }
+}
+
+// So every entry is read just as it was.
+pub proof fn no_entry_is_lost(before: [u8], after: [u8]) {
+  require keeps_lines(before, after)
+  claim if parse(before) is some(was) and parse(after) is some(now) {
+    every line in was.lines { now.lines.has(line) }
+  }
 }

@@ -63,3 +63,12 @@ test "any entry reads back" (seed: u64, set: Int, number: LevelNumber, manner: M
 test "whatever follows the heading, it's still a book" (rest: List<u8>) {
   expect parse(concat([heading, "\n", rest])) is not none
 }
+
+test "a line that's added is read, however the book ended" (rest: List<u8>) {
+  start = each("", "\u{feff}", " \r", heading, "{heading}\r\n{ann}")
+  contents = if start.contains(heading) { concat([start, "\n", rest]) } else { copy start.bytes }
+  before = parse(contents) else panic("it's a book")
+  after = parse(with_line(contents, before.has_heading, ann)) else panic("it's still a book")
+  expect after.lines.starts_with(before.lines) and after.malformed == before.malformed
+  expect after.lines[before.lines.size..].map(line => line_for(line.entry)) == [ann]
+}

@@ -19,22 +19,34 @@ pub fn open(path: Path) -> Book {
 pub fn save(path: Path, referee: Referee, win: Win, wait: Duration) -> Bool {
   var is_new = false
   io.update(path, text_file.max_bytes, wait, found => {
-    contents = found else []
-    saved = parse(path, contents)
-    is_new = win.score.is_new_best(standings.best_of(saved, referee, win.entry.player))
-    if not is_new { return copy contents }
-
-    longer = book.with_line(contents, saved.has_heading, book.line_for(win.entry))
-    if longer.size > text_file.max_bytes {
-      fail FileError { path: path.display(), problem: :full_book }
-    }
-
-    longer
+    contents = with_win(path, found else [], referee, win)
+    is_new = contents.size > (found?.size else 0)
+    contents
   }) catch io.Error(e) {
     fail text_file.disk_error(e)
   }
 
   is_new
+}
+
+// Returns what the file is to hold.
+fn with_win(path: Path, contents: [u8], referee: Referee, win: Win) -> List<u8> {
+  claim if succeeds { book.keeps_lines(contents, result) }
+
+  // It never writes over a file that isn't a scorebook.
+  claim if book.parse(contents) is none { fails }
+
+  saved = parse(path, contents)
+  if not win.score.is_new_best(standings.best_of(saved, referee, win.entry.player)) {
+    return copy contents
+  }
+
+  longer = book.with_line(contents, saved.has_heading, book.line_for(win.entry))
+  if longer.size > text_file.max_bytes {
+    fail FileError { path: path.display(), problem: :full_book }
+  }
+
+  longer
 }
 
 fn parse(path: Path, contents: [u8]) -> Book {

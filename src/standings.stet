@@ -34,8 +34,34 @@ fn results(lines: [Line], referee: Referee) -> Results {
 }
 
 pub fn best_of(book: Book, referee: Referee, player: Player) -> Score? {
+  claim if result is some(best) {
+    any line in book.lines {
+      line.entry.player == player and referee.judge(line.entry)?.score == best
+    }
+  }
+
+  claim every line in book.lines {
+    if line.entry.player == player and referee.judge(line.entry) is some(win) {
+      result is some(best) and not win.score.beats(best)
+    }
+  }
+
   own_lines = book.lines.filter(line => line.entry.player == player)
   results(own_lines, referee).bests.get(player)?.score
+}
+
+// Whatever is added to a book, nobody's best is lost, or gets worse.
+pub proof fn no_best_is_worsened(before: [u8], after: [u8], referee: Referee, player: Player) {
+  require book.keeps_lines(before, after)
+  claim if book.parse(before) is some(was)
+      and book.parse(after) is some(now)
+      and best_of(was, referee, player) is some(had) {
+    best_of(now, referee, player) is some(has)
+      and has.stars >= had.stars
+      and (has.stars > had.stars or has.tilts <= had.tilts)
+  }
+
+  book.no_entry_is_lost(before, after)
 }
 
 // Returns the lowest level of the set that the player hasn't won.
