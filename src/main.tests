@@ -904,3 +904,30 @@ test "the command to carry on has the book and the player, and works" with scena
     press(again, "p", "3 stars, 2 tilts")
   })
 }
+
+test "a game that's stopped by a signal prints its unsaved lines too" with scenarios {
+  with_levels(() => {
+    app = play_as("ann", "play")
+    set_free_bytes(0)
+    press(app, "awnasd", "3 stars, 3 tilts")
+    app.signal(:term)
+    expect app.wait_for_exit(1s) == 143 and screen(app).contains(two_wins)
+  })
+}
+
+test "a win in a game and one that's entered at the same moment are both kept" with scenarios {
+  with_levels(() => {
+    app = play_as("ann", "play")
+    operation = each(1..=40)
+    (entered, _) = sim.pause_at_file_operation(
+      operation,
+      1m,
+      () => enter("Ben", "--level 1 left up"),
+      _ => app.type_text("aw"),
+    )
+    press(app, "aw", "You earn 3 stars.")
+    expect entered.exit_code == 0 and becomes_true(2s, () => not screen(app).contains("Not saved"))
+    expect run_command("scores --book club")
+      == printed("1. ANN: 3 stars, 1 level\n1. BEN: 3 stars, 1 level")
+  })
+}
