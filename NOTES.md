@@ -43,5 +43,6 @@
 - A challenge never counts as a numbered level, even if their drawings are the same.
 - A game won't start with a book that can't be read, or is a pipe. It reads the book again for each level and each win, and goes by the last reading if that fails.
 - The best on the screen includes wins that aren't saved yet. Those are retried twice a second, and again on leaving. A game doesn't wait long for its turn at the book, but `enter` does.
+- A game that's stopped by a signal, such as SIGTERM, prints its unsaved lines too, but ends by that signal and not with 2.
 - `enter` needs at least one tilt, and refuses a file that isn't a scorebook even if the tilts don't win. `--set` can't go with `--challenge`.
 - A set's table ranks by stars alone, so the number of levels doesn't break a tie.

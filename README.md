@@ -30,12 +30,30 @@ A level's file is a drawing, which can be pasted into a message or changed by ha
 
 Editors and chat apps can change it unseen, so one UTF-8 byte order mark at the very start is ignored, and a non-breaking space (U+00A0) is read as a space. Nothing else is guessed at. A file with any other character outside ASCII, such as `…` for a slot, or with invalid UTF-8, is refused with "line N: this line has a strange character".
 
+## A club's scorebook
+With `--book` and `--player`, `play` and `challenge` show your best on each level, and save each new one. `play` then starts at the first level that you haven't won. A name is 1 to 16 ASCII letters or digits, in any case.
+
+    out/seedtray play --book club.txt --player Ann
+    out/seedtray enter --book club.txt --player Ben --level 1 left up    # a friend's solution
+    out/seedtray scores --book club.txt                                  # rank set 1, or --set N
+    out/seedtray scores --book club.txt --challenge mine.txt             # rank one level, or --level N
+
+A win earns 1 star if you've pressed `h` since opening the level. Otherwise it earns 3 if it equals "Best possible", and 2 if not. Your best has the most stars, and then the fewest tilts. `enter` exits with 1 if the tilts don't win, and all four commands with 2 for an error, which includes leaving a game whose bests couldn't be saved. Their lines are then printed.
+
+The book is a text file of at most a megabyte, with a line for each new best. It holds tilts and not stars, so a boast that's typed in is played through like any other line. `scores` names the lines that count for nothing on standard error.
+
+    Seed tray scorebook
+    ANN,set 1 level 2,alone,left down right
+    BEN,+---+---+/|( )  o |/+---+---+,hinted,left
+
 ## How it works
 A position is two 64-bit words, with a byte for each row. src/tilt.stet packs all the rows toward one end with shifts and masks, and transposes the words to tilt up or down. It does that for a tray in each vector lane, at about 3 ns a tilt on a server with AVX-512.
 
 Tilting left and then right ends just as tilting right does. So the two positions that opposite tilts reach are stored as one *swing* (src/swing.stet), and each is only tilted across. The breadth-first search (src/explorer.stet) shares its swings among four hash sets, so that four cores can add to them, and still gives the same answer on any number of cores. On that server it finds 4 million positions in 50 ms and 80 MB, and 200 million in 4 s and 2.7 GB.
 
 The generator tries random trays, several at once for the hard levels. It explores each on one core (src/census.stet), and puts the cups under a well sorted position that it reached. The hardest levels take about 8 ms.
+
+A save takes its turn at the scorebook, reads it again, and replaces it in one step (src/book_file.stet). Reading a full book takes about 20 ms, but a set's table also generates each different level that it has lines for, at up to 8 ms each.
 
 `bench/load.py PROGRAM...` times a club's levels for a term, and checks that the programs agree.
 
@@ -52,6 +70,9 @@ Proved, for every tray and position:
 - **Playing.** A tilt is only ignored if nothing would move or the tray is solved. Undo puts back all that a tilt changed, and restart goes back to the level's start. A hint or an editor's verdict is never left over from a position that it isn't true of. "Not sure" only shows where a search of that very position gives up, after the count that it reports. An animation ends where its tilt does, by its seventh frame.
 - **Saving.** Any level that the editor can make is turned into text that reads back as exactly that level, even with a leading byte order mark and any of its spaces made non-breaking. Placing a divider changes it from both sides, and changes no other.
 - **Reading.** No command takes in a file of over a megabyte. Allowing for marks and non-breaking spaces changes nothing in a text that's all ASCII.
+- **Scores.** A score is only given to tilts that win the level, which is the challenge's own drawing, or what the generator gave for that set and number. Tilts that win are never turned down, and a level that starts solved is never won. Just the `hinted` wins get 1 star, and no win takes fewer tilts than one that gets 3. No key in a game turns `hinted` back into `alone`.
+- **Bests.** A player's best in a book comes from one of their own lines for that level, and none of their other winning lines beats it.
+- **Adding to a scorebook.** The text that a save makes has every line of the text that it found, at the same number. If both are read, every entry is still there, and nobody's best is lost or worse. A text that's not read as a scorebook is refused. A game holds a reason for "Not saved" just while it has a best waiting.
 
 Checked on every call: each solution that a search finds is played through before it's used. That check is how it's proved that a generated level's solution and a hint's moves win. That it never fails is only tested.
 
@@ -62,8 +83,11 @@ Only tested:
 - That searches end, and that the generator always comes up with a level, which follows its recipe and has a solution that needs its slots.
 - That the cups which the editor chooses can be filled, and that it only suggests choosing them when it can.
 - That the saved text reaches the file, when the disk fails or two editors share it, that the editor notices when it's no longer there, and that what `generate` prints reads back.
+- That the scorebook's text reaches the file, and stays there, when many save at once, a game is killed or the disk fails. What a line means, that a new one reads back, and that a new best is always added.
+- That ignored tilts are left out of a score, that every `alone` win which equals "Best possible" gets 3 stars, and that a game notices each win and each `h`.
+- A set's totals, the ranks, the lines that `scores` reports, the level that `play` starts at, and that "To carry on" works in a shell.
 - What each key does, in a game or the editor. The screens and the commands' output, and that their words match what was proved. That includes showing "Not saved" on every screen of the editor, and shortening a long path.
 
 The proofs of the searches go by way of src/listings.stet, which says what a search lists if it goes one step at a time. The Explorer and the Census are proved to list the same, and src/lemmas/search.stet shows that this misses no position. The other lemmas are in src/lemmas too.
 
-The tests compare tilts and searches with a separate slow model, and the searches' order, moves and counts with a plain search (src/plain.tests). test/levels.py replays the built program's solutions with another model, and test/answers.py checks its levels and verdicts against those that the plain search gave.
+The tests compare tilts, searches, stars and tables with a separate slow model, and the searches' order, moves and counts with a plain search (src/plain.tests). test/levels.py replays the built program's solutions with another model, and test/answers.py checks its levels and verdicts against those that the plain search gave. test/scorebook.py races and kills real saves, and fills a book.
