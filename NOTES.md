@@ -1,7 +1,7 @@
 # Notes
 
 ## Open questions
-1. Should a hint be remembered once its level is left? The ticket says "since the level was opened", so leaving a level and coming back (n and then p) starts afresh, and a child who copies the hints then wins `alone`. So does one who enters what `solve` printed.
+None.
 
 ## Rules that must always hold
 1. Seeds never vanish, appear, change size or pass one another.
@@ -16,6 +16,8 @@
 10. "Not sure" only shows for the position that was searched.
 11. Every score shown comes from tilts that really win that very level.
 12. A saved best is never lost or worsened, even when many children save at once, or one's game is killed.
+13. A rename changes nothing in the book but the name on that player's lines.
+14. Straight after a rename, no table shows the old name.
 
 ## Other rules
 - A cup doesn't trap a seed. It's a marked square, and a level is solved when every seed rests in a cup of its own size at the same time.
@@ -35,14 +37,18 @@
 - The editor's seed counts, and the reason after "Not saved", always show whole. A path that doesn't fit in the heading's row, or the warning's two, loses its beginning, marked by "…". Printed messages have the whole path, without quotes if it's over 1,000 bytes.
 - In a hopeless level, the editor's check suggests c only if some tilt moves a seed. Otherwise it says "It's hopeless: no seed can slide."
 - Shrinking a tray drops what was in its last row or column, which undo brings back.
-- A win is `hinted` if h was pressed at any time since the level was opened, even if it showed nothing new. Pressing it after a win doesn't change that win.
+- A win is `hinted` if h was pressed at any time since the level was opened, even if it showed nothing new. Pressing it after a win doesn't change that win. A hint is forgotten when its level is opened again, since the owner wants children to come back and do better. A win that's entered is always `alone`.
 - Tilts that move nothing or follow the win are ignored in the book and in `enter`, as in play. A level that starts solved can't be won. Equalling one's best isn't a new best.
 - A book's heading is its first line that isn't blank, and a file with only a mark or blank lines is an empty book. Lines are numbered as in an editor, counting the blank ones.
 - In a book, spaces around a line, between its tilts or around a line of its drawing are ignored. Only the name may be in either case. A line with no tilts, or with a strange character, is malformed, and doesn't spoil the others.
-- A save only adds to the end of the book, and only if the win beats what the book has at that moment. A line that would take it over a megabyte isn't added.
+- Saving a win only adds to the end of the book, and only if the win beats what the book has at that moment. A line that would take it over a megabyte isn't added.
 - A challenge never counts as a numbered level, even if their drawings are the same.
 - A game won't start with a book that can't be read, or is a pipe. It reads the book again for each level and each win, and goes by the last reading if that fails.
 - The best on the screen includes wins that aren't saved yet. Those are retried twice a second, and again on leaving. A game doesn't wait long for its turn at the book, but `enter` does.
 - A game that's stopped by a signal, such as SIGTERM, prints its unsaved lines too, but ends by that signal and not with 2.
 - `enter` needs at least one tilt, and refuses a file that isn't a scorebook even if the tilts don't win. `--set` can't go with `--challenge`.
 - A set's table ranks by stars alone, so the number of levels doesn't break a tie.
+- `rename` gives every one of a player's lines the new name, in capitals, even if its tilts don't win. If that name is in the book already, the two become one player. A malformed line is nobody's, so a name that's only on such lines isn't in the book.
+- A renamed line keeps its spaces and its line end, and isn't dropped if it repeats another. A rename that would take the book over a megabyte is refused whole, as "the book is too full".
+- `rename` waits for its turn at the book, as `enter` does, and refuses a pipe. A book that can't be written is only an error if the old name is in it.
+- The old name isn't remembered. So a game that's still running under it goes on saving under it, and those lines need another rename.
