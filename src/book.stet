@@ -129,3 +129,20 @@ pub proof fn no_entry_is_lost(before: [u8], after: [u8]) {
     every line in was.lines { now.lines.has(line) }
   }
 }
+
+// Gives each of a player's lines another name, and leaves every other byte as it's written.
+pub fn renamed(contents: [u8], from: Player, to: Player) -> List<u8> {
+  var lines = List<List<u8>>()
+  for at, raw in contents.split('\n').list() {
+    is_own = parse_entry(tidied(raw, at + 1))?.player == from
+    lines.push(if is_own { with_name(raw, from, to) } else { copy raw })
+  }
+
+  lines.join("\n")
+}
+
+// The name may be indented, but it always ends at the first comma.
+fn with_name(raw: [u8], from: Player, to: Player) -> List<u8> {
+  end = raw.find_or_end(',')
+  concat([raw[..end - from.name.size], to.name, raw[end..]])
+}

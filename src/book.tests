@@ -72,3 +72,49 @@ test "a line that's added is read, however the book ended" (rest: List<u8>) {
   expect after.lines.starts_with(before.lines) and after.malformed == before.malformed
   expect after.lines[before.lines.size..].map(line => line_for(line.entry)) == [ann]
 }
+
+fn player(name: Str) -> Player { Player.named(name) else panic("that's a name") }
+
+test "a rename leaves the rest of a line alone, even where it has the same letters" {
+  name = each("o", "set", "1", "alone", "left", "Seed")
+  lines = [",set 1 level 1,alone,left up", ",+---+---+/|( )  o |/+---+---+,alone,left"]
+  before = "{heading}\n" + lines.map(rest => name + rest).join("\n")
+  after = "{heading}\n" + lines.map(rest => "BEN" + rest).join("\n")
+  expect renamed(before, player(name), player("Ben")) == after.bytes
+}
+
+// These begin and end with one another, and are as short and as long as a name can be.
+const names = ["b", "Bn", "BNE", "nE", "7", "bneBNEbneBNEbne7"]
+
+const blanks = ["", "", " ", "\t", "\u{a0}", " \u{a0}\r", "\r"]
+
+// What may follow a name, and whether that makes an entry.
+const endings = [
+  (",set 1 level 1,alone,left up", true),
+  (",set\u{a0}+02 level 007,hinted,  left\u{a0} left", true),
+  (",  +---+---+/ |( )  o |/+---+---+,alone,right", true),
+  (" ,set 1 level 1,alone,left up", false),
+  (",set 1 level 1,alone,", false),
+  (",set 1 level 1,alone,left up,", false),
+  (",set 1 level 1,alone,left…", false),
+  (" was here", false),
+]
+
+// The two texts are written side by side, so the expected one owes nothing to the parser.
+test "a rename changes just the name on that player's lines" (seed: u64, scribble: List<u8>) {
+  var rng = random.new(seed)
+  (from, to) = (player(names[rng.below(names.size)]), player(names[rng.below(names.size)]))
+  start = concat([each("", "\u{feff}", "\u{feff}\r\n "), heading, "\n", scribble])
+  var before = copy start, after = copy start
+  for _ in 0..rng.below(12) {
+    (indent, tail) = (blanks[rng.below(blanks.size)], blanks[rng.below(blanks.size)])
+    name = names[rng.below(names.size)]
+    (ending, is_entry) = endings[rng.below(endings.size)]
+    new_name = if is_entry and name.upper_ascii() == from.name { to.name } else { name }
+    blank_line = if rng.chance(0.2) { "\n{tail}" } else { "" }
+    before.extend("\n{indent}{name}{ending}{tail}{blank_line}")
+    after.extend("\n{indent}{new_name}{ending}{tail}{blank_line}")
+  }
+
+  expect renamed(before, from, to) == after
+}
