@@ -19,6 +19,10 @@ pub data Book {
   malformed: List<Size> = [],
 }
 
+pub fn Book.count_lines_of(self, player: Player) -> Size {
+  @lines.count(line => line.entry.player == player)
+}
+
 // Returns none if it isn't a scorebook. A text with nothing but blank lines is an empty one.
 pub fn parse(contents: [u8]) -> Book? {
   // What's read from a line depends on that line alone, and no entry is skipped or made up.

@@ -1,7 +1,7 @@
-// Reads and adds to the file that holds a scorebook.
+// Reads and changes the file that holds a scorebook.
 import io
 import ./book { Book }
-import ./score { Referee, Win }
+import ./score { Player, Referee, Win }
 import ./standings
 import ./text_file { FileError }
 
@@ -41,12 +41,35 @@ fn with_win(path: Path, contents: [u8], referee: Referee, win: Win) -> List<u8> 
     return copy contents
   }
 
-  longer = book.with_line(contents, saved.has_heading, book.line_for(win.entry))
-  if longer.size > text_file.max_bytes {
+  within_limit(path, book.with_line(contents, saved.has_heading, book.line_for(win.entry)))
+}
+
+// Returns how many lines were renamed. It takes its turn with the saves, so it loses none of them.
+pub fn rename(path: Path, from: Player, to: Player) -> Size {
+  missing = FileError { path: path.display(), problem: :disk(:missing) }
+  var count = parse(path, text_file.read_if_there(path) else fail missing).count_lines_of(from)
+
+  // This syncs the book even if it changes nothing, in case an earlier try failed just short of
+  // that.
+  io.update(path, text_file.max_bytes, wait: forever, found => {
+    contents = found else fail missing
+    count = parse(path, contents).count_lines_of(from)
+    within_limit(path, book.renamed(contents, from, to))
+  }) catch io.Error(e) {
+    // A book that can't be written is only a failure if there was something to rename.
+    if count > 0 { fail text_file.disk_error(e) }
+  }
+
+  count
+}
+
+// A larger book could never be read again.
+fn within_limit(path: Path, take contents: List<u8>) -> List<u8> {
+  if contents.size > text_file.max_bytes {
     fail FileError { path: path.display(), problem: :full_book }
   }
 
-  longer
+  contents
 }
 
 fn parse(path: Path, contents: [u8]) -> Book {

@@ -34,6 +34,7 @@ type Command =
   | solve(file: cli.File, Solve)          // print a shortest solution to a level
   | enter(tilts: Tilts, Enter)            // put a friend's solution in the scorebook
   | scores(Scores)                        // rank the players of a set, or of one level
+  | rename(Rename)                        // put a mistyped name right in the scorebook
 
 data Numbered {
   // the level's number: 1, or with a book the first that you haven't won
@@ -78,6 +79,12 @@ data Scores {
   where challenge is none or (level is none and set is none),
     "--challenge can't go with --level or --set"
 
+data Rename {
+  book: cli.File,  // the club's scorebook
+  from: Player,    // the name that's wrong
+  to: Player,      // the right name, which may be in the book already
+} where from != to, "OLD and NEW are the same name"
+
 Options is cli.Cli { command as "COMMAND" }
 
 Numbered is cli.Cli {
@@ -100,8 +107,11 @@ Scores is cli.Cli {
   book as "--book FILE", set as "--set N", level as "--level N", challenge as "--challenge FILE"
 }
 
+Rename is cli.Cli { book as "--book FILE", from as "OLD", to as "NEW" }
+
 const exit_hopeless: u8 = 1
 const exit_not_a_win: u8 = 1
+const exit_not_in_book: u8 = 1
 const exit_error: u8 = 2
 const exit_undecided: u8 = 3
 const exit_interrupted: u8 = 130
@@ -183,6 +193,17 @@ fn print_scores(options: Scores) -> u8 {
   io.write_stdout(
     if scores.rows.is_empty() { "No wins yet.\n" } else { scores.rows.join("\n") + "\n" }
   )
+  0
+}
+
+fn rename_player(options: Rename) -> u8 {
+  count = book_file.rename(options.book.path(), options.from, options.to)
+  if count == 0 {
+    io.write_stdout("{options.from} isn't in the book.\n")
+    return exit_not_in_book
+  }
+
+  io.write_stdout("Renamed {options.from} to {options.to} in {count.with_noun("line")}.\n")
   0
 }
 
@@ -332,6 +353,7 @@ fn run(command: Command) -> u8 {
     :solve(file, options) => print_solution(level_file.read(file.path()), options.limit)
     :enter(tilts, options) => enter_solution(tilts, options)
     :scores(options) => print_scores(options)
+    :rename(options) => rename_player(options)
   }
 }
 

@@ -931,3 +931,143 @@ test "a win in a game and one that's entered at the same moment are both kept" w
       == printed("1. ANN: 3 stars, 1 level\n1. BEN: 3 stars, 1 level")
   })
 }
+
+fn rename(names: Str) -> CommandResult { run_command("rename --book club {names}") }
+
+fn not_in_book(name: Str) -> CommandResult {
+  CommandResult { exit_code: 1, stdout: "{name} isn't in the book.\n" }
+}
+
+test "a rename takes all of a player's lines, but no malformed one" with scenarios {
+  with_levels(() => {
+    scenarios.write_file(
+      "club",
+      """
+        Seed tray scorebook
+        BNE,set 1 level 1,alone,left up
+        CAT,set 1 level 1,hinted,left up
+        bne,set 1 level 2,hinted,left down right
+        BNE,set 1 level 3,alone,up left
+        BNE was here
+        BNE,{drawn},alone,down left up left
+        BNE,set 2 level 1,alone,right down
+
+        """,
+    )
+
+    after = """
+      Seed tray scorebook
+      BEN,set 1 level 1,alone,left up
+      CAT,set 1 level 1,hinted,left up
+      BEN,set 1 level 2,hinted,left down right
+      BEN,set 1 level 3,alone,up left
+      BNE was here
+      BEN,{drawn},alone,down left up left
+      BEN,set 2 level 1,alone,right down
+
+      """
+    expect rename("Bne ben") == printed("Renamed BNE to BEN in 5 lines.")
+    expect scenarios.read_file("club") == after
+    expect run_command("scores --book club") == CommandResult {
+      stdout: "1. BEN: 4 stars, 2 levels\n2. CAT: 1 star, 1 level\n",
+      stderr: false_win(5) + malformed(6),
+    }
+
+    scenarios.write_file("mine", drawn.replace("/", "\n"))
+    expect run_command("scores --book club --challenge mine").stdout == "1. BEN: 3 stars, 4 tilts\n"
+    expect enter("Ben", "--set 2 --level 1 right down")
+      == printed("Won in 2 tilts: 3 stars. Not a new best.")
+    expect rename("bne Bea") == not_in_book("BNE")
+    expect scenarios.read_file("club") == after
+
+    // The old name is free again.
+    expect enter("Bne", "--level 1 left up") == printed("Won in 2 tilts: 3 stars. New best.")
+    expect scenarios.read_file("club") == "{after}BNE,set 1 level 1,alone,left up\n"
+  })
+}
+
+test "a rename can make two players one, and keeps the mark and the line ends" with scenarios {
+  with_levels(() => {
+    start = "\u{feff}Seed tray scorebook\r\nANN,set 1 level 1,alone,left up\r\n\r\n"
+      + "DEV,set 1 level 3,alone,up left down right\r\nDEV,set 1 level 1,alone,left down up\r\n"
+    scenarios.write_file("club", "{start}ANNN,set 1 level 2,alone,right left down right")
+    expect rename("annn Ann") == printed("Renamed ANNN to ANN in 1 line.")
+    expect scenarios.read_file("club") == "{start}ANN,set 1 level 2,alone,right left down right"
+    expect run_command("scores --book club")
+      == printed("1. ANN: 5 stars, 2 levels\n1. DEV: 5 stars, 2 levels")
+  })
+}
+
+test "two players who are made one have the better of their bests, and start after both"
+    with scenarios {
+  with_levels(() => {
+    scenarios.write_file("club", "{heading}{two_wins}AN,set 1 level 1,hinted,left up\n")
+    (from, to) = each(("AN", "ANN"), ("ANN", "AN"))
+    expect rename("{from} {to}").exit_code == 0
+    expect run_command("scores --book club") == printed("1. {to}: 6 stars, 2 levels")
+    press(play_as(to, "play"), "", "Level 3 ")
+  })
+}
+
+test "rename needs a book and two different names" with scenarios {
+  with_levels(() => {
+    before = "{heading}DEV,set 1 level 1,alone,left up\n"
+    scenarios.write_file("club", before)
+    refused = run_command(
+      "rename " + each(
+        "--book club Dev DEV",
+        "--book club Zed zed",
+        "--book club Dev D-v",
+        "--book club D-v Dev",
+        "--book club Dev Zoë",
+        "--book club Dev ''",
+        "--book club Dev {"W".repeat(17)}",
+        "--book club Dev",
+        "--book club Dev Ann Ben",
+        "Dev Ann",
+      )
+    )
+
+    expect refused.exit_code == 2 and refused.stdout == "" and scenarios.read_file("club") == before
+  })
+}
+
+test "rename begins no book, and leaves alone what isn't one" with scenarios {
+  with_levels(() => {
+    expect rename("Bne Ben")
+      == CommandResult { exit_code: 2, stderr: "seedtray: \"club\": no such file or folder\n" }
+    expect scenarios.read_file("club") is none
+
+    list = "BNE,set 1 level 1,alone,left up\n"
+    scenarios.write_file("club", list)
+    expect rename(each("Bne Ben", "Zed Ben"))
+      == CommandResult { exit_code: 2, stderr: "seedtray: \"club\": it isn't a scorebook\n" }
+    expect scenarios.read_file("club") == list
+
+    empty = each("", "\u{feff}\n", heading)
+    scenarios.write_file("club", empty)
+    expect rename("Bne Ben") == not_in_book("BNE") and scenarios.read_file("club") == empty
+  })
+}
+
+test "a longer name can fill a book to a megabyte, and no further" with scenarios {
+  with_levels(() => {
+    start = book_with_room(two_wins.size + 2)
+    scenarios.write_file("club", start + two_wins)
+    expect rename("Ann Annie")
+      == CommandResult { exit_code: 2, stderr: "seedtray: \"club\": the book is too full\n" }
+    expect rename("Ann Anna") == printed("Renamed ANN to ANNA in 2 lines.")
+    expect scenarios.read_file("club") == start + two_wins.replace("ANN", "ANNA")
+  })
+}
+
+test "a rename isn't announced unless it's saved" with scenarios {
+  with_levels(() => {
+    scenarios.write_file("club", heading + two_wins)
+    set_free_bytes(0)
+    expect rename("Ann Ben")
+      == CommandResult { exit_code: 2, stderr: "seedtray: \"club\": the disk is full\n" }
+    expect rename("Zed Ben") == not_in_book("ZED")
+    expect scenarios.read_file("club") == heading + two_wins
+  })
+}
