@@ -48,7 +48,7 @@ None.
 - A game that's stopped by a signal, such as SIGTERM, prints its unsaved lines too, but ends by that signal and not with 2.
 - `enter` needs at least one tilt, and refuses a file that isn't a scorebook even if the tilts don't win. `--set` can't go with `--challenge`.
 - A set's table ranks by stars alone, so the number of levels doesn't break a tie.
-- `rename` gives every one of a player's lines the new name, in capitals, even if its tilts don't win. If that name is in the book already, the two become one player. A malformed line is nobody's, so a name that's only on such lines isn't in the book.
+- `rename` gives every one of a player's lines the new name, in capitals, even if its tilts don't win. If that name is in the book already, the two become one player. A malformed line is nobody's, so a name that's only on such lines isn't in the book. A count of 1,000 lines or more has commas, like the program's other counts.
 - A renamed line keeps its spaces and its line end, and isn't dropped if it repeats another. A rename that would take the book over a megabyte is refused whole, as "the book is too full".
 - `rename` waits for its turn at the book, as `enter` does, and refuses a pipe. A book that can't be written is only an error if the old name is in it.
 - The old name isn't remembered. So a game that's still running under it goes on saving under it, and those lines need another rename.

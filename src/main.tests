@@ -1071,3 +1071,58 @@ test "a rename isn't announced unless it's saved" with scenarios {
     expect scenarios.read_file("club") == heading + two_wins
   })
 }
+
+test "a rename and another change at once come out as if one came first" with scenarios {
+  with_levels(() => {
+    scenarios.write_file("club", heading + two_wins)
+    renaming = "rename --book club Ann Ben"
+    other = each(
+      "enter --book club --player Ann --level 3 up left down right",
+      "enter --book club --player Ben --level 1 left up",
+      "rename --book club Ann Cat",
+      "rename --book club Ben Cat",
+    )
+
+    (first, second) = each((renaming, other), (other, renaming))
+    scenarios.check_concurrent(first, second)
+  })
+}
+
+test "a kill, a power cut or a failing disk leaves all of a player's lines renamed, or none"
+    with scenarios {
+  with_levels(() => {
+    expect enter("Ann", "--level 1 left up").exit_code == 0
+    expect enter("Ann", "--level 2 left down right").exit_code == 0
+    scenarios.check_all_or_nothing("rename --book club Ann Benjamin")
+  })
+}
+
+test "a win in a game is kept, though it comes in the middle of a rename" with scenarios {
+  with_levels(() => {
+    scenarios.write_file("club", heading + two_wins)
+    app = play_as("cat", "play")
+    operation = each(1..=40)
+    (renamed, paused) =
+      sim.pause_at_file_operation(operation, 1m, () => rename("Ann Ben"), _ => app.type_text("aw"))
+
+    // So no operation was left out.
+    if operation == 40 { expect paused is none }
+    press(app, "aw", "You earn 3 stars.")
+    expect renamed == printed("Renamed ANN to BEN in 2 lines.")
+    expect becomes_true(2s, () => not screen(app).contains("Not saved"))
+    expect run_command("scores --book club")
+      == printed("1. BEN: 6 stars, 2 levels\n2. CAT: 3 stars, 1 level")
+  })
+}
+
+test "a game that's still running under the old name doesn't undo a rename" with scenarios {
+  with_levels(() => {
+    app = play_as("bne", "play")
+    press(app, "aw", "You earn 3 stars.")
+    expect rename("Bne Ben") == printed("Renamed BNE to BEN in 1 line.")
+    press(app, "nasdq", "To carry on")
+    expect app.wait_for_exit(1s) == 0
+    expect scenarios.read_file("club")
+      == "{heading}BEN,set 1 level 1,alone,left up\nBNE,set 1 level 2,alone,left down right\n"
+  })
+}

@@ -35,6 +35,18 @@ scores = run("scores", "--book", "busy")
 assert scores.stderr == "", scores
 assert all(f"1. P{number}: 3 stars, 1 level\n" in scores.stdout for number in range(40)), scores
 
+# Twenty of them are renamed at once, while twenty more children enter a win.
+children = []
+for number in range(20):
+    arguments = ["rename", "--book", "busy", f"P{number}", f"Right{number}"]
+    children.append(subprocess.Popen([PROGRAM, *arguments], stdout=subprocess.DEVNULL))
+    children.append(start_entering("busy", f"Q{number}"))
+assert all(child.wait(timeout=60) == 0 for child in children)
+expected = scores.stdout.splitlines() + [f"1. Q{number}: 3 stars, 1 level" for number in range(20)]
+for number in range(20):
+    expected = [row.replace(f" P{number}:", f" RIGHT{number}:") for row in expected]
+assert sorted(run("scores", "--book", "busy").stdout.splitlines()) == sorted(expected)
+
 # Whatever the book is called, pasting the command opens it again, where level 1 has been won.
 for name in [b"Ann's $HOME \"club\" `x` *;\\", b"-dash", b"~", b"#a\tb\x1b\n", b"caf\xe9", "種".encode()]:
     drawn = terminal.run(["play", b"--book=" + name, "--player", "ann"], [("Level 1", "awq")])
@@ -51,16 +63,25 @@ assert start_entering("large", "LAST2").wait(timeout=60) == 2
 rows = run("scores", "--book", "large").stdout.splitlines()
 assert len(rows) == count + 1 and rows[-1] == "1. LAST1: 3 stars, 1 level", rows[-1]
 
+# Every line of the largest book can be renamed, but only to a name that fits.
+book = pathlib.Path("alike")
+book.write_text(HEADING + line(0) * (count + 1))
+assert "too full" in run("rename", "--book", book, "00000", "W" * 16).stderr
+renamed = run("rename", "--book", book, "00000", "00001")
+assert renamed.stdout == f"Renamed 00000 to 00001 in {count + 1:,} lines.\n", renamed
+assert book.read_text() == HEADING + line(1) * (count + 1)
+
 pathlib.Path("scribbled").write_text((HEADING + "x\n" * MEGABYTE)[:MEGABYTE])
 scores = run("scores", "--book", "scribbled")
 assert scores.stdout == "No wins yet.\n" and scores.returncode == 0
 assert scores.stderr.count("\n") == (MEGABYTE - len(HEADING)) // 2
+assert run("rename", "--book", "scribbled", "x", "y").stdout == "X isn't in the book.\n"
 
 # One byte more is refused, and so is a pipe, which a game would wait on forever.
 pathlib.Path("larger").write_text(HEADING.ljust(MEGABYTE + 1))
 os.mkfifo("piped")
 assert "too large" in run("scores", "--book", "larger").stderr
 for book in ["larger", "piped"]:
-    for command in [["play"], ["enter", "--level", "1", "left", "up"]]:
-        refused = run(*command, "--book", book, "--player", "Ann")
+    for command in ["play --player Ann", "enter --player Ann --level 1 left up", "rename Ann Ben"]:
+        refused = run(*command.split(), "--book", book)
         assert refused.returncode == 2 and f'"{book}"' in refused.stderr, refused
