@@ -3,6 +3,8 @@
 //     Seed tray scorebook
 //     ANN,set 1 level 2,alone,left down right
 //     BEN,+---+---+/|( )  o |/+---+---+,hinted,left
+part lemmas/book
+
 import ./drawing { byte_order_mark, non_breaking_space }
 import ./generate { LevelNumber }
 import ./grid { Direction }
@@ -27,11 +29,14 @@ pub fn Book.count_lines_of(self, player: Player) -> Size {
 pub fn parse(contents: [u8]) -> Book? {
   // What's read from a line depends on that line alone, and no entry is skipped or made up.
   claim if result is some(book) { are_entries_of(book.lines, contents.parts('\n')) }
+  claim if result is not none { are_all_read(contents.parts('\n')) }
+  claim (result is not none) == has_heading_first(contents.parts('\n'))
 
   var book = Book {}
   written = contents.split('\n').list()
   for at, raw in written {
-    invariant are_entries_of(book.lines, written[..at])
+    invariant are_entries_of(book.lines, written[..at]) and are_all_read(written[..at])
+    invariant has_heading_first(written[..at]) and book.has_heading != are_blank(written[..at])
 
     number = at + 1
     line = tidied(raw, number)
@@ -62,6 +67,24 @@ spec fn are_entries_of(lines: [Line], written: [[u8]]) -> Bool {
         any line in lines { line.number == at + 1 and line.entry == entry }
       }
     }
+}
+
+// Reading each line came to an end, so a proof may ask what it gave.
+spec fn are_all_read(written: [[u8]]) -> Bool {
+  written.size <= Size.max_items()
+    and every at, raw in written { parse_entry(tidied(raw, at + 1)) returns _ }
+}
+
+spec fn are_blank(written: [[u8]]) -> Bool {
+  every at, raw in written { tidied(raw, at + 1).is_empty() }
+}
+
+spec fn has_heading_first(written: [[u8]]) -> Bool {
+  every at, raw in written {
+    if are_blank(written[..at]) {
+      tidied(raw, at + 1).is_empty() or tidied(raw, at + 1) == heading.bytes
+    }
+  }
 }
 
 // Undoes what editors and chat apps do unseen, as reading a level does.
@@ -136,12 +159,24 @@ pub proof fn no_entry_is_lost(before: [u8], after: [u8]) {
 
 // Gives each of a player's lines another name, and leaves every other byte as it's written.
 pub fn renamed(contents: [u8], from: Player, to: Player) -> List<u8> {
+  claim changes_only_names(contents.parts('\n'), result.parts('\n'), from, to)
+
   var lines = List<List<u8>>()
-  for at, raw in contents.split('\n').list() {
-    is_own = parse_entry(tidied(raw, at + 1))?.player == from
-    lines.push(if is_own { with_name(raw, from, to) } else { copy raw })
+  written = contents.split('\n').list()
+  proof lines_have_no_break(contents)
+  for at, raw in written {
+    invariant changes_only_names(written[..at], lines, from, to)
+    invariant every line in lines { not line.has('\n') }
+
+    if parse_entry(tidied(raw, at + 1))?.player == from {
+      proof the_name_ends_at_the_comma(raw, at + 1, from)
+      lines.push(with_name(raw, from, to))
+    } else {
+      lines.push(copy raw)
+    }
   }
 
+  proof joined_lines_split_back(lines)
   lines.join("\n")
 }
 
@@ -149,4 +184,58 @@ pub fn renamed(contents: [u8], from: Player, to: Player) -> List<u8> {
 fn with_name(raw: [u8], from: Player, to: Player) -> List<u8> {
   end = raw.find_or_end(',')
   concat([raw[..end - from.name.size], to.name, raw[end..]])
+}
+
+// Each of the player's lines has the new name, and every other line is byte for byte the same.
+pub spec fn changes_only_names(before: [[u8]], after: [[u8]], from: Player, to: Player) -> Bool {
+  after.size == before.size and every at, raw in before {
+    if parse_entry(tidied(raw, at + 1))?.player == from {
+      swaps_name(raw, after[at], from, to)
+    } else {
+      after[at] == raw
+    }
+  }
+}
+
+spec fn swaps_name(before: [u8], after: [u8], from: Player, to: Player) -> Bool {
+  end = before.find_or_end(',')
+  start = end - from.name.size
+  start >= 0
+    and score.spells(before[start..end], from)
+    and after == before[..start] + to.name.bytes + before[end..]
+}
+
+pub spec fn renamed_line(line: Line, from: Player, to: Player) -> Line {
+  if line.entry.player == from {
+    Line { ..line, entry: Entry { ..line.entry, player: to } }
+  } else {
+    line
+  }
+}
+
+// So it's still a book. Every entry is read just as it was, but for that name, and none is added.
+pub proof fn only_the_player_changes(before: [u8], after: [u8], from: Player, to: Player) {
+  require changes_only_names(before.parts('\n'), after.parts('\n'), from, to)
+  claim if parse(before) is some(was) {
+    parse(after) is some(now)
+      and (every line in was.lines { now.lines.has(renamed_line(line, from, to)) })
+      and every line in now.lines {
+        any source in was.lines { line == renamed_line(source, from, to) }
+      }
+  }
+
+  if parse(before) is not none and parse(after) returns _ {
+    renamed_lines_read_back(before.parts('\n'), after.parts('\n'), from, to)
+    the_heading_stays_first(before.parts('\n'), after.parts('\n'), from, to)
+  }
+}
+
+// And the old name has no entry left for a table to show.
+pub proof fn the_old_name_is_gone(before: [u8], after: [u8], from: Player, to: Player) {
+  require changes_only_names(before.parts('\n'), after.parts('\n'), from, to), from != to
+  claim if parse(before) is not none and parse(after) is some(now) {
+    every line in now.lines { line.entry.player != from }
+  }
+
+  only_the_player_changes(before, after, from, to)
 }

@@ -10,6 +10,8 @@ const max_name_size = 16
 
 // The name is in capitals.
 pub type Player { pub readonly name: Text }
+  claim 1 <= @name.size <= max_name_size
+  claim every byte in @name.bytes { byte is 'A'..='Z' | '0'..='9' }
 
 pub Player is Shown {
   fn text(self) -> Text { @name }
@@ -22,9 +24,23 @@ pub Player is FromText {
 }
 
 pub fn Player.named(name: Str) -> Player? {
+  claim (result is not none) == is_name(name.bytes)
+  claim if result is some(player) { spells(name.bytes, player) }
+
   is_valid =
     1 <= name.size <= max_name_size and name.bytes.all(byte => byte.is_letter() or byte.is_digit())
   if is_valid { Player { name: name.upper_ascii() } } else { none }
+}
+
+pub spec fn is_name(written: [u8]) -> Bool {
+  1 <= written.size <= max_name_size
+    and every byte in written { byte is 'a'..='z' | 'A'..='Z' | '0'..='9' }
+}
+
+// It's the player's name, in either case.
+pub spec fn spells(written: [u8], player: Player) -> Bool {
+  written.size == player.name.size
+    and every at, byte in written { byte.upper_ascii() == player.name.bytes[at] }
 }
 
 // Says which level is meant. A challenge is known by its tray, seeds and cups.

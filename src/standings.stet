@@ -64,6 +64,27 @@ pub proof fn no_best_is_worsened(before: [u8], after: [u8], referee: Referee, pl
   book.no_entry_is_lost(before, after)
 }
 
+// Nor is one by a rename, where it goes with the name, even if that makes two players one.
+pub proof fn no_best_is_lost_in_a_rename(
+  before: [u8],
+  after: [u8],
+  from: Player,
+  to: Player,
+  referee: Referee,
+  player: Player,
+) {
+  require book.changes_only_names(before.parts('\n'), after.parts('\n'), from, to)
+  claim if book.parse(before) is some(was)
+      and book.parse(after) is some(now)
+      and best_of(was, referee, player) is some(had) {
+    best_of(now, referee, if player == from { to } else { player }) is some(has)
+      and has.stars >= had.stars
+      and (has.stars > had.stars or has.tilts <= had.tilts)
+  }
+
+  book.only_the_player_changes(before, after, from, to)
+}
+
 // Returns the lowest level of the set that the player hasn't won.
 pub fn first_unwon(book: Book, player: Player, set: Int) -> LevelNumber {
   own_lines = book.lines.filter(line => line.entry.player == player)
