@@ -35,7 +35,6 @@ proof fn spacing_joins(a: [u8], b: [u8]) {
   claim spaced(a + b) == spaced(a) + spaced(b)
 
   if a.size > 0 {
-    spacing_steps(a)
     spacing_steps(a + b)
     spacing_joins(a[first_size(a)..], b)
   }
@@ -52,22 +51,11 @@ proof fn spacing_keeps_a_word(text: [u8], word: [u8]) {
   }
 }
 
-proof fn trimming_is(text: [u8], start: Int, end: Int) {
-  require 0 <= start < end <= text.size, not text[start].is_space(), not text[end - 1].is_space()
-  require every at in 0..text.size { start <= at < end or text[at].is_space() }
-  claim text.trim() == text[start..end]
-}
-
 proof fn trimming_a_line(indent: [u8], name: [u8], rest: [u8]) {
   require every byte in indent { byte.is_space() }
   require is_solid(name), rest.first() == ','
   claim (indent + name + rest).trim() == name + rest.trim()
   claim rest.trim().first() == ','
-
-  prove rest.trim().size > 0 and rest.trim() == rest[..rest.trim().size]
-  prove every at in rest.trim().size..rest.size { rest[at].is_space() }
-
-  trimming_is(indent + name + rest, indent.size, indent.size + name.size + rest.trim().size)
 }
 
 proof fn tidying_a_line(indent: [u8], name: [u8], rest: [u8]) {
@@ -77,7 +65,6 @@ proof fn tidying_a_line(indent: [u8], name: [u8], rest: [u8]) {
 
   spacing_joins(indent, name + rest)
   spacing_keeps_a_word(name + rest, name)
-  spacing_steps(rest)
   trimming_a_line(spaced(indent), name, spaced(rest))
 }
 
@@ -103,10 +90,7 @@ proof fn where_an_indent_ends(text: [u8]) {
   claim size == text.size or not spaced(text[size..])[0].is_space()
 
   if text.size > 0 { spacing_steps(text) }
-  if size > 0 {
-    spacing_steps(text[..size])
-    where_an_indent_ends(text[first_size(text)..])
-  }
+  if size > 0 { where_an_indent_ends(text[first_size(text)..]) }
 }
 
 proof fn trimming_an_indent(indent: [u8], rest: [u8]) {
@@ -179,7 +163,6 @@ proof fn any_name_will_do(
   require parse_entry(line) == entry
   claim parse_entry(other) == Entry { ..entry, player: to }
 
-  parts_join(name, ',', rest)
   parts_join(to.name.bytes, ',', rest)
 }
 
@@ -207,10 +190,7 @@ proof fn joined_lines_split_back(lines: [[u8]]) {
   decreases lines.size
   claim lines.join("\n").parts('\n') == lines
 
-  if lines.size > 1 {
-    joined_lines_split_back(lines[..lines.size - 1])
-    parts_join(lines[..lines.size - 1].join("\n"), '\n', lines[lines.size - 1])
-  }
+  if lines.size > 1 { joined_lines_split_back(lines[..lines.size - 1]) }
 }
 
 proof fn lines_have_no_break(text: [u8]) {
