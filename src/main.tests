@@ -1072,6 +1072,18 @@ test "a rename isn't announced unless it's saved" with scenarios {
   })
 }
 
+test "a disk that can't sync only fails a rename that has something to change" with scenarios {
+  with_levels(() => {
+    scenarios.write_file("club", heading + two_wins)
+    scenarios.main_host().edit_disk((edit disk) => disk.syncs_before_failure = 0)
+    expect rename("Zed Ben") == not_in_book("ZED")
+
+    failed = rename("Ann Ben")
+    expect failed.exit_code == 2 and failed.stdout == ""
+    expect scenarios.read_file("club") == heading + two_wins
+  })
+}
+
 test "a rename and another change at once come out as if one came first" with scenarios {
   with_levels(() => {
     scenarios.write_file("club", heading + two_wins)
