@@ -37,14 +37,17 @@ With `--book` and `--player`, `play` and `challenge` show your best on each leve
     out/seedtray enter --book club.txt --player Ben --level 1 left up    # a friend's solution
     out/seedtray scores --book club.txt                                  # rank set 1, or --set N
     out/seedtray scores --book club.txt --challenge mine.txt             # rank one level, or --level N
+    out/seedtray rename --book club.txt Bne Ben                          # put a mistyped name right
 
-A win earns 1 star if you've pressed `h` since opening the level. Otherwise it earns 3 if it equals "Best possible", and 2 if not. Your best has the most stars, and then the fewest tilts. `enter` exits with 1 if the tilts don't win, and all four commands with 2 for an error, which includes leaving a game whose bests couldn't be saved. Their lines are then printed.
+A win earns 1 star if you've pressed `h` since opening the level. Otherwise it earns 3 if it equals "Best possible", and 2 if not. Your best has the most stars, and then the fewest tilts. `enter` exits with 1 if the tilts don't win, `rename` with 1 if the old name isn't in the book, and all five commands with 2 for an error, which includes leaving a game whose bests couldn't be saved. Their lines are then printed.
 
 The book is a text file of at most a megabyte, with a line for each new best. It holds tilts and not stars, so a boast that's typed in is played through like any other line. `scores` names the lines that count for nothing on standard error.
 
     Seed tray scorebook
     ANN,set 1 level 2,alone,left down right
     BEN,+---+---+/|( )  o |/+---+---+,hinted,left
+
+`rename` changes the name on all of a player's lines, in every set and challenge, and nothing else. If the new name is in the book already, the two become one player. Have the child quit first, since a game that's still running goes on saving under the old name.
 
 ## How it works
 A position is two 64-bit words, with a byte for each row. src/tilt.stet packs all the rows toward one end with shifts and masks, and transposes the words to tilt up or down. It does that for a tray in each vector lane, at about 3 ns a tilt on a server with AVX-512.
@@ -53,7 +56,7 @@ Tilting left and then right ends just as tilting right does. So the two position
 
 The generator tries random trays, several at once for the hard levels. It explores each on one core (src/census.stet), and puts the cups under a well sorted position that it reached. The hardest levels take about 8 ms.
 
-A save takes its turn at the scorebook, reads it again, and replaces it in one step (src/book_file.stet). Reading a full book takes about 20 ms, but a set's table also generates each different level that it has lines for, at up to 8 ms each.
+A save or a rename takes its turn at the scorebook, reads it again, and replaces it in one step (src/book_file.stet). Reading a full book takes about 20 ms, but a set's table also generates each different level that it has lines for, at up to 8 ms each.
 
 `bench/load.py PROGRAM...` times a club's levels for a term, and checks that the programs agree.
 
@@ -73,6 +76,7 @@ Proved, for every tray and position:
 - **Scores.** A score is only given to tilts that win the level, which is the challenge's own drawing, or what the generator gave for that set and number. Tilts that win are never turned down, and a level that starts solved is never won. Just the `hinted` wins get 1 star, and no win takes fewer tilts than one that gets 3. No key in a game turns `hinted` back into `alone`.
 - **Bests.** A player's best in a book comes from one of their own lines for that level, and none of their other winning lines beats it.
 - **Adding to a scorebook.** The text that a save makes has every line of the text that it found, at the same number. If both are read, every entry is still there, and nobody's best is lost or worse. A text that's not read as a scorebook is refused. A game holds a reason for "Not saved" just while it has a best waiting.
+- **Renaming.** In the text that a rename makes, each of that player's lines has the new name in place of the old. Every other byte is the same, and so is each line's number. It's still a scorebook, with the same entries but for that name, and none under the old one. Nobody's best is lost or worse, even when two players become one.
 
 Checked on every call: each solution that a search finds is played through before it's used. That check is how it's proved that a generated level's solution and a hint's moves win. That it never fails is only tested.
 
@@ -84,10 +88,11 @@ Only tested:
 - That the cups which the editor chooses can be filled, and that it only suggests choosing them when it can.
 - That the saved text reaches the file, when the disk fails or two editors share it, that the editor notices when it's no longer there, and that what `generate` prints reads back.
 - That the scorebook's text reaches the file, and stays there, when many save at once, a game is killed or the disk fails. What a line means, that a new one reads back, and that a new best is always added.
+- That a rename's text reaches the file whole or not at all, through the same races and failures, and is refused if it's over a megabyte. The count that it prints, and that the tables then leave out the old name.
 - That ignored tilts are left out of a score, that every `alone` win which equals "Best possible" gets 3 stars, and that a game notices each win and each `h`.
 - A set's totals, the ranks, the lines that `scores` reports, the level that `play` starts at, and that "To carry on" works in a shell.
 - What each key does, in a game or the editor. The screens and the commands' output, and that their words match what was proved. That includes showing "Not saved" on every screen of the editor, and shortening a long path.
 
 The proofs of the searches go by way of src/listings.stet, which says what a search lists if it goes one step at a time. The Explorer and the Census are proved to list the same, and src/lemmas/search.stet shows that this misses no position. The other lemmas are in src/lemmas too.
 
-The tests compare tilts, searches, stars and tables with a separate slow model, and the searches' order, moves and counts with a plain search (src/plain.tests). test/levels.py replays the built program's solutions with another model, and test/answers.py checks its levels and verdicts against those that the plain search gave. test/scorebook.py races and kills real saves, and fills a book.
+The tests compare tilts, searches, stars and tables with a separate slow model, and the searches' order, moves and counts with a plain search (src/plain.tests). test/levels.py replays the built program's solutions with another model, and test/answers.py checks its levels and verdicts against those that the plain search gave. test/scorebook.py races and kills real saves, races renames with them, and fills a book.
