@@ -61,36 +61,39 @@ A save or a rename takes its turn at the scorebook, reads it again, and replaces
 `bench/load.py PROGRAM...` times a club's levels for a term, and checks that the programs agree.
 
 ## What's proved, and what isn't
-A claim is about the calls that return. Only reading a level's text is also proved to end, and never to crash.
+A proved rule holds whenever the program gives an answer. That it always finishes, and never crashes, is only proved for reading a level's text.
 
-Proved, for every tray and position:
+Proved of the puzzle, for every tray and position:
 - **Tilts.** Each tilt leaves every row or column just as the plain seed-by-seed version in src/line.stet does. In that version, no seed vanishes, appears, changes size or passes another. None gets through a wall, no large one gets through a slot, and none stops while it could still slide.
-- **The searches' batches.** Each lane makes the tilt that a player would, with the right dividers, and a key gives back its position. (A tray with all 64 squares full, where nothing can move, is proved separately.) Adding to a set of keys never takes a new key for a known one, or a known one for new.
-- **Hopeless.** If `solve`, a hint or the editor finds a position hopeless, no sequence of tilts wins from it. That's proved of the search that really runs, with its swings, batches and shards.
-- **Shortest.** No win takes fewer tilts than a search's solution, a hint's count or "Best possible", or than a game that's told "Nobody can beat that!"
-- **Undoing a dead end.** Undoing fewer tilts than a hint says leaves the game hopeless. After that many it can be won, unless the hint warns that this may not be enough. It only does so if its search gave up there, and never in a generated level.
+- **Tilting many trays at once.** A search tilts each tray just as a player would, and never takes a new position for one that it has stored, or a stored one for new.
+- **Hopeless.** If `solve`, a hint or the editor finds a position hopeless, no sequence of tilts wins from it. That's proved of the fast search that really runs.
+- **Shortest.** No win takes fewer tilts than a search's solution, a hint's count or "Best possible". Nor does any take fewer than a win that's told "Nobody can beat that!"
+- **Undoing a dead end.** Undoing fewer tilts than a hint says leaves the game hopeless. After that many it can be won, unless the hint warns that this may not be enough. It only warns if its search gave up there, and never in a generated level.
 - **Never unsure.** A hint in a generated level is never unsure, wherever the player has got to. If any other search gives up, the count that it reports is over its limit.
 - **Playing.** A tilt is only ignored if nothing would move or the tray is solved. Undo puts back all that a tilt changed, and restart goes back to the level's start. A hint or an editor's verdict is never left over from a position that it isn't true of. "Not sure" only shows where a search of that very position gives up, after the count that it reports. An animation ends where its tilt does, by its seventh frame.
 - **Saving.** Any level that the editor can make is turned into text that reads back as exactly that level, even with a leading byte order mark and any of its spaces made non-breaking. Placing a divider changes it from both sides, and changes no other.
-- **Reading.** No command takes in a file of over a megabyte. Allowing for marks and non-breaking spaces changes nothing in a text that's all ASCII.
-- **Scores.** A score is only given to tilts that win the level, which is the challenge's own drawing, or what the generator gave for that set and number. Tilts that win are never turned down, and a level that starts solved is never won. Just the `hinted` wins get 1 star, and no win takes fewer tilts than one that gets 3. No key in a game turns `hinted` back into `alone`.
-- **Bests.** A player's best in a book comes from one of their own lines for that level, and none of their other winning lines beats it.
-- **Adding to a scorebook.** The text that a save makes has every line of the text that it found, at the same number. If both are read, every entry is still there, and nobody's best is lost or worse. A text that's not read as a scorebook is refused. A game holds a reason for "Not saved" just while it has a best waiting.
-- **Renaming.** In the text that a rename makes, each of that player's lines has the new name in place of the old. Every other byte is the same, and so is each line's number. It's still a scorebook, with the same entries but for that name, and none under the old one. Nobody's best is lost or worse, even when two players become one.
+- **Reading.** No command takes in a file of over a megabyte. Allowing for marks and non-breaking spaces changes nothing in a level that's all ASCII.
+
+Proved of the scorebook. An *entry* is a line that the program reads as a player, a level and some tilts. That it reads each line rightly, and only calls the right ones malformed, is only tested.
+- **Scores.** A score is only given to tilts that win the level, which is the challenge's own drawing, or what the generator gave for that set and number. Tilts that win are never turned down, and a level that starts solved is never won. Just the `hinted` wins get 1 star, and no win takes fewer tilts than one that gets 3. Once a game is `hinted`, it stays so until the level is opened again, as by `n` and then `p`.
+- **Bests.** A player's best in a book comes from one of their own entries for that level, and none of their other entries beats it.
+- **Adding a win.** The text that a save makes keeps every line, at the same number. As long as it's still a scorebook, which is only tested, no entry is lost and nobody's best gets worse. A save refuses a text that isn't a scorebook. A game has a reason for "Not saved" exactly when it has a best waiting.
+- **Renaming.** In the text that a rename makes, each of that player's entries has the new name, and every other byte is the same. It's still a scorebook, with the same entries on the same lines, and none is left under the old name. Nobody's best is lost or worse, even when two players become one.
 
 Checked on every call: each solution that a search finds is played through before it's used. That check is how it's proved that a generated level's solution and a hint's moves win. That it never fails is only tested.
 
 Only tested:
-- That the counts of positions are right, and so just when a search of a handmade level gives up, and that a generated level has at most 200,000. Looking keys up without adding them only serves those counts.
+- That the counts of positions are right, and so just when a search of a handmade level gives up, and that a generated level has at most 200,000.
 - That other characters outside ASCII are refused, and at which line.
 - Which of several shortest solutions is given.
 - That searches end, and that the generator always comes up with a level, which follows its recipe and has a solution that needs its slots.
 - That the cups which the editor chooses can be filled, and that it only suggests choosing them when it can.
-- That the saved text reaches the file, when the disk fails or two editors share it, that the editor notices when it's no longer there, and that what `generate` prints reads back.
-- That the scorebook's text reaches the file, and stays there, when many save at once, a game is killed or the disk fails. What a line means, that a new one reads back, and that a new best is always added.
-- That a rename's text reaches the file whole or not at all, through the same races and failures, and is refused if it's over a megabyte. The count that it prints, and that the tables then leave out the old name.
+- That the editor's text reaches its file, when the disk fails or two editors share it, that the editor notices when it's no longer there, and that what `generate` prints reads back.
+- That the text of a save or a rename reaches the book whole or not at all, and stays there, when many save at once, a game is killed or the disk fails. That a book never grows past a megabyte.
+- That a new best is always added and reads back, and that a game keeps one that it can't save until it's saved or printed.
+- That `rename` refuses a file that isn't a scorebook, the count that it prints, and that the tables then leave out the old name.
 - That ignored tilts are left out of a score, that every `alone` win which equals "Best possible" gets 3 stars, and that a game notices each win and each `h`.
-- A set's totals, the ranks, the lines that `scores` reports, the level that `play` starts at, and that "To carry on" works in a shell.
+- That a game or a table shows the right player's best for the right level. A set's totals, the ranks, the lines that `scores` reports, the level that `play` starts at, and that "To carry on" works in a shell.
 - What each key does, in a game or the editor. The screens and the commands' output, and that their words match what was proved. That includes showing "Not saved" on every screen of the editor, and shortening a long path.
 
 The proofs of the searches go by way of src/listings.stet, which says what a search lists if it goes one step at a time. The Explorer and the Census are proved to list the same, and src/lemmas/search.stet shows that this misses no position. The other lemmas are in src/lemmas too.
