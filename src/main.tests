@@ -1138,3 +1138,46 @@ test "a game that's still running under the old name doesn't undo a rename" with
       == "{heading}BEN,set 1 level 1,alone,left up\nBNE,set 1 level 2,alone,left down right\n"
   })
 }
+
+fn name_taken(name: Str) -> CommandResult {
+  CommandResult {
+    exit_code: 2,
+    stderr: "seedtray: {name} is in the book already. If they're one child, add --merge.\n",
+  }
+}
+
+test "a slip in a rename doesn't join two children" with scenarios {
+  with_levels(() => {
+    before = """
+      Seed tray scorebook
+      BNE,set 1 level 1,alone,left up
+      BEA,set 1 level 2,alone,left down right
+      bea,set 1 level 3,alone,up left down right
+      BEN,set 1 level 1,hinted,left up
+      BEN,set 1 level 2,hinted,left down right
+
+      """
+    scenarios.write_file("club", before)
+    expect rename("Bne bea") == name_taken("BEA")
+    expect scenarios.read_file("club") == before
+    expect run_command("scores --book club")
+      == printed("1. BEA: 6 stars, 2 levels\n2. BNE: 3 stars, 1 level\n3. BEN: 2 stars, 2 levels")
+
+    expect rename("--merge Bne Ben") == printed("Renamed BNE to BEN in 1 line.")
+    expect run_command("scores --book club")
+      == printed("1. BEA: 6 stars, 2 levels\n2. BEN: 4 stars, 2 levels")
+    expect rename("Bne Bea") == not_in_book("BNE")
+  })
+}
+
+test "a false win is enough to stop a join, and a malformed line isn't" with scenarios {
+  with_levels(() => {
+    scenarios.write_file(
+      "club",
+      "{heading}CTA,set 1 level 1,alone,left up\nCAT was here\ndev,set 2 level 1,alone,left\n",
+    )
+    expect rename("Cta Dev") == name_taken("DEV")
+    expect rename("Cta Cat") == printed("Renamed CTA to CAT in 1 line.")
+    expect rename("--merge Dev Eve") == printed("Renamed DEV to EVE in 1 line.")
+  })
+}
