@@ -239,3 +239,20 @@ pub proof fn the_old_name_is_gone(before: [u8], after: [u8], from: Player, to: P
 
   only_the_player_changes(before, after, from, to)
 }
+
+// Any two lines that were different players' still are.
+pub spec fn keeps_players_apart(was: Book, now: Book) -> Bool {
+  every one in was.lines {
+    every other in was.lines {
+      if shares_a_player(now, one.number, other.number) { one.entry.player == other.entry.player }
+    }
+  }
+}
+
+spec fn shares_a_player(book: Book, first: Int, second: Int) -> Bool {
+  any one in book.lines {
+    any other in book.lines {
+      one.number == first and other.number == second and one.entry.player == other.entry.player
+    }
+  }
+}

@@ -45,7 +45,7 @@ fn with_win(path: Path, contents: [u8], referee: Referee, win: Win) -> List<u8> 
 }
 
 // Returns how many lines were renamed. It takes its turn with the saves, so it loses none of them.
-pub fn rename(path: Path, from: Player, to: Player) -> Size {
+pub fn rename(path: Path, from: Player, to: Player, may_merge: Bool) -> Size {
   missing = FileError { path: path.display(), problem: :disk(:missing) }
   var count = parse(path, text_file.read_if_there(path) else fail missing).count_lines_of(from)
 
@@ -53,14 +53,30 @@ pub fn rename(path: Path, from: Player, to: Player) -> Size {
   // that.
   io.update(path, text_file.max_bytes, wait: forever, found => {
     contents = found else fail missing
-    count = parse(path, contents).count_lines_of(from)
-    within_limit(path, book.renamed(contents, from, to))
+    renamed = with_new_name(path, contents, from, to, may_merge)
+    count = renamed.count
+    renamed.contents
   }) catch io.Error(e) {
     // A book that can't be written is only a failure if there was something to rename.
     if count > 0 { fail text_file.disk_error(e) }
   }
 
   count
+}
+
+// What the file is to hold, and how many of its lines have changed.
+data Renamed { contents: List<u8>, count: Size }
+
+fn with_new_name(path: Path, contents: [u8], from: Player, to: Player, may_merge: Bool) -> Renamed {
+  // Two players never become one unless that was asked for.
+  claim if succeeds and not may_merge {
+    if book.parse(contents) is some(was) and book.parse(result.contents) is some(now) {
+      book.keeps_players_apart(was, now)
+    }
+  }
+
+  count = parse(path, contents).count_lines_of(from)
+  Renamed { contents: within_limit(path, book.renamed(contents, from, to)), count }
 }
 
 // A larger book could never be read again.

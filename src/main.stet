@@ -82,7 +82,8 @@ data Scores {
 data Rename {
   book: cli.File,  // the club's scorebook
   from: Player,    // the name that's wrong
-  to: Player,      // the right name, which may be in the book already
+  to: Player,      // the right name
+  merge: Bool,     // make them one player, if both names are in the book
 } where from != to, "OLD and NEW are the same name"
 
 Options is cli.Cli { command as "COMMAND" }
@@ -197,7 +198,7 @@ fn print_scores(options: Scores) -> u8 {
 }
 
 fn rename_player(options: Rename) -> u8 {
-  count = book_file.rename(options.book.path(), options.from, options.to)
+  count = book_file.rename(options.book.path(), options.from, options.to, options.merge)
   if count == 0 {
     io.write_stdout("{options.from} isn't in the book.\n")
     return exit_not_in_book

@@ -991,7 +991,7 @@ test "a rename can make two players one, and keeps the mark and the line ends" w
     start = "\u{feff}Seed tray scorebook\r\nANN,set 1 level 1,alone,left up\r\n\r\n"
       + "DEV,set 1 level 3,alone,up left down right\r\nDEV,set 1 level 1,alone,left down up\r\n"
     scenarios.write_file("club", "{start}ANNN,set 1 level 2,alone,right left down right")
-    expect rename("annn Ann") == printed("Renamed ANNN to ANN in 1 line.")
+    expect rename("--merge annn Ann") == printed("Renamed ANNN to ANN in 1 line.")
     expect scenarios.read_file("club") == "{start}ANN,set 1 level 2,alone,right left down right"
     expect run_command("scores --book club")
       == printed("1. ANN: 5 stars, 2 levels\n1. DEV: 5 stars, 2 levels")
@@ -1003,7 +1003,7 @@ test "two players who are made one have the better of their bests, and start aft
   with_levels(() => {
     scenarios.write_file("club", "{heading}{two_wins}AN,set 1 level 1,hinted,left up\n")
     (from, to) = each(("AN", "ANN"), ("ANN", "AN"))
-    expect rename("{from} {to}").exit_code == 0
+    expect rename("--merge {from} {to}").exit_code == 0
     expect run_command("scores --book club") == printed("1. {to}: 6 stars, 2 levels")
     press(play_as(to, "play"), "", "Level 3 ")
   })
@@ -1179,5 +1179,34 @@ test "a false win is enough to stop a join, and a malformed line isn't" with sce
     expect rename("Cta Dev") == name_taken("DEV")
     expect rename("Cta Cat") == printed("Renamed CTA to CAT in 1 line.")
     expect rename("--merge Dev Eve") == printed("Renamed DEV to EVE in 1 line.")
+  })
+}
+
+test "two players stay apart, whenever the new name comes into the book" with scenarios {
+  with_levels(() => {
+    scenarios.write_file("club", "{heading}{two_wins}CAT,set 1 level 1,alone,left up\n")
+    (other, players) = each(
+      ("enter --book club --player Ben --level 1 left up", "ANN BEN CAT"),
+      ("rename --book club Cat Ben", "ANN BEN"),
+    )
+
+    // The other command gets in first, unless the rename has taken its turn already.
+    operation = each(1..=40)
+    (renamed, was_first) = sim.pause_at_file_operation(
+      operation,
+      1m,
+      () => rename("Ann Ben"),
+      _ => start_command(other).wait_for_exit(1s) == 0,
+    )
+
+    if operation == 1 { expect was_first == true }
+    if operation == 40 { expect was_first is none }
+    if was_first == true {
+      expect renamed == name_taken("BEN")
+      table = run_command("scores --book club").stdout
+      expect players.words().all(name => table.contains(name))
+    } else {
+      expect renamed == printed("Renamed ANN to BEN in 2 lines.")
+    }
   })
 }
