@@ -18,6 +18,7 @@ None.
 12. A saved best is never lost or worsened, even when many children save at once, or one's game is killed.
 13. A rename changes nothing in the book but the name on that player's lines.
 14. Straight after a rename, no table shows the old name.
+15. Two players never become one without `--merge`, even while others save.
 
 ## Other rules
 - A cup doesn't trap a seed. It's a marked square, and a level is solved when every seed rests in a cup of its own size at the same time.
@@ -48,7 +49,7 @@ None.
 - A game that's stopped by a signal, such as SIGTERM, prints its unsaved lines too, but ends by that signal and not with 2.
 - `enter` needs at least one tilt, and refuses a file that isn't a scorebook even if the tilts don't win. `--set` can't go with `--challenge`.
 - A set's table ranks by stars alone, so the number of levels doesn't break a tie.
-- `rename` gives every one of a player's lines the new name, in capitals, even if its tilts don't win. If that name is in the book already, the two become one player. A malformed line is nobody's, so a name that's only on such lines isn't in the book. A count of 1,000 lines or more has commas, like the program's other counts.
+- `rename` gives every one of a player's lines the new name, in capitals, even if its tilts don't win. Such a line is enough to put either name in the book, but a malformed line is nobody's. If the old name isn't there, that's the answer, whether or not the new one is. A count of 1,000 lines or more has commas, like the program's other counts.
 - A renamed line keeps its spaces and its line end, and isn't dropped if it repeats another. A rename that would take the book over a megabyte is refused whole, as "the book is too full".
 - `rename` waits for its turn at the book, as `enter` does, and refuses a pipe. A book that can't be written is only an error if the old name is in it.
 - The old name isn't remembered. So a game that's still running under it goes on saving under it, and those lines need another rename.

@@ -47,7 +47,7 @@ The book is a text file of at most a megabyte, with a line for each new best. It
     ANN,set 1 level 2,alone,left down right
     BEN,+---+---+/|( )  o |/+---+---+,hinted,left
 
-`rename` changes the name on all of a player's lines, in every set and challenge, and nothing else. If the new name is in the book already, the two become one player. Have the child quit first, since a game that's still running goes on saving under the old name.
+`rename` changes the name on all of a player's lines, in every set and challenge, and nothing else. If the new name is in the book already, it changes nothing and exits with 2. Add `--merge` to make the two one player, which can't be undone. Have the child quit first, since a game that's still running goes on saving under the old name.
 
 ## How it works
 A position is two 64-bit words, with a byte for each row. src/tilt.stet packs all the rows toward one end with shifts and masks, and transposes the words to tilt up or down. It does that for a tray in each vector lane, at about 3 ns a tilt on a server with AVX-512.
@@ -78,7 +78,7 @@ Proved of the scorebook. An *entry* is a line that the program reads as a player
 - **Scores.** A score is only given to tilts that win the level, which is the challenge's own drawing, or what the generator gave for that set and number. Tilts that win are never turned down, and a level that starts solved is never won. Just the `hinted` wins get 1 star, and no win takes fewer tilts than one that gets 3. Once a game is `hinted`, it stays so until the level is opened again, as by `n` and then `p`.
 - **Bests.** A player's best in a book comes from one of their own entries for that level, and none of their other entries beats it.
 - **Adding a win.** The text that a save makes keeps every line, at the same number. As long as it's still a scorebook, which is only tested, no entry is lost and nobody's best gets worse. A save refuses a text that isn't a scorebook. A game has a reason for "Not saved" exactly when it has a best waiting.
-- **Renaming.** In the text that a rename makes, each of that player's entries has the new name, and every other byte is the same. It's still a scorebook, with the same entries on the same lines, and none is left under the old name. Nobody's best is lost or worse, even when two players become one.
+- **Renaming.** In the text that a rename makes, each of that player's entries has the new name, and every other byte is the same. It's still a scorebook, with the same entries on the same lines, and none is left under the old name. Nobody's best is lost or worse, even when two players become one. Without `--merge`, any two entries that were different players' still are.
 
 Checked on every call: each solution that a search finds is played through before it's used. That check is how it's proved that a generated level's solution and a hint's moves win. That it never fails is only tested.
 

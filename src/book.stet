@@ -25,6 +25,10 @@ pub fn Book.count_lines_of(self, player: Player) -> Size {
   @lines.count(line => line.entry.player == player)
 }
 
+pub spec fn Book.has(self, player: Player) -> Bool {
+  any line in @lines { line.entry.player == player }
+}
+
 // Returns none if it isn't a scorebook. A text with nothing but blank lines is an empty one.
 pub fn parse(contents: [u8]) -> Book? {
   // What's read from a line depends on that line alone, and no entry is skipped or made up.
@@ -255,4 +259,14 @@ spec fn shares_a_player(book: Book, first: Int, second: Int) -> Bool {
       one.number == first and other.number == second and one.entry.player == other.entry.player
     }
   }
+}
+
+// A rename can only join two players if both names are in the book.
+pub proof fn players_stay_apart(before: [u8], after: [u8], from: Player, to: Player) {
+  require changes_only_names(before.parts('\n'), after.parts('\n'), from, to)
+  claim if parse(before) is some(was) and parse(after) is some(now) {
+    (was.has(from) and was.has(to)) or keeps_players_apart(was, now)
+  }
+
+  only_the_player_changes(before, after, from, to)
 }

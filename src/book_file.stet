@@ -44,10 +44,14 @@ fn with_win(path: Path, contents: [u8], referee: Referee, win: Win) -> List<u8> 
   within_limit(path, book.with_line(contents, saved.has_heading, book.line_for(win.entry)))
 }
 
+// A rename would have made two players one.
+pub data NameTaken { player: Player }
+
 // Returns how many lines were renamed. It takes its turn with the saves, so it loses none of them.
 pub fn rename(path: Path, from: Player, to: Player, may_merge: Bool) -> Size {
   missing = FileError { path: path.display(), problem: :disk(:missing) }
-  var count = parse(path, text_file.read_if_there(path) else fail missing).count_lines_of(from)
+  opened = parse(path, text_file.read_if_there(path) else fail missing)
+  var count = count_to_rename(opened, from, to, may_merge)
 
   // This syncs the book even if it changes nothing, in case an earlier try failed just short of
   // that.
@@ -75,8 +79,18 @@ fn with_new_name(path: Path, contents: [u8], from: Player, to: Player, may_merge
     }
   }
 
-  count = parse(path, contents).count_lines_of(from)
-  Renamed { contents: within_limit(path, book.renamed(contents, from, to)), count }
+  count = count_to_rename(parse(path, contents), from, to, may_merge)
+  renamed = book.renamed(contents, from, to)
+  proof book.players_stay_apart(contents, renamed, from, to)
+  Renamed { contents: within_limit(path, renamed), count }
+}
+
+fn count_to_rename(found: Book, from: Player, to: Player, may_merge: Bool) -> Size {
+  claim fails == (found.has(from) and found.has(to) and not may_merge)
+
+  count = found.count_lines_of(from)
+  if count > 0 and not may_merge and found.count_lines_of(to) > 0 { fail NameTaken { player: to } }
+  count
 }
 
 // A larger book could never be read again.

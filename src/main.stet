@@ -366,6 +366,10 @@ fn main() -> u8 {
     match e {
       Failure(failure) => io.report(exit_error, "seedtray: {failure.message}")
       FileError(failure) => io.report(exit_error, "seedtray: {failure.message()}")
+      book_file.NameTaken(taken) => io.report(
+        exit_error,
+        "seedtray: {taken.player} is in the book already. If they're one child, add --merge.",
+      )
       io.Error(reason) => io.report(exit_error, "seedtray: {reason}")
     }
   }

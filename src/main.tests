@@ -991,6 +991,10 @@ test "a rename can make two players one, and keeps the mark and the line ends" w
     start = "\u{feff}Seed tray scorebook\r\nANN,set 1 level 1,alone,left up\r\n\r\n"
       + "DEV,set 1 level 3,alone,up left down right\r\nDEV,set 1 level 1,alone,left down up\r\n"
     scenarios.write_file("club", "{start}ANNN,set 1 level 2,alone,right left down right")
+    expect rename("annn Ann") == name_taken("ANN")
+    expect run_command("scores --book club")
+      == printed("1. DEV: 5 stars, 2 levels\n2. ANN: 3 stars, 1 level\n3. ANNN: 2 stars, 1 level")
+
     expect rename("--merge annn Ann") == printed("Renamed ANNN to ANN in 1 line.")
     expect scenarios.read_file("club") == "{start}ANN,set 1 level 2,alone,right left down right"
     expect run_command("scores --book club")
@@ -1182,6 +1186,8 @@ test "a false win is enough to stop a join, and a malformed line isn't" with sce
   })
 }
 
+fn book_text() -> Text { scenarios.read_file("club") else "" }
+
 test "two players stay apart, whenever the new name comes into the book" with scenarios {
   with_levels(() => {
     scenarios.write_file("club", "{heading}{two_wins}CAT,set 1 level 1,alone,left up\n")
@@ -1196,7 +1202,7 @@ test "two players stay apart, whenever the new name comes into the book" with sc
       operation,
       1m,
       () => rename("Ann Ben"),
-      _ => start_command(other).wait_for_exit(1s) == 0,
+      _ => start_command(other).wait_for_exit(1s) == 0 and book_text().contains("ANN"),
     )
 
     if operation == 1 { expect was_first == true }
