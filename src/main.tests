@@ -1216,3 +1216,21 @@ test "two players stay apart, whenever the new name comes into the book" with sc
     }
   })
 }
+
+const first_win = "ANN,set 1 level 1,alone,left up\n"
+const gone_error = "seedtray: the wins that are gone from the book are printed above"
+
+test "a win that's wiped from the book is warned of and printed, but not put back" with scenarios {
+  with_levels(() => {
+    scenarios.write_file("club", heading)
+    app = play_as("ann", "play")
+    press(app, "aw", "You earn 3 stars.")
+    scenarios.write_file("club", heading)
+    if each(false, true) { press(app, "n", "Gone from the book: 1 win.") }
+
+    exit_code = each(2, 143)
+    if exit_code == 2 { app.type_text(each("q", "\x03")) } else { app.signal(:term) }
+    expect app.wait_for_exit(1s) == exit_code and screen(app).contains(first_win + gone_error)
+    expect scenarios.read_file("club") == heading
+  })
+}
