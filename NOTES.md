@@ -19,6 +19,7 @@ None.
 13. A rename changes nothing in the book but the name on that player's lines.
 14. Straight after a rename, no table shows the old name.
 15. Two players never become one without `--merge`, even while others save.
+16. A game never exits with 0 if it finds that a best which it saved is gone.
 
 ## Other rules
 - A cup doesn't trap a seed. It's a marked square, and a level is solved when every seed rests in a cup of its own size at the same time.
@@ -44,9 +45,12 @@ None.
 - In a book, spaces around a line, between its tilts or around a line of its drawing are ignored. Only the name may be in either case. A line with no tilts, or with a strange character, is malformed, and doesn't spoil the others.
 - Saving a win only adds to the end of the book, and only if the win beats what the book has at that moment. A line that would take it over a megabyte isn't added.
 - A challenge never counts as a numbered level, even if their drawings are the same.
-- A game won't start with a book that can't be read, or is a pipe. It reads the book again for each level and each win, and goes by the last reading if that fails.
+- A game won't start with a book that can't be read, or is a pipe. It reads the book again for each level, at each win and on leaving. Anything in its place that isn't a scorebook, or is over a megabyte, holds no wins.
+- If the disk fails or refuses a reading, a game goes by the last one. If that happens on leaving, it prints any bests that it saved, says that they may be gone, and exits with 2.
+- A best that a game saved is gone while the book doesn't give that player as good a one on that level, even after a rename. A worse win is saved as usual, but doesn't make up for it. Only the best line for each level is printed, and it's never put back unasked.
+- While a win is gone, the game reads the book twice a second, so the warning ends soon after the win is back. "Not saved" takes that warning's place. On leaving, the unsaved lines are printed first and then the gone ones, each with their own message.
 - The best on the screen includes wins that aren't saved yet. Those are retried twice a second, and again on leaving. A game doesn't wait long for its turn at the book, but `enter` does.
-- A game that's stopped by a signal, such as SIGTERM, prints its unsaved lines too, but ends by that signal and not with 2.
+- A game that's stopped by a signal, such as SIGTERM, prints its unsaved and gone lines too, but ends by that signal and not with 2.
 - `enter` needs at least one tilt, and refuses a file that isn't a scorebook even if the tilts don't win. `--set` can't go with `--challenge`.
 - A set's table ranks by stars alone, so the number of levels doesn't break a tie.
 - `rename` gives every one of a player's lines the new name, in capitals, even if its tilts don't win. Such a line is enough to put either name in the book, but a malformed line is nobody's. If the old name isn't there, that's the answer, whether or not the new one is. A count of 1,000 lines or more has commas, like the program's other counts.

@@ -39,7 +39,7 @@ With `--book` and `--player`, `play` and `challenge` show your best on each leve
     out/seedtray scores --book club.txt --challenge mine.txt             # rank one level, or --level N
     out/seedtray rename --book club.txt Bne Ben                          # put a mistyped name right
 
-A win earns 1 star if you've pressed `h` since opening the level. Otherwise it earns 3 if it equals "Best possible", and 2 if not. Your best has the most stars, and then the fewest tilts. `enter` exits with 1 if the tilts don't win, `rename` with 1 if the old name isn't in the book, and all five commands with 2 for an error, which includes leaving a game whose bests couldn't be saved. Their lines are then printed.
+A win earns 1 star if you've pressed `h` since opening the level. Otherwise it earns 3 if it equals "Best possible", and 2 if not. Your best has the most stars, and then the fewest tilts. `enter` exits with 1 if the tilts don't win, `rename` with 1 if the old name isn't in the book, and all five commands with 2 for an error, which includes leaving a game whose bests couldn't be saved, or are gone from the book. Their lines are then printed.
 
 The book is a text file of at most a megabyte, with a line for each new best. It holds tilts and not stars, so a boast that's typed in is played through like any other line. `scores` names the lines that count for nothing on standard error.
 
@@ -47,7 +47,9 @@ The book is a text file of at most a megabyte, with a line for each new best. It
     ANN,set 1 level 2,alone,left down right
     BEN,+---+---+/|( )  o |/+---+---+,hinted,left
 
-`rename` changes the name on all of a player's lines, in every set and challenge, and nothing else. If the new name is in the book already, it changes nothing and exits with 2. Add `--merge` to make the two one player, which can't be undone. Have the child quit first, since a game that's still running goes on saving under the old name.
+`rename` changes the name on all of a player's lines, in every set and challenge, and nothing else. If the new name is in the book already, it changes nothing and exits with 2. Add `--merge` to make the two one player, which can't be undone. Have the child quit first, since a game that's still running goes on saving under the old name, and counts its renamed wins as gone.
+
+A game checks the bests that it has saved whenever it opens a level, at each win and on leaving. If the book no longer has as good a one, it warns "Gone from the book: 1 win." It never puts a win back by itself, so paste in the line that it prints on leaving, or win the level again. Only a running game can notice, so the book is best edited after club.
 
 ## How it works
 A position is two 64-bit words, with a byte for each row. src/tilt.stet packs all the rows toward one end with shifts and masks, and transposes the words to tilt up or down. It does that for a tray in each vector lane, at about 3 ns a tilt on a server with AVX-512.

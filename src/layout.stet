@@ -82,7 +82,11 @@ pub fn not_sure(positions: Size) -> Message {
   }
 }
 
-// Adds the warning below a game's screen.
+// Each of these two adds its warning below the rest of the screen.
+pub fn show_gone(wins: Size) {
+  show_message(Message { text: "Gone from the book: {wins.with_noun("win")}.", tone: :bad })
+}
+
 pub fn show_not_saved(problem: FileError) {
   ui.with_size(height: :fit, (columns, _) => show_message(not_saved(problem, columns)))
 }

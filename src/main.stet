@@ -232,13 +232,18 @@ fn keeper_for(book: cli.File?, player: Player?, place: Place) -> Scorekeeper? {
   Scorekeeper.new(path, book_file.open(path), try player, place)
 }
 
-// Tries once more to save any bests, and prints those that it can't.
-fn Sitting.save_or_print(edit self) {
-  edit keeper = @keeper else return
-  keeper.try_to_save(wait_on_leaving)
-  problem = keeper.problem else return
-  for line in keeper.unsaved_lines() { Console.print(line) }
-  fail Failure { message: "the lines that aren't saved are printed above: {problem.message()}" }
+// Tries once more to save any bests, and prints those that it can't find in the book. Returns true
+// if they're all there.
+fn Sitting.save_or_print(edit self) -> Bool {
+  edit keeper = @keeper else return true
+  keeper.save_and_check(wait_on_leaving)
+  losses = keeper.losses()
+  for loss in losses {
+    for line in loss.lines { Console.print(line) }
+    Log.line("seedtray: {loss.message}")
+  }
+
+  losses.is_empty()
 }
 
 fn Numbered.first_level(self) -> LevelNumber {
@@ -263,13 +268,12 @@ fn play_numbered(options: Numbered) -> u8 {
       if edit state.keeper is some(keeper) { keeper.watch(state.game.place(), state.game.current) }
     },
   ) catch failure {
-    sitting.save_or_print()
+    _ = sitting.save_or_print()
     fail failure
   }
 
   Console.print("To carry on: seedtray play {sitting.game.bookmark()}{options.book_options()}")
-  sitting.save_or_print()
-  exit_code
+  if sitting.save_or_print() { exit_code } else { exit_error }
 }
 
 fn play_challenge(level: Level, options: Challenge) -> u8 {
@@ -286,12 +290,11 @@ fn play_challenge(level: Level, options: Challenge) -> u8 {
       if edit state.keeper is some(keeper) { keeper.watch(:challenge(level), state.game) }
     },
   ) catch failure {
-    sitting.save_or_print()
+    _ = sitting.save_or_print()
     fail failure
   }
 
-  sitting.save_or_print()
-  exit_code
+  if sitting.save_or_print() { exit_code } else { exit_error }
 }
 
 type Workbench { editor: Editor, file: LevelFile }

@@ -1136,8 +1136,8 @@ test "a game that's still running under the old name doesn't undo a rename" with
     app = play_as("bne", "play")
     press(app, "aw", "You earn 3 stars.")
     expect rename("Bne Ben") == printed("Renamed BNE to BEN in 1 line.")
-    press(app, "nasdq", "To carry on")
-    expect app.wait_for_exit(1s) == 0
+    press(app, "nasdq", "BNE,set 1 level 1,alone,left up\n{gone_error}")
+    expect app.wait_for_exit(1s) == 2
     expect scenarios.read_file("club")
       == "{heading}BEN,set 1 level 1,alone,left up\nBNE,set 1 level 2,alone,left down right\n"
   })
@@ -1232,6 +1232,46 @@ test "a win that's wiped from the book is warned of and printed, but not put bac
     if exit_code == 2 { app.type_text(each("q", "\x03")) } else { app.signal(:term) }
     expect app.wait_for_exit(1s) == exit_code and screen(app).contains(first_win + gone_error)
     expect scenarios.read_file("club") == heading
+  })
+}
+
+test "a win is gone if something else takes the book's place" with scenarios {
+  with_levels(() => {
+    app = play_as("ann", "challenge easy")
+    press(app, "a", "You earn 3 stars.")
+    saved = book_text()
+    scenarios.write_file("club", each("", "shopping list", saved.pad_end((1 << 20) + 1)))
+    app.type_text("q")
+    expect app.wait_for_exit(1s) == 2 and screen(app).contains(",alone,left\n{gone_error}")
+  })
+}
+
+test "the warning goes when a win is put back" with scenarios {
+  with_levels(() => {
+    app = play_as("ann", "play")
+    press(app, "awnasd", "3 stars, 3 tilts")
+    scenarios.write_file("club", "shopping list")
+    press(app, "n", "Gone from the book: 2 wins.")
+    scenarios.write_file("club", heading + first_win)
+    press(app, "", "Gone from the book: 1 win.")
+    expect enter("Ann", "--level 2 left down right").exit_code == 0
+    expect becomes_true(1s, () => not screen(app).contains("Gone"))
+    app.type_text("q")
+    expect app.wait_for_exit(1s) == 0
+  })
+}
+
+test "a book that can't be read isn't taken for empty, or for safe" with scenarios {
+  with_levels(() => {
+    (winner, idler) = (play_as("ann", "play"), play_as("ben", "play"))
+    press(winner, "aw", "You earn 3 stars.")
+    scenarios.main_host().edit_disk((edit disk) => disk.denied = ["club"])
+    press(winner, "np", "Level 1    Tilts: 0")
+    expect screen(winner).contains("3 stars, 2 tilts") and not screen(winner).contains("Gone")
+
+    press(winner, "q", "{first_win}seedtray: the wins that may be gone from the book")
+    idler.type_text("q")
+    expect winner.wait_for_exit(1s) == 2 and idler.wait_for_exit(1s) == 0
   })
 }
 

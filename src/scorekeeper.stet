@@ -1,4 +1,4 @@
-// Watches a player's games, and puts each new best in the scorebook.
+// Watches a player's games, puts each new best in the scorebook, and notices if one goes from it.
 import extra/term_ui as ui
 import ./book { Book }
 import ./book_file
@@ -12,20 +12,35 @@ import ./text_file { FileError }
 const wait_in_play = 200ms
 const retry_interval = 500ms
 
-// A new best that's waiting to be saved.
-type Unsaved { referee: Referee, win: Win }
+// A win that was a new best.
+type Best { referee: Referee, win: Win }
+
+fn Best.is_gone_from(self, book: Book) -> Bool {
+  // Any of the player's own wins of that level will do, if it's as good, and nothing else will.
+  claim result == every line in book.lines {
+    if line.entry.player == @win.entry.player and @referee.judge(line.entry) is some(other) {
+      @win.score.beats(other.score)
+    }
+  }
+
+  @win.score.is_new_best(standings.best_of(book, @referee, @win.entry.player))
+}
 
 pub type Scorekeeper {
   path: Path,
   player: Player,
   // What the file held when it could last be read.
   book: Frozen<Book>,
+  read_problem: FileError? = none,
   // These three are about the level that's open.
   referee: Referee,
   best: Score?,
   win: Win? = none,
-  unsaved: List<Unsaved> = [],
-  pub readonly problem: FileError? = none,
+  unsaved: List<Best> = [],
+  problem: FileError? = none,
+  // The best that this game has saved on each level, and those that the last reading didn't have.
+  saved: Map<Place, Best> = Map(),
+  gone: List<Best> = [],
 }
   // There's a warning just as long as a best isn't saved.
   claim (@problem is none) == @unsaved.is_empty()
@@ -52,8 +67,15 @@ pub fn Scorekeeper.watch(edit self, place: Place, play: Play) {
     @record(Entry { player: @player, place, manner: play.manner, tilts: play.game.moves })
   }
 
-  if @problem is not none and ui.every("retry", retry_interval) { @try_to_save(wait_in_play) }
-  if @problem is some(problem) { layout.show_not_saved(problem) }
+  if (@problem is not none or not @gone.is_empty()) and ui.every("retry", retry_interval) {
+    @save_and_check(wait_in_play)
+  }
+
+  if @problem is some(problem) {
+    layout.show_not_saved(problem)
+  } else if not @gone.is_empty() {
+    layout.show_gone(@gone.size)
+  }
 }
 
 fn Scorekeeper.record(edit self, entry: Entry) {
@@ -61,16 +83,15 @@ fn Scorekeeper.record(edit self, entry: Entry) {
   @win = win
   @look_up_best()
   if win.score.is_new_best(@best) {
-    @save_each(@unsaved + [Unsaved { referee: @referee, win }], wait_in_play)
+    @save_each(@unsaved + [Best { referee: @referee, win }], wait_in_play)
   }
 }
 
-pub fn Scorekeeper.try_to_save(edit self, wait: Duration) {
-  if not @unsaved.is_empty() { @save_each(@unsaved, wait) }
-}
+// Tries the unsaved bests again, and looks for the saved ones in the book.
+pub fn Scorekeeper.save_and_check(edit self, wait: Duration) { @save_each(@unsaved, wait) }
 
-fn Scorekeeper.save_each(edit self, bests: [Unsaved], wait: Duration) {
-  var unsaved = List<Unsaved>(), problem: FileError? = none
+fn Scorekeeper.save_each(edit self, bests: [Best], wait: Duration) {
+  var unsaved = List<Best>(), problem: FileError? = none
   for best in bests {
     // A shorter line may still fit in a full book. After any other failure, the rest would fail
     // too.
@@ -82,23 +103,62 @@ fn Scorekeeper.save_each(edit self, bests: [Unsaved], wait: Duration) {
     _ = book_file.save(@path, best.referee, best.win, wait) catch e {
       unsaved.push(best)
       problem = e
+      continue
     }
+
+    // A worse win doesn't make up for one that's gone.
+    place = best.referee.place
+    if best.win.score.is_new_best(@saved.get(place)?.win.score) { @saved[place] = best }
   }
 
   (@unsaved, @problem) = (unsaved, problem)
   @look_up_best()
 }
 
-pub fn Scorekeeper.unsaved_lines(self) -> List<Text> {
-  @unsaved.map(best => book.line_for(best.win.entry))
+// Lines to print on leaving, and what to say below them.
+pub data Loss { lines: List<Text>, message: LogLine }
+
+fn Loss.new(bests: [Best], take message: LogLine) -> Loss {
+  Loss { lines: bests.map(best => book.line_for(best.win.entry)), message }
+}
+
+pub fn Scorekeeper.losses(self) -> List<Loss> {
+  var losses = List<Loss>()
+  if @problem is some(e) {
+    losses.push(Loss.new(@unsaved, "the lines that aren't saved are printed above: {e.message()}"))
+  }
+
+  if @read_problem is some(e) and not @saved.is_empty() {
+    message: LogLine = "the wins that may be gone from the book are printed above: {e.message()}"
+    losses.push(Loss.new(@saved.values(), message))
+  } else if not @gone.is_empty() {
+    losses.push(Loss.new(@gone, "the wins that are gone from the book are printed above"))
+  }
+
+  losses
 }
 
 // Others may have changed the book, so it's read again.
 fn Scorekeeper.look_up_best(edit self) {
-  @book = Frozen.of(book_file.open(@path)) catch _ { @book }
+  @read_book()
   @best = standings.best_of(@book, @referee, @player)
   for waiting in @unsaved {
     Win { entry, score, .. } = waiting.win
     if entry.place == @referee.place and score.is_new_best(@best) { @best = score }
   }
+}
+
+fn Scorekeeper.read_book(edit self) {
+  found = book_file.open(@path) catch e {
+    // A disk that fails says nothing about what's in the book.
+    if not e.rules_out_a_book() {
+      @read_problem = e
+      return
+    }
+
+    Book {}
+  }
+
+  @gone = @saved.values().filter(best => best.is_gone_from(found))
+  (@book, @read_problem) = (Frozen.of(found), none)
 }
