@@ -1275,6 +1275,30 @@ test "a book that can't be read isn't taken for empty, or for safe" with scenari
   })
 }
 
+const book_is_missing = "Not saved: \"club\": no such file or folder"
+
+test "a book that's moved during a game isn't begun again, and gets the win if it comes back"
+    with scenarios {
+  with_levels(() => {
+    app = play_as("ann", "play")
+    press(app, "aw", "You earn 3 stars.")
+    scenarios.remove_file("club")
+    press(app, "n", "Gone from the book: 1 win.")
+    press(app, "asd", book_is_missing)
+
+    if each(false, true) {
+      scenarios.write_file("club", heading + first_win)
+      expect becomes_true(1s, () => book_text() == heading + two_wins)
+      app.type_text("q")
+      expect app.wait_for_exit(1s) == 0
+    } else {
+      press(app, "q", first_win + gone_error)
+      expect screen(app).contains("left down right\nseedtray: the lines that aren't saved")
+      expect app.wait_for_exit(1s) == 2 and scenarios.read_file("club") is none
+    }
+  })
+}
+
 // A way for Ann to win one of the first two levels.
 data Way { level: EarlyLevel, stars: score.Stars }
 type EarlyLevel = Int where 1 <= it <= 2
