@@ -1317,12 +1317,26 @@ fn Way.line(self) -> Text {
 }
 
 // What can happen while Ann plays.
-type ClubEvent = wins(Way) | typed_in(Way) | opened_in_editor | saved_from_editor | renamed
+type ClubEvent =
+  | wins(Way)
+  | typed_in(Way)
+  | opened_in_editor
+  | saved_from_editor
+  | renamed
+  | moved_away
+  | moved_back
 
 // A plain model of her book and her game.
-data Club { text: Text = heading, in_editor: Text = heading, saved: List<Way> = [] }
+data Club {
+  text: Text = heading,
+  is_away: Bool = false,
+  in_editor: Text = heading,
+  saved: List<Way> = [],
+  waiting: List<Way> = [],
+}
 
 fn Club.has_as_good_as(self, way: Way) -> Bool {
+  if @is_away { return false }
   for stars in way.stars..=3 {
     if @text.contains(Way { ..way, stars }.line()) { return true }
   }
@@ -1339,16 +1353,25 @@ fn Club.gone_lines(self) -> List<Text> {
 
 fn Club.write(edit self, take text: Text) {
   scenarios.write_file("club", text)
-  @text = text
+  (@text, @is_away) = (text, false)
+  scenarios.wait(1s)
+  for way in replace(edit @waiting, []) { @save(way) }
 }
 
 fn Club.win(edit self, way: Way) {
   if @has_as_good_as(way) { return }
-  @text.add("{way.line()}\n")
+  if @waiting.any(other => other.level == way.level and other.stars >= way.stars) { return }
+  if @is_away { @waiting.push(way) } else { @save(way) }
+}
+
+fn Club.save(edit self, way: Way) {
+  if not @has_as_good_as(way) { @text.add("{way.line()}\n") }
   @saved.push(way)
 }
 
 fn Club.expect_warning(self, app: HostProcess) {
+  expect screen(app).contains(book_is_missing) == not @waiting.is_empty()
+  if not @waiting.is_empty() { return }
   shown = screen(app).lines().map(row => row.trim()).filter(row => row.contains("Gone"))
   expect shown.join("")
     == ["", "Gone from the book: 1 win.", "Gone from the book: 2 wins."][@gone_lines().size]
@@ -1376,15 +1399,55 @@ test "whatever happens to the book, a game tells of just the wins that it has lo
         :saved_from_editor => club.write(club.in_editor)
         :renamed => {
           _ = rename("--merge Ann Ben")
-          club.text = club.text.replace("ANN", "BEN")
+          if not club.is_away { club.text = club.text.replace("ANN", "BEN") }
         }
+        :moved_away => if not club.is_away {
+          scenarios.remove_file("club")
+          club.is_away = true
+        }
+        :moved_back => club.write(club.text)
       }
     }
 
     app.type_text("q")
-    expect app.wait_for_exit(1s) == if club.gone_lines().is_empty() { 0 } else { 2 }
+    lost = club.gone_lines() + club.waiting.map(way => way.line())
+    expect app.wait_for_exit(1s) == if lost.is_empty() { 0 } else { 2 }
     lines = screen(app).lines().filter(row => row.starts_with("ANN,"))
-    expect lines.sorted().join("\n") == club.gone_lines().join("\n")
-    expect scenarios.read_file("club") == club.text
+    expect lines.sorted().join("\n") == lost.sorted().join("\n")
+    expect (scenarios.read_file("club") is none) == club.is_away
+    expect club.is_away or book_text() == club.text
+  })
+}
+
+test "however a game saw its book, and whenever it's moved, no book is made without its lines"
+    with scenarios {
+  with_levels(() => {
+    before = "{heading}BEN,set 1 level 1,alone,left up\n"
+    is_there_at_the_start = each(true, false)
+    if is_there_at_the_start { scenarios.write_file("club", before) }
+    app = play_as("ann", "play")
+    if not is_there_at_the_start {
+      scenarios.write_file("club", before)
+      press(app, "n", "Level 2 ")
+    }
+
+    press(app, "pa", "Level 1    Tilts: 1")
+    operation = each(1..=60)
+    (_, moved) = sim.pause_at_file_operation(
+      operation,
+      1m,
+      () => press(app, "w", "You earn"),
+      _ => scenarios.remove_file("club"),
+    )
+
+    // So no operation was left out.
+    if operation == 60 { expect moved is none }
+    app.type_text("q")
+    exit_code = app.wait_for_exit(1s)
+    if scenarios.read_file("club") is some(after) {
+      expect exit_code == 0 and after == before + first_win
+    } else {
+      expect exit_code == 2 and screen(app).contains(first_win)
+    }
   })
 }
