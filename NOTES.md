@@ -45,7 +45,8 @@ None.
 - In a book, spaces around a line, between its tilts or around a line of its drawing are ignored. Only the name may be in either case. A line with no tilts, or with a strange character, is malformed, and doesn't spoil the others.
 - Saving a win only adds to the end of the book, and only if the win beats what the book has at that moment. A line that would take it over a megabyte isn't added.
 - A challenge never counts as a numbered level, even if their drawings are the same.
-- A game won't start with a book that can't be read, or is a pipe. It reads the book again for each level, at each win and on leaving. Anything in its place that isn't a scorebook, or is over a megabyte, holds no wins.
+- A game won't start with a book that can't be read, or is a pipe. It reads the book again for each level, at each win and on leaving. A missing book holds no wins, and nor does anything in its place that isn't a scorebook, or is over a megabyte.
+- Once a game has seen its book, even an empty one, it never begins another. Its wins are "Not saved" until a book is there again. A waiting win counts as saved if that book has as good a one already. `enter` begins a missing book, unless it's moved after that very command has read it.
 - If the disk fails or refuses a reading, a game goes by the last one. If that happens on leaving, it prints any bests that it saved, says that they may be gone, and exits with 2.
 - A best that a game saved is gone while the book doesn't give that player as good a one on that level, even after a rename. A worse win is saved as usual, but doesn't make up for it. Only the best line for each level is printed, and it's never put back unasked.
 - While a win is gone, the game reads the book twice a second, so the warning ends soon after the win is back. "Not saved" takes that warning's place. On leaving, the unsaved lines are printed first and then the gone ones, each with their own message.

@@ -51,6 +51,8 @@ The book is a text file of at most a megabyte, with a line for each new best. It
 
 A game checks the bests that it has saved whenever it opens a level, at each win and on leaving. If the book no longer has as good a one, it warns "Gone from the book: 1 win." It never puts a win back by itself, so paste in the line that it prints on leaving, or win the level again. Only a running game can notice, so the book is best edited after club.
 
+A missing book is begun at the first win, but a game that has seen its book never begins another. If the book is moved, new wins are "Not saved" and earlier ones are gone, until it comes back. Hard links to a book aren't kept, since each change replaces the file, so use a symbolic link.
+
 ## How it works
 A position is two 64-bit words, with a byte for each row. src/tilt.stet packs all the rows toward one end with shifts and masks, and transposes the words to tilt up or down. It does that for a tray in each vector lane, at about 3 ns a tilt on a server with AVX-512.
 

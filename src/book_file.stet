@@ -9,17 +9,46 @@ pub fn read(path: Path) -> Book {
   parse(path, io.read(path, text_file.max_bytes) catch e { fail text_file.disk_error(e) })
 }
 
-// Reads a book that's to be added to. A missing one is empty.
-pub fn open(path: Path) -> Book {
-  parse(path, text_file.read_if_there(path) else return Book {})
+// A book that's to be added to.
+pub type BookFile {
+  path: Path,
+  // What it held when it could last be read. A missing book is empty.
+  pub readonly book: Frozen<Book>,
+  // A book that goes missing has been moved, so beginning another would split the club's wins.
+  was_seen: Bool = false,
+}
+  claim every method {
+    if old @was_seen { @was_seen }
+  }
+
+pub fn BookFile.open(path: Path) -> BookFile {
+  contents = text_file.read_if_there(path) else return BookFile { path, book: Frozen.of(Book {}) }
+  BookFile { path, book: Frozen.of(parse(path, contents)), was_seen: true }
+}
+
+pub fn BookFile.read_again(edit self) {
+  now = BookFile.open(@path) catch e {
+    // A disk that fails says nothing about what's in the book.
+    if not rules_out_a_book(e.problem) { fail e }
+    @book = Frozen.of(Book {})
+    return
+  }
+
+  (@book, @was_seen) = (now.book, @was_seen or now.was_seen)
+}
+
+fn rules_out_a_book(problem: text_file.Problem) -> Bool {
+  problem is :not_a_book | :disk(:is_folder | :not_folder | :not_file | :too_large)
 }
 
 // Adds the win if it's a new best, and says whether it was. Saves take turns, and each one replaces
 // the file in one step, so neither a race nor a kill can lose a line.
-pub fn save(path: Path, referee: Referee, win: Win, wait: Duration) -> Bool {
+pub fn BookFile.save(edit self, referee: Referee, win: Win, wait: Duration) -> Bool {
   var is_new = false
-  io.update(path, text_file.max_bytes, wait, found => {
-    contents = with_win(path, found else [], referee, win)
+  io.update(@path, text_file.max_bytes, wait, found => {
+    @was_seen = @was_seen or (found is some(text) and book.parse(text) is not none)
+    if found is none and @was_seen { fail missing(@path) }
+    contents = with_win(@path, found else [], referee, win)
     is_new = contents.size > (found?.size else 0)
     contents
   }) catch io.Error(e) {
@@ -49,14 +78,13 @@ pub data NameTaken { player: Player }
 
 // Returns how many lines were renamed. It takes its turn with the saves, so it loses none of them.
 pub fn rename(path: Path, from: Player, to: Player, may_merge: Bool) -> Size {
-  missing = FileError { path: path.display(), problem: :disk(:missing) }
-  opened = parse(path, text_file.read_if_there(path) else fail missing)
+  opened = parse(path, text_file.read_if_there(path) else fail missing(path))
   var count = count_to_rename(opened, from, to, may_merge)
 
   // This syncs the book even if it changes nothing, in case an earlier try failed just short of
   // that.
   io.update(path, text_file.max_bytes, wait: forever, found => {
-    contents = found else fail missing
+    contents = found else fail missing(path)
     renamed = with_new_name(path, contents, from, to, may_merge)
     count = renamed.count
     renamed.contents
@@ -105,3 +133,5 @@ fn within_limit(path: Path, take contents: List<u8>) -> List<u8> {
 fn parse(path: Path, contents: [u8]) -> Book {
   book.parse(contents) else fail FileError { path: path.display(), problem: :not_a_book }
 }
+
+fn missing(path: Path) -> FileError { FileError { path: path.display(), problem: :disk(:missing) } }

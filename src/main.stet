@@ -5,7 +5,7 @@ import io
 import screen_io { ScreenIo }
 import terminal
 import extra/term_ui as ui
-import ./book_file
+import ./book_file { BookFile }
 import ./draft
 import ./drawing
 import ./editor { Editor }
@@ -157,7 +157,7 @@ fn named_place(set: Int?, level: LevelNumber?, challenge: cli.File?) -> Place? {
 fn enter_solution(tilts: Tilts, options: Enter) -> u8 {
   place = named_place(options.set, options.level, options.challenge)
     else panic("the options have to name a level")
-  book = book_file.open(options.book.path())
+  var file = BookFile.open(options.book.path())
   referee = Referee.new(place)
   win = referee.judge(Entry { player: options.player, place, manner: :alone, tilts }) else {
     io.write_stdout("Not a win.\n")
@@ -165,9 +165,9 @@ fn enter_solution(tilts: Tilts, options: Enter) -> u8 {
   }
 
   // This syncs the book even if it adds nothing, in case an earlier try failed just short of that.
-  is_new = book_file.save(options.book.path(), referee, win, wait: forever) catch e {
+  is_new = file.save(referee, win, wait: forever) catch e {
     // A book that can't be written is only a failure if there was something to add.
-    if win.score.is_new_best(standings.best_of(book, referee, options.player)) { fail e }
+    if win.score.is_new_best(standings.best_of(file.book, referee, options.player)) { fail e }
     false
   }
 
@@ -227,9 +227,10 @@ fn run_on_screen<S: Copy + Owned>(
 // A game on the screen, which has a scorekeeper if there's a book.
 type Sitting<G> { game: G, keeper: Scorekeeper? }
 
-fn keeper_for(book: cli.File?, player: Player?, place: Place) -> Scorekeeper? {
-  path = (try book).path()
-  Scorekeeper.new(path, book_file.open(path), try player, place)
+fn open_book(book: cli.File?) -> BookFile? { BookFile.open((try book).path()) }
+
+fn keeper_for(take file: BookFile?, player: Player?, place: Place) -> Scorekeeper? {
+  Scorekeeper.new(try file, try player, place)
 }
 
 // Tries once more to save any bests, and prints those that it can't find in the book. Returns true
@@ -246,10 +247,10 @@ fn Sitting.save_or_print(edit self) -> Bool {
   losses.is_empty()
 }
 
-fn Numbered.first_level(self) -> LevelNumber {
+fn Numbered.first_level(self, file: BookFile?) -> LevelNumber {
   if @level is some(number) { return number }
-  (some(book), some(player)) = (@book, @player) else return 1
-  standings.first_unwon(book_file.open(book.path()), player, @set)
+  (some(opened), some(player)) = (file, @player) else return 1
+  standings.first_unwon(opened.book, player, @set)
 }
 
 // Returns the options that name the book and the player, for pasting into a shell.
@@ -259,8 +260,9 @@ fn Numbered.book_options(self) -> Text {
 }
 
 fn play_numbered(options: Numbered) -> u8 {
-  game = Tour.new(options.set, options.first_level())
-  var sitting = Sitting { keeper: keeper_for(options.book, options.player, game.place()), game }
+  file = open_book(options.book)
+  game = Tour.new(options.set, options.first_level(file))
+  var sitting = Sitting { keeper: keeper_for(file, options.player, game.place()), game }
   exit_code = run_on_screen(
     edit sitting,
     (edit state, edit provider) => with ui.View = edit provider {
@@ -279,7 +281,7 @@ fn play_numbered(options: Numbered) -> u8 {
 fn play_challenge(level: Level, options: Challenge) -> u8 {
   var sitting = Sitting {
     game: Play.new("Challenge", level),
-    keeper: keeper_for(options.book, options.player, :challenge(level)),
+    keeper: keeper_for(open_book(options.book), options.player, :challenge(level)),
   }
 
   exit_code = run_on_screen(

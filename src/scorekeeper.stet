@@ -1,7 +1,7 @@
 // Watches a player's games, puts each new best in the scorebook, and notices if one goes from it.
 import extra/term_ui as ui
 import ./book { Book }
-import ./book_file
+import ./book_file { BookFile }
 import ./layout
 import ./play { Card, Play }
 import ./score { Entry, Place, Player, Referee, Score, Win }
@@ -27,11 +27,9 @@ fn Best.is_gone_from(self, book: Book) -> Bool {
 }
 
 pub type Scorekeeper {
-  path: Path,
-  player: Player,
-  // What the file held when it could last be read.
-  book: Frozen<Book>,
+  file: BookFile,
   read_problem: FileError? = none,
+  player: Player,
   // These three are about the level that's open.
   referee: Referee,
   best: Score?,
@@ -45,10 +43,10 @@ pub type Scorekeeper {
   // There's a warning just as long as a best isn't saved.
   claim (@problem is none) == @unsaved.is_empty()
 
-pub fn Scorekeeper.new(path: Path, take book: Book, player: Player, place: Place) -> Scorekeeper {
+pub fn Scorekeeper.new(take file: BookFile, player: Player, place: Place) -> Scorekeeper {
   referee = Referee.new(place)
-  best = standings.best_of(book, referee, player)
-  Scorekeeper { path, player, book: Frozen.of(book), referee, best }
+  best = standings.best_of(file.book, referee, player)
+  Scorekeeper { file, player, referee, best }
 }
 
 pub fn Scorekeeper.card(self) -> Card { Card { player: @player, best: @best, win: @win?.score } }
@@ -100,7 +98,7 @@ fn Scorekeeper.save_each(edit self, bests: [Best], wait: Duration) {
       continue
     }
 
-    _ = book_file.save(@path, best.referee, best.win, wait) catch e {
+    _ = @file.save(best.referee, best.win, wait) catch e {
       unsaved.push(best)
       problem = e
       continue
@@ -141,7 +139,7 @@ pub fn Scorekeeper.losses(self) -> List<Loss> {
 // Others may have changed the book, so it's read again.
 fn Scorekeeper.look_up_best(edit self) {
   @read_book()
-  @best = standings.best_of(@book, @referee, @player)
+  @best = standings.best_of(@file.book, @referee, @player)
   for waiting in @unsaved {
     Win { entry, score, .. } = waiting.win
     if entry.place == @referee.place and score.is_new_best(@best) { @best = score }
@@ -149,16 +147,11 @@ fn Scorekeeper.look_up_best(edit self) {
 }
 
 fn Scorekeeper.read_book(edit self) {
-  found = book_file.open(@path) catch e {
-    // A disk that fails says nothing about what's in the book.
-    if not e.rules_out_a_book() {
-      @read_problem = e
-      return
-    }
-
-    Book {}
+  @file.read_again() catch e {
+    @read_problem = e
+    return
   }
 
-  @gone = @saved.values().filter(best => best.is_gone_from(found))
-  (@book, @read_problem) = (Frozen.of(found), none)
+  @read_problem = none
+  @gone = @saved.values().filter(best => best.is_gone_from(@file.book))
 }

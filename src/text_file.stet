@@ -39,11 +39,6 @@ pub fn FileError.message(self) -> LogLine {
   }
 }
 
-// Says whether what's at the path can't be a scorebook, however often it's read.
-pub fn FileError.rules_out_a_book(self) -> Bool {
-  @problem is :not_a_book | :disk(:is_folder | :not_folder | :not_file | :too_large)
-}
-
 pub fn disk_error(e: io.Error) -> FileError { FileError { path: e.path, problem: :disk(e.reason) } }
 
 pub fn read_if_there(path: Path) -> List<u8>? {
