@@ -308,6 +308,24 @@ test "a level that's being tried out says that it isn't saved, until it is" with
   })
 }
 
+test "an editor that can't save still answers h, and says why c refuses" with scenarios {
+  with_levels(() => {
+    warning = "Not saved: \"missing/mine.txt\": no such file or folder"
+    maker = start_command("make missing/mine.txt", has_terminal: true)
+    press(maker, "]]]++++", warning)
+    expect not screen(maker).contains("saved as you go")
+    for (keys, message) in [
+      ("c", "Add a seed that can slide first."),
+      ("1\x1b[C3h", "It's hopeless: no tilts can sort it. Press c to choose cups that work."),
+      ("ch", "It can be won in "),
+    ] {
+      press(maker, keys, message)
+      expect screen(maker).contains(warning) and screen(maker).contains("┛")
+      expect not screen(maker).contains("Send the file")
+    }
+  })
+}
+
 test "a long path loses its beginning, and not the counts or why it isn't saved" with scenarios {
   with_levels(() => {
     path = "coding-club/autumn-term/wednesday-group/hardest-level-ever.txt"
