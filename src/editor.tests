@@ -107,3 +107,32 @@ test "every screen warns just when saving fails, and still shows the whole tray"
     expect screen.contains("◆") or ["┏", "┓", "┗", "┛"].all(corner => screen.contains(corner))
   }
 }
+
+test "a failing save hides nothing that the screen would say, but for its two promises" (
+  choices: List<u8>,
+) {
+  var editor = Editor.new("mine", draft.blank_level()), session = ui.Session.new((80, 24))
+  session.send_keys(each("", "]]]++++") + each("", "c", "h", "1h", "3{right}1h"))
+  problem = FileError { path: "folder/".repeat(each(0, 30)) + "mine", problem: :disk(:full) }
+  for choice in choices.first_items(4) + [0] {
+    usual = render(edit session, edit editor)
+    if session.has_quit() { return }
+    editor.save_problem = problem
+    failing = render(edit session, edit editor)
+    editor.save_problem = none
+
+    rows = failing.lines().map(row => row.trim())
+    for row in usual.lines().last_items(2) {
+      said =
+        row.replace("Send the file to a friend!", "").replace("Your level is saved as you go.", "")
+      expect said.is_blank() or rows.has(said.trim())
+    }
+
+    for (_, action) in key_help { expect failing.contains(action) == usual.contains(action) }
+    expect failing.contains("Not saved: \"") and failing.contains("mine\": the disk is full")
+    expect not failing.contains("Make the window bigger")
+
+    events = session.active_events()
+    session.send_event(events[choice % events.size])
+  }
+}
