@@ -37,6 +37,7 @@ None.
 - The editor saves within a quarter of a second of each change, and again when it's left or Ctrl-Z suspends it. It makes no file until something changes, and won't open one that isn't a level, or a pipe.
 - The editor won't overwrite a change that somebody else made to its file. If it can't save, or somebody has replaced or removed the level that it saved, it says so, and prints the level when it's left, which is the only copy that it makes. A save that reported a failure but took effect counts as its own change, and the next save replaces it.
 - The editor's seed counts, and the reason after "Not saved", always show whole. A path that doesn't fit in the heading's row, or the warning's two, loses its beginning, marked by "…". Printed messages have the whole path, without quotes if it's over 1,000 bytes.
+- While saving fails, the editor shows its usual message above "Not saved", but without "Send the file to a friend!" or "Your level is saved as you go."
 - In a hopeless level, the editor's check suggests c only if some tilt moves a seed. Otherwise it says "It's hopeless: no seed can slide."
 - Shrinking a tray drops what was in its last row or column, which undo brings back.
 - A win is `hinted` if h was pressed at any time since the level was opened, even if it showed nothing new. Pressing it after a win doesn't change that win. A hint is forgotten when its level is opened again, since the owner wants children to come back and do better. A win that's entered is always `alone`.

@@ -70,7 +70,6 @@ pub fn show(edit editor: Editor) {
 
   if edit editor.trial is some(trial) {
     play.show(edit trial, [("q", "back to the editor")])
-    if editor.save_problem is some(problem) { layout.show_not_saved(problem) }
   } else {
     ui.with_size(
       (columns, _) => layout.show(
@@ -78,10 +77,12 @@ pub fn show(edit editor: Editor) {
         editor.draft.level,
         editor.draft.cursor,
         key_help,
-        editor.message(columns),
+        editor.message(),
       )
     )
   }
+
+  if editor.save_problem is some(problem) { layout.show_not_saved(problem) }
 }
 
 fn handle_keys(edit editor: Editor) {
@@ -125,11 +126,16 @@ fn Editor.heading(self, columns: Size) -> Text {
   )
 }
 
-fn Editor.message(self, columns: Size) -> Message {
-  if @save_problem is some(problem) { return layout.not_saved(problem, columns) }
+// Leaves out words that are only true while saving works.
+fn Editor.if_saving(self, words: Str) -> Str {
+  if @save_problem is none { words } else { "" }
+}
+
+fn Editor.message(self) -> Message {
   if @refusal is some(refusal) { return Message { text: refusal.message, tone: :bad } }
   verdict = @verdict else return Message {
-    text: "Keys change the square that's marked by ◆. Your level is saved as you go.",
+    text: "Keys change the square that's marked by ◆."
+      + @if_saving(" Your level is saved as you go."),
   }
 
   match verdict {
@@ -138,7 +144,7 @@ fn Editor.message(self, columns: Size) -> Message {
       tone: :bad,
     }
     :solvable(moves) => Message {
-      text: "It can be won in {tilts(moves.size)}. Send the file to a friend!",
+      text: "It can be won in {tilts(moves.size)}." + @if_saving(" Send the file to a friend!"),
       tone: :good,
     }
     :hopeless(_) if not @draft.level.can_slide() => Message {

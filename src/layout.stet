@@ -91,7 +91,7 @@ pub fn show_not_saved(problem: FileError) {
   ui.with_size(height: :fit, (columns, _) => show_message(not_saved(problem, columns)))
 }
 
-pub fn not_saved(problem: FileError, columns: Size) -> Message {
+fn not_saved(problem: FileError, columns: Size) -> Message {
   text = fit_path(
     problem.path,
     message_rows * columns,
