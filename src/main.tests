@@ -1469,3 +1469,28 @@ test "however a game saw its book, and whenever it's moved, no book is made with
     }
   })
 }
+
+const may_have_changed = "The change may have been made, so check with scores."
+
+// Each command, and what it makes of a book with Ann's two wins.
+const book_changes = [
+  ("rename --book club Ann Ben", heading + two_wins.replace("ANN", "BEN")),
+  (
+    "enter --book club --player Ben --level 1 left up",
+    "{heading}{two_wins}BEN,set 1 level 1,alone,left up\n",
+  ),
+]
+
+test "a change that fails at its last sync says that it may have been made" with scenarios {
+  with_levels(() => {
+    scenarios.write_file("club", heading + two_wins)
+    (command, after) = each(book_changes)
+    scenarios.main_host().edit_disk((edit disk) => disk.syncs_before_failure = 1)
+    failed = run_command(command)
+    expect book_text() == after
+    expect failed == CommandResult {
+      exit_code: 2,
+      stderr: "seedtray: \"club\": the system reported an error. {may_have_changed}\n",
+    }
+  })
+}
