@@ -58,4 +58,5 @@ None.
 - `rename` gives every one of a player's lines the new name, in capitals, even if its tilts don't win. Such a line is enough to put either name in the book, but a malformed line is nobody's. If the old name isn't there, that's the answer, whether or not the new one is. A count of 1,000 lines or more has commas, like the program's other counts.
 - A renamed line keeps its spaces and its line end, and isn't dropped if it repeats another. A rename that would take the book over a megabyte is refused whole, as "the book is too full".
 - `rename` waits for its turn at the book, as `enter` does, and refuses a pipe. A book that can't be written is only an error if the old name is in it.
+- An error from `rename` or `enter` ends with "The change may have been made, so check with scores." if its write failed and the book then isn't as it was, or can't be read. So does one for output that's lost after a change.
 - The old name isn't remembered. So a game that's still running under it goes on saving under it, and those lines need another rename.

@@ -39,7 +39,7 @@ With `--book` and `--player`, `play` and `challenge` show your best on each leve
     out/seedtray scores --book club.txt --challenge mine.txt             # rank one level, or --level N
     out/seedtray rename --book club.txt Bne Ben                          # put a mistyped name right
 
-A win earns 1 star if you've pressed `h` since opening the level. Otherwise it earns 3 if it equals "Best possible", and 2 if not. Your best has the most stars, and then the fewest tilts. `enter` exits with 1 if the tilts don't win, `rename` with 1 if the old name isn't in the book, and all five commands with 2 for an error, which includes leaving a game whose bests couldn't be saved, or are gone from the book. Their lines are then printed.
+A win earns 1 star if you've pressed `h` since opening the level. Otherwise it earns 3 if it equals "Best possible", and 2 if not. Your best has the most stars, and then the fewest tilts. `enter` exits with 1 if the tilts don't win, `rename` with 1 if the old name isn't in the book, and all five commands with 2 for an error, which includes leaving a game whose bests couldn't be saved, or are gone from the book. Their lines are then printed. If `enter` or `rename` fails when the book may have changed all the same, its error says to check with `scores`.
 
 The book is a text file of at most a megabyte, with a line for each new best. It holds tilts and not stars, so a boast that's typed in is played through like any other line. `scores` names the lines that count for nothing on standard error.
 

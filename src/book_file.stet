@@ -44,15 +44,16 @@ fn rules_out_a_book(problem: text_file.Problem) -> Bool {
 // Adds the win if it's a new best, and says whether it was. Saves take turns, and each one replaces
 // the file in one step, so neither a race nor a kill can lose a line.
 pub fn BookFile.save(edit self, referee: Referee, win: Win, wait: Duration) -> Bool {
-  var is_new = false
+  var before = List<u8>(), is_new = false
   io.update(@path, text_file.max_bytes, wait, found => {
     @was_seen = @was_seen or (found is some(text) and book.parse(text) is not none)
     if found is none and @was_seen { fail missing(@path) }
-    contents = with_win(@path, found else [], referee, win)
-    is_new = contents.size > (found?.size else 0)
+    before = found else []
+    contents = with_win(@path, before, referee, win)
+    is_new = contents.size > before.size
     contents
   }) catch io.Error(e) {
-    fail text_file.disk_error(e)
+    fail write_error(e, @path, before, was_changing: is_new)
   }
 
   is_new
@@ -80,17 +81,20 @@ pub data NameTaken { player: Player }
 pub fn rename(path: Path, from: Player, to: Player, may_merge: Bool) -> Size {
   opened = parse(path, text_file.read_if_there(path) else fail missing(path))
   var count = count_to_rename(opened, from, to, may_merge)
+  var before = List<u8>(), has_had_turn = false
 
   // This syncs the book even if it changes nothing, in case an earlier try failed just short of
   // that.
   io.update(path, text_file.max_bytes, wait: forever, found => {
-    contents = found else fail missing(path)
-    renamed = with_new_name(path, contents, from, to, may_merge)
-    count = renamed.count
+    before = found else fail missing(path)
+    renamed = with_new_name(path, before, from, to, may_merge)
+    (count, has_had_turn) = (renamed.count, true)
     renamed.contents
   }) catch io.Error(e) {
     // A book that can't be written is only a failure if there was something to rename.
-    if count > 0 { fail text_file.disk_error(e) }
+    if count > 0 {
+      fail write_error(e, path, before, was_changing: has_had_turn)
+    }
   }
 
   count
@@ -119,6 +123,21 @@ fn count_to_rename(found: Book, from: Player, to: Player, may_merge: Bool) -> Si
   count = found.count_lines_of(from)
   if count > 0 and not may_merge and found.count_lines_of(to) > 0 { fail NameTaken { player: to } }
   count
+}
+
+// A disk can fail once the new file is in place, so this looks at whether the old one is still
+// there.
+fn write_error(e: io.Error, path: Path, before: [u8], was_changing: Bool) -> FileError {
+  FileError {
+    ..text_file.disk_error(e),
+    may_have_changed: was_changing and not holds(path, before),
+  }
+}
+
+// Returns false if it can't tell.
+fn holds(path: Path, contents: [u8]) -> Bool {
+  found = text_file.read_if_there(path) catch _ { return false }
+  contents == (found else [])
 }
 
 // A larger book could never be read again.

@@ -154,6 +154,13 @@ fn named_place(set: Int?, level: LevelNumber?, challenge: cli.File?) -> Place? {
   :numbered(set else generate.usual_set, try level)
 }
 
+// Losing the output doesn't undo a change to the book.
+fn announce(outcome: Str, has_changed: Bool) {
+  io.write_stdout(outcome) catch e {
+    fail FileError { ..text_file.disk_error(e), may_have_changed: has_changed }
+  }
+}
+
 fn enter_solution(tilts: Tilts, options: Enter) -> u8 {
   place = named_place(options.set, options.level, options.challenge)
     else panic("the options have to name a level")
@@ -167,13 +174,15 @@ fn enter_solution(tilts: Tilts, options: Enter) -> u8 {
   // This syncs the book even if it adds nothing, in case an earlier try failed just short of that.
   is_new = file.save(referee, win, wait: forever) catch e {
     // A book that can't be written is only a failure if there was something to add.
-    if win.score.is_new_best(standings.best_of(file.book, referee, options.player)) { fail e }
+    best = standings.best_of(file.book, referee, options.player)
+    if e.may_have_changed or win.score.is_new_best(best) { fail e }
     false
   }
 
   verdict = if is_new { "New best." } else { "Not a new best." }
-  io.write_stdout(
-    "Won in {layout.tilts(win.score.tilts)}: {score.stars(win.score.stars)}. {verdict}\n"
+  announce(
+    "Won in {layout.tilts(win.score.tilts)}: {score.stars(win.score.stars)}. {verdict}\n",
+    has_changed: is_new,
   )
   0
 }
@@ -204,7 +213,10 @@ fn rename_player(options: Rename) -> u8 {
     return exit_not_in_book
   }
 
-  io.write_stdout("Renamed {options.from} to {options.to} in {count.with_noun("line")}.\n")
+  announce(
+    "Renamed {options.from} to {options.to} in {count.with_noun("line")}.\n",
+    has_changed: true,
+  )
   0
 }
 
@@ -370,6 +382,10 @@ fn main() -> u8 {
   run(options.command else :play(Numbered {})) catch e {
     match e {
       Failure(failure) => io.report(exit_error, "seedtray: {failure.message}")
+      FileError(failure) if failure.may_have_changed => io.report(
+        exit_error,
+        "seedtray: {failure.message()}. The change may have been made, so check with scores.",
+      )
       FileError(failure) => io.report(exit_error, "seedtray: {failure.message()}")
       book_file.NameTaken(taken) => io.report(
         exit_error,

@@ -10,7 +10,12 @@ pub const max_bytes = 1 << 20
 // A LogLine drops the end of any longer text that it quotes.
 const max_quoted_bytes = 1000
 
-pub data FileError { path: Text, problem: Problem }
+pub data FileError {
+  path: Text,
+  problem: Problem,
+  // The scorebook may have been changed all the same.
+  may_have_changed: Bool = false,
+}
 
 pub type Problem =
   | disk(system.FsError)
