@@ -46,7 +46,8 @@ pub fn best_of(book: Book, referee: Referee, player: Player) -> Score? {
     }
   }
 
-  own_lines = book.lines.filter(line => line.entry.player == player)
+  own_lines =
+    book.lines.filter(line => line.entry.player == player and line.entry.place == referee.place)
   results(own_lines, referee).bests.get(player)?.score
 }
 
