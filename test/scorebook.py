@@ -47,6 +47,18 @@ for number in range(20):
     expected = [row.replace(f" P{number}:", f" RIGHT{number}:") for row in expected]
 assert sorted(run("scores", "--book", "busy").stdout.splitlines()) == sorted(expected)
 
+# Twenty others are all given the same name at once, and only one of them gets it.
+children = [
+    subprocess.Popen(
+        [PROGRAM, "rename", "--book", "busy", f"Q{number}", "Same"],
+        stdout=subprocess.DEVNULL,
+        stderr=subprocess.DEVNULL,
+    )
+    for number in range(20)
+]
+assert sorted(child.wait(timeout=60) for child in children) == [0] + [2] * 19
+assert len(run("scores", "--book", "busy").stdout.splitlines()) == len(expected)
+
 # Whatever the book is called, pasting the command opens it again, where level 1 has been won.
 for name in [b"Ann's $HOME \"club\" `x` *;\\", b"-dash", b"~", b"#a\tb\x1b\n", b"caf\xe9", "種".encode()]:
     drawn = terminal.run(["play", b"--book=" + name, "--player", "ann"], [("Level 1", "awq")])
@@ -62,6 +74,19 @@ terminal.run(["play", "--book", "large", "--player", "LAST1"], [("Level 1", "aw"
 assert start_entering("large", "LAST2").wait(timeout=60) == 2
 rows = run("scores", "--book", "large").stdout.splitlines()
 assert len(rows) == count + 1 and rows[-1] == "1. LAST1: 3 stars, 1 level", rows[-1]
+
+# A win goes when older text is saved over that book, and the next isn't saved once it's moved.
+book, older = pathlib.Path("large"), HEADING + "".join(map(line, range(count)))
+book.write_text(older)
+steps = [
+    ("Level 1", "aw"),
+    ("earn", lambda: book.write_text(older), "n"),
+    ("Gone from the book: 1 win.", lambda: book.rename("moved"), "asdq"),
+]
+drawn = terminal.run(["play", "--book", book, "--player", "Ann"], steps, exit_code=2)
+assert b"level 1,alone,left up\r\nseedtray: the wins that are gone" in drawn, drawn
+assert b"level 2,alone,left down right\r\nseedtray: the lines that aren't saved" in drawn, drawn
+assert not book.exists() and pathlib.Path("moved").read_text() == older
 
 # Every line of the largest book can be renamed, but only to a name that fits.
 book = pathlib.Path("alike")
