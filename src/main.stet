@@ -245,12 +245,10 @@ fn keeper_for(take file: BookFile?, player: Player?, place: Place) -> Scorekeepe
   Scorekeeper.new(try file, try player, place)
 }
 
-// Tries once more to save any bests, and prints those that it can't find in the book. Returns true
-// if they're all there.
+// Prints any bests that aren't in the book after one more try. Returns true if they're all there.
 fn Sitting.save_or_print(edit self) -> Bool {
   edit keeper = @keeper else return true
-  keeper.save_and_check(wait_on_leaving)
-  losses = keeper.losses()
+  losses = keeper.leave(wait_on_leaving)
   for loss in losses {
     for line in loss.lines { Console.print(line) }
     Log.line("seedtray: {loss.message}")

@@ -86,7 +86,7 @@ fn Scorekeeper.record(edit self, entry: Entry) {
 }
 
 // Tries the unsaved bests again, and looks for the saved ones in the book.
-pub fn Scorekeeper.save_and_check(edit self, wait: Duration) { @save_each(@unsaved, wait) }
+fn Scorekeeper.save_and_check(edit self, wait: Duration) { @save_each(@unsaved, wait) }
 
 fn Scorekeeper.save_each(edit self, bests: [Best], wait: Duration) {
   var unsaved = List<Best>(), problem: FileError? = none
@@ -120,7 +120,15 @@ fn Loss.new(bests: [Best], take message: LogLine) -> Loss {
   Loss { lines: bests.map(best => book.line_for(best.win.entry)), message }
 }
 
-pub fn Scorekeeper.losses(self) -> List<Loss> {
+// Tries once more to save any bests, and returns those that it can't find in the book.
+pub fn Scorekeeper.leave(edit self, wait: Duration) -> List<Loss> {
+  // It's only silent if no best is waiting, and the book has every one that was saved.
+  claim if result.is_empty() {
+    @unsaved.is_empty()
+      and every _, best in @saved { @read_problem is none and not best.is_gone_from(@file.book) }
+  }
+
+  @save_and_check(wait)
   var losses = List<Loss>()
   if @problem is some(e) {
     losses.push(Loss.new(@unsaved, "the lines that aren't saved are printed above: {e.message()}"))
