@@ -141,7 +141,6 @@ pub fn with_line(contents: [u8], has_heading: Bool, line: Str) -> List<u8> {
 
   // Somebody's editor may have left the last line open.
   open_ended = contents.strip_suffix("\n") else contents
-  proof parts_join(open_ended, '\n', [])
 
   concat([open_ended, "\n", added])
 }

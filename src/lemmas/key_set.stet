@@ -137,8 +137,6 @@ proof fn entry_is_probed(entries: [Entry], keys: [Key], key: Key, at: Int) {
 
   // A key's own entry would come before any empty one.
   claim if entries[at] == 0 and is_missed_up_to(entries, keys, key, at) { not keys.has(key) }
-
-  unfold is_filed(entries, keys)
 }
 
 // No key's probe passes a later key's entry, so the last keys can be dropped.
