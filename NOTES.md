@@ -59,4 +59,4 @@ None.
 - A renamed line keeps its spaces and its line end, and isn't dropped if it repeats another. A rename that would take the book over a megabyte is refused whole, as "the book is too full".
 - `rename` waits for its turn at the book, as `enter` does, and refuses a pipe. A book that can't be written is only an error if the old name is in it.
 - An error from `rename` or `enter` ends with "The change may have been made, so check with scores." if its write failed and the book then isn't as it was, or can't be read. So does one for output that's lost after a change.
-- The old name isn't remembered. So a game that's still running under it goes on saving under it, and those lines need another rename.
+- The old name isn't remembered. So a game that's still running under it goes on saving under it, and those lines need another rename, with `--merge`.

@@ -82,6 +82,7 @@ Proved of the scorebook. An *entry* is a line that the program reads as a player
 - **Scores.** A score is only given to tilts that win the level, which is the challenge's own drawing, or what the generator gave for that set and number. Tilts that win are never turned down, and a level that starts solved is never won. Just the `hinted` wins get 1 star, and no win takes fewer tilts than one that gets 3. Once a game is `hinted`, it stays so until the level is opened again, as by `n` and then `p`.
 - **Bests.** A player's best in a book comes from one of their own entries for that level, and none of their other entries beats it.
 - **Adding a win.** The text that a save makes keeps every line, at the same number. As long as it's still a scorebook, which is only tested, no entry is lost and nobody's best gets worse. A save refuses a text that isn't a scorebook. A game has a reason for "Not saved" exactly when it has a best waiting.
+- **Wins that are gone.** A saved best counts as gone from a book exactly when none of that player's entries there wins the level as well. If a game has nothing to report on leaving, no best is waiting, and its last reading of the book had every best that it remembers saving.
 - **Renaming.** In the text that a rename makes, each of that player's entries has the new name, and every other byte is the same. It's still a scorebook, with the same entries on the same lines, and none is left under the old name. Nobody's best is lost or worse, even when two players become one. Without `--merge`, any two entries that were different players' still are.
 
 Checked on every call: each solution that a search finds is played through before it's used. That check is how it's proved that a generated level's solution and a hint's moves win. That it never fails is only tested.
@@ -95,11 +96,14 @@ Only tested:
 - That the editor's text reaches its file, when the disk fails or two editors share it, that the editor notices when it's no longer there, and that what `generate` prints reads back.
 - That the text of a save or a rename reaches the book whole or not at all, and stays there, when many save at once, a game is killed or the disk fails. That a book never grows past a megabyte.
 - That a new best is always added and reads back, and that a game keeps one that it can't save until it's saved or printed.
+- That a game remembers each best that it saves, reads the book again when it should, and then warns, prints the right lines and exits with 2. That it never puts a win back, or begins a book that it has seen.
+- That an error from `rename` or `enter` says so whenever the book may have changed.
+- That `rename` goes by the book as it is at its turn, so that a name which is saved meanwhile stops a join too.
 - That `rename` refuses a file that isn't a scorebook, the count that it prints, and that the tables then leave out the old name.
 - That ignored tilts are left out of a score, that every `alone` win which equals "Best possible" gets 3 stars, and that a game notices each win and each `h`.
 - That a game or a table shows the right player's best for the right level. A set's totals, the ranks, the lines that `scores` reports, the level that `play` starts at, and that "To carry on" works in a shell.
-- What each key does, in a game or the editor. The screens and the commands' output, and that their words match what was proved. That includes showing "Not saved" on every screen of the editor, and shortening a long path.
+- What each key does, in a game or the editor. The screens and the commands' output, and that their words match what was proved. That includes showing "Not saved" on every screen of the editor without hiding its message, and shortening a long path.
 
 The proofs of the searches go by way of src/listings.stet, which says what a search lists if it goes one step at a time. The Explorer and the Census are proved to list the same, and src/lemmas/search.stet shows that this misses no position. The other lemmas are in src/lemmas too.
 
-The tests compare tilts, searches, stars and tables with a separate slow model, and the searches' order, moves and counts with a plain search (src/plain.tests). test/levels.py replays the built program's solutions with another model, and test/answers.py checks its levels and verdicts against those that the plain search gave. test/scorebook.py races and kills real saves, races renames with them, and fills a book.
+The tests compare tilts, searches, stars and tables with a separate slow model, and the searches' order, moves and counts with a plain search (src/plain.tests). Games whose book is edited, renamed or moved are compared with a model in src/main.tests. test/levels.py replays the built program's solutions with another model, and test/answers.py checks its levels and verdicts against those that the plain search gave. test/scorebook.py races and kills real saves, races renames with them and each other, fills a book, and wipes and moves it during a game.
