@@ -122,7 +122,8 @@ test "a failing save hides nothing that the screen would say, but for its two pr
     editor.save_problem = none
 
     rows = failing.lines().map(row => row.trim())
-    for row in usual.lines().last_items(2) {
+    message_rows = usual.lines()[22..]
+    for row in message_rows {
       said =
         row.replace("Send the file to a friend!", "").replace("Your level is saved as you go.", "")
       expect said.is_blank() or rows.has(said.trim())
