@@ -5,18 +5,12 @@ import extra/tui
 import server/scenarios { CommandResult, HostProcess, becomes_true, run_command, start_command }
 import ./grid
 import ./tray
-
-const rim = "+---+---+---+---+"
-
-fn with_levels(scene: fn()) {
-  files: [(Str, [u8]); 4] = [
-    ("easy", "{rim}\n|( ):[ ]  o   O |\n{rim}\n"),
-    ("stuck", "{rim}\n|( ):[ ]  O   o |\n{rim}\n"),
-    ("done", "+---+\n|(o)|\n+---+\n"),
-    ("broken", "+---+\n| x |\n+---+\n"),
-  ]
-
-  scenarios.run(main, autostart: false, files: files, scene)
+import ./end_to_end/club {
+  book_text, book_with_room, drawn, enter, false_win, first_win, gone_error, hard, hard_tilts,
+  heading, malformed, play_as, rename, two_wins,
+}
+import ./end_to_end/machine {
+  pasted, press, printed, rim, screen, set_failing_calls, set_free_bytes, with_levels,
 }
 
 test "solve gives each verdict its own exit code" with scenarios {
@@ -53,9 +47,6 @@ fn solve_file(contents: [u8]) -> CommandResult {
   scenarios.write_file("pasted", contents)
   run_command("solve pasted")
 }
-
-// Turns each _ into a non-breaking space.
-fn pasted(text: Str) -> Text { text.replace("_", "\u{a0}") }
 
 test "a byte order mark and non-breaking spaces don't change a level" with scenarios {
   with_levels(() => {
@@ -130,18 +121,6 @@ test "a generated level can be solved" with scenarios {
     expect run_command("solve made").stdout.starts_with("Solved in 3 tilts: ")
     expect run_command("generate --level 0").exit_code == 2
   })
-}
-
-fn screen(app: HostProcess) -> Text {
-  var pane = tui.Pane.new(80, 24, 0)
-  _ = pane.push(app.terminal_output().bytes)
-  pane.frame(0).text()
-}
-
-// Types the keys, and waits for the screen to show the text.
-fn press(app: HostProcess, keys: Str, expected: Str) {
-  app.type_text(keys)
-  expect becomes_true(2s, () => screen(app).contains(expected))
 }
 
 test "the numbered levels are played in order, and quitting says how to carry on" with scenarios {
@@ -419,17 +398,6 @@ test "the editor only says \"Not sure\" of the level that was searched" with sce
   })
 }
 
-const heading = "Seed tray scorebook\n"
-const drawn = "+---+---+---+/|( ): O   o |/+---+   +   +/|[ ]        |/+---+---+---+"
-
-fn false_win(line: Int) -> Text {
-  "seedtray: line {line} of the book doesn't count: its tilts don't win\n"
-}
-
-fn malformed(line: Int) -> Text {
-  "seedtray: line {line} of the book doesn't count: it's malformed\n"
-}
-
 test "a set's table adds up each player's bests, and names its own false wins" with scenarios {
   with_levels(() => {
     scenarios.write_file(
@@ -528,12 +496,6 @@ test "scores needs a scorebook, which may be empty, and options that go together
   })
 }
 
-fn enter(player: Str, rest: Str) -> CommandResult {
-  run_command("enter --book club --player {player} {rest}")
-}
-
-fn printed(line: Str) -> CommandResult { CommandResult { stdout: "{line}\n" } }
-
 test "a solution is entered with the tilts that counted, if it's a new best" with scenarios {
   with_levels(() => {
     before = """
@@ -578,13 +540,6 @@ test "a false win in the book doesn't stand in the way of a real one" with scena
   })
 }
 
-// It can be won, but its search gives up first.
-const hard: [u8] = embed "../test/hard.txt"
-
-const hard_tilts = "down right down left up left down right down left down left down right "
-  + "left up left down left up left up right up left up left up "
-  + "right up right left down right down right up left"
-
 test "a win earns two stars where the search gives up" with scenarios {
   with_levels(() => {
     scenarios.write_file("hard", hard)
@@ -623,9 +578,6 @@ test "enter needs a name, one level and some tilts" with scenarios {
   })
 }
 
-// A book with no wins, that has room for this many more bytes.
-fn book_with_room(room: Size) -> Text { heading.pad_end((1 << 20) - room - 1) + "\n" }
-
 test "a book can be filled to a megabyte, and no further" with scenarios {
   with_levels(() => {
     line = "ANN,set 1 level 1,alone,left up\n"
@@ -636,10 +588,6 @@ test "a book can be filled to a megabyte, and no further" with scenarios {
     expect enter("Ann", "--level 1 left up") == printed("Won in 2 tilts: 3 stars. Not a new best.")
     expect scenarios.read_file("club") == book_with_room(line.size) + line
   })
-}
-
-fn set_free_bytes(count: Size) {
-  scenarios.main_host().edit_disk((edit disk) => disk.free_bytes = count)
 }
 
 test "a new best isn't announced unless it's saved" with scenarios {
@@ -668,12 +616,6 @@ test "a kill, a power cut or a failing disk leaves the book as it was, or with t
     expect enter("Ann", "--level 1 left down up").exit_code == 0
     scenarios.check_all_or_nothing("enter --book club --player Ann --level 1 left up")
   })
-}
-
-fn play_as(player: Str, command: Str) -> HostProcess {
-  app = start_command("{command} --book club --player {player}", has_terminal: true)
-  press(app, "", "Player: {player.upper_ascii()}")
-  app
 }
 
 test "each new best is shown, and is saved before the next key" with scenarios {
@@ -758,8 +700,6 @@ test "a game needs both a scorebook and a player, or neither" with scenarios {
     expect app.terminal_output().contains("isn't a scorebook") == options.contains("done")
   })
 }
-
-const two_wins = "ANN,set 1 level 1,alone,left up\nANN,set 1 level 2,alone,left down right\n"
 
 test "a best that isn't saved is warned of on later levels too, until it is" with scenarios {
   with_levels(() => {
@@ -949,8 +889,6 @@ test "a win in a game and one that's entered at the same moment are both kept" w
       == printed("1. ANN: 3 stars, 1 level\n1. BEN: 3 stars, 1 level")
   })
 }
-
-fn rename(names: Str) -> CommandResult { run_command("rename --book club {names}") }
 
 fn not_in_book(name: Str) -> CommandResult {
   CommandResult { exit_code: 1, stdout: "{name} isn't in the book.\n" }
@@ -1204,8 +1142,6 @@ test "a false win is enough to stop a join, and a malformed line isn't" with sce
   })
 }
 
-fn book_text() -> Text { scenarios.read_file("club") else "" }
-
 test "two players stay apart, whenever the new name comes into the book" with scenarios {
   with_levels(() => {
     scenarios.write_file("club", "{heading}{two_wins}CAT,set 1 level 1,alone,left up\n")
@@ -1234,9 +1170,6 @@ test "two players stay apart, whenever the new name comes into the book" with sc
     }
   })
 }
-
-const first_win = "ANN,set 1 level 1,alone,left up\n"
-const gone_error = "seedtray: the wins that are gone from the book are printed above"
 
 test "a win that's wiped from the book is warned of and printed, but not put back" with scenarios {
   with_levels(() => {
@@ -1522,8 +1455,4 @@ test "whatever fails, a command that changed the book never just reports an erro
     // So no call was left out.
     if call == 60 { expect (exit_code == 0) != is_output_lost }
   })
-}
-
-fn set_failing_calls(calls: [Int]) {
-  scenarios.main_host().edit_disk((edit disk) => disk.failing_calls = calls)
 }

@@ -1,0 +1,42 @@
+// The tests in this folder run the real main on a simulated machine, with these helpers.
+import extra/tui
+import server/scenarios { CommandResult, HostProcess, becomes_true }
+import ../main
+
+pub const rim = "+---+---+---+---+"
+
+pub fn with_levels(scene: fn()) {
+  files: [(Str, [u8]); 4] = [
+    ("easy", "{rim}\n|( ):[ ]  o   O |\n{rim}\n"),
+    ("stuck", "{rim}\n|( ):[ ]  O   o |\n{rim}\n"),
+    ("done", "+---+\n|(o)|\n+---+\n"),
+    ("broken", "+---+\n| x |\n+---+\n"),
+  ]
+
+  scenarios.run(main.main, autostart: false, files: files, scene)
+}
+
+pub fn printed(line: Str) -> CommandResult { CommandResult { stdout: "{line}\n" } }
+
+// Turns each _ into a non-breaking space.
+pub fn pasted(text: Str) -> Text { text.replace("_", "\u{a0}") }
+
+pub fn screen(app: HostProcess) -> Text {
+  var pane = tui.Pane.new(80, 24, 0)
+  _ = pane.push(app.terminal_output().bytes)
+  pane.frame(0).text()
+}
+
+// Types the keys, and waits for the screen to show the text.
+pub fn press(app: HostProcess, keys: Str, expected: Str) {
+  app.type_text(keys)
+  expect becomes_true(2s, () => screen(app).contains(expected))
+}
+
+pub fn set_free_bytes(count: Size) {
+  scenarios.main_host().edit_disk((edit disk) => disk.free_bytes = count)
+}
+
+pub fn set_failing_calls(calls: [Int]) {
+  scenarios.main_host().edit_disk((edit disk) => disk.failing_calls = calls)
+}
