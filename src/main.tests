@@ -1,6 +1,5 @@
 // These tests run the real main on a simulated machine.
 import random
-import sim
 import extra/tui
 import server/scenarios { CommandResult, HostProcess, becomes_true, run_command, start_command }
 import ./grid
@@ -10,7 +9,8 @@ import ./end_to_end/club {
   heading, malformed, play_as, rename, two_wins,
 }
 import ./end_to_end/machine {
-  pasted, press, printed, rim, screen, set_failing_calls, set_free_bytes, with_levels,
+  at_each_file_operation, pasted, press, printed, rim, screen, set_failing_calls, set_free_bytes,
+  with_levels,
 }
 
 test "solve gives each verdict its own exit code" with scenarios {
@@ -791,10 +791,8 @@ test "children who win at the same moment all keep their bests, though one is ki
   with_levels(() => {
     names = ["ANN", "BEN", "CAT"]
     apps = names.map(name => play_as(name, "play"))
-    operation = each(1..=60)
-    (_, killed) = sim.pause_at_file_operation(
-      operation,
-      1m,
+    (_, killed) = at_each_file_operation(
+      60,
       () => {
         apps[0].type_text("aw")
         _ = becomes_true(1s, () => screen(apps[0]).contains("You earn"))
@@ -805,8 +803,6 @@ test "children who win at the same moment all keep their bests, though one is ki
       },
     )
 
-    // So no operation was left out.
-    if operation == 60 { expect killed is none }
     for app in apps[1..] {
       app.type_text("awq")
       expect app.wait_for_exit(5s) == 0
@@ -876,13 +872,8 @@ test "a game that's stopped by a signal prints its unsaved lines too" with scena
 test "a win in a game and one that's entered at the same moment are both kept" with scenarios {
   with_levels(() => {
     app = play_as("ann", "play")
-    operation = each(1..=40)
-    (entered, _) = sim.pause_at_file_operation(
-      operation,
-      1m,
-      () => enter("Ben", "--level 1 left up"),
-      _ => app.type_text("aw"),
-    )
+    (entered, _) =
+      at_each_file_operation(40, () => enter("Ben", "--level 1 left up"), _ => app.type_text("aw"))
     press(app, "aw", "You earn 3 stars.")
     expect entered.exit_code == 0 and becomes_true(2s, () => not screen(app).contains("Not saved"))
     expect run_command("scores --book club")
@@ -1073,12 +1064,7 @@ test "a win in a game is kept, though it comes in the middle of a rename" with s
   with_levels(() => {
     scenarios.write_file("club", heading + two_wins)
     app = play_as("cat", "play")
-    operation = each(1..=40)
-    (renamed, paused) =
-      sim.pause_at_file_operation(operation, 1m, () => rename("Ann Ben"), _ => app.type_text("aw"))
-
-    // So no operation was left out.
-    if operation == 40 { expect paused is none }
+    (renamed, _) = at_each_file_operation(40, () => rename("Ann Ben"), _ => app.type_text("aw"))
     press(app, "aw", "You earn 3 stars.")
     expect renamed == printed("Renamed ANN to BEN in 2 lines.")
     expect becomes_true(2s, () => not screen(app).contains("Not saved"))
@@ -1151,16 +1137,16 @@ test "two players stay apart, whenever the new name comes into the book" with sc
     )
 
     // The other command gets in first, unless the rename has taken its turn already.
-    operation = each(1..=40)
-    (renamed, was_first) = sim.pause_at_file_operation(
-      operation,
-      1m,
+    (renamed, was_first) = at_each_file_operation(
+      40,
       () => rename("Ann Ben"),
-      _ => start_command(other).wait_for_exit(1s) == 0 and book_text().contains("ANN"),
+      operation => {
+        got_in = start_command(other).wait_for_exit(1s) == 0 and book_text().contains("ANN")
+        if operation == 1 { expect got_in }
+        got_in
+      },
     )
 
-    if operation == 1 { expect was_first == true }
-    if operation == 40 { expect was_first is none }
     if was_first == true {
       expect renamed == name_taken("BEN")
       table = run_command("scores --book club").stdout
@@ -1383,16 +1369,12 @@ test "however a game saw its book, and whenever it's moved, no book is made with
     }
 
     press(app, "pa", "Level 1    Tilts: 1")
-    operation = each(1..=60)
-    (_, moved) = sim.pause_at_file_operation(
-      operation,
-      1m,
+    _ = at_each_file_operation(
+      60,
       () => press(app, "w", "You earn"),
       _ => scenarios.remove_file("club"),
     )
 
-    // So no operation was left out.
-    if operation == 60 { expect moved is none }
     app.type_text("q")
     exit_code = app.wait_for_exit(1s)
     if scenarios.read_file("club") is some(after) {

@@ -1,4 +1,5 @@
 // The tests in this folder run the real main on a simulated machine, with these helpers.
+import sim
 import extra/tui
 import server/scenarios { CommandResult, HostProcess, becomes_true }
 import ../main
@@ -39,4 +40,21 @@ pub fn set_free_bytes(count: Size) {
 
 pub fn set_failing_calls(calls: [Int]) {
   scenarios.main_host().edit_disk((edit disk) => disk.failing_calls = calls)
+}
+
+// Runs the test once for each file operation that comes during `work`, and calls `interrupt` with
+// that operation's number just before it. There have to be fewer than `limit` of them. Returns both
+// results, and the second is none in the runs where `work` ended first.
+pub fn at_each_file_operation<A, B>(
+  limit: Size,
+  work: concurrent fn() -> A,
+  interrupt: concurrent fn(Int) -> B,
+) -> (A, B?) {
+  operation = each(1..=limit)
+  results = sim.pause_at_file_operation(operation, 1m, work, _ => interrupt(operation))
+
+  // So it was interrupted at all, and no operation was left out.
+  if operation == 1 { expect results.1 is not none }
+  if operation == limit { expect results.1 is none }
+  results
 }
