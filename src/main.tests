@@ -6,11 +6,11 @@ import ./grid
 import ./tray
 import ./end_to_end/club {
   book_text, book_with_room, drawn, enter, false_win, first_win, gone_error, hard, hard_tilts,
-  heading, malformed, play_as, rename, two_wins,
+  heading, malformed, play_as, rename, two_wins, write_book,
 }
 import ./end_to_end/machine {
   at_each_file_operation, pasted, press, printed, rim, screen, set_failing_calls, set_free_bytes,
-  with_levels,
+  set_syncs_before_failure, with_levels,
 }
 
 test "solve gives each verdict its own exit code" with scenarios {
@@ -254,9 +254,9 @@ test "a maker whose saved level is replaced is told, and gets it printed" with s
 test "a full disk is reported, and the level is saved once there's room" with scenarios {
   with_levels(() => {
     maker = start_command("make mine", has_terminal: true)
-    scenarios.main_host().edit_disk((edit disk) => disk.free_bytes = 0)
+    set_free_bytes(0)
     press(maker, "1", "Not saved")
-    scenarios.main_host().edit_disk((edit disk) => disk.free_bytes = 1 << 20)
+    set_free_bytes(1 << 20)
     press(maker, "", "saved as you go")
     expect saved_level("mine") is some(level) and level.seeds.small == 1
   })
@@ -400,8 +400,7 @@ test "the editor only says \"Not sure\" of the level that was searched" with sce
 
 test "a set's table adds up each player's bests, and names its own false wins" with scenarios {
   with_levels(() => {
-    scenarios.write_file(
-      "club",
+    write_book(
       pasted("""
         \u{feff}Seed tray scorebook
         ANN,set 1 level 1,alone,left down up
@@ -418,7 +417,7 @@ test "a set's table adds up each player's bests, and names its own false wins" w
         EVE,set_1 level 2,alone,right left down right
 
         """)
-        .replace("\n", "\r\n"),
+        .replace("\n", "\r\n")
     )
 
     expect run_command("scores --book club") == CommandResult {
@@ -446,20 +445,17 @@ test "a set's table adds up each player's bests, and names its own false wins" w
 test "a challenge's table has the wins of that very drawing" with scenarios {
   with_levels(() => {
     scenarios.write_file("from-ann", "\n    " + drawn.replace("/", "\n    "))
-    scenarios.write_file(
-      "club",
-      """
-        Seed tray scorebook
-        BEN,{drawn},hinted,down left up left
-        CAT,{drawn},alone,down left right left up left
-        DEV,{drawn},alone,down left up right left
-        EVE,{drawn.replace(":", " ")},alone,down left up left
-        ANN,{drawn},alone,down left up left
-        FAY,set 1 level 1,alone,left up
-        GUS,{drawn},alone,down
-        GUS was here
-        """,
-    )
+    write_book("""
+      Seed tray scorebook
+      BEN,{drawn},hinted,down left up left
+      CAT,{drawn},alone,down left right left up left
+      DEV,{drawn},alone,down left up right left
+      EVE,{drawn.replace(":", " ")},alone,down left up left
+      ANN,{drawn},alone,down left up left
+      FAY,set 1 level 1,alone,left up
+      GUS,{drawn},alone,down
+      GUS was here
+      """)
 
     expect run_command("scores --book club --challenge from-ann") == CommandResult {
       stdout: """
@@ -476,7 +472,7 @@ test "a challenge's table has the wins of that very drawing" with scenarios {
 
 test "scores needs a scorebook, which may be empty, and options that go together" with scenarios {
   with_levels(() => {
-    scenarios.write_file("club", "")
+    write_book("")
     expect run_command("scores --book club") == CommandResult { stdout: "No wins yet.\n" }
     expect run_command("scores --book easy")
       == CommandResult { exit_code: 2, stderr: "seedtray: \"easy\": it isn't a scorebook\n" }
@@ -504,7 +500,7 @@ test "a solution is entered with the tilts that counted, if it's a new best" wit
       ANN,set 1 level 3,hinted,up left down right
       CAT,set 1 level 3,al
       """
-    scenarios.write_file("club", before)
+    write_book(before)
     expect enter("ann", "--level 3 up up right left down right left up")
       == printed("Won in 5 tilts: 2 stars. New best.")
     expect enter("Ben", "--level 3 --set 1 up right left down right")
@@ -512,8 +508,7 @@ test "a solution is entered with the tilts that counted, if it's a new best" wit
     expect enter("Dev", "--level 1 --set 2 left up")
       == CommandResult { exit_code: 1, stdout: "Not a win.\n" }
 
-    expect scenarios.read_file("club")
-      == "{before}\nANN,set 1 level 3,alone,up right left down right\n"
+    expect book_text() == "{before}\nANN,set 1 level 3,alone,up right left down right\n"
     expect run_command("scores --book club --level 3") == CommandResult {
       stdout: "1. ANN: 2 stars, 5 tilts\n1. BEN: 2 stars, 5 tilts\n",
       stderr: malformed(4),
@@ -523,19 +518,19 @@ test "a solution is entered with the tilts that counted, if it's a new best" wit
 
 test "a missing or empty book is begun at the first win" with scenarios {
   with_levels(() => {
-    if each(false, true) { scenarios.write_file("club", "") }
+    if each(false, true) { write_book("") }
     before = scenarios.read_file("club")
     expect enter("Ann", "--challenge done left").exit_code == 1
     expect scenarios.read_file("club") == before
 
     expect enter("Ann", "--challenge easy left") == printed("Won in 1 tilt: 3 stars. New best.")
-    expect scenarios.read_file("club") == "{heading}ANN,{rim}/|( ):[ ]  o   O |/{rim},alone,left\n"
+    expect book_text() == "{heading}ANN,{rim}/|( ):[ ]  o   O |/{rim},alone,left\n"
   })
 }
 
 test "a false win in the book doesn't stand in the way of a real one" with scenarios {
   with_levels(() => {
-    scenarios.write_file("club", "{heading}ANN,set 1 level 1,alone,left\n")
+    write_book("{heading}ANN,set 1 level 1,alone,left\n")
     expect enter("Ann", "--level 1 left up") == printed("Won in 2 tilts: 3 stars. New best.")
   })
 }
@@ -551,10 +546,10 @@ test "a win earns two stars where the search gives up" with scenarios {
 test "a file that isn't a scorebook is refused untouched" with scenarios {
   with_levels(() => {
     mine = drawn.replace("/", "\n")
-    scenarios.write_file("club", mine)
+    write_book(mine)
     expect enter("Ann", each("--level 1 left up", "--level 1 left"))
       == CommandResult { exit_code: 2, stderr: "seedtray: \"club\": it isn't a scorebook\n" }
-    expect scenarios.read_file("club") == mine
+    expect book_text() == mine
   })
 }
 
@@ -581,12 +576,12 @@ test "enter needs a name, one level and some tilts" with scenarios {
 test "a book can be filled to a megabyte, and no further" with scenarios {
   with_levels(() => {
     line = "ANN,set 1 level 1,alone,left up\n"
-    scenarios.write_file("club", book_with_room(line.size))
+    write_book(book_with_room(line.size))
     expect enter("Anna", "--level 1 left up")
       == CommandResult { exit_code: 2, stderr: "seedtray: \"club\": the book is too full\n" }
     expect enter("Ann", "--level 1 left up") == printed("Won in 2 tilts: 3 stars. New best.")
     expect enter("Ann", "--level 1 left up") == printed("Won in 2 tilts: 3 stars. Not a new best.")
-    expect scenarios.read_file("club") == book_with_room(line.size) + line
+    expect book_text() == book_with_room(line.size) + line
   })
 }
 
@@ -631,7 +626,7 @@ test "each new best is shown, and is saved before the next key" with scenarios {
     expect screen(app).contains("3 stars, 3 tilts")
     press(app, "p", "3 stars, 2 tilts")
     app.signal(:kill)
-    expect scenarios.read_file("club") == """
+    expect book_text() == """
       Seed tray scorebook
       ANN,set 1 level 1,alone,left down up
       ANN,set 1 level 1,alone,left up
@@ -648,7 +643,7 @@ test "a hint counts until the level is opened again, whatever is undone" with sc
     press(app, "npawh", "You earn 3 stars.")
     press(app, "uw", "You earn 1 star.")
     expect screen(app).contains("3 stars, 2 tilts")
-    expect scenarios.read_file("club")
+    expect book_text()
       == "{heading}ANN,set 1 level 1,hinted,left up\nANN,set 1 level 1,alone,left up\n"
   })
 }
@@ -683,11 +678,11 @@ test "a game goes by what's in the book now, whoever has changed it" with scenar
     expect enter("Ann", "--level 1 left up").exit_code == 0
     press(app, "asw", "You earn 2 stars.")
     expect screen(app).contains("3 stars, 2 tilts")
-    expect scenarios.read_file("club") == "{heading}ANN,set 1 level 1,alone,left up\n"
+    expect book_text() == "{heading}ANN,set 1 level 1,alone,left up\n"
 
-    scenarios.write_file("club", heading)
+    write_book(heading)
     press(app, "uw", "2 stars, 3 tilts")
-    expect scenarios.read_file("club") == "{heading}ANN,set 1 level 1,alone,left down up\n"
+    expect book_text() == "{heading}ANN,set 1 level 1,alone,left down up\n"
   })
 }
 
@@ -712,7 +707,7 @@ test "a best that isn't saved is warned of on later levels too, until it is" wit
 
     set_free_bytes(1 << 20)
     expect becomes_true(1s, () => not screen(app).contains("Not saved"))
-    expect scenarios.read_file("club") == heading + two_wins
+    expect book_text() == heading + two_wins
     app.type_text("q")
     expect app.wait_for_exit(1s) == 0
   })
@@ -729,7 +724,7 @@ test "leaving tries once more, and then prints the unsaved lines" with scenarios
     expect (app.wait_for_exit(1s) == 2) == not has_room
     expect screen(app).contains(two_wins) == not has_room
     expect screen(app).count("ANN,") == if has_room { 0 } else { 2 }
-    expect (scenarios.read_file("club") == heading + two_wins) == has_room
+    expect (book_text() == heading + two_wins) == has_room
   })
 }
 
@@ -737,23 +732,23 @@ test "a full book takes the lines that fit, and a win that's no better needs no 
     with scenarios {
   with_levels(() => {
     [short, long] = two_wins.lines() else panic("there are two")
-    scenarios.write_file("club", book_with_room(short.size + 1))
+    write_book(book_with_room(short.size + 1))
     app = play_as("ann", "play --level 2")
     press(app, "asd", "Not saved: \"club\": the book is too full")
     press(app, "pawraw", "3 stars, 2 tilts")
     press(app, "q", long)
     expect app.wait_for_exit(1s) == 2 and not screen(app).contains(short)
-    expect scenarios.read_file("club") == book_with_room(short.size + 1) + "{short}\n"
+    expect book_text() == book_with_room(short.size + 1) + "{short}\n"
   })
 }
 
 test "a book that's replaced by something else during a game is left alone" with scenarios {
   with_levels(() => {
     app = play_as("ann", "challenge easy")
-    scenarios.write_file("club", "shopping list")
+    write_book("shopping list")
     press(app, "a", "Not saved: \"club\": it isn't a scorebook")
     press(app, "q", "ANN,{rim}/|( ):[ ]  o   O |/{rim},alone,left")
-    expect app.wait_for_exit(1s) == 2 and scenarios.read_file("club") == "shopping list"
+    expect app.wait_for_exit(1s) == 2 and book_text() == "shopping list"
   })
 }
 
@@ -818,19 +813,16 @@ test "children who win at the same moment all keep their bests, though one is ki
 
 test "play starts at the lowest level of the set that this player hasn't won" with scenarios {
   with_levels(() => {
-    scenarios.write_file(
-      "club",
-      """
-        Seed tray scorebook
-        ANN,set 1 level 1,hinted,left up
-        ANN,set 1 level 2,alone,left
-        ANN,set 1 level 3,alone,up left down right
-        BEN,set 1 level 2,alone,left down right
-        BEN,set 2 level 1,alone,right down
-        CAT,set 1 level 2,alone,left down right
-        CAT,set 1 level 1,alone,left up
-        """,
-    )
+    write_book("""
+      Seed tray scorebook
+      ANN,set 1 level 1,hinted,left up
+      ANN,set 1 level 2,alone,left
+      ANN,set 1 level 3,alone,up left down right
+      BEN,set 1 level 2,alone,left down right
+      BEN,set 2 level 1,alone,right down
+      CAT,set 1 level 2,alone,left down right
+      CAT,set 1 level 1,alone,left up
+      """)
 
     (player, options, start) = each(
       ("ann", "", 2),
@@ -887,20 +879,17 @@ fn not_in_book(name: Str) -> CommandResult {
 
 test "a rename takes all of a player's lines, but no malformed one" with scenarios {
   with_levels(() => {
-    scenarios.write_file(
-      "club",
-      """
-        Seed tray scorebook
-        BNE,set 1 level 1,alone,left up
-        CAT,set 1 level 1,hinted,left up
-        bne,set 1 level 2,hinted,left down right
-        BNE,set 1 level 3,alone,up left
-        BNE was here
-        BNE,{drawn},alone,down left up left
-        BNE,set 2 level 1,alone,right down
+    write_book("""
+      Seed tray scorebook
+      BNE,set 1 level 1,alone,left up
+      CAT,set 1 level 1,hinted,left up
+      bne,set 1 level 2,hinted,left down right
+      BNE,set 1 level 3,alone,up left
+      BNE was here
+      BNE,{drawn},alone,down left up left
+      BNE,set 2 level 1,alone,right down
 
-        """,
-    )
+      """)
 
     after = """
       Seed tray scorebook
@@ -914,7 +903,7 @@ test "a rename takes all of a player's lines, but no malformed one" with scenari
 
       """
     expect rename("Bne ben") == printed("Renamed BNE to BEN in 5 lines.")
-    expect scenarios.read_file("club") == after
+    expect book_text() == after
     expect run_command("scores --book club") == CommandResult {
       stdout: "1. BEN: 4 stars, 2 levels\n2. CAT: 1 star, 1 level\n",
       stderr: false_win(5) + malformed(6),
@@ -925,11 +914,11 @@ test "a rename takes all of a player's lines, but no malformed one" with scenari
     expect enter("Ben", "--set 2 --level 1 right down")
       == printed("Won in 2 tilts: 3 stars. Not a new best.")
     expect rename("bne Bea") == not_in_book("BNE")
-    expect scenarios.read_file("club") == after
+    expect book_text() == after
 
     // The old name is free again.
     expect enter("Bne", "--level 1 left up") == printed("Won in 2 tilts: 3 stars. New best.")
-    expect scenarios.read_file("club") == "{after}BNE,set 1 level 1,alone,left up\n"
+    expect book_text() == "{after}BNE,set 1 level 1,alone,left up\n"
   })
 }
 
@@ -937,13 +926,13 @@ test "a rename can make two players one, and keeps the mark and the line ends" w
   with_levels(() => {
     start = "\u{feff}Seed tray scorebook\r\nANN,set 1 level 1,alone,left up\r\n\r\n"
       + "DEV,set 1 level 3,alone,up left down right\r\nDEV,set 1 level 1,alone,left down up\r\n"
-    scenarios.write_file("club", "{start}ANNN,set 1 level 2,alone,right left down right")
+    write_book("{start}ANNN,set 1 level 2,alone,right left down right")
     expect rename("annn Ann") == name_taken("ANN")
     expect run_command("scores --book club")
       == printed("1. DEV: 5 stars, 2 levels\n2. ANN: 3 stars, 1 level\n3. ANNN: 2 stars, 1 level")
 
     expect rename("--merge annn Ann") == printed("Renamed ANNN to ANN in 1 line.")
-    expect scenarios.read_file("club") == "{start}ANN,set 1 level 2,alone,right left down right"
+    expect book_text() == "{start}ANN,set 1 level 2,alone,right left down right"
     expect run_command("scores --book club")
       == printed("1. ANN: 5 stars, 2 levels\n1. DEV: 5 stars, 2 levels")
   })
@@ -952,7 +941,7 @@ test "a rename can make two players one, and keeps the mark and the line ends" w
 test "two players who are made one have the better of their bests, and start after both"
     with scenarios {
   with_levels(() => {
-    scenarios.write_file("club", "{heading}{two_wins}AN,set 1 level 1,hinted,left up\n")
+    write_book("{heading}{two_wins}AN,set 1 level 1,hinted,left up\n")
     (from, to) = each(("AN", "ANN"), ("ANN", "AN"))
     expect rename("--merge {from} {to}").exit_code == 0
     expect run_command("scores --book club") == printed("1. {to}: 6 stars, 2 levels")
@@ -963,7 +952,7 @@ test "two players who are made one have the better of their bests, and start aft
 test "rename needs a book and two different names" with scenarios {
   with_levels(() => {
     before = "{heading}DEV,set 1 level 1,alone,left up\n"
-    scenarios.write_file("club", before)
+    write_book(before)
     refused = run_command(
       "rename " + each(
         "--book club Dev DEV",
@@ -979,7 +968,7 @@ test "rename needs a book and two different names" with scenarios {
       )
     )
 
-    expect refused.exit_code == 2 and refused.stdout == "" and scenarios.read_file("club") == before
+    expect refused.exit_code == 2 and refused.stdout == "" and book_text() == before
   })
 }
 
@@ -990,13 +979,13 @@ test "rename begins no book, and leaves alone what isn't one" with scenarios {
     expect scenarios.read_file("club") is none
 
     list = "BNE,set 1 level 1,alone,left up\n"
-    scenarios.write_file("club", list)
+    write_book(list)
     expect rename(each("Bne Ben", "Zed Ben"))
       == CommandResult { exit_code: 2, stderr: "seedtray: \"club\": it isn't a scorebook\n" }
-    expect scenarios.read_file("club") == list
+    expect book_text() == list
 
     empty = each("", "\u{feff}\n", heading)
-    scenarios.write_file("club", empty)
+    write_book(empty)
     expect rename("Bne Ben") == not_in_book("BNE") and scenarios.read_file("club") == empty
   })
 }
@@ -1004,40 +993,40 @@ test "rename begins no book, and leaves alone what isn't one" with scenarios {
 test "a longer name can fill a book to a megabyte, and no further" with scenarios {
   with_levels(() => {
     start = book_with_room(two_wins.size + 2)
-    scenarios.write_file("club", start + two_wins)
+    write_book(start + two_wins)
     expect rename("Ann Annie")
       == CommandResult { exit_code: 2, stderr: "seedtray: \"club\": the book is too full\n" }
     expect rename("Ann Anna") == printed("Renamed ANN to ANNA in 2 lines.")
-    expect scenarios.read_file("club") == start + two_wins.replace("ANN", "ANNA")
+    expect book_text() == start + two_wins.replace("ANN", "ANNA")
   })
 }
 
 test "a rename isn't announced unless it's saved" with scenarios {
   with_levels(() => {
-    scenarios.write_file("club", heading + two_wins)
+    write_book(heading + two_wins)
     set_free_bytes(0)
     expect rename("Ann Ben")
       == CommandResult { exit_code: 2, stderr: "seedtray: \"club\": the disk is full\n" }
     expect rename("Zed Ben") == not_in_book("ZED")
-    expect scenarios.read_file("club") == heading + two_wins
+    expect book_text() == heading + two_wins
   })
 }
 
 test "a disk that can't sync only fails a rename that has something to change" with scenarios {
   with_levels(() => {
-    scenarios.write_file("club", heading + two_wins)
-    scenarios.main_host().edit_disk((edit disk) => disk.syncs_before_failure = 0)
+    write_book(heading + two_wins)
+    set_syncs_before_failure(0)
     expect rename("Zed Ben") == not_in_book("ZED")
 
     failed = rename("Ann Ben")
     expect failed.exit_code == 2 and failed.stdout == ""
-    expect scenarios.read_file("club") == heading + two_wins
+    expect book_text() == heading + two_wins
   })
 }
 
 test "a rename and another change at once come out as if one came first" with scenarios {
   with_levels(() => {
-    scenarios.write_file("club", heading + two_wins)
+    write_book(heading + two_wins)
     renaming = "rename --book club Ann Ben"
     other = each(
       "enter --book club --player Ann --level 3 up left down right",
@@ -1062,7 +1051,7 @@ test "a kill, a power cut or a failing disk leaves all of a player's lines renam
 
 test "a win in a game is kept, though it comes in the middle of a rename" with scenarios {
   with_levels(() => {
-    scenarios.write_file("club", heading + two_wins)
+    write_book(heading + two_wins)
     app = play_as("cat", "play")
     (renamed, _) = at_each_file_operation(40, () => rename("Ann Ben"), _ => app.type_text("aw"))
     press(app, "aw", "You earn 3 stars.")
@@ -1080,7 +1069,7 @@ test "a game that's still running under the old name doesn't undo a rename" with
     expect rename("Bne Ben") == printed("Renamed BNE to BEN in 1 line.")
     press(app, "nasdq", "BNE,set 1 level 1,alone,left up\n{gone_error}")
     expect app.wait_for_exit(1s) == 2
-    expect scenarios.read_file("club")
+    expect book_text()
       == "{heading}BEN,set 1 level 1,alone,left up\nBNE,set 1 level 2,alone,left down right\n"
   })
 }
@@ -1103,9 +1092,9 @@ test "a slip in a rename doesn't join two children" with scenarios {
       BEN,set 1 level 2,hinted,left down right
 
       """
-    scenarios.write_file("club", before)
+    write_book(before)
     expect rename("Bne bea") == name_taken("BEA")
-    expect scenarios.read_file("club") == before
+    expect book_text() == before
     expect run_command("scores --book club")
       == printed("1. BEA: 6 stars, 2 levels\n2. BNE: 3 stars, 1 level\n3. BEN: 2 stars, 2 levels")
 
@@ -1118,9 +1107,8 @@ test "a slip in a rename doesn't join two children" with scenarios {
 
 test "a false win is enough to stop a join, and a malformed line isn't" with scenarios {
   with_levels(() => {
-    scenarios.write_file(
-      "club",
-      "{heading}CTA,set 1 level 1,alone,left up\nCAT was here\ndev,set 2 level 1,alone,left\n",
+    write_book(
+      "{heading}CTA,set 1 level 1,alone,left up\nCAT was here\ndev,set 2 level 1,alone,left\n"
     )
     expect rename("Cta Dev") == name_taken("DEV")
     expect rename("Cta Cat") == printed("Renamed CTA to CAT in 1 line.")
@@ -1130,7 +1118,7 @@ test "a false win is enough to stop a join, and a malformed line isn't" with sce
 
 test "two players stay apart, whenever the new name comes into the book" with scenarios {
   with_levels(() => {
-    scenarios.write_file("club", "{heading}{two_wins}CAT,set 1 level 1,alone,left up\n")
+    write_book("{heading}{two_wins}CAT,set 1 level 1,alone,left up\n")
     (other, players) = each(
       ("enter --book club --player Ben --level 1 left up", "ANN BEN CAT"),
       ("rename --book club Cat Ben", "ANN BEN"),
@@ -1159,16 +1147,16 @@ test "two players stay apart, whenever the new name comes into the book" with sc
 
 test "a win that's wiped from the book is warned of and printed, but not put back" with scenarios {
   with_levels(() => {
-    scenarios.write_file("club", heading)
+    write_book(heading)
     app = play_as("ann", "play")
     press(app, "aw", "You earn 3 stars.")
-    scenarios.write_file("club", heading)
+    write_book(heading)
     if each(false, true) { press(app, "n", "Gone from the book: 1 win.") }
 
     exit_code = each(2, 143)
     if exit_code == 2 { app.type_text(each("q", "\x03")) } else { app.signal(:term) }
     expect app.wait_for_exit(1s) == exit_code and screen(app).contains(first_win + gone_error)
-    expect scenarios.read_file("club") == heading
+    expect book_text() == heading
   })
 }
 
@@ -1177,7 +1165,7 @@ test "a win is gone if something else takes the book's place" with scenarios {
     app = play_as("ann", "challenge easy")
     press(app, "a", "You earn 3 stars.")
     saved = book_text()
-    scenarios.write_file("club", each("", "shopping list", saved.pad_end((1 << 20) + 1)))
+    write_book(each("", "shopping list", saved.pad_end((1 << 20) + 1)))
     app.type_text("q")
     expect app.wait_for_exit(1s) == 2 and screen(app).contains(",alone,left\n{gone_error}")
   })
@@ -1187,9 +1175,9 @@ test "the warning goes when a win is put back" with scenarios {
   with_levels(() => {
     app = play_as("ann", "play")
     press(app, "awnasd", "3 stars, 3 tilts")
-    scenarios.write_file("club", "shopping list")
+    write_book("shopping list")
     press(app, "n", "Gone from the book: 2 wins.")
-    scenarios.write_file("club", heading + first_win)
+    write_book(heading + first_win)
     press(app, "", "Gone from the book: 1 win.")
     expect enter("Ann", "--level 2 left down right").exit_code == 0
     expect becomes_true(1s, () => not screen(app).contains("Gone"))
@@ -1224,7 +1212,7 @@ test "a book that's moved during a game isn't begun again, and gets the win if i
     press(app, "asd", book_is_missing)
 
     if each(false, true) {
-      scenarios.write_file("club", heading + first_win)
+      write_book(heading + first_win)
       expect becomes_true(1s, () => book_text() == heading + two_wins)
       app.type_text("q")
       expect app.wait_for_exit(1s) == 0
@@ -1289,7 +1277,7 @@ fn Club.gone_lines(self) -> List<Text> {
 }
 
 fn Club.write(edit self, take text: Text) {
-  scenarios.write_file("club", text)
+  write_book(text)
   (@text, @is_away) = (text, false)
   scenarios.wait(1s)
   for way in replace(edit @waiting, []) { @save(way) }
@@ -1361,10 +1349,10 @@ test "however a game saw its book, and whenever it's moved, no book is made with
   with_levels(() => {
     before = "{heading}BEN,set 1 level 1,alone,left up\n"
     is_there_at_the_start = each(true, false)
-    if is_there_at_the_start { scenarios.write_file("club", before) }
+    if is_there_at_the_start { write_book(before) }
     app = play_as("ann", "play")
     if not is_there_at_the_start {
-      scenarios.write_file("club", before)
+      write_book(before)
       press(app, "n", "Level 2 ")
     }
 
@@ -1398,9 +1386,9 @@ const book_changes = [
 
 test "a change that fails at its last sync says that it may have been made" with scenarios {
   with_levels(() => {
-    scenarios.write_file("club", heading + two_wins)
+    write_book(heading + two_wins)
     (command, after) = each(book_changes)
-    scenarios.main_host().edit_disk((edit disk) => disk.syncs_before_failure = 1)
+    set_syncs_before_failure(1)
     failed = run_command(command)
     expect book_text() == after
     expect failed == CommandResult {
@@ -1412,7 +1400,7 @@ test "a change that fails at its last sync says that it may have been made" with
 
 test "whatever fails, a command that changed the book never just reports an error" with scenarios {
   with_levels(() => {
-    scenarios.write_file("club", heading + two_wins)
+    write_book(heading + two_wins)
     (command, after) = each(book_changes)
 
     // One file call fails, or else all of them from there on. The output may be lost too.

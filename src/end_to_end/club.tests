@@ -19,6 +19,9 @@ pub const hard_tilts = "down right down left up left down right down left down l
 // A book with no wins, that has room for this many more bytes.
 pub fn book_with_room(room: Size) -> Text { heading.pad_end((1 << 20) - room - 1) + "\n" }
 
+pub fn write_book(text: Str) { scenarios.write_file("club", text) }
+
+// This doesn't tell a missing book from an empty one.
 pub fn book_text() -> Text { scenarios.read_file("club") else "" }
 
 pub fn enter(player: Str, rest: Str) -> CommandResult {

@@ -38,6 +38,10 @@ pub fn set_free_bytes(count: Size) {
   scenarios.main_host().edit_disk((edit disk) => disk.free_bytes = count)
 }
 
+pub fn set_syncs_before_failure(count: Size) {
+  scenarios.main_host().edit_disk((edit disk) => disk.syncs_before_failure = count)
+}
+
 pub fn set_failing_calls(calls: [Int]) {
   scenarios.main_host().edit_disk((edit disk) => disk.failing_calls = calls)
 }
