@@ -9,155 +9,8 @@ import ./end_to_end/club {
   heading, malformed, play_as, rename, two_wins, write_book,
 }
 import ./end_to_end/machine {
-  at_each_file_operation, pasted, press, printed, rim, screen, set_failing_calls, set_free_bytes,
-  set_syncs_before_failure, with_levels,
-}
-
-test "solve gives each verdict its own exit code" with scenarios {
-  with_levels(() => {
-    expect run_command("solve easy") == CommandResult { stdout: "Solved in 1 tilt: left\n" }
-    expect run_command("solve done")
-      == CommandResult { stdout: "Every seed is already in its cup.\n" }
-    expect run_command("solve stuck") == CommandResult {
-      exit_code: 1,
-      stdout: "Hopeless. Positions that can be reached: 2. None is a win.\n",
-    }
-
-    expect run_command("solve stuck --limit 1") == CommandResult {
-      exit_code: 3,
-      stdout: "Not sure. Positions tried: 2. A higher --limit may tell.\n",
-    }
-  })
-}
-
-test "a bad file or option is reported" with scenarios {
-  with_levels(() => {
-    expect run_command("solve missing")
-      == CommandResult { exit_code: 2, stderr: "seedtray: \"missing\": no such file or folder\n" }
-    expect run_command("solve broken") == CommandResult {
-      exit_code: 2,
-      stderr: "seedtray: \"broken\", line 2: expected o, O or a space, between ( ), [ ] or spaces\n",
-    }
-
-    expect run_command("solve easy --limit 0").exit_code == 2
-  })
-}
-
-fn solve_file(contents: [u8]) -> CommandResult {
-  scenarios.write_file("pasted", contents)
-  run_command("solve pasted")
-}
-
-test "a byte order mark and non-breaking spaces don't change a level" with scenarios {
-  with_levels(() => {
-    in_four = CommandResult { stdout: "Solved in 4 tilts: down left up left\n" }
-    expect solve_file(
-      "\u{feff}+---+---+---+\r\n|( ): O   o |\r\n+---+   +   +\r\n|[ ]        |\r\n+---+---+---+\r\n"
-    ) == in_four
-    expect solve_file(
-      pasted("+---+---+---+\n|( ): O _ o |\n+---+ _ + _ +\n|[ ] _ _ _ _|\n+---+---+---+\n")
-    ) == in_four
-
-    indented = """
-      \u{feff}_
-      __+---+---+---+_
-      __|_o___O__[_]|_
-      __+...+...+---+_
-      __|________(_)|_
-      __+---+---+---+_
-      _\x20
-
-      """
-    expect solve_file(pasted(indented))
-      == CommandResult { stdout: "Solved in 2 tilts: down right\n" }
-    expect solve_file(
-      pasted("+---+---+---+\n|[_]:_O___o_|\n+---+___+___+\n|(_)________|\n+---+---+---+\n")
-    )
-      == CommandResult {
-        exit_code: 1,
-        stdout: "Hopeless. Positions that can be reached: 6. None is a win.\n",
-      }
-
-    expect solve_file(
-      pasted("+---+---+---+\n|( ): O   o |\n+---+   +   +\n|[ ]________:\n+---+---+---+\n")
-    )
-      == CommandResult {
-        exit_code: 2,
-        stderr: "seedtray: \"pasted\", line 4: the rim has to be a wall\n",
-      }
-  })
-}
-
-test "any other character outside ASCII is refused, before any other mistake" with scenarios {
-  with_levels(() => {
-    contents = each(
-      "\n+---+---+---+\n| o   O  [ ]|\n+…+…+---+\n|        ( )|\n+---+---+---+\n".bytes,
-      "+---+---+---+\n|( ): O   o |\n+---+   +   +\n\u{feff}|[ ]        |\n+---+---+---+\n".bytes,
-      "+---+---+---+\n|( ): O  o |\n+---+   +   +\n|[ ]      ö |\n+---+---+---+\n".bytes,
-      // This is how Latin-1 writes a non-breaking space.
-      concat(["+---+\n| o |\n+---+\n", [0xa0]]),
-    )
-
-    scenarios.write_file("pasted", contents)
-    expect run_command(each("solve pasted", "challenge pasted", "make pasted")) == CommandResult {
-      exit_code: 2,
-      stderr: "seedtray: \"pasted\", line 4: this line has a strange character\n",
-    }
-  })
-}
-
-test "output that's lost is an error" with scenarios {
-  with_levels(() => {
-    command = start_command(each("solve easy", "solve stuck", "solve stuck --limit 1", "generate"))
-    command.close_output()
-    expect command.wait_for_exit(1s) == 2
-    expect command.stderr() == "seedtray: \"standard output\": it's closed\n"
-  })
-}
-
-test "a generated level can be solved" with scenarios {
-  with_levels(() => {
-    scenarios.write_file("made", run_command("generate --level 2 --set 7").stdout)
-    expect run_command("solve made").stdout.starts_with("Solved in 3 tilts: ")
-    expect run_command("generate --level 0").exit_code == 2
-  })
-}
-
-test "the numbered levels are played in order, and quitting says how to carry on" with scenarios {
-  with_levels(() => {
-    app = start_command("", has_terminal: true)
-    press(app, "p\r", "Level 1 ")
-    for direction in generate.generate(1, 1).solution {
-      app.type_text("{layout.letter_key(direction)}")
-    }
-
-    press(app, "", "All sorted in 2 tilts")
-    press(app, "\r", "Level 2 ")
-    press(app, "nnp", "Level 3 ")
-    press(app, "q", "To carry on: seedtray play --level 3")
-    expect app.wait_for_exit(1s) == 0
-  })
-}
-
-test "Ctrl-C says how to carry on too" with scenarios {
-  with_levels(() => {
-    app = start_command("play --level 2 --set 9", has_terminal: true)
-    press(app, "", "Level 2 ")
-    press(app, "\x03", "To carry on: seedtray play --level 2 --set 9")
-    expect app.wait_for_exit(1s) == 130
-  })
-}
-
-test "a friend's level can be played, but only on a terminal" with scenarios {
-  with_levels(() => {
-    app = start_command("challenge easy", has_terminal: true)
-    press(app, "a", "All sorted in 1 tilt")
-    app.type_text("q")
-    expect app.wait_for_exit(1s) == 0
-
-    piped = run_command("challenge easy")
-    expect piped.exit_code == 2 and piped.stderr.contains("can't use the terminal")
-  })
+  at_each_file_operation, crowded, pasted, press, printed, rim, screen, set_failing_calls,
+  set_free_bytes, set_syncs_before_failure, with_levels,
 }
 
 fn saved_level(name: Str) -> Level? { drawing.parse(try scenarios.read_file(name)) }
@@ -369,20 +222,6 @@ test "whatever the path, the counts and the reason show whole, and it's printed 
 
     maker.type_text("qq")
     expect maker.wait_for_exit(1s) == 2 and maker.terminal_output().contains(path)
-  })
-}
-
-// It has more positions than the usual limit, and no cups.
-const crowded: [u8] = embed "../test/crowded.txt"
-
-test "a game only says \"Not sure\" of the position that was searched" with scenarios {
-  with_levels(() => {
-    scenarios.write_file("crowded", crowded)
-    app = start_command("challenge crowded", has_terminal: true)
-    press(app, "", "Not sure")
-    press(app, "\x1b[D", "Tilt the tray until")
-    press(app, "h", "Not sure")
-    press(app, each("u", "r"), "Tilt the tray until")
   })
 }
 

@@ -6,6 +6,9 @@ import ../main
 
 pub const rim = "+---+---+---+---+"
 
+// It has more positions than the usual limit, and no cups.
+pub const crowded: [u8] = embed "../../test/crowded.txt"
+
 pub fn with_levels(scene: fn()) {
   files: [(Str, [u8]); 4] = [
     ("easy", "{rim}\n|( ):[ ]  o   O |\n{rim}\n"),
