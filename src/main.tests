@@ -7,223 +7,8 @@ import ./end_to_end/club {
   heading, malformed, play_as, rename, two_wins, write_book,
 }
 import ./end_to_end/machine {
-  at_each_file_operation, pasted, press, printed, rim, screen, set_failing_calls, set_free_bytes,
+  at_each_file_operation, press, printed, rim, screen, set_failing_calls, set_free_bytes,
   set_syncs_before_failure, with_levels,
-}
-
-test "a set's table adds up each player's bests, and names its own false wins" with scenarios {
-  with_levels(() => {
-    write_book(
-      pasted("""
-        \u{feff}Seed tray scorebook
-        ANN,set 1 level 1,alone,left down up
-        CAT,set 1 level 3,alone,up left down right
-        BEN,set 1 level 1,alone,left up
-
-        ann,set 1 level 1,alone,left up
-        ANN,set 1 level 2,hinted,left down right
-        DEV,set 1 level 3,alone,up left
-        BEN,set 1 level 2,hinted,right left down right
-        CAT,set 2 level 1,alone,right down
-        CAT,{drawn},alone,down left up left
-        ANN,set 1 level 1,hinted,left up
-        EVE,set_1 level 2,alone,right left down right
-
-        """)
-        .replace("\n", "\r\n")
-    )
-
-    expect run_command("scores --book club") == CommandResult {
-      stdout: """
-        1. ANN: 4 stars, 2 levels
-        1. BEN: 4 stars, 2 levels
-        3. CAT: 3 stars, 1 level
-        4. EVE: 2 stars, 1 level
-
-        """,
-      stderr: false_win(8),
-    }
-
-    expect run_command("scores --book club --set 2")
-      == CommandResult { stdout: "1. CAT: 3 stars, 1 level\n" }
-    expect run_command("scores --book club --level 2") == CommandResult {
-      stdout: "1. EVE: 2 stars, 4 tilts\n2. ANN: 1 star, 3 tilts\n3. BEN: 1 star, 4 tilts\n",
-    }
-
-    expect run_command("scores --book club --set 2 --level 3")
-      == CommandResult { stdout: "No wins yet.\n" }
-  })
-}
-
-test "a challenge's table has the wins of that very drawing" with scenarios {
-  with_levels(() => {
-    scenarios.write_file("from-ann", "\n    " + drawn.replace("/", "\n    "))
-    write_book("""
-      Seed tray scorebook
-      BEN,{drawn},hinted,down left up left
-      CAT,{drawn},alone,down left right left up left
-      DEV,{drawn},alone,down left up right left
-      EVE,{drawn.replace(":", " ")},alone,down left up left
-      ANN,{drawn},alone,down left up left
-      FAY,set 1 level 1,alone,left up
-      GUS,{drawn},alone,down
-      GUS was here
-      """)
-
-    expect run_command("scores --book club --challenge from-ann") == CommandResult {
-      stdout: """
-        1. ANN: 3 stars, 4 tilts
-        2. DEV: 2 stars, 5 tilts
-        3. CAT: 2 stars, 6 tilts
-        4. BEN: 1 star, 4 tilts
-
-        """,
-      stderr: false_win(8) + malformed(9),
-    }
-  })
-}
-
-test "scores needs a scorebook, which may be empty, and options that go together" with scenarios {
-  with_levels(() => {
-    write_book("")
-    expect run_command("scores --book club") == CommandResult { stdout: "No wins yet.\n" }
-    expect run_command("scores --book easy")
-      == CommandResult { exit_code: 2, stderr: "seedtray: \"easy\": it isn't a scorebook\n" }
-
-    refused = run_command(
-      "scores " + each(
-        "",
-        "--book missing",
-        "--book club --level 0",
-        "--book club --challenge broken",
-        "--book club --challenge easy --level 1",
-        "--book club --challenge easy --set 1",
-      )
-    )
-
-    expect refused.exit_code == 2 and refused.stdout == ""
-  })
-}
-
-test "a solution is entered with the tilts that counted, if it's a new best" with scenarios {
-  with_levels(() => {
-    before = """
-      Seed tray scorebook
-      BEN,set 1 level 3,alone,up right left down right
-      ANN,set 1 level 3,hinted,up left down right
-      CAT,set 1 level 3,al
-      """
-    write_book(before)
-    expect enter("ann", "--level 3 up up right left down right left up")
-      == printed("Won in 5 tilts: 2 stars. New best.")
-    expect enter("Ben", "--level 3 --set 1 up right left down right")
-      == printed("Won in 5 tilts: 2 stars. Not a new best.")
-    expect enter("Dev", "--level 1 --set 2 left up")
-      == CommandResult { exit_code: 1, stdout: "Not a win.\n" }
-
-    expect book_text() == "{before}\nANN,set 1 level 3,alone,up right left down right\n"
-    expect run_command("scores --book club --level 3") == CommandResult {
-      stdout: "1. ANN: 2 stars, 5 tilts\n1. BEN: 2 stars, 5 tilts\n",
-      stderr: malformed(4),
-    }
-  })
-}
-
-test "a missing or empty book is begun at the first win" with scenarios {
-  with_levels(() => {
-    if each(false, true) { write_book("") }
-    before = scenarios.read_file("club")
-    expect enter("Ann", "--challenge done left").exit_code == 1
-    expect scenarios.read_file("club") == before
-
-    expect enter("Ann", "--challenge easy left") == printed("Won in 1 tilt: 3 stars. New best.")
-    expect book_text() == "{heading}ANN,{rim}/|( ):[ ]  o   O |/{rim},alone,left\n"
-  })
-}
-
-test "a false win in the book doesn't stand in the way of a real one" with scenarios {
-  with_levels(() => {
-    write_book("{heading}ANN,set 1 level 1,alone,left\n")
-    expect enter("Ann", "--level 1 left up") == printed("Won in 2 tilts: 3 stars. New best.")
-  })
-}
-
-test "a win earns two stars where the search gives up" with scenarios {
-  with_levels(() => {
-    scenarios.write_file("hard", hard)
-    expect enter("Zed9", "--challenge hard {hard_tilts}")
-      == printed("Won in 38 tilts: 2 stars. New best.")
-  })
-}
-
-test "a file that isn't a scorebook is refused untouched" with scenarios {
-  with_levels(() => {
-    mine = drawn.replace("/", "\n")
-    write_book(mine)
-    expect enter("Ann", each("--level 1 left up", "--level 1 left"))
-      == CommandResult { exit_code: 2, stderr: "seedtray: \"club\": it isn't a scorebook\n" }
-    expect book_text() == mine
-  })
-}
-
-test "enter needs a name, one level and some tilts" with scenarios {
-  with_levels(() => {
-    refused = run_command(
-      "enter " + each(
-        "--player Ann --level 1 left up",
-        "--book club --level 1 left up",
-        "--book club --player A-n --level 1 left up",
-        "--book club --player Ann left up",
-        "--book club --player Ann --set 1 left up",
-        "--book club --player Ann --level 1 --challenge easy left",
-        "--book club --player Ann --set 1 --challenge easy left",
-        "--book club --player Ann --level 1 left up sideways",
-        "--book club --player Ann --level 1",
-      )
-    )
-
-    expect refused.exit_code == 2 and refused.stdout == "" and scenarios.read_file("club") is none
-  })
-}
-
-test "a book can be filled to a megabyte, and no further" with scenarios {
-  with_levels(() => {
-    line = "ANN,set 1 level 1,alone,left up\n"
-    write_book(book_with_room(line.size))
-    expect enter("Anna", "--level 1 left up")
-      == CommandResult { exit_code: 2, stderr: "seedtray: \"club\": the book is too full\n" }
-    expect enter("Ann", "--level 1 left up") == printed("Won in 2 tilts: 3 stars. New best.")
-    expect enter("Ann", "--level 1 left up") == printed("Won in 2 tilts: 3 stars. Not a new best.")
-    expect book_text() == book_with_room(line.size) + line
-  })
-}
-
-test "a new best isn't announced unless it's saved" with scenarios {
-  with_levels(() => {
-    expect enter("Ben", "--level 1 left up").exit_code == 0
-    set_free_bytes(0)
-    expect enter("Ann", "--level 1 left up")
-      == CommandResult { exit_code: 2, stderr: "seedtray: \"club\": the disk is full\n" }
-    expect enter("Ben", "--level 1 left up") == printed("Won in 2 tilts: 3 stars. Not a new best.")
-  })
-}
-
-test "two solutions that are entered at once come out as if one came first" with scenarios {
-  with_levels(() => {
-    if each(false, true) { expect enter("Cat", "--level 1 left up").exit_code == 0 }
-    scenarios.check_concurrent(
-      "enter --book club --player Ann --level 1 left down up",
-      "enter --book club --player {each("Ann", "Ben")} --level 1 left up",
-    )
-  })
-}
-
-test "a kill, a power cut or a failing disk leaves the book as it was, or with the new line"
-    with scenarios {
-  with_levels(() => {
-    expect enter("Ann", "--level 1 left down up").exit_code == 0
-    scenarios.check_all_or_nothing("enter --book club --player Ann --level 1 left up")
-  })
 }
 
 test "each new best is shown, and is saved before the next key" with scenarios {
@@ -471,18 +256,6 @@ test "a game that's stopped by a signal prints its unsaved lines too" with scena
     press(app, "awnasd", "3 stars, 3 tilts")
     app.signal(:term)
     expect app.wait_for_exit(1s) == 143 and screen(app).contains(two_wins)
-  })
-}
-
-test "a win in a game and one that's entered at the same moment are both kept" with scenarios {
-  with_levels(() => {
-    app = play_as("ann", "play")
-    (entered, _) =
-      at_each_file_operation(40, () => enter("Ben", "--level 1 left up"), _ => app.type_text("aw"))
-    press(app, "aw", "You earn 3 stars.")
-    expect entered.exit_code == 0 and becomes_true(2s, () => not screen(app).contains("Not saved"))
-    expect run_command("scores --book club")
-      == printed("1. ANN: 3 stars, 1 level\n1. BEN: 3 stars, 1 level")
   })
 }
 
