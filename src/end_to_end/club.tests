@@ -45,3 +45,4 @@ pub fn malformed(line: Int) -> Text {
 }
 
 pub const gone_error = "seedtray: the wins that are gone from the book are printed above"
+pub const book_is_missing = "Not saved: \"club\": no such file or folder"
