@@ -44,6 +44,26 @@ test "a missing or empty book is begun at the first win" with scenarios {
   })
 }
 
+test "a challenge's win begins a book, and counts for no set" with scenarios {
+  with_levels(() => {
+    scenarios.write_file("mine", drawn.replace("/", "\n"))
+    expect enter("Ann", "--challenge mine down left up right left")
+      == printed("Won in 5 tilts: 2 stars. New best.")
+    expect book_text() == "{heading}ANN,{drawn},alone,down left up right left\n"
+    expect run_command("scores --book club --challenge mine") == printed("1. ANN: 2 stars, 5 tilts")
+    expect run_command("scores --book club") == printed("No wins yet.")
+  })
+}
+
+test "tilting away from a sorted tray and back is no win, and begins no book" with scenarios {
+  with_levels(() => {
+    scenarios.write_file("mine", "+---+---+\n|(o)    |\n+---+---+\n")
+    expect enter("Ann", "--challenge mine right left")
+      == CommandResult { exit_code: 1, stdout: "Not a win.\n" }
+    expect scenarios.read_file("club") is none
+  })
+}
+
 test "a false win in the book doesn't stand in the way of a real one" with scenarios {
   with_levels(() => {
     write_book("{heading}ANN,set 1 level 1,alone,left\n")

@@ -1,6 +1,12 @@
 // solve and generate, and reading a level's file.
 import server/scenarios { CommandResult, run_command, start_command }
-import ./machine { pasted, with_levels }
+import ./club { drawn }
+import ./machine { pasted, printed, with_levels }
+
+fn solve_file(contents: [u8]) -> CommandResult {
+  scenarios.write_file("pasted", contents)
+  run_command("solve pasted")
+}
 
 test "solve gives each verdict its own exit code" with scenarios {
   with_levels(() => {
@@ -13,6 +19,19 @@ test "solve gives each verdict its own exit code" with scenarios {
     }
 
     expect run_command("solve stuck --limit 1") == CommandResult {
+      exit_code: 3,
+      stdout: "Not sure. Positions tried: 2. A higher --limit may tell.\n",
+    }
+  })
+}
+
+test "solve needs no tilts for a sorted tray, and gives up a little past its limit" with scenarios {
+  with_levels(() => {
+    expect solve_file("+---+---+\n|(o)    |\n+---+---+\n")
+      == printed("Every seed is already in its cup.")
+
+    scenarios.write_file("mine", drawn.replace("/", "\n"))
+    expect run_command("solve mine --limit 1") == CommandResult {
       exit_code: 3,
       stdout: "Not sure. Positions tried: 2. A higher --limit may tell.\n",
     }
@@ -41,17 +60,26 @@ test "output that's lost is an error" with scenarios {
   })
 }
 
+test "generate prints the level of that set and number" with scenarios {
+  with_levels(() => {
+    expect run_command("generate --set 2 --level 1") == printed("""
+      +---+---+---+---+
+      | O      [ ]  o |
+      +   +...+...+...+
+      |               |
+      +   +...+   +   +
+      |            ( )|
+      +---+---+---+---+
+      """)
+  })
+}
+
 test "a generated level can be solved" with scenarios {
   with_levels(() => {
     scenarios.write_file("made", run_command("generate --level 2 --set 7").stdout)
     expect run_command("solve made").stdout.starts_with("Solved in 3 tilts: ")
     expect run_command("generate --level 0").exit_code == 2
   })
-}
-
-fn solve_file(contents: [u8]) -> CommandResult {
-  scenarios.write_file("pasted", contents)
-  run_command("solve pasted")
 }
 
 test "a byte order mark and non-breaking spaces don't change a level" with scenarios {
