@@ -1,6 +1,5 @@
 // Compares a game with a plain model of it, while its book is edited, renamed and moved.
 import server/scenarios { HostProcess }
-import ../level { Level }
 import ../score
 import ./club { book_is_missing, book_text, heading, play_as, rename, write_book }
 import ./machine { press, screen, with_levels }

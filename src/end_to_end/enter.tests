@@ -1,8 +1,8 @@
 // enter, which puts a friend's solution in the book.
 import server/scenarios { CommandResult, becomes_true, run_command }
 import ./club {
-  book_text, book_with_room, drawn, enter, hard, hard_tilts, heading, malformed, play_as,
-  write_book,
+  book_text, book_with_room, drawn, enter, hard, hard_tilts, first_win, heading, malformed, play_as,
+  two_wins, write_book,
 }
 import ./machine {
   at_each_file_operation, press, printed, rim, screen, set_free_bytes, with_levels,
@@ -128,6 +128,27 @@ test "a new best isn't announced unless it's saved" with scenarios {
     expect enter("Ann", "--level 1 left up")
       == CommandResult { exit_code: 2, stderr: "seedtray: \"club\": the disk is full\n" }
     expect enter("Ben", "--level 1 left up") == printed("Won in 2 tilts: 3 stars. Not a new best.")
+  })
+}
+
+test "a win that's no better than the book's is no error, whenever the book is moved"
+    with scenarios {
+  with_levels(() => {
+    write_book(heading + two_wins)
+    (entered, _) = at_each_file_operation(
+      40,
+      () => enter("Ann", "--level 1 left up"),
+      _ => scenarios.remove_file("club"),
+    )
+
+    // A book that goes before it's read is begun again. One that goes in the instant before it's
+    // synced may be put back whole.
+    is_begun_again = book_text() == heading + first_win
+    expect is_begun_again
+      or book_text() == heading + two_wins
+      or scenarios.read_file("club") is none
+    verdict = if is_begun_again { "New best." } else { "Not a new best." }
+    expect entered == printed("Won in 2 tilts: 3 stars. {verdict}")
   })
 }
 

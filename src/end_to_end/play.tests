@@ -41,6 +41,14 @@ test "a friend's level can be played, but only on a terminal" with scenarios {
   })
 }
 
+test "without a terminal, a game or the editor says just that" with scenarios {
+  with_levels(() => {
+    piped = run_command(each("play", "play --book club --player Ann", "make mine", "make easy"))
+    expect piped.exit_code == 2 and piped.stdout == "" and piped.stderr.lines().size == 1
+    expect piped.stderr.starts_with("seedtray: can't use the terminal: ")
+  })
+}
+
 test "a game only says \"Not sure\" of the position that was searched" with scenarios {
   with_levels(() => {
     scenarios.write_file("crowded", crowded)
