@@ -5,11 +5,10 @@ import ./score { Player, Referee, Win }
 import ./standings
 import ./text_file { FileError }
 
-pub fn read(path: Path) -> Book {
-  parse(path, io.read(path, text_file.max_bytes) catch e { fail text_file.disk_error(e) })
-}
+// For a book that's only looked at, which may be a pipe. It has to be there.
+pub fn read(path: Path) -> Book { parse(path, text_file.read(path)) }
 
-// A book that's to be added to.
+// A book that's to be changed, which can't be a pipe.
 pub type BookFile {
   path: Path,
   // What it held when it could last be read. A missing book is empty.
@@ -78,9 +77,10 @@ fn with_win(path: Path, contents: [u8], referee: Referee, win: Win) -> List<u8> 
 pub data NameTaken { player: Player }
 
 // Returns how many lines were renamed. It takes its turn with the saves, so it loses none of them.
-pub fn rename(path: Path, from: Player, to: Player, may_merge: Bool) -> Size {
-  opened = parse(path, text_file.read_if_there(path) else fail missing(path))
-  var count = count_to_rename(opened, from, to, may_merge)
+pub fn BookFile.rename(self, from: Player, to: Player, may_merge: Bool) -> Size {
+  path = @path
+  if not @was_seen { fail missing(path) }
+  var count = count_to_rename(@book, from, to, may_merge)
   var before = List<u8>(), has_had_turn = false
 
   // This syncs the book even if it changes nothing, in case an earlier try failed just short of

@@ -15,9 +15,7 @@ pub type LevelFile {
 }
   claim @level.is_tidy()
 
-pub fn read(path: Path) -> Level {
-  parse(path, io.read(path, text_file.max_bytes) catch e { fail text_file.disk_error(e) })
-}
+pub fn read(path: Path) -> Level { parse(path, text_file.read(path)) }
 
 // A missing file stands for `blank`, and isn't made until there's something else to save.
 pub fn LevelFile.open(path: Path, blank: Level) -> LevelFile {

@@ -207,7 +207,7 @@ fn print_scores(options: Scores) -> u8 {
 }
 
 fn rename_player(options: Rename) -> u8 {
-  count = book_file.rename(options.book.path(), options.from, options.to, options.merge)
+  count = BookFile.open(options.book.path()).rename(options.from, options.to, options.merge)
   if count == 0 {
     io.write_stdout("{options.from} isn't in the book.\n")
     return exit_not_in_book

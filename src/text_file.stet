@@ -46,6 +46,12 @@ pub fn FileError.message(self) -> LogLine {
 
 pub fn disk_error(e: io.Error) -> FileError { FileError { path: e.path, problem: :disk(e.reason) } }
 
+// For a file that's only read once, which may be a pipe.
+pub fn read(path: Path) -> List<u8> {
+  io.read(path, max_bytes) catch e { fail disk_error(e) }
+}
+
+// For a file that may be saved to.
 pub fn read_if_there(path: Path) -> List<u8>? {
   {
     // A pipe can't be saved to, and reading it again would wait forever.
