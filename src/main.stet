@@ -157,7 +157,9 @@ fn named_place(set: Int?, level: LevelNumber?, challenge: cli.File?) -> Place? {
 // Losing the output doesn't undo a change to the book.
 fn announce(outcome: Str, has_changed: Bool) {
   io.write_stdout(outcome) catch e {
-    fail FileError { ..text_file.disk_error(e), may_have_changed: has_changed }
+    cause = text_file.disk_error(e)
+    if has_changed { fail book_file.MayHaveChanged { cause } }
+    fail cause
   }
 }
 
@@ -171,14 +173,7 @@ fn enter_solution(tilts: Tilts, options: Enter) -> u8 {
     return exit_not_a_win
   }
 
-  // This syncs the book even if it adds nothing, in case an earlier try failed just short of that.
-  is_new = file.save(referee, win, wait: forever) catch e {
-    // A book that can't be written is only a failure if there was something to add.
-    best = standings.best_of(file.book, referee, options.player)
-    if e.may_have_changed or win.score.is_new_best(best) { fail e }
-    false
-  }
-
+  is_new = file.enter(referee, win)
   verdict = if is_new { "New best." } else { "Not a new best." }
   announce(
     "Won in {layout.tilts(win.score.tilts)}: {score.stars(win.score.stars)}. {verdict}\n",
@@ -207,7 +202,8 @@ fn print_scores(options: Scores) -> u8 {
 }
 
 fn rename_player(options: Rename) -> u8 {
-  count = BookFile.open(options.book.path()).rename(options.from, options.to, options.merge)
+  var file = BookFile.open(options.book.path())
+  count = file.rename(options.from, options.to, options.merge)
   if count == 0 {
     io.write_stdout("{options.from} isn't in the book.\n")
     return exit_not_in_book
@@ -380,10 +376,7 @@ fn main() -> u8 {
   run(options.command else :play(Numbered {})) catch e {
     match e {
       Failure(failure) => io.report(exit_error, "seedtray: {failure.message}")
-      FileError(failure) if failure.may_have_changed => io.report(
-        exit_error,
-        "seedtray: {failure.message()}. The change may have been made, so check with scores.",
-      )
+      book_file.MayHaveChanged(failure) => io.report(exit_error, "seedtray: {failure.message()}")
       FileError(failure) => io.report(exit_error, "seedtray: {failure.message()}")
       book_file.NameTaken(taken) => io.report(
         exit_error,

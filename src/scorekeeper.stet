@@ -98,7 +98,7 @@ fn Scorekeeper.save_each(edit self, bests: [Best], wait: Duration) {
       continue
     }
 
-    _ = @file.save(best.referee, best.win, wait) catch e {
+    @file.save(best.referee, best.win, wait) catch e {
       unsaved.push(best)
       problem = e
       continue

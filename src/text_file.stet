@@ -10,12 +10,7 @@ pub const max_bytes = 1 << 20
 // A LogLine drops the end of any longer text that it quotes.
 const max_quoted_bytes = 1000
 
-pub data FileError {
-  path: Text,
-  problem: Problem,
-  // The scorebook may have been changed all the same.
-  may_have_changed: Bool = false,
-}
+pub data FileError { path: Text, problem: Problem }
 
 pub type Problem =
   | disk(system.FsError)
