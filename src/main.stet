@@ -6,11 +6,14 @@ import screen_io { ScreenIo }
 import terminal
 import extra/term_ui as ui
 import ./book_file { BookFile }
+import ./commands/command_line {
+  Challenge, Command, Enter, Numbered, Options, Rename, Scores, Tilts,
+}
+import ./commands/exit
 import ./draft
 import ./drawing
 import ./editor { Editor }
 import ./generate { LevelNumber }
-import ./grid { Direction }
 import ./layout
 import ./level { Level }
 import ./level_file { LevelFile }
@@ -22,100 +25,6 @@ import ./shell
 import ./standings
 import ./text_file { FileError }
 import ./tour { Tour }
-
-// Tilt a tray to sort its seeds into their cups.
-data Options { command: Command? }
-
-type Command =
-  | play(Numbered)                        // play the numbered levels (the default)
-  | challenge(file: cli.File, Challenge)  // play a friend's level
-  | make(file: cli.File)                  // make a level in the editor, or change one
-  | generate(Pick)                        // print a numbered level
-  | solve(file: cli.File, Solve)          // print a shortest solution to a level
-  | enter(tilts: Tilts, Enter)            // put a friend's solution in the scorebook
-  | scores(Scores)                        // rank the players of a set, or of one level
-  | rename(Rename)                        // put a mistyped name right in the scorebook
-
-data Numbered {
-  // the level's number: 1, or with a book the first that you haven't won
-  level: LevelNumber? = none,
-  set: Int = generate.usual_set,  // any other number gives a different set of levels
-  book: cli.File? = none,         // keep your bests in this scorebook
-  player: Player? = none,         // your name in the scorebook
-} where (book is none) == (player is none), "--book and --player go together"
-
-data Challenge {
-  book: cli.File?,  // keep your best in this scorebook
-  player: Player?,  // your name in the scorebook
-} where (book is none) == (player is none), "--book and --player go together"
-
-data Pick {
-  level: LevelNumber = 1,         // the level's number, which sets how hard it is
-  set: Int = generate.usual_set,  // any other number gives a different set of levels
-}
-
-data Solve {
-  limit: search.Limit = search.usual_limit,  // give up after this many positions
-}
-
-type Tilts = List<Direction> where it.size > 0
-
-data Enter {
-  book: cli.File,        // the club's scorebook
-  player: Player,        // whose solution it is
-  set: Int?,             // the set of levels, if it isn't 1
-  level: LevelNumber?,   // the numbered level that it wins
-  challenge: cli.File?,  // the friend's level that it wins
-}
-  where (level is none) != (challenge is none), "give either --level or --challenge",
-    challenge is none or set is none, "--challenge can't go with --set"
-
-data Scores {
-  book: cli.File,        // the club's scorebook
-  set: Int?,             // the set of levels, if it isn't 1
-  level: LevelNumber?,   // rank the bests on this level
-  challenge: cli.File?,  // rank the bests on a friend's level
-}
-  where challenge is none or (level is none and set is none),
-    "--challenge can't go with --level or --set"
-
-data Rename {
-  book: cli.File,  // the club's scorebook
-  from: Player,    // the name that's wrong
-  to: Player,      // the right name
-  merge: Bool,     // make them one player, if both names are in the book
-} where from != to, "OLD and NEW are the same name"
-
-Options is cli.Cli { command as "COMMAND" }
-
-Numbered is cli.Cli {
-  level as "--level N", set as "--set N", book as "--book FILE", player as "--player NAME"
-}
-
-Challenge is cli.Cli { book as "--book FILE", player as "--player NAME" }
-Pick is cli.Cli { level as "--level N", set as "--set N" }
-Solve is cli.Cli { limit as "--limit N" }
-
-Enter is cli.Cli {
-  book as "--book FILE",
-  player as "--player NAME",
-  set as "--set N",
-  level as "--level N",
-  challenge as "--challenge FILE"
-}
-
-Scores is cli.Cli {
-  book as "--book FILE", set as "--set N", level as "--level N", challenge as "--challenge FILE"
-}
-
-Rename is cli.Cli { book as "--book FILE", from as "OLD", to as "NEW" }
-
-const exit_hopeless: u8 = 1
-const exit_not_a_win: u8 = 1
-const exit_not_in_book: u8 = 1
-const exit_error: u8 = 2
-const exit_undecided: u8 = 3
-const exit_interrupted: u8 = 130
 
 // How long the program has to finish after a signal such as SIGTERM.
 const time_to_stop = 5s
@@ -135,11 +44,11 @@ fn print_solution(level: Level, limit: search.Limit) -> u8 {
       (0, "Solved in {layout.tilts(moves.size)}: {names}")
     }
     :hopeless(count) => (
-      exit_hopeless,
+      exit.hopeless,
       "Hopeless. Positions that can be reached: {count.with_commas()}. None is a win.",
     )
     :undecided(count) => (
-      exit_undecided,
+      exit.undecided,
       "Not sure. Positions tried: {count.with_commas()}. A higher --limit may tell.",
     )
   }
@@ -170,7 +79,7 @@ fn enter_solution(tilts: Tilts, options: Enter) -> u8 {
   referee = Referee.new(place)
   win = referee.judge(Entry { player: options.player, place, manner: :alone, tilts }) else {
     io.write_stdout("Not a win.\n")
-    return exit_not_a_win
+    return exit.not_a_win
   }
 
   is_new = file.enter(referee, win)
@@ -206,7 +115,7 @@ fn rename_player(options: Rename) -> u8 {
   count = file.rename(options.from, options.to, options.merge)
   if count == 0 {
     io.write_stdout("{options.from} isn't in the book.\n")
-    return exit_not_in_book
+    return exit.not_in_book
   }
 
   announce(
@@ -229,7 +138,7 @@ fn run_on_screen<S: Copy + Owned>(
 
   // This takes effect when main returns.
   if received is some(signal) { Signals.exit_with_signal(signal) }
-  if ending is :quit { 0 } else { exit_interrupted }
+  if ending is :quit { 0 } else { exit.interrupted }
 }
 
 // A game on the screen, which has a scorekeeper if there's a book.
@@ -253,21 +162,21 @@ fn Sitting.save_or_print(edit self) -> Bool {
   losses.is_empty()
 }
 
-fn Numbered.first_level(self, file: BookFile?) -> LevelNumber {
-  if @level is some(number) { return number }
-  (some(opened), some(player)) = (file, @player) else return 1
-  standings.first_unwon(opened.book, player, @set)
+fn first_level(options: Numbered, file: BookFile?) -> LevelNumber {
+  if options.level is some(number) { return number }
+  (some(opened), some(player)) = (file, options.player) else return 1
+  standings.first_unwon(opened.book, player, options.set)
 }
 
 // Returns the options that name the book and the player, for pasting into a shell.
-fn Numbered.book_options(self) -> Text {
-  (some(book), some(player)) = (@book, @player) else return ""
+fn book_options(options: Numbered) -> Text {
+  (some(book), some(player)) = (options.book, options.player) else return ""
   " --book {shell.file_argument(book.text())} --player {player}"
 }
 
 fn play_numbered(options: Numbered) -> u8 {
   file = open_book(options.book)
-  game = Tour.new(options.set, options.first_level(file))
+  game = Tour.new(options.set, first_level(options, file))
   var sitting = Sitting { keeper: keeper_for(file, options.player, game.place()), game }
   exit_code = run_on_screen(
     edit sitting,
@@ -280,8 +189,8 @@ fn play_numbered(options: Numbered) -> u8 {
     fail failure
   }
 
-  Console.print("To carry on: seedtray play {sitting.game.bookmark()}{options.book_options()}")
-  if sitting.save_or_print() { exit_code } else { exit_error }
+  Console.print("To carry on: seedtray play {sitting.game.bookmark()}{book_options(options)}")
+  if sitting.save_or_print() { exit_code } else { exit.error }
 }
 
 fn play_challenge(level: Level, options: Challenge) -> u8 {
@@ -302,7 +211,7 @@ fn play_challenge(level: Level, options: Challenge) -> u8 {
     fail failure
   }
 
-  if sitting.save_or_print() { exit_code } else { exit_error }
+  if sitting.save_or_print() { exit_code } else { exit.error }
 }
 
 type Workbench { editor: Editor, file: LevelFile }
@@ -375,14 +284,14 @@ fn main() -> u8 {
   options = cli.read<Options>("seedtray") catch e { return cli.report(e) }
   run(options.command else :play(Numbered {})) catch e {
     match e {
-      Failure(failure) => io.report(exit_error, "seedtray: {failure.message}")
-      book_file.MayHaveChanged(failure) => io.report(exit_error, "seedtray: {failure.message()}")
-      FileError(failure) => io.report(exit_error, "seedtray: {failure.message()}")
+      Failure(failure) => io.report(exit.error, "seedtray: {failure.message}")
+      book_file.MayHaveChanged(failure) => io.report(exit.error, "seedtray: {failure.message()}")
+      FileError(failure) => io.report(exit.error, "seedtray: {failure.message()}")
       book_file.NameTaken(taken) => io.report(
-        exit_error,
+        exit.error,
         "seedtray: {taken.player} is in the book already. If they're one child, add --merge.",
       )
-      io.Error(reason) => io.report(exit_error, "seedtray: {reason}")
+      io.Error(reason) => io.report(exit.error, "seedtray: {reason}")
     }
   }
 }
