@@ -6,10 +6,10 @@ import screen_io { ScreenIo }
 import terminal
 import extra/term_ui as ui
 import ./book_file { BookFile }
-import ./commands/command_line {
-  Challenge, Command, Enter, Numbered, Options, Rename, Scores, Tilts,
-}
+import ./commands/command_line { Challenge, Command, Numbered, Options }
 import ./commands/exit
+import ./commands/levels
+import ./commands/scorebook
 import ./draft
 import ./drawing
 import ./editor { Editor }
@@ -18,9 +18,8 @@ import ./layout
 import ./level { Level }
 import ./level_file { LevelFile }
 import ./play { Play }
-import ./score { Entry, Place, Player, Referee }
+import ./score { Place, Player }
 import ./scorekeeper { Scorekeeper }
-import ./search
 import ./shell
 import ./standings
 import ./text_file { FileError }
@@ -35,95 +34,6 @@ const save_interval = 250ms
 const wait_on_leaving = 2s
 
 type Failure { message: LogLine }
-
-fn print_solution(level: Level, limit: search.Limit) -> u8 {
-  (exit_code, answer): (u8, Text) = match search.solve(level, limit) {
-    :solvable([]) => (0, "Every seed is already in its cup.")
-    :solvable(moves) => {
-      names = moves.map(direction => direction.name).join(" ")
-      (0, "Solved in {layout.tilts(moves.size)}: {names}")
-    }
-    :hopeless(count) => (
-      exit.hopeless,
-      "Hopeless. Positions that can be reached: {count.with_commas()}. None is a win.",
-    )
-    :undecided(count) => (
-      exit.undecided,
-      "Not sure. Positions tried: {count.with_commas()}. A higher --limit may tell.",
-    )
-  }
-
-  io.write_stdout("{answer}\n")
-  exit_code
-}
-
-// Returns none if the options don't name a level.
-fn named_place(set: Int?, level: LevelNumber?, challenge: cli.File?) -> Place? {
-  if challenge is some(file) { return :challenge(level_file.read(file.path())) }
-  :numbered(set else generate.usual_set, try level)
-}
-
-// Losing the output doesn't undo a change to the book.
-fn announce(outcome: Str, has_changed: Bool) {
-  io.write_stdout(outcome) catch e {
-    cause = text_file.disk_error(e)
-    if has_changed { fail book_file.MayHaveChanged { cause } }
-    fail cause
-  }
-}
-
-fn enter_solution(tilts: Tilts, options: Enter) -> u8 {
-  place = named_place(options.set, options.level, options.challenge)
-    else panic("the options have to name a level")
-  var file = BookFile.open(options.book.path())
-  referee = Referee.new(place)
-  win = referee.judge(Entry { player: options.player, place, manner: :alone, tilts }) else {
-    io.write_stdout("Not a win.\n")
-    return exit.not_a_win
-  }
-
-  is_new = file.enter(referee, win)
-  verdict = if is_new { "New best." } else { "Not a new best." }
-  announce(
-    "Won in {layout.tilts(win.score.tilts)}: {score.stars(win.score.stars)}. {verdict}\n",
-    has_changed: is_new,
-  )
-  0
-}
-
-fn print_scores(options: Scores) -> u8 {
-  book = book_file.read(options.book.path())
-  scores = match named_place(options.set, options.level, options.challenge) {
-    some(place) => standings.level_table(book, place)
-    none => standings.set_table(book, options.set else generate.usual_set)
-  }
-
-  ignored = book.malformed.map(number => (number, "it's malformed"))
-    + scores.false_wins.map(number => (number, "its tilts don't win"))
-  for (number, reason) in ignored.sorted() {
-    io.print_error("seedtray: line {number} of the book doesn't count: {reason}")
-  }
-
-  io.write_stdout(
-    if scores.rows.is_empty() { "No wins yet.\n" } else { scores.rows.join("\n") + "\n" }
-  )
-  0
-}
-
-fn rename_player(options: Rename) -> u8 {
-  var file = BookFile.open(options.book.path())
-  count = file.rename(options.from, options.to, options.merge)
-  if count == 0 {
-    io.write_stdout("{options.from} isn't in the book.\n")
-    return exit.not_in_book
-  }
-
-  announce(
-    "Renamed {options.from} to {options.to} in {count.with_noun("line")}.\n",
-    has_changed: true,
-  )
-  0
-}
 
 // Runs the view until the player leaves, puts the terminal back, and returns the exit code.
 fn run_on_screen<S: Copy + Owned>(
@@ -267,14 +177,11 @@ fn run(command: Command) -> u8 {
     :play(options) => play_numbered(options)
     :challenge(file, options) => play_challenge(level_file.read(file.path()), options)
     :make(file) => make_level(file)
-    :generate(pick) => {
-      io.write_stdout(drawing.draw(generate.generate(pick.set, pick.level).level))
-      0
-    }
-    :solve(file, options) => print_solution(level_file.read(file.path()), options.limit)
-    :enter(tilts, options) => enter_solution(tilts, options)
-    :scores(options) => print_scores(options)
-    :rename(options) => rename_player(options)
+    :generate(pick) => levels.print_level(pick)
+    :solve(file, options) => levels.print_solution(level_file.read(file.path()), options.limit)
+    :enter(tilts, options) => scorebook.enter_solution(tilts, options)
+    :scores(options) => scorebook.print_scores(options)
+    :rename(options) => scorebook.rename_player(options)
   }
 }
 
