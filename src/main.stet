@@ -5,7 +5,7 @@ import io
 import ./book_file
 import ./commands/command_line { Command, Numbered, Options }
 import ./commands/exit
-import ./commands/full_screen { Failure }
+import ./commands/full_screen { TerminalError }
 import ./commands/levels
 import ./commands/scorebook
 import ./commands/sitting
@@ -37,7 +37,7 @@ fn main() -> u8 {
   options = cli.read<Options>("seedtray") catch e { return cli.report(e) }
   run(options.command else :play(Numbered {})) catch e {
     match e {
-      Failure(failure) => io.report(exit.error, "seedtray: {failure.message}")
+      TerminalError(failure) => io.report(exit.error, "seedtray: {failure.message}")
       book_file.MayHaveChanged(failure) => io.report(exit.error, "seedtray: {failure.message()}")
       FileError(failure) => io.report(exit.error, "seedtray: {failure.message()}")
       book_file.NameTaken(taken) => io.report(

@@ -5,7 +5,7 @@ import ../book_file { BookFile }
 import ../generate { LevelNumber }
 import ../layout
 import ../level { Level }
-import ../play { Play }
+import ../play { Card, Play }
 import ../score { Place, Player }
 import ../scorekeeper { Scorekeeper }
 import ../shell
@@ -18,26 +18,18 @@ import ./full_screen
 // How long the last try at saving a best may wait for its turn.
 const wait_on_leaving = 2s
 
-// A game on the screen, which has a scorekeeper if there's a book.
-type Sitting<G> { game: G, keeper: Scorekeeper? }
+pub fn play_numbered(options: Numbered) -> u8 {
+  file = open_book(options.book)
+  levels = Tour.new(options.set, first_level(options, file))
+  Sitting.new(:numbered(levels, book_options(options)), file, options.player).run()
+}
+
+pub fn play_challenge(level: Level, options: Challenge) -> u8 {
+  course = Course.challenge(level, Play.new("Challenge", level))
+  Sitting.new(course, open_book(options.book), options.player).run()
+}
 
 fn open_book(book: cli.File?) -> BookFile? { BookFile.open((try book).path()) }
-
-fn keeper_for(take file: BookFile?, player: Player?, place: Place) -> Scorekeeper? {
-  Scorekeeper.new(try file, try player, place)
-}
-
-// Prints any bests that aren't in the book after one more try. Returns true if they're all there.
-fn Sitting.save_or_print(edit self) -> Bool {
-  edit keeper = @keeper else return true
-  losses = keeper.leave(wait_on_leaving)
-  for loss in losses {
-    for line in loss.lines { Console.print(line) }
-    Log.line("seedtray: {loss.message}")
-  }
-
-  losses.is_empty()
-}
 
 fn first_level(options: Numbered, file: BookFile?) -> LevelNumber {
   if options.level is some(number) { return number }
@@ -51,42 +43,69 @@ fn book_options(options: Numbered) -> Text {
   " --book {shell.file_argument(book.text())} --player {player}"
 }
 
-pub fn play_numbered(options: Numbered) -> u8 {
-  file = open_book(options.book)
-  game = Tour.new(options.set, first_level(options, file))
-  var sitting = Sitting { keeper: keeper_for(file, options.player, game.place()), game }
-  exit_code = full_screen.run(
-    edit sitting,
-    (edit state, edit provider) => with ui.View = edit provider {
-      tour.show(edit state.game, state.keeper?.card())
-      if edit state.keeper is some(keeper) { keeper.watch(state.game.place(), state.game.current) }
-    },
-  ) catch failure {
-    _ = sitting.save_or_print()
-    fail failure
-  }
+// What's being played.
+type Course = numbered(Tour, book_options: Text) | challenge(Level, Play)
 
-  Console.print("To carry on: seedtray play {sitting.game.bookmark()}{book_options(options)}")
-  if sitting.save_or_print() { exit_code } else { exit.error }
+fn Course.place(self) -> Place {
+  match self {
+    :numbered(levels, _) => levels.place()
+    :challenge(level, _) => :challenge(level)
+  }
 }
 
-pub fn play_challenge(level: Level, options: Challenge) -> u8 {
-  var sitting = Sitting {
-    game: Play.new("Challenge", level),
-    keeper: keeper_for(open_book(options.book), options.player, :challenge(level)),
+fn Course.current(self) -> read Play {
+  match self {
+    :numbered(levels, _) => levels.current
+    :challenge(_, game) => game
   }
+}
 
-  exit_code = full_screen.run(
-    edit sitting,
-    (edit state, edit provider) => with ui.View = edit provider {
+fn Course.show(edit self, card: Card?) {
+  match edit self {
+    :numbered(levels, _) => tour.show(edit levels, card)
+    :challenge(_, game) => {
       if layout.is_letter_pressed('q') { ui.quit() }
-      play.show(edit state.game, [("q", "quit")], state.keeper?.card())
-      if edit state.keeper is some(keeper) { keeper.watch(:challenge(level), state.game) }
-    },
-  ) catch failure {
-    _ = sitting.save_or_print()
-    fail failure
+      play.show(edit game, [("q", "quit")], card)
+    }
+  }
+}
+
+// A game on the screen, which has a scorekeeper if there's a book.
+type Sitting { course: Course, keeper: Scorekeeper? }
+
+fn Sitting.new(take course: Course, take file: BookFile?, player: Player?) -> Sitting {
+  Sitting { keeper: keeper_for(file, player, course.place()), course }
+}
+
+fn keeper_for(take file: BookFile?, player: Player?, place: Place) -> Scorekeeper? {
+  Scorekeeper.new(try file, try player, place)
+}
+
+fn Sitting.run(edit self) -> u8 {
+  ending = full_screen.run(edit self, (edit state, edit provider) => with ui.View = edit provider {
+    state.course.show(state.keeper?.card())
+    if edit state.keeper is some(keeper) {
+      keeper.watch(state.course.place(), state.course.current())
+    }
+  })
+
+  if @course is :numbered(levels, book_options) and ending is not :failed(_) {
+    Console.print("To carry on: seedtray play {levels.bookmark()}{book_options}")
   }
 
-  if sitting.save_or_print() { exit_code } else { exit.error }
+  is_saved = @save_or_print()
+  exit_code = ending.exit_code()
+  if is_saved { exit_code } else { exit.error }
+}
+
+// Prints any bests that aren't in the book after one more try. Returns true if they're all there.
+fn Sitting.save_or_print(edit self) -> Bool {
+  edit keeper = @keeper else return true
+  losses = keeper.leave(wait_on_leaving)
+  for loss in losses {
+    for line in loss.lines { Console.print(line) }
+    Log.line("seedtray: {loss.message}")
+  }
+
+  losses.is_empty()
 }

@@ -5,9 +5,21 @@ import ../draft
 import ../drawing
 import ../editor { Editor }
 import ../level_file { LevelFile }
-import ./full_screen { Failure }
+import ./exit
+import ./full_screen
 
 const save_interval = 250ms
+
+pub fn make_level(named: cli.File) -> u8 {
+  file = LevelFile.open(named.path(), draft.blank_level())
+  var bench = Workbench { editor: Editor.new(named.text(), file.level), file }
+  ending = full_screen.run(edit bench, (edit state, edit provider) => with ui.View = edit provider {
+    state.autosave()
+    editor.show(edit state.editor)
+  })
+
+  if bench.save_or_print() { ending.exit_code() } else { exit.error }
+}
 
 type Workbench { editor: Editor, file: LevelFile }
 
@@ -27,27 +39,13 @@ fn Workbench.try_to_save(edit self) {
   @file.save(@editor.draft.level) catch e { @editor.save_problem = e }
 }
 
-fn Workbench.save_or_print(edit self) {
+// Prints the level if it isn't in its file after one more try. Returns true if it's there.
+fn Workbench.save_or_print(edit self) -> Bool {
   @file.save(@editor.draft.level) catch e {
     Console.print(drawing.draw(@editor.draft.level).trim_end())
-    fail Failure { message: "the level isn't saved, so it's printed above: {e.message()}" }
-  }
-}
-
-pub fn make_level(named: cli.File) -> u8 {
-  file = LevelFile.open(named.path(), draft.blank_level())
-  var bench = Workbench { editor: Editor.new(named.text(), file.level), file }
-  exit_code = full_screen.run(
-    edit bench,
-    (edit state, edit provider) => with ui.View = edit provider {
-      state.autosave()
-      editor.show(edit state.editor)
-    },
-  ) catch failure {
-    bench.save_or_print()
-    fail failure
+    Log.line("seedtray: the level isn't saved, so it's printed above: {e.message()}")
+    return false
   }
 
-  bench.save_or_print()
-  exit_code
+  true
 }
