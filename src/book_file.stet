@@ -1,5 +1,6 @@
 // Reads and changes the file that holds a scorebook.
 import io
+import system
 import ./book { Book }
 import ./score { Player, Referee, Win }
 import ./standings
@@ -158,6 +159,10 @@ fn is_new_best(found: Book, referee: Referee, win: Win) -> Bool {
 
 // A rename would have made two players one.
 pub data NameTaken { player: Player }
+
+pub fn NameTaken.message(self) -> LogLine {
+  "{system.unquoted_line(@player.name)} is in the book already. If they're one child, add --merge."
+}
 
 fn with_new_name(path: Path, contents: [u8], from: Player, to: Player, may_merge: Bool) -> Change {
   // Two players never become one unless that was asked for.

@@ -2,7 +2,7 @@
 import cli
 import cores
 import io
-import ./book_file
+import ./book_file { MayHaveChanged, NameTaken }
 import ./commands/command_line { Command, Numbered, Options }
 import ./commands/exit
 import ./commands/full_screen { TerminalError }
@@ -36,15 +36,14 @@ fn main() -> u8 {
   cores.use_huge_pages()
   options = cli.read<Options>("seedtray") catch e { return cli.report(e) }
   run(options.command else :play(Numbered {})) catch e {
-    match e {
-      TerminalError(failure) => io.report(exit.error, "seedtray: {failure.message}")
-      book_file.MayHaveChanged(failure) => io.report(exit.error, "seedtray: {failure.message()}")
-      FileError(failure) => io.report(exit.error, "seedtray: {failure.message()}")
-      book_file.NameTaken(taken) => io.report(
-        exit.error,
-        "seedtray: {taken.player} is in the book already. If they're one child, add --merge.",
-      )
-      io.Error(reason) => io.report(exit.error, "seedtray: {reason}")
+    message: LogLine = match e {
+      TerminalError(failure) => failure.message
+      FileError(failure) => failure.message()
+      MayHaveChanged(failure) => failure.message()
+      NameTaken(failure) => failure.message()
+      io.Error(failure) => "{failure}"
     }
+
+    io.report(exit.error, "seedtray: {message}")
   }
 }
