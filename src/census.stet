@@ -65,10 +65,13 @@ spec fn Children.are(self, run: Run) -> Bool {
 pub fn Census.new(tray: Tray, start: Layer, expected: Size) -> Census {
   claim result.level.tray == tray and result.level.seeds == start and result.is_right()
 
+  // In the generator's most crowded trays, a swing adds about 1.6 positions on average, a little
+  // fewer than an Explorer allows for. The set grows if it needs to.
+  expected_swings = expected * 10 / 16
   var census = Census {
     lineage: Lineage.new(),
     axes: Axes.new(tray, Layer.empty()),
-    swings: KeySet.new(expected * 10 / 16),
+    swings: KeySet.new(expected_swings),
     level: proof_only(Level { tray, seeds: start, cups: Layer.empty() }),
   }
 

@@ -18,6 +18,17 @@ import ./swing { Axes, shard_count }
 
 const batch_count = 4
 
+// A round stays on one core if it has fewer broods than this, or the search has fewer listings,
+// since waking the other cores would cost more than they'd save. These two only affect speed.
+const least_broods_to_share = 256
+const least_listings_to_share = 10_000
+
+// A brood has at most two children, and expanding each adds at most two more.
+const max_grandchildren = 4
+
+// The start is listed twice, as 0 and then as this.
+const start_again = lineage.start_listings - 1
+
 // A set of swings, and which of those that each batch last sent it were new.
 type Shard { swings: KeySet, is_new: [List<Bool>; batch_count] }
 
@@ -42,7 +53,7 @@ pub type Explorer {
 pub fn Explorer.new(level: Level, expected: Size) -> Explorer {
   claim result.level == level and result.is_right()
 
-  // A swing seldom adds more than 1.7 positions, on average.
+  // A swing seldom adds more than 1.7 positions, on average. The sets grow if they need to.
   swings_per_shard = expected * 10 / 17 / shard_count
   shard = Shard { swings: KeySet.new(swings_per_shard), is_new: [List<Bool>(); batch_count] }
   var explorer = Explorer {
@@ -68,15 +79,19 @@ pub fn Explorer.is_finished(self) -> Bool { @lineage.waiting() == 0 }
 
 pub fn Explorer.least_count(self) -> Size { @lineage.least_count(@collisions.size) }
 
-// Returns a little less than the number of positions that have been listed, as a rule.
+// Returns a little less than the number of positions that have been listed, as a rule. It leaves
+// out the start's second listing, and a guess at the other repeats. Those among the waiting
+// listings haven't collided yet, so it allows one and a half for each collision so far. The guess
+// only decides when a search stops to count exactly, so it only affects speed.
 pub fn Explorer.likely_count(self) -> Int { @lineage.listed - 1 - @collisions.size * 3 / 2 }
 
-// Expands some more listings, but not so many that they add much more than `room`.
+// Expands some more listings, but not so many that they add much more than `room`. How many it
+// takes at a time only affects speed, and how much memory a search uses past its limit.
 pub fn Explorer.advance(edit self, room: Size) {
   proved require @is_right()
   claim @level == old @level and @is_right()
 
-  end = min(@lineage.broods.size, @expanded.broods + room / 4 + 1)
+  end = min(@lineage.broods.size, @expanded.broods + room / max_grandchildren + 1)
   (marks, count) = @divide(@expanded, end)
   runs = @list_and_cross(marks[..count + 1], only_corners: false)
   @expanded = marks[count]
@@ -90,7 +105,8 @@ fn Explorer.divide(self, start: Mark, end: Size) -> ([Mark; batch_count + 1], Si
   claim 1 <= result.1 <= batch_count and result.0[0] == start
   claim are_in_order(@level, result.0[..result.1 + 1], end)
 
-  count = if end - start.broods < 256 or @lineage.listed < 10_000 { 1 } else { batch_count }
+  is_small = end - start.broods < least_broods_to_share or @lineage.listed < least_listings_to_share
+  count = if is_small { 1 } else { batch_count }
   total = min(end - start.broods, count * batch.max_broods)
   var marks = [start; batch_count + 1]
   for i in 1..count + 1 {
@@ -322,7 +338,9 @@ fn repeats_among(collisions: [Collision]) -> List<Size> {
   keys = collisions.map(it => Key { first: it.position.small, second: it.position.large })
   var seen = KeySet.new(keys.size)
   var is_new = List.filled(keys.size, false)
-  var repeats: List<Size> = [1]
+
+  // The start's repeat isn't among the collisions, and the counts would be one too high without it.
+  var repeats: List<Size> = [start_again]
   seen.add_all(keys, edit is_new)
   for i, collision in collisions {
     if not is_new[i] { repeats.push(collision.listing) }

@@ -18,6 +18,10 @@ pub const usual_limit: Limit = 4_000_000
 // The search aims this far past its limit, to be sure of finishing the step that crosses it.
 const margin = 256
 
+// If the exact count shows that a search stopped short of its limit, its goal grows by one part in
+// this many. Small steps would repeat the count, and large ones overshoot. It only affects speed.
+const goal_parts = 16
+
 pub type Verdict =
   | solvable(List<Direction>)
   // Every position that can be reached was tried, and this is how many there are.
@@ -63,7 +67,7 @@ pub fn solve(level: Level, limit: Limit = usual_limit) -> Verdict {
     }
 
     if cutoff is some(reached) { return :undecided(reached.positions) }
-    goal += goal / 16
+    goal += goal / goal_parts
   }
 }
 
