@@ -1,5 +1,6 @@
 import random
 import ./model
+import ./samples { player }
 
 const ann = "ANN,set 1 level 2,alone,left down right"
 
@@ -51,7 +52,7 @@ test "a challenge is written as its drawing, whatever its indent" {
 test "any entry reads back" (seed: u64, set: Int, number: LevelNumber, manner: Manner) {
   var rng = random.new(seed)
   entry = Entry {
-    player: Player.named("p{rng.below(1000)}") else panic("that's a name"),
+    player: player("p{rng.below(1000)}"),
     place: each(Place.numbered(set, number), :challenge(model.random_level(edit rng))),
     manner,
     tilts: List.filled_by(rng.between(1, 9), _ => Direction.all[rng.below(4)]),
@@ -72,8 +73,6 @@ test "a line that's added is read, however the book ended" (rest: List<u8>) {
   expect after.lines.starts_with(before.lines) and after.malformed == before.malformed
   expect after.lines[before.lines.size..].map(line => line_for(line.entry)) == [ann]
 }
-
-fn player(name: Str) -> Player { Player.named(name) else panic("that's a name") }
 
 test "a rename leaves the rest of a line alone, even where it has the same letters" {
   name = each("o", "set", "1", "alone", "left", "Seed")

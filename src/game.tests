@@ -2,15 +2,7 @@ import random
 import ./drawing
 import ./generate
 import ./model
-
-// Once the seed has slid along the bottom row, it can never stop under the gap again.
-const pitfall = """
-  +---+---+---+
-  |( )  o     |
-  +---+   +---+
-  |           |
-  +---+---+---+
-  """
+import ./samples { pitfall }
 
 fn after(moves: [Direction]) -> Game {
   var game = Game.new(drawing.parse(pitfall))

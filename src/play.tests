@@ -1,16 +1,9 @@
 // A Session runs the view with no terminal.
 import ./drawing
+import ./samples { pitfall }
 
 const left = "\x1b[D"
 const down = "\x1b[B"
-
-const pitfall = """
-  +---+---+---+
-  |( )  o     |
-  +---+   +---+
-  |           |
-  +---+---+---+
-  """
 
 fn render(edit session: ui.Session, edit play: Play) -> Text {
   session.render((edit provider) => with ui.View = edit provider { show(edit play, []) }).text()

@@ -1,6 +1,7 @@
 import random
 import ./drawing
 import ./model
+import ./samples { player }
 
 const corner = """
   +---+---+---+
@@ -10,11 +11,9 @@ const corner = """
   +---+---+---+
   """
 
-fn ann() -> Player { Player.named("Ann") else panic("that's a name") }
-
 fn judged(level: Level, manner: Manner, tilts: List<Direction>) -> Win? {
   place = Place.challenge(level)
-  Referee.new(place).judge(Entry { player: ann(), place, manner, tilts })
+  Referee.new(place).judge(Entry { player: player("Ann"), place, manner, tilts })
 }
 
 test "a name is 1 to 16 ASCII letters or digits, in any case" {
@@ -40,7 +39,7 @@ test "a level that starts solved can't be won" {
 
 test "a win of one level isn't a win of another, even with the same drawing" {
   place = Place.numbered(1, 1)
-  entry = Entry { player: ann(), place, manner: :alone, tilts: [:left, :up] }
+  entry = Entry { player: player("Ann"), place, manner: :alone, tilts: [:left, :up] }
   expect Referee.new(place).judge(entry)?.score == Score { stars: 3, tilts: 2 }
   expect Referee.new(:challenge(generate.generate(1, 1).level)).judge(entry) is none
 }

@@ -2,6 +2,7 @@ import random { Rng }
 import ./generate
 import ./grid { Direction }
 import ./model
+import ./samples { player }
 import ./score { Entry }
 
 // These are in ASCII order.
@@ -16,7 +17,7 @@ fn random_book(edit rng: Rng) -> Book {
     Line {
       number: i + 2,
       entry: Entry {
-        player: Player.named(names[rng.below(names.size)]) else panic("that's a name"),
+        player: player(names[rng.below(names.size)]),
         place: if rng.chance(0.1) { :challenge(puzzle.level) } else { :numbered(set, number) },
         manner: if rng.chance(0.3) { :hinted } else { :alone },
         tilts: detour + puzzle.solution + detour,
