@@ -5,28 +5,23 @@ Those came from the first, plain search. Players share a level by its set and nu
 search mustn't change any. To print the answers, pass --print.
 """
 import hashlib
-import os
 import pathlib
-import subprocess
 import sys
 
 import handmade
-
-
-def run(*arguments):
-    command = [os.environ["PROGRAM"], *map(str, arguments)]
-    return subprocess.run(command, capture_output=True, text=True).stdout
+from program import run
 
 
 def answers():
     for number in range(1, 21):
-        drawings = "".join(run("generate", "--level", number, "--set", s) for s in range(1, 11))
+        made = [run("generate", "--level", number, "--set", s) for s in range(1, 11)]
+        drawings = "".join(done.stdout for done in made)
         yield f"level {number}: {hashlib.sha256(drawings.encode()).hexdigest()[:16]}"
 
     for number in range(24):
         pathlib.Path("level.txt").write_text(handmade.level(number))
         for limit in [100_000, 4_000_000]:
-            yield f"handmade {number}: {run('solve', 'level.txt', '--limit', limit).strip()}"
+            yield f"handmade {number}: {run('solve', 'level.txt', '--limit', limit).stdout.strip()}"
 
 
 if sys.argv[1:] == ["--print"]:

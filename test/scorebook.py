@@ -2,23 +2,17 @@
 """Checks the built program's scorebook with real processes, a real shell and the largest book."""
 import os
 import pathlib
-import subprocess
 import time
 
 import terminal
+from program import run, start
 
-PROGRAM = os.environ["PROGRAM"]
 HEADING = "Seed tray scorebook\n"
 MEGABYTE = 1 << 20
 
 
-def run(*arguments):
-    return subprocess.run([PROGRAM, *arguments], capture_output=True, text=True, timeout=60)
-
-
 def start_entering(book, player):
-    arguments = ["enter", "--book", book, "--player", player, "--level", "1", "left", "up"]
-    return subprocess.Popen([PROGRAM, *arguments], stdout=subprocess.PIPE, text=True)
+    return start("enter", "--book", book, "--player", player, "--level", "1", "left", "up")
 
 
 # Forty children enter a win at once, each of them twice, and ten more are killed as they do.
@@ -38,8 +32,7 @@ assert all(f"1. P{number}: 3 stars, 1 level\n" in scores.stdout for number in ra
 # Twenty of them are renamed at once, while twenty more children enter a win.
 children = []
 for number in range(20):
-    arguments = ["rename", "--book", "busy", f"P{number}", f"Right{number}"]
-    children.append(subprocess.Popen([PROGRAM, *arguments], stdout=subprocess.DEVNULL))
+    children.append(start("rename", "--book", "busy", f"P{number}", f"Right{number}"))
     children.append(start_entering("busy", f"Q{number}"))
 assert all(child.wait(timeout=60) == 0 for child in children)
 expected = scores.stdout.splitlines() + [f"1. Q{number}: 3 stars, 1 level" for number in range(20)]
@@ -48,14 +41,7 @@ for number in range(20):
 assert sorted(run("scores", "--book", "busy").stdout.splitlines()) == sorted(expected)
 
 # Twenty others are all given the same name at once, and only one of them gets it.
-children = [
-    subprocess.Popen(
-        [PROGRAM, "rename", "--book", "busy", f"Q{number}", "Same"],
-        stdout=subprocess.DEVNULL,
-        stderr=subprocess.DEVNULL,
-    )
-    for number in range(20)
-]
+children = [start("rename", "--book", "busy", f"Q{number}", "Same") for number in range(20)]
 assert sorted(child.wait(timeout=60) for child in children) == [0] + [2] * 19
 assert len(run("scores", "--book", "busy").stdout.splitlines()) == len(expected)
 

@@ -2,27 +2,27 @@
 """Makes a level in the built program, $PROGRAM, on a pseudo-terminal, and then wins it."""
 import os
 import pathlib
-import subprocess
 
-from terminal import run
+import program
+import terminal
 
-run(["make", "mine.txt"], [("Editing", "---[[3d\x1b[C4\x1b[C1\x1b[D2q")])
+terminal.run(["make", "mine.txt"], [("Editing", "---[[3d\x1b[C4\x1b[C1\x1b[D2q")])
 with open("mine.txt") as file:
     assert file.read() == "+---+---+---+\n|( ):[O]  o |\n+---+---+---+\n"
-run(["challenge", "mine.txt"], [("hopeless", "q")])
+terminal.run(["challenge", "mine.txt"], [("hopeless", "q")])
 
-run(["make", "mine.txt"], [("Editing", "\x1b[C1\x1b[C2q")])
-run(["challenge", "mine.txt"], [("Challenge", "\x1b[D"), ("Nobody", "q")])
+terminal.run(["make", "mine.txt"], [("Editing", "\x1b[C1\x1b[C2q")])
+terminal.run(["challenge", "mine.txt"], [("Challenge", "\x1b[D"), ("Nobody", "q")])
 
 # Whichever control key takes the maker back to the shell, the file has their last change.
 script = '"$PROGRAM" make paused.txt; cp paused.txt sent.txt; kill -KILL %1; true'
 for control_key in map(chr, range(32)):
     pathlib.Path("paused.txt").write_text("+---+\n|   |\n+---+\n")
     # Most of them do nothing, and then q quits.
-    run(["-mc", script], [("Editing", f"1{control_key}q")], command="sh")
+    terminal.run(["-mc", script], [("Editing", f"1{control_key}q")], command="sh")
     assert pathlib.Path("sent.txt").read_text() == "+---+\n| o |\n+---+\n", control_key.encode()
 
 # The editor keeps looking at its file, so it would hang on a pipe.
 os.mkfifo("pipe")
-refused = subprocess.run([os.environ["PROGRAM"], "make", "pipe"], capture_output=True, timeout=30)
-assert refused.returncode == 2 and b'"pipe"' in refused.stderr, refused
+refused = program.run("make", "pipe", timeout=30)
+assert refused.returncode == 2 and '"pipe"' in refused.stderr, refused
