@@ -87,6 +87,7 @@ The book is a text file with a line for each new best, and a missing one is begu
 | 1 | For `solve`, the level is hopeless. For `enter`, the tilts don't win. For `rename`, the old name isn't in the book. |
 | 2 | There was an error. That includes leaving a game whose bests couldn't be saved, or are gone from the book. |
 | 3 | `solve` gave up. |
+| 130 | A game or the editor was left with Ctrl-C, and nothing was lost. |
 
 ## What's proved, and what's only tested
 A proved rule holds for every input, whenever the program gives an answer. That it always gives one, without hanging or crashing, is only proved for reading a level's text. What each key does, and all that the screens and commands print, is only tested, including that their words match what was proved.
