@@ -53,8 +53,17 @@ fn Saved.add(edit self, best: BestWin) {
   if best.win.score.is_new_best(@bests.get(place)?.win.score) { @bests[place] = best }
 }
 
+// If it has nothing to report, the book has every one of the bests.
+spec fn Saved.is_up_to_date(self, book: Book) -> Bool {
+  if @read_problem is none and @gone.is_empty() {
+    every _, best in @bests { not best.is_gone_from(book) }
+  }
+}
+
 // Reads the book again, and works out which of the bests are gone from it.
 fn Saved.check_against(edit self, edit file: BookFile) {
+  claim @is_up_to_date(file.book)
+
   file.read_again() catch e {
     @read_problem = e
     return
@@ -119,6 +128,8 @@ fn Scorekeeper.record(edit self, entry: Entry) {
 
 // Those of the bests that can't be saved become the waiting ones.
 fn Scorekeeper.save_and_catch_up(edit self, bests: [BestWin], wait: Duration) {
+  claim @saved.is_up_to_date(@file.book)
+
   var unsaved = List<BestWin>(), save_problem: FileError? = none
   for best in bests {
     // A shorter line may still fit in a full book. After any other failure, the rest would fail
@@ -143,6 +154,8 @@ fn Scorekeeper.save_and_catch_up(edit self, bests: [BestWin], wait: Duration) {
 
 // Others may have changed the book, and so which wins are gone and what the best score is.
 fn Scorekeeper.catch_up_with_book(edit self) {
+  claim @saved.is_up_to_date(@file.book)
+
   @saved.check_against(edit @file)
   @level.best_score = @best_in_book_or_waiting()
 }
